@@ -1,0 +1,34 @@
+const valid = """
+  \{"name": "Test", "camera": \{"width": 200, "height": 100, "field_of_view": 90},
+   "keys": [\{"frame": 1}, \{"frame": 9, "x": 5, "zoom": 2, "ease": "smooth"}],
+   "layers": [\{"name": "sky", "depth": 100}, \{"name": "hills", "depth": 50}]}
+  """
+
+// Returns why the valid shot is refused once `before` is replaced with `after`.
+fn refusal(before: Str, after: Str) -> Text {
+  _ = parse(valid.replace(before, after)) catch e { return "{e}" }
+  "accepted"
+}
+
+test "a shot is read with its keys and layers" {
+  shot = parse(valid)
+  expect shot.keys.map(key => (key.frame, key.x, key.ease))
+    == [(1, none, :linear), (9, 5.0, :smooth)]
+  expect shot.layers[1] == Layer { name: "hills", depth: 50.0 }
+}
+
+test "a mistake is refused with its place" {
+  expect refusal(`"zoom": 2`, `"zoom": 0`) == `"keys[1].zoom": must be 0.001 to 1000`
+  expect refusal(`"x": 5`, `"x": 1e300`) == `"keys[1].x": must be within a billion of 0`
+  expect refusal(`"x": 5`, `"x": "NaN"`) == `"keys[1].x": must be within a billion of 0`
+  expect refusal(`"zoom"`, `"zom"`).contains("zom")
+  expect refusal(`"frame": 9`, each(`"frame": 1`, `"frame": 0`))
+    == `"keys": must be in rising order of frame`
+}
+
+test "each layer's name has to give it a file of its own" {
+  expect refusal("hills", "Sky") == `"layers": must all have different names`
+  expect refusal("hills", each("", "../sky", "a/b", ".hidden", `a\nb`, `a\\b`))
+    == `"layers[1].name": must be usable as the name of a file`
+  expect refusal("hills", "Côte & <dunes>") == "accepted"
+}

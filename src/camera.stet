@@ -1,0 +1,145 @@
+// Works out where the camera is in each frame, and what it looks at.
+import vectors { Vec3, vec2, vec3 }
+import ./plane { Point }
+import ./shot { Camera, Ease, Key, Shot }
+
+// The camera has reached a layer once it's this close, in stage units. Rounding may otherwise leave
+// a camera that is exactly on a layer a hair in front of it.
+const touching = 1e-6
+
+// A ray that gains less depth than this for each unit of length runs along the layers.
+const grazing = 1e-9
+
+pub data SeesHorizon { frame: Int }
+
+// What the camera looks at in one frame. Every layer is parallel to the "window", an imaginary
+// plane at `focal_length` from the camera, so each one sees the same shape at a different scale.
+// Points on the window are relative to the camera, and its units are about a screen pixel.
+pub data View {
+  frame: Int,
+  is_key: Bool,
+  position: Vec3<F64>,
+  focal_length: F64,
+  corners: [Point; 4],  // These run clockwise from the screen's top left.
+  center: Point,
+  sharpness: F64,  // This is the magnification of a layer at a distance of 1.
+}
+
+// Returns the view in each frame, from the first key to the last.
+pub fn views(shot: Shot) -> List<View> {
+  first = shot.keys[0]
+  var pose = Pose {}.with_key(first)
+  var frames: List<View> = [pose.view(shot.camera, first.frame, is_key: true)]
+  for index in 1..shot.keys.size {
+    start = shot.keys[index - 1].frame
+    key = shot.keys[index]
+    target = pose.with_key(key)
+    for frame in start + 1..key.frame {
+      progress = eased(key.ease, F64(frame - start) / F64(key.frame - start))
+      frames.push((pose + (target - pose) * progress).view(shot.camera, frame, is_key: false))
+    }
+
+    frames.push(target.view(shot.camera, key.frame, is_key: true))
+    pose = target
+  }
+
+  frames
+}
+
+// Whether the plane at `depth` is in front of the camera. It's out of sight once it's been reached.
+pub fn View.faces(self, depth: F64) -> Bool { depth - @position.z > touching }
+
+// Returns where a point on the window lands on the plane at `depth`.
+pub fn View.project(self, point: Point, depth: F64) -> Point {
+  @position.xy() + point * ((depth - @position.z) / @focal_length)
+}
+
+// Returns the outline of the screen on the plane at `depth`.
+pub fn View.field(self, depth: F64) -> List<Point> {
+  @corners.map(corner => @project(corner, depth))
+}
+
+// Returns the most screen pixels that one stage unit at `depth` covers, anywhere in the frame.
+pub fn View.magnification(self, depth: F64) -> F64 { @sharpness / (depth - @position.z) }
+
+data Pose {
+  x: F64 = 0.0,
+  y: F64 = 0.0,
+  z: F64 = 0.0,
+  zoom: F64 = 1.0,
+  pan: F64 = 0.0,
+  tilt: F64 = 0.0,
+  roll: F64 = 0.0,
+}
+
+Pose is vector
+
+fn Pose.with_key(self, key: Key) -> Pose {
+  Pose {
+    x: key.x else @x,
+    y: key.y else @y,
+    z: key.z else @z,
+    zoom: key.zoom else @zoom,
+    pan: key.pan else @pan,
+    tilt: key.tilt else @tilt,
+    roll: key.roll else @roll,
+  }
+}
+
+table eased(ease: Ease, time: F64) -> F64 {
+  :linear | _ => time
+  :smooth | _ => time * time * (3.0 - 2.0 * time)
+}
+
+// Turns a direction from the camera's own axes to the stage's, as a tripod head does: the roll is
+// about the lens, the tilt lifts the lens, and the pan swings the whole head to the right.
+fn Pose.turn(self, direction: Vec3<F64>) -> Vec3<F64> {
+  rolled = rotated(direction.xy(), @roll)
+  tilted = rotated(vec2(rolled.y, direction.z), @tilt)
+  panned = rotated(vec2(tilted.y, rolled.x), @pan)
+  vec3(panned.y, tilted.x, panned.x)
+}
+
+fn rotated(point: Point, degrees: F64) -> Point {
+  angle = degrees.to_radians()
+  point.rotate(vec2(angle.cos(), angle.sin()))
+}
+
+fn Pose.view(self, camera: Camera, frame: Int, is_key: Bool) -> View {
+  half_width = F64(camera.width) / 2.0
+  focal_length = @zoom * half_width / (camera.field_of_view / 2.0).to_radians().tan()
+  right = @turn(vec3(1.0, 0.0, 0.0))
+  down = @turn(vec3(0.0, 1.0, 0.0))
+  forward = @turn(vec3(0.0, 0.0, 1.0))
+
+  // A turned camera magnifies a layer unevenly, by nearness times stretch. Each of those is
+  // greatest at a corner, so the product of their greatest values covers the whole frame.
+  var corners = [Point.zero(); 4], nearness = 0.0, stretch = 0.0
+  for index, (across, along) in [(-1.0, -1.0), (1.0, -1.0), (1.0, 1.0), (-1.0, 1.0)] {
+    u = across * half_width / focal_length
+    v = along * F64(camera.height) / 2.0 / focal_length
+    ray = forward + right * u + down * v
+    if ray.z <= grazing * ray.length() { fail SeesHorizon { frame } }
+
+    corners[index] = ray.xy() * (focal_length / ray.z)
+    nearness = max(nearness, ray.z)
+    stretch = max(stretch, greatest_stretch((right - forward * u).xy(), (down - forward * v).xy()))
+  }
+
+  View {
+    frame,
+    is_key,
+    position: vec3(@x, @y, @z),
+    focal_length,
+    corners,
+    center: forward.xy() * (focal_length / forward.z),
+    sharpness: focal_length * nearness * stretch,
+  }
+}
+
+// Returns the most that the matrix with these rows lengthens any vector.
+fn greatest_stretch(first: Point, second: Point) -> F64 {
+  turning = (first.x + second.y).hypot(first.y - second.x)
+  shearing = (first.x - second.y).hypot(first.y + second.x)
+  (turning + shearing) / 2.0
+}

@@ -1,0 +1,22 @@
+// Points and upright boxes on a flat plane, where x runs right and y runs down.
+import vectors { Vec2, vec2 }
+
+pub type Point = Vec2<F64>
+
+pub data Bounds { low: Point, high: Point }
+
+pub fn Bounds.around(points: [Point]) -> Bounds {
+  require points.size > 0
+
+  var low = points[0], high = points[0]
+  for point in points {
+    low = low.min(point)
+    high = high.max(point)
+  }
+
+  Bounds { low, high }
+}
+
+pub fn Bounds.size(self) -> Point { @high - @low }
+
+expect Bounds.around([vec2(1.0, 5.0), vec2(3.0, -2.0)]).size() == vec2(2.0, 7.0)

@@ -19,4 +19,11 @@ pub fn Bounds.around(points: [Point]) -> Bounds {
 
 pub fn Bounds.size(self) -> Point { @high - @low }
 
+pub fn Bounds.meets(self, other: Bounds) -> Bool {
+  @low.x <= other.high.x
+    and other.low.x <= @high.x
+    and @low.y <= other.high.y
+    and other.low.y <= @high.y
+}
+
 expect Bounds.around([vec2(1.0, 5.0), vec2(3.0, -2.0)]).size() == vec2(2.0, 7.0)

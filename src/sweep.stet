@@ -1,0 +1,143 @@
+// Finds the part of an opening that no shape covers, by sweeping down the plane.
+//
+// Shapes are subtracted before anything is rounded to pixels. Otherwise the pixels along the join
+// of two shapes would count as seen, since neither shape covers them alone.
+import ./plane { Bounds, Point }
+import ./trapezoid { Edge, Trapezoid }
+
+// A shape covers what's inside its outline and outside all of its holes. Where an outline or a hole
+// crosses itself, inside and outside alternate.
+pub data Shape { outline: List<Point>, holes: List<List<Point>> = [] }
+
+// Returns the uncovered part of `opening`, as trapezoids that don't overlap.
+pub fn uncovered(opening: [Point], shapes: [Shape]) -> List<Trapezoid> {
+  extent = Bounds.around(opening)
+  scene = Scene.new(opening, shapes.filter(shape => Bounds.around(shape.outline).meets(extent)))
+  levels = scene.levels(extent.low.y, extent.high.y)
+  sides = scene.sides.sorted_by(side => side.edge.top.y)
+
+  var cover = scene.cover, open = List<Trapezoid>(), active = List<Side>(), next = 0
+  for index in 1..levels.size {
+    top = levels[index - 1]
+    while next < sides.size and sides[next].edge.top.y <= top {
+      active.push(sides[next])
+      next += 1
+    }
+
+    active.retain(side => side.edge.bottom.y > top)
+    cuts = crossing_levels(active, top, levels[index])
+    for cut in 1..cuts.size {
+      middle = (cuts[cut - 1] + cuts[cut]) / 2.0
+      active.sort_by(side => side.edge.x_at(middle))
+      add_gaps(edit open, edit cover, active, cuts[cut - 1], cuts[cut])
+    }
+  }
+
+  open
+}
+
+// An edge of a ring, which is an outline or a hole.
+data Side { edge: Edge, ring: Int }
+
+data Ring { shape: Int, is_hole: Bool, is_inside: Bool = false }
+
+// What covers a point that's moving to the right. It starts outside every ring, and since rings are
+// closed, it's outside them all again after it has crossed the last side.
+data Cover {
+  rings: List<Ring> = [],
+  // For each shape, 1 if the point is outside its outline, plus 1 for each hole that it's in.
+  misses: List<Int> = [],
+  covering_shapes: Int = 0,
+}
+
+fn Cover.cross(edit self, side: Side) {
+  edit ring = @rings[side.ring]
+  ring.is_inside = not ring.is_inside
+  edit misses = @misses[ring.shape]
+  if misses == 0 { @covering_shapes -= 1 }
+  misses += if ring.is_inside == ring.is_hole { 1 } else { -1 }
+  if misses == 0 { @covering_shapes += 1 }
+}
+
+data Scene { sides: List<Side> = [], cover: Cover }
+
+fn Scene.new(opening: [Point], shapes: [Shape]) -> Scene {
+  // Shape 0 covers the whole plane, apart from one hole, which is the opening.
+  var scene = Scene { cover: Cover { misses: [0], covering_shapes: 1 } }
+  scene.add_ring(opening, Ring { shape: 0, is_hole: true })
+  for index, shape in shapes {
+    scene.cover.misses.push(1)
+    scene.add_ring(shape.outline, Ring { shape: index + 1, is_hole: false })
+    for hole in shape.holes {
+      scene.add_ring(hole, Ring { shape: index + 1, is_hole: true })
+    }
+  }
+
+  scene
+}
+
+fn Scene.add_ring(edit self, points: [Point], ring: Ring) {
+  for index, from in points {
+    to = points[(index + 1) % points.size]
+    if from.y == to.y { continue }  // A point that moves to the right never crosses a level side.
+
+    edge = if from.y < to.y {
+      Edge { top: from, bottom: to }
+    } else {
+      Edge { top: to, bottom: from }
+    }
+
+    @sides.push(Side { edge, ring: @cover.rings.size })
+  }
+
+  @cover.rings.push(ring)
+}
+
+// Returns the heights from `top` to `bottom` at which a side starts or ends, in order.
+fn Scene.levels(self, top: F64, bottom: F64) -> List<F64> {
+  var levels = List<F64>()
+  for side in @sides { levels.extend([side.edge.top.y, side.edge.bottom.y]) }
+  levels.retain(y => top <= y <= bottom)
+  in_order(levels)
+}
+
+// Returns `top`, the heights at which two sides cross, and `bottom`, in order. Each side has to
+// span the whole band. Putting the sides from their order at the top into their order at the bottom
+// swaps just the pairs that cross.
+fn crossing_levels(sides: [Side], top: F64, bottom: F64) -> List<F64> {
+  var levels: List<F64> = [top, bottom]
+  var edges = sides.map(side => side.edge.between(top, bottom))
+  edges.sort_by(edge => (edge.top.x, edge.bottom.x))
+  for start in 1..edges.size {
+    for at in reverse 1..=start {
+      gap = edges[at].top.x - edges[at - 1].top.x
+      overshoot = edges[at - 1].bottom.x - edges[at].bottom.x
+      if overshoot <= 0.0 { break }
+
+      y = top + (bottom - top) * (gap / (gap + overshoot))
+      if top < y < bottom { levels.push(y) }
+      edges.swap(at - 1, at)
+    }
+  }
+
+  in_order(levels)
+}
+
+fn in_order(take levels: List<F64>) -> List<F64> {
+  levels.sort_by(y => y)
+  levels.dedup()
+  levels
+}
+
+// Adds the uncovered gaps between `sides`, which are in order and don't cross within the band.
+fn add_gaps(edit open: List<Trapezoid>, edit cover: Cover, sides: [Side], top: F64, bottom: F64) {
+  for index, side in sides {
+    if cover.covering_shapes == 0 {
+      left = sides[index - 1].edge.between(top, bottom)
+      gap = Trapezoid { left, right: side.edge.between(top, bottom) }
+      if not gap.is_hairline() { open.push(gap) }
+    }
+
+    cover.cross(side)
+  }
+}

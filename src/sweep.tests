@@ -1,0 +1,80 @@
+import vectors { vec2 }
+
+fn ring(points: [(Int, Int)]) -> List<Point> { points.map(((x, y)) => vec2(F64(x), F64(y))) }
+
+fn box(left: Int, top: Int, right: Int, bottom: Int) -> List<Point> {
+  ring([(left, top), (right, top), (right, bottom), (left, bottom)])
+}
+
+// Returns how much of a 10 by 10 opening the shapes leave uncovered.
+fn open_area(shapes: [Shape]) -> F64 {
+  var area = 0.0
+  for part in uncovered(box(0, 0, 10, 10), shapes) {
+    widths = part.right.top.x - part.left.top.x + part.right.bottom.x - part.left.bottom.x
+    area += widths / 2.0 * (part.left.bottom.y - part.left.top.y)
+  }
+
+  area.round_to(9)
+}
+
+test "shapes may overlap each other, the opening's edge, or nothing" {
+  expect open_area([]) == 100.0
+  expect open_area([Shape { outline: box(20, 0, 30, 10) }]) == 100.0
+  expect open_area([Shape { outline: box(-5, -5, 4, 4) }, Shape { outline: box(2, 2, 6, 6) }])
+    == 72.0
+  expect open_area([Shape { outline: ring([(0, 0), (10, 10), (10, 0), (0, 10)]) }]) == 50.0
+}
+
+test "holes stay open where they overlap, and cover nothing outside their shape" {
+  holes: List<List<Point>> = [box(1, 1, 3, 3), box(2, 2, 8, 4)]
+  expect open_area([Shape { outline: box(0, 0, 5, 10), holes }]) == 59.0
+}
+
+test "nothing leaks between shapes that share an edge" {
+  left = Shape { outline: ring([(-9, -1), (1, -1), (10, 20), (-9, 20)]) }
+  right = Shape { outline: ring([(1, -1), (19, -1), (19, 13), (7, 13)]) }
+  expect uncovered(box(0, 0, 10, 10), [left, right]).is_empty()
+}
+
+// On so small a grid, shapes often share corners and edges, or have no area.
+type Step = Int where -1 <= it <= 7
+type Corners = [(Step, Step); 5]
+
+fn is_inside(points: [Point], point: Point) -> Bool {
+  var crossings = 0
+  for index, from in points {
+    to = points[(index + 1) % points.size]
+    if (from.y < point.y) != (to.y < point.y) {
+      if from.x + (point.y - from.y) / (to.y - from.y) * (to.x - from.x) < point.x {
+        crossings += 1
+      }
+    }
+  }
+
+  crossings % 2 == 1
+}
+
+test "a point is in one trapezoid if it's uncovered, and otherwise in none" (
+  drawn: List<(Corners, Corners?)>,
+) {
+  opening = ring([(1, 0), (6, 1), (5, 6), (0, 4)])
+  shapes = drawn.first_items(4).map(((outline, hole)) => Shape {
+    outline: ring(outline.map(((x, y)) => (Int(x), Int(y)))),
+    holes: if hole is some(points) { [ring(points.map(((x, y)) => (Int(x), Int(y))))] } else { [] },
+  })
+
+  parts = uncovered(opening, shapes)
+  for step in 0..196 {
+    // These offsets keep the points off every line through the grid.
+    point = vec2(F64(step % 14) / 2.0 - 0.31830988, F64(step / 14) / 2.0 - 0.27182818)
+    is_covered = shapes.any(shape => {
+      is_inside(shape.outline, point) and not shape.holes.any(hole => is_inside(hole, point))
+    })
+
+    found = parts.count(part => {
+      is_inside([part.left.top, part.right.top, part.right.bottom, part.left.bottom], point)
+    })
+
+    expect found == if is_inside(opening, point) and not is_covered { 1 } else { 0 }
+  }
+}

@@ -54,6 +54,11 @@ pub fn View.project(self, point: Point, depth: F64) -> Point {
   @position.xy() + point * ((depth - @position.z) / @focal_length)
 }
 
+// Returns where a point at `depth` appears on the window.
+pub fn View.to_window(self, point: Point, depth: F64) -> Point {
+  (point - @position.xy()) * (@focal_length / (depth - @position.z))
+}
+
 // Returns the outline of the screen on the plane at `depth`.
 pub fn View.field(self, depth: F64) -> List<Point> {
   @corners.map(corner => @project(corner, depth))

@@ -2,6 +2,8 @@
 // (or depth) runs away from the camera. Angles are in degrees.
 import json { Json }
 import unicode
+import vectors { vec2 }
+import ./plane { Point }
 
 // These ranges keep the arithmetic finite, and far finer than a pixel.
 pub type Coordinate = F64 where -1e9 <= it <= 1e9, "must be within a billion of 0"
@@ -14,7 +16,7 @@ pub type ScreenSide = Int where 1 <= it <= 100_000
 pub type Title = Text where is_printable(it), "must be printable text on one line"
 pub type LayerName = Text where is_file_name(it), "must be usable as the name of a file"
 
-pub data Shot { name: Title, camera: Camera, keys: Keys, layers: Layers }
+pub data Shot { name: Title, camera: Camera, keys: Keys, layers: Layers, solids: List<Solid> = [] }
 
 // The field of view is measured across the width of the screen, at a zoom of 1.
 pub data Camera { width: ScreenSide, height: ScreenSide, field_of_view: FieldOfView }
@@ -43,6 +45,13 @@ pub data Layer { name: LayerName, depth: Coordinate }
 pub type Layers = List<Layer>
   where it.size > 0, "needs at least one layer",
     have_distinct_names(it), "must all have different names"
+
+// A flat, opaque shape, which hides whatever is deeper, except through its holes.
+pub data Solid { name: Title = "", depth: Coordinate, outline: Polygon, holes: List<Polygon> = [] }
+
+pub type Polygon = List<(Coordinate, Coordinate)> where it.size >= 3, "needs at least three points"
+
+pub fn points_of(polygon: Polygon) -> List<Point> { polygon.map(((x, y)) => vec2(F64(x), F64(y))) }
 
 pub Shot is Json
 

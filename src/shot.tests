@@ -1,7 +1,8 @@
 const valid = """
   \{"name": "Test", "camera": \{"width": 200, "height": 100, "field_of_view": 90},
    "keys": [\{"frame": 1}, \{"frame": 9, "x": 5, "zoom": 2, "ease": "smooth"}],
-   "layers": [\{"name": "sky", "depth": 100}, \{"name": "hills", "depth": 50}]}
+   "layers": [\{"name": "sky", "depth": 100}, \{"name": "hills", "depth": 50}],
+   "solids": [\{"depth": 50, "outline": [[0, 0], [9, 0], [0, 9]]}]}
   """
 
 // Returns why the valid shot is refused once `before` is replaced with `after`.
@@ -21,6 +22,7 @@ test "a mistake is refused with its place" {
   expect refusal(`"zoom": 2`, `"zoom": 0`) == `"keys[1].zoom": must be 0.001 to 1000`
   expect refusal(`"x": 5`, `"x": 1e300`) == `"keys[1].x": must be within a billion of 0`
   expect refusal(`"x": 5`, `"x": "NaN"`) == `"keys[1].x": must be within a billion of 0`
+  expect refusal(", [0, 9]", "") == `"solids[0].outline": needs at least three points`
   expect refusal(`"zoom"`, `"zom"`).contains("zom")
   expect refusal(`"frame": 9`, each(`"frame": 1`, `"frame": 0`))
     == `"keys": must be in rising order of frame`

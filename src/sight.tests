@@ -1,0 +1,58 @@
+import ./region { Rect }
+import ./samples { pillar }
+
+fn look_at_wall(keys: Str, solids: Str = "") -> Sight? {
+  scene = samples.with_keys(keys, solids)
+  look(camera.views(scene), scene.solids, 100.0)
+}
+
+fn wall(keys: Str, solids: Str = "") -> Sight {
+  look_at_wall(keys, solids) else panic("the wall is seen")
+}
+
+fn Sight.top_runs(self) -> List<(Int, Int)> {
+  @seen.row(0).spans.map(span => (span.start, span.end))
+}
+
+const still = `{"frame": 1}`
+
+test "a still camera sees exactly one screen, and a move adds to it" {
+  expect wall(still).seen.bounds() == Rect { left: 0, top: 0, right: 200, bottom: 100 }
+  expect wall(`{"frame": 1}, {"frame": 5, "x": 50.25}`).seen.area() == 251 * 100
+}
+
+test "the gap between two frames that are far apart isn't seen" {
+  expect wall(`{"frame": 1}, {"frame": 2, "x": 300}`).top_runs() == [(0, 200), (300, 500)]
+}
+
+test "the pixels suit the closest view, wherever it comes in the shot" {
+  sight = wall(`{"frame": 1}, {"frame": 4, "z": 75}, {"frame": 9, "z": 0}`)
+  expect sight.closest_frame == 4
+  expect sight.seen.bounds() == Rect { left: 0, top: 0, right: 800, bottom: 400 }
+}
+
+test "a moving camera sees around a solid" {
+  expect wall(still, pillar(50, -10, 10)).top_runs() == [(0, 80), (120, 200)]
+  sight = wall(`{"frame": 1}, {"frame": 4, "x": 30}`, pillar(50, -10, 10))
+  expect sight.top_runs() == [(0, 80), (90, 230)]
+  expect sight.in_frame.area() == 230 * 100
+}
+
+test "a solid hides nothing from behind the camera, from the layer itself or from beyond it" {
+  expect wall(still, pillar(each(-5, 0, 100, 150), -10, 10)).top_runs() == [(0, 200)]
+}
+
+test "a layer that's behind the camera or always hidden is never seen" {
+  expect look_at_wall(`{"frame": 1, "z": 100}`) is none
+  expect look_at_wall(still, "{pillar(50, -99, 3)}, {pillar(25, 1, 99)}") is none
+}
+
+test "a close frame in which the layer is hidden doesn't enlarge it" {
+  sight = wall(`{"frame": 1}, {"frame": 2, "zoom": 10}`, pillar(50, -10, 10))
+  expect sight.closest_frame == 1 and sight.top_runs() == [(0, 80), (120, 200)]
+}
+
+test "a camera that passes through a layer sees it until then" {
+  expect wall(`{"frame": 0}, {"frame": 4, "z": 200}`).closest_frame == 1
+  expect look_at_wall(`{"frame": 1}, {"frame": 2, "z": 99.999}`) fails TooLarge { closest_frame: 2 }
+}

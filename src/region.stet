@@ -69,3 +69,86 @@ pub fn Region.bounds(self) -> Rect? {
 
   found
 }
+
+pub fn Region.without(self, other: Region) -> Region {
+  claim every x: Int, y: Int { result.has(x, y) == (@has(x, y) and not other.has(x, y)) }
+
+  rows = List.filled_by(@rows.size, index => @rows[index].without(other.row(@top + index)))
+  Region { top: @top, rows }
+}
+
+// Whether two pixels are within `margin` of each other, both across and down.
+pub spec fn is_near(x: Int, y: Int, other_x: Int, other_y: Int, margin: Int) -> Bool {
+  x - margin <= other_x <= x + margin and y - margin <= other_y <= y + margin
+}
+
+// Adds `margin` pixels on every side, with square corners.
+pub fn Region.grown(self, margin: Size) -> Region {
+  claim every x: Int, y: Int, near_x: Int, near_y: Int {
+    if @has(x, y) and is_near(x, y, near_x, near_y, margin) { result.has(near_x, near_y) }
+  }
+
+  wide = @widened(margin)
+  raised = wide.moved_up(margin)
+  trail = raised.dragged_down(2 * margin)
+  prove every x: Int, y: Int, near_x: Int, near_y: Int {
+    if @has(x, y) and is_near(x, y, near_x, near_y, margin) { trail.has(near_x, near_y) }
+  } by {
+    prove @has_beside(near_x, y, margin)
+    prove wide.has(near_x, y)
+    prove raised.has(near_x, y - margin)
+  }
+
+  trail
+}
+
+fn Region.moved_up(self, distance: Size) -> Region {
+  claim every x: Int, y: Int { result.has(x, y) == @has(x, y + distance) }
+  claim result.top == @top - distance
+
+  Region { top: @top - distance, rows: @rows }
+}
+
+spec fn Region.has_beside(self, x: Int, y: Int, margin: Int) -> Bool {
+  @top <= y < @top + @rows.size and @rows[y - @top].has_beside(x, margin)
+}
+
+fn Region.widened(self, margin: Size) -> Region {
+  claim every x: Int, y: Int { result.has(x, y) == @has_beside(x, y, margin) }
+
+  Region { top: @top, rows: @rows.map(line => line.widened(margin)) }
+}
+
+// Returns every pixel that the region passes over as it moves down by `distance`.
+fn Region.dragged_down(self, distance: Size) -> Region {
+  claim @is_dragged_into(result, distance)
+
+  // Each pass doubles the reach, so a wide border costs little more than a narrow one.
+  var dragged = self, reach = 0
+  while reach < distance {
+    invariant 0 <= reach <= distance
+    invariant @is_dragged_into(dragged, reach)
+
+    step = min(reach + 1, distance - reach)
+    dragged = dragged.with_copy_below(step)
+    reach += step
+  }
+
+  dragged
+}
+
+spec fn Region.is_dragged_into(self, trail: Region, reach: Int) -> Bool {
+  every x: Int, y: Int, below: Int {
+    if @has(x, y) and y <= below <= y + reach { trail.has(x, below) }
+  }
+}
+
+fn Region.with_copy_below(self, distance: Size) -> Region {
+  claim every x: Int, y: Int { result.has(x, y) == (@has(x, y) or @has(x, y - distance)) }
+
+  rows = List.filled_by(
+    @rows.size + distance,
+    index => @row(@top + index).union(@row(@top + index - distance)),
+  )
+  Region { top: @top, rows }
+}

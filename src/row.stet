@@ -66,11 +66,13 @@ pub fn Row.without(self, other: Row) -> Row {
   rest
 }
 
+pub spec fn Row.has_beside(self, x: Int, margin: Int) -> Bool {
+  any span in @spans { span.start - margin <= x < span.end + margin }
+}
+
 // Adds `margin` pixels to both ends of each run.
 pub fn Row.widened(self, margin: Size) -> Row {
-  claim every x: Int {
-    result.has(x) == any span in @spans { span.start - margin <= x < span.end + margin }
-  }
+  claim every x: Int { result.has(x) == @has_beside(x, margin) }
 
   var wide = Row {}
   for span in @spans {

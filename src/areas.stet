@@ -1,0 +1,41 @@
+// Sorts a layer's pixels into those to paint, the safety border and those to skip.
+import ./region { Rect, Region, is_near }
+
+pub type Areas {
+  pub readonly paint: Region,
+  pub readonly border: Region,
+  pub readonly skip: Region,
+  pub readonly canvas: Rect,
+}
+
+// Returns none if nothing is seen.
+pub fn Areas.of(seen: Region, in_frame: Region, margin: Size) -> Areas? {
+  // The area to paint is exactly what's seen.
+  claim every x: Int, y: Int {
+    seen.has(x, y) == (result is some(areas) and areas.paint.has(x, y))
+  }
+
+  // Each pixel within the margin of one that's seen is to be painted, is on the canvas, and is
+  // never marked skippable.
+  claim if result is some(areas) {
+    every x: Int, y: Int, near_x: Int, near_y: Int {
+      if seen.has(x, y) and is_near(x, y, near_x, near_y, margin) {
+        (areas.paint.has(near_x, near_y) or areas.border.has(near_x, near_y))
+          and areas.canvas.has(near_x, near_y)
+          and not areas.skip.has(near_x, near_y)
+      }
+    }
+  }
+
+  // The rest of what's in frame is skippable, and nothing else is.
+  claim if result is some(areas) {
+    every x: Int, y: Int {
+      areas.skip.has(x, y)
+        == (in_frame.has(x, y) and not seen.has(x, y) and not areas.border.has(x, y))
+    }
+  }
+
+  safe = seen.grown(margin)
+  canvas = try safe.bounds()
+  Areas { paint: seen, border: safe.without(seen), skip: in_frame.without(safe), canvas }
+}

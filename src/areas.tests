@@ -1,0 +1,29 @@
+import ./pixel_sets { Stroke, drawn, pixels_in, pixels_of }
+
+type Margin = Int where 0 <= it <= 7
+
+test "the areas match a model that takes each pixel in turn" (
+  seen: List<Stroke>,
+  hidden: List<Stroke>,
+  margin: Margin,
+) {
+  found = Areas.of(drawn(seen), drawn(seen + hidden), margin)
+  expect (found is none) == seen.is_empty()
+  areas = found else return
+
+  var near = Set<(Int, Int)>()
+  for (x, y) in pixels_of(seen) {
+    for near_x in x - margin..=x + margin {
+      for near_y in y - margin..=y + margin { near.add((near_x, near_y)) }
+    }
+  }
+
+  expect pixels_in(areas.paint) == pixels_of(seen)
+  expect pixels_in(areas.border) == near.difference(pixels_of(seen))
+  expect pixels_in(areas.skip) == pixels_of(hidden).difference(near)
+
+  xs = near.map(((x, _)) => x)
+  ys = near.map(((_, y)) => y)
+  expect xs.min() == areas.canvas.left and xs.max() == areas.canvas.right - 1
+  expect ys.min() == areas.canvas.top and ys.max() == areas.canvas.bottom - 1
+}

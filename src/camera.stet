@@ -12,6 +12,10 @@ const grazing = 1e-9
 
 pub data SeesHorizon { frame: Int }
 
+pub fn SeesHorizon.message(self) -> Text {
+  "in frame {@frame} the camera turns so far that it sees to the horizon, which no canvas can cover"
+}
+
 // What the camera looks at in one frame. Every layer is parallel to the "window", an imaginary
 // plane at `focal_length` from the camera, so each one sees the same shape at a different scale.
 // Points on the window are relative to the camera, and its units are about a screen pixel.

@@ -1,10 +1,13 @@
 // field-guides SHOT
 //
-// Reads a shot, and lists its layers.
+// Reads a shot, and prints the canvas that each layer needs.
 import cli
 import io
 import system
+import ./camera
+import ./plan
 import ./shot
+import ./summary
 
 // Works out how much of each background layer a moving camera sees.
 data Options { shot: cli.File }
@@ -17,7 +20,9 @@ type Failure = refused(Text) | read_failed(Text) | write_failed(Text)
 fn run(options: Options) {
   source = io.read(options.shot.path()) catch e { fail Failure.read_failed("{e}") }
   parsed = shot.parse(source) catch e { fail Failure.refused("{e}") }
-  for layer in parsed.layers { Console.print(layer.name) }
+  views = camera.views(parsed) catch e { fail Failure.refused(e.message()) }
+  plans = plan.for_layers(parsed, views) catch e { fail Failure.refused(e.message()) }
+  io.write_stdout(summary.of(plans)) catch e { fail Failure.write_failed("{e}") }
 }
 
 fn report_error(exit_code: u8, message: Str) -> u8 {

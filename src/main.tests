@@ -5,16 +5,52 @@ import server/scenarios { CommandResult, run_command, write_file }
 const pan = """
   \{"name": "Pan", "camera": \{"width": 200, "height": 100, "field_of_view": 90},
    "keys": [\{"frame": 1}, \{"frame": 11, "x": 100}],
-   "layers": [\{"name": "sky", "depth": 200}, \{"name": "hills", "depth": 100}]}
+   "layers": [\{"name": "sky", "depth": 200}, \{"name": "hills", "depth": 100}],
+   "solids": [\{"name": "Ridge", "depth": 100,
+                "outline": [[-500, 0], [500, 0], [500, 99], [-500, 99]]}],
+   "border": 5}
   """
 
 fn with_tool(scene: fn()) {
   scenarios.run(main, autostart: false, files: [("pan.json", pan)], scene)
 }
 
-test "each layer is listed" with scenarios {
+// The ridge hides the lower half of the sky, which moves half as far as the hills do.
+const pan_summary = """
+  layer  depth     canvas  closest frame  pixels to paint  pixels to skip
+  sky      200   260 x 60              1           15,600          11,250
+  hills    100  310 x 110              1           34,100               0
+
+  """
+
+test "each layer's canvas is printed" with scenarios {
   with_tool(() => {
-    expect run_command("pan.json") == CommandResult { stdout: "sky\nhills\n" }
+    expect run_command("pan.json") == CommandResult { stdout: pan_summary }
+  })
+}
+
+test "a layer that's never seen needs no canvas" with scenarios {
+  with_tool(() => {
+    write_file("past.json", pan.replace(`"frame": 1}`, `"frame": 1, "z": 100}`))
+    expect run_command("past.json").stdout.lines()[2] == "hills    100  never seen"
+  })
+}
+
+test "a shot that no canvas can cover is refused, with the frame" with scenarios {
+  with_tool(() => {
+    write_file("turn.json", pan.replace(`"x": 100`, `"pan": 100`))
+    expect run_command("turn.json") == CommandResult {
+      exit_code: 1,
+      stderr: "field-guides: in frame 6 the camera turns so far that it sees to the horizon, "
+        + "which no canvas can cover\n",
+    }
+
+    write_file("dive.json", pan.replace(`"x": 100`, `"z": 99.999`))
+    expect run_command("dive.json") == CommandResult {
+      exit_code: 1,
+      stderr: "field-guides: layer \"hills\": to suit frame 11, the camera's frames would span "
+        + "more than 1,000,000 pixels\n",
+    }
   })
 }
 

@@ -111,7 +111,9 @@ fn holds(pixels: Region, pixel: Point) -> Bool {
   pixels.row(y).spans.any(span => F64(span.start) <= pixel.x < F64(span.end))
 }
 
-fn sight_of(scene: Shot) -> Sight? { sight.look(camera.views(scene), scene.solids, wall_depth) }
+fn sight_of(scene: Shot) -> Sight? {
+  sight.look(camera.views(scene), scene.solids, scene.layers[0])
+}
 
 test "whatever a ray reaches counts as seen, and is never enlarged" (seed: u64) {
   scene = random_shot(seed)

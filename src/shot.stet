@@ -12,11 +12,19 @@ pub type Zoom = F64 where 0.001 <= it <= 1000.0, "must be 0.001 to 1000"
 pub type FieldOfView = F64 where 0.1 <= it <= 179.0, "must be 0.1 to 179 degrees"
 pub type FrameNumber = Int where 0 <= it <= 999_999
 pub type ScreenSide = Int where 1 <= it <= 100_000
+pub type Border = Int where 0 <= it <= 100_000
 
 pub type Title = Text where is_printable(it), "must be printable text on one line"
 pub type LayerName = Text where is_file_name(it), "must be usable as the name of a file"
 
-pub data Shot { name: Title, camera: Camera, keys: Keys, layers: Layers, solids: List<Solid> = [] }
+pub data Shot {
+  name: Title,
+  camera: Camera,
+  keys: Keys,
+  layers: Layers,
+  solids: List<Solid> = [],
+  border: Border = 32,  // This is in the pixels of each canvas.
+}
 
 // The field of view is measured across the width of the screen, at a zoom of 1.
 pub data Camera { width: ScreenSide, height: ScreenSide, field_of_view: FieldOfView }

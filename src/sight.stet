@@ -2,7 +2,7 @@
 import ./camera { View }
 import ./plane { Bounds, Point }
 import ./region { Region }
-import ./shot { Solid, points_of }
+import ./shot { Layer, Solid, points_of }
 import ./sweep { Shape }
 import ./trapezoid { Trapezoid }
 
@@ -10,7 +10,12 @@ import ./trapezoid { Trapezoid }
 // times what paint programs can open.
 pub const max_span = 1_000_000
 
-pub data TooLarge { closest_frame: Int }
+pub data TooLarge { layer: Text, closest_frame: Int }
+
+pub fn TooLarge.message(self) -> Text {
+  need = "to suit frame {@closest_frame}, the camera's frames would span"
+  "layer \"{@layer}\": {need} more than {max_span.with_commas()} pixels"
+}
 
 // A layer's pixels. `origin` is the stage point at the top left of pixel (0, 0), and `scale` is the
 // number of pixels to a stage unit.
@@ -26,14 +31,17 @@ pub data Sight {
   seen: Region,      // These reach the screen in some frame.
 }
 
-// Returns what the views see of the layer at `depth`, or none if they never see any of it.
-pub fn look(views: [View], solids: [Solid], depth: F64) -> Sight? {
+// Returns what the views see of the layer, or none if they never see any of it.
+pub fn look(views: [View], solids: [Solid], layer: Layer) -> Sight? {
+  depth = layer.depth
   facing = views.filter(view => view.faces(depth))
   closest = try closest_view(facing, solids, depth)
   extent = Bounds.around(facing.flat_map(view => view.field(depth)))
   grid = Grid { origin: extent.low, scale: closest.magnification(depth) }
   size = grid.to_pixels(extent.high)
-  if max(size.x, size.y) > F64(max_span) { fail TooLarge { closest_frame: closest.frame } }
+  if max(size.x, size.y) > F64(max_span) {
+    fail TooLarge { layer: layer.name, closest_frame: closest.frame }
+  }
 
   var in_frame = Region.blank(trapezoid.round_up(size.y) + 1)  // The spare row is for rounding.
   var seen = Region.blank(in_frame.rows.size)

@@ -3,7 +3,7 @@ import ./samples { pillar }
 
 fn look_at_wall(keys: Str, solids: Str = "") -> Sight? {
   scene = samples.with_keys(keys, solids)
-  look(camera.views(scene), scene.solids, 100.0)
+  look(camera.views(scene), scene.solids, scene.layers[0])
 }
 
 fn wall(keys: Str, solids: Str = "") -> Sight {
@@ -54,5 +54,8 @@ test "a close frame in which the layer is hidden doesn't enlarge it" {
 
 test "a camera that passes through a layer sees it until then" {
   expect wall(`{"frame": 0}, {"frame": 4, "z": 200}`).closest_frame == 1
-  expect look_at_wall(`{"frame": 1}, {"frame": 2, "z": 99.999}`) fails TooLarge { closest_frame: 2 }
+  expect look_at_wall(`{"frame": 1}, {"frame": 2, "z": 99.999}`) fails TooLarge {
+    layer: "wall",
+    closest_frame: 2,
+  }
 }

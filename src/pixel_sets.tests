@@ -36,3 +36,36 @@ pub fn pixels_in(area: Region) -> Set<(Int, Int)> {
 
   pixels
 }
+
+// Returns the pixels that an SVG path of M, h, v and z steps fills, by the even-odd rule.
+pub fn pixels_in_path(path: Str) -> Set<(Int, Int)> {
+  var crossings = Map<Int, List<Int>>()
+  for ring in path.split('M').filter(ring => not ring.is_empty()) {
+    steps = ring.strip_suffix("z") else panic("each ring is closed")
+    numbers = steps
+      .replace("h", " ")
+      .replace("v", " ")
+      .words()
+      .map(word => { word.to_int() else panic("each step is a whole number") })
+    var x = numbers[0], y = numbers[1]
+    for step in numbers[2..].chunks(2) {
+      x += step[0]
+      for line in min(y, y + step[1])..max(y, y + step[1]) {
+        crossings.get_or_insert(line, []).push(x)
+      }
+
+      y += step[1]
+    }
+
+    expect (x, y) == (numbers[0], numbers[1])
+  }
+
+  var pixels = Set<(Int, Int)>()
+  for y, xs in crossings {
+    for pair in xs.sorted().chunks(2) {
+      for x in pair[0]..pair[1] { pixels.add((x, y)) }
+    }
+  }
+
+  pixels
+}

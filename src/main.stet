@@ -1,29 +1,55 @@
-// field-guides SHOT
+// field-guides SHOT [--out FOLDER]
 //
-// Reads a shot, and prints the canvas that each layer needs.
+// Reads a shot, prints the canvas that each layer needs, and saves a guide for each.
 import cli
 import io
 import system
 import ./camera
-import ./plan
-import ./shot
+import ./guide
+import ./plan { Plan }
+import ./shot { Shot }
 import ./summary
 
 // Works out how much of each background layer a moving camera sees.
-data Options { shot: cli.File }
+data Options {
+  shot: cli.File,
+  out: cli.File?,  // save each layer's guide in FOLDER, as LAYER.svg
+}
 
-Options is cli.Cli { shot as "SHOT" }
+Options is cli.Cli { shot as "SHOT", out as "-o --out FOLDER" }
 
 // The ways that a run can fail. Each one holds the message for the user.
 type Failure = refused(Text) | read_failed(Text) | write_failed(Text)
 
 fn run(options: Options) {
+  // Nothing is saved until every layer has been worked out, so a refused shot changes no file.
+  claim before io.save(_, _) { plan.for_layers returned _ }
+  claim never uses files except [files.read, io.save, io.make_folders]
+
   source = io.read(options.shot.path()) catch e { fail Failure.read_failed("{e}") }
   parsed = shot.parse(source) catch e { fail Failure.refused("{e}") }
   views = camera.views(parsed) catch e { fail Failure.refused(e.message()) }
   plans = plan.for_layers(parsed, views) catch e { fail Failure.refused(e.message()) }
+  if options.out is some(folder) {
+    save_guides(parsed, plans, folder.path(), options.shot.path()) catch e {
+      fail Failure.write_failed("{e}")
+    }
+  }
+
   io.write_stdout(summary.of(plans)) catch e { fail Failure.write_failed("{e}") }
 }
+
+fn save_guides(scene: Shot, plans: [Plan], folder: Path, shot_file: Path) {
+  for job in plans {
+    file = guide_file(folder, job)
+    if io.is_same_file(file, shot_file) { fail io.error(file, :exists) }
+  }
+
+  io.make_folders(folder)
+  for job in plans { io.save(guide_file(folder, job), guide.draw(scene, job)) }
+}
+
+fn guide_file(folder: Path, job: Plan) -> Path { "{folder}/{job.layer.name}.svg" }
 
 fn report_error(exit_code: u8, message: Str) -> u8 {
   io.report(exit_code, "field-guides: {system.unquoted_line(message)}")

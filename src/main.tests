@@ -1,5 +1,5 @@
 // These tests run the real main on a simulated machine.
-import server/scenarios { CommandResult, run_command, write_file }
+import server/scenarios { CommandResult, read_file, run_command, write_file }
 
 // At a distance of 100, this camera shows one stage unit in each pixel.
 const pan = """
@@ -65,4 +65,34 @@ test "a mistake in the shot exits with 1, and a missing file with 2" with scenar
     expect run_command("x")
       == CommandResult { exit_code: 2, stderr: "field-guides: \"x\": no such file or folder\n" }
   })
+}
+
+test "a guide is saved for each layer" with scenarios {
+  with_tool(() => {
+    expect run_command("pan.json --out new/guides") == CommandResult { stdout: pan_summary }
+    expect (read_file("new/guides/sky.svg") else "").contains("Canvas 260 × 60 px")
+    expect (read_file("new/guides/hills.svg") else "").contains("Canvas 310 × 110 px")
+  })
+}
+
+test "a refusal for a later layer leaves every old guide alone" with scenarios {
+  with_tool(() => {
+    expect run_command("pan.json -o guides").exit_code == 0
+    before = read_file("guides/sky.svg")
+    write_file("dive.json", pan.replace(`"x": 100`, `"z": 99.999`))
+    expect run_command("dive.json -o guides").exit_code == 1
+    expect read_file("guides/sky.svg") == before
+  })
+}
+
+test "a guide never replaces the shot" with scenarios {
+  with_tool(() => {
+    write_file("hills.svg", pan)
+    expect run_command("hills.svg -o .").exit_code == 3
+    expect read_file("hills.svg") == pan and read_file("sky.svg") is none
+  })
+}
+
+test "a folder that can't be made exits with 3" with scenarios {
+  with_tool(() => { expect run_command("pan.json -o pan.json").exit_code == 3 })
 }

@@ -1,0 +1,141 @@
+// Draws one layer's field guide, as an SVG file.
+import markup
+import vectors { vec2 }
+import ./outline
+import ./plan { Painting, Plan }
+import ./plane { Bounds }
+import ./region { Region }
+import ./sheet { Sheet, ink, number, rectangle }
+import ./shot { Shot }
+
+// These are painted in this order.
+table Zone | fill: Str     | meaning: Str {
+  paint    | "#bfe0f2"     | "Paint"
+  border   | "#ffd477"     | "Safety border: paint too"
+  skip     | "url(#hatch)" | "Skip: hidden in every frame"
+}
+
+fn pixels_of(zone: Zone, painting: Painting) -> read Region {
+  match zone {
+    :paint => painting.areas.paint
+    :border => painting.areas.border
+    :skip => painting.areas.skip
+  }
+}
+
+pub fn draw(scene: Shot, job: Plan) -> Text {
+  title = "{scene.name}: {job.layer.name}"
+  painting = job.painting else return blank_guide(title)
+  page = Sheet.of(painting)
+  canvas = painting.areas.canvas
+  origin = page.grid.origin
+  frames = "{scene.keys[0].frame} to {scene.keys[scene.keys.size - 1].frame}"
+  heading: List<(F64, Text)> = [
+    (3.2, title),
+    (2.2, "Canvas {canvas.width()} × {canvas.height()} px, with a {scene.border} px safety border"),
+    (1.4, "Depth {job.layer.depth}. Frames {frames}, closest in frame {painting.closest_frame}."),
+    (
+      1.4,
+      "Top left of canvas at x {precise(origin.x)}, y {precise(origin.y)}. "
+        + "{precise(page.grid.scale)} px to a stage unit.",
+    ),
+  ]
+  (key, key_width) = legend(page)
+  width = heading.map(((size, words)) => page.label_width(size, words)).max() else 0.0
+  paper = paper_for(page, max(width, key_width))
+  document(title, paper, [
+    hatching(page),
+    zones(painting),
+    canvas_edge(page),
+    header(page, heading),
+    key,
+  ])
+}
+
+fn blank_guide(title: Str) -> Text {
+  paper = Bounds {
+    low: vec2(0.0, 0.0),
+    high: vec2(max(800.0, F64(title.size) * 22.0 + 80.0), 160.0),
+  }
+
+  words: Html = """
+    <text x='40' y='70' font-size='32'>{title}</text>
+    <text x='40' y='115' font-size='22'>Nothing to paint: the camera never sees this layer.</text>
+
+    """
+  document(title, paper, [words])
+}
+
+// The file's size is its size in canvas pixels, so it opens in a paint program at the right scale.
+// Its style only shrinks it to fit in a browser.
+fn document(title: Str, paper: Bounds, parts: [Html]) -> Text {
+  width = number(paper.size().x)
+  height = number(paper.size().y)
+  svg: Html = """
+    <svg xmlns='http://www.w3.org/2000/svg' width='{width}' height='{height}' viewBox='{number(paper.low.x)} {number(paper.low.y)} {width} {height}' style='max-width:100%;height:auto' font-family='sans-serif' fill='{ink}'>
+    <title>{title}</title>
+    <path id='paper' fill='#fff' d='{rectangle(paper)}'/>
+    {parts}</svg>
+
+    """
+  svg.xml()
+}
+
+// The edges are on whole pixels, so the canvas's pixels line up with the file's.
+fn paper_for(page: Sheet, text_width: F64) -> Bounds {
+  right = max(page.drawing.high.x, page.drawing.low.x + text_width)
+  Bounds {
+    low: (page.drawing.low - vec2(5.0, 19.0) * page.unit).map(edge => edge.floor()),
+    high: (vec2(right, page.drawing.high.y) + vec2(5.0, 10.0) * page.unit).map(edge => edge.ceil()),
+  }
+}
+
+fn hatching(page: Sheet) -> Html {
+  side = page.units(0.9)
+  """
+    <pattern id='hatch' width='{side}' height='{side}' patternUnits='userSpaceOnUse' patternTransform='rotate(45)'>
+    <rect width='{side}' height='{side}' fill='#f1f1f1'/><rect width='{page.units(0.15)}' height='{side}' fill='#b9b9b9'/>
+    </pattern>
+
+    """
+}
+
+fn zones(painting: Painting) -> Html {
+  canvas = painting.areas.canvas
+  var paths = List<Html>()
+  for zone in Zone.all {
+    steps = outline.path(pixels_of(zone, painting), canvas.left, canvas.top)
+    paths.push("<path id='{zone.name}' fill='{zone.fill}' fill-rule='evenodd' d='{steps}'/>\n")
+  }
+
+  Html.join(paths)
+}
+
+fn canvas_edge(page: Sheet) -> Html {
+  "<path id='canvas' fill='none' stroke='{ink}' stroke-width='{page.units(0.12)}' d='{rectangle(page.canvas)}'/>\n"
+}
+
+fn header(page: Sheet, lines: [(F64, Text)]) -> Html {
+  var at = page.drawing.low - vec2(0.0, 16.5 * page.unit), labels = List<Html>()
+  for (size, words) in lines {
+    at.y += (size + 0.9) * page.unit
+    labels.push(page.label(at, size, words))
+  }
+
+  "<g id='heading'>\n{labels}</g>\n"
+}
+
+// Returns the legend and its width.
+fn legend(page: Sheet) -> (Html, F64) {
+  var at = vec2(page.drawing.low.x, page.drawing.high.y + 4.5 * page.unit), entries = List<Html>()
+  for zone in Zone.all {
+    swatch = rectangle(Bounds { low: at, high: at + vec2(3.0, 2.0) * page.unit })
+    entries.push("<path fill='{zone.fill}' d='{swatch}'/>")
+    entries.push(page.label(at + vec2(3.8, 1.5) * page.unit, 1.4, zone.meaning))
+    at.x += 6.0 * page.unit + page.label_width(1.4, zone.meaning)
+  }
+
+  ("<g id='legend'>\n{entries}</g>\n", at.x - page.drawing.low.x)
+}
+
+fn precise(value: F64) -> Text { value.round_to(6).without_exponent() }

@@ -1,0 +1,31 @@
+import ./camera
+import ./samples { pillar }
+
+fn guide_for(scene: Shot) -> Text { draw(scene, plan.for_layers(scene, camera.views(scene))[0]) }
+
+// Returns the path data of the element that has this id.
+fn path_in(svg: Str, id: Str) -> Text {
+  (_, some(element)) = svg.cut_text("id='{id}'") else panic("the guide has the element")
+  (_, some(steps)) = element.cut_text(" d='") else panic("the element is a path")
+  steps.cut('\'').0
+}
+
+test "the areas are drawn in the canvas's own pixels" {
+  scene = Shot { ..samples.with_keys(`{"frame": 1}`, pillar(50, -99, -10)), border: 5 }
+  svg = guide_for(scene)
+  expect path_in(svg, "canvas") == "M0 0h130v110h-130z"
+  expect path_in(svg, "paint") == "M5 5h120v100h-120v-100z"
+  expect path_in(svg, "border") == "M0 0h130v110h-130v-110zM5 5h120v100h-120v-100z"
+  expect path_in(svg, "skip") == "M-75 5h75v100h-75v-100z"
+  expect svg.contains("Canvas 130 × 110 px, with a 5 px safety border")
+  expect svg.contains("Top left of canvas at x -25, y -55. 1 px to a stage unit.")
+}
+
+test "a layer that's never seen gets a guide that says so" {
+  expect guide_for(samples.with_keys(`{"frame": 1, "z": 200}`)).contains("Nothing to paint")
+}
+
+test "names are escaped" {
+  scene = Shot { ..samples.with_keys(`{"frame": 1}`), name: "<Tom & Co>" }
+  expect guide_for(scene).contains("<title>&lt;Tom &amp; Co&gt;: wall</title>")
+}

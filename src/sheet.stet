@@ -1,0 +1,56 @@
+// The page that a guide is drawn on. Its coordinates are the canvas's own pixels, with (0, 0) at
+// the canvas's top left.
+import markup
+import unicode
+import vectors { vec2 }
+import ./plan { Painting }
+import ./plane { Bounds, Point }
+import ./sight { Grid }
+
+pub const ink = "#22303c"
+
+pub data Sheet {
+  grid: Grid,  // This places stage points on the sheet.
+  canvas: Bounds,
+  drawing: Bounds,  // This holds the canvas and every camera frame.
+  unit: F64,  // Lettering and lines are sized by this, so they read well on any size of sheet.
+}
+
+pub fn Sheet.of(painting: Painting) -> Sheet {
+  canvas = painting.areas.canvas
+  corner = vec2(F64(canvas.left), F64(canvas.top))
+  size = vec2(F64(canvas.width()), F64(canvas.height()))
+  var extremes: List<Point> = [Point.zero(), size]
+  if painting.areas.skip.bounds() is some(skip) {
+    extremes.push(vec2(F64(skip.left), F64(skip.top)) - corner)
+    extremes.push(vec2(F64(skip.right), F64(skip.bottom)) - corner)
+  }
+
+  drawing = Bounds.around(extremes)
+  span = drawing.size()
+  Sheet {
+    grid: Grid { origin: painting.grid.to_stage(corner), scale: painting.grid.scale },
+    canvas: Bounds { low: Point.zero(), high: size },
+    drawing,
+    unit: max((span.x * span.y).sqrt() / 80.0, span.max_abs_component() / 200.0),
+  }
+}
+
+// Returns a length of this many units, for an attribute.
+pub fn Sheet.units(self, count: F64) -> Text { number(count * @unit) }
+
+pub fn Sheet.label(self, at: Point, size: F64, words: Str) -> Html {
+  "<text x='{number(at.x)}' y='{number(at.y)}' font-size='{@units(size)}'>{words}</text>\n"
+}
+
+// Returns generous room for a label, since the viewer chooses the font.
+pub fn Sheet.label_width(self, size: F64, words: Str) -> F64 {
+  F64(unicode.display_width(words)) * 0.66 * size * @unit
+}
+
+pub fn number(value: F64) -> Text { value.round_to(2).without_exponent() }
+
+pub fn rectangle(box: Bounds) -> Text {
+  size = box.size()
+  "M{number(box.low.x)} {number(box.low.y)}h{number(size.x)}v{number(size.y)}h{number(-size.x)}z"
+}

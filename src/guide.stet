@@ -1,6 +1,8 @@
 // Draws one layer's field guide, as an SVG file.
 import markup
 import vectors { vec2 }
+import ./camera { View }
+import ./frames { Field }
 import ./outline
 import ./plan { Painting, Plan }
 import ./plane { Bounds }
@@ -23,17 +25,17 @@ fn pixels_of(zone: Zone, painting: Painting) -> read Region {
   }
 }
 
-pub fn draw(scene: Shot, job: Plan) -> Text {
+pub fn draw(scene: Shot, views: [View], fields: [Field], job: Plan) -> Text {
   title = "{scene.name}: {job.layer.name}"
   painting = job.painting else return blank_guide(title)
   page = Sheet.of(painting)
   canvas = painting.areas.canvas
   origin = page.grid.origin
-  frames = "{scene.keys[0].frame} to {scene.keys[scene.keys.size - 1].frame}"
+  span = "{scene.keys[0].frame} to {scene.keys[scene.keys.size - 1].frame}"
   heading: List<(F64, Text)> = [
     (3.2, title),
     (2.2, "Canvas {canvas.width()} × {canvas.height()} px, with a {scene.border} px safety border"),
-    (1.4, "Depth {job.layer.depth}. Frames {frames}, closest in frame {painting.closest_frame}."),
+    (1.4, "Depth {job.layer.depth}. Frames {span}, closest in frame {painting.closest_frame}."),
     (
       1.4,
       "Top left of canvas at x {precise(origin.x)}, y {precise(origin.y)}. "
@@ -47,6 +49,8 @@ pub fn draw(scene: Shot, job: Plan) -> Text {
     hatching(page),
     zones(painting),
     canvas_edge(page),
+    frames.draw_path(page, views, job.layer.depth),
+    frames.draw(page, fields, job.layer.depth),
     header(page, heading),
     key,
   ])

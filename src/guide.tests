@@ -1,7 +1,10 @@
 import ./camera
 import ./samples { pillar }
 
-fn guide_for(scene: Shot) -> Text { draw(scene, plan.for_layers(scene, camera.views(scene))[0]) }
+fn guide_for(scene: Shot) -> Text {
+  views = camera.views(scene)
+  draw(scene, views, frames.choose(views, none), plan.for_layers(scene, views)[0])
+}
 
 // Returns the path data of the element that has this id.
 fn path_in(svg: Str, id: Str) -> Text {
@@ -28,4 +31,12 @@ test "a layer that's never seen gets a guide that says so" {
 test "names are escaped" {
   scene = Shot { ..samples.with_keys(`{"frame": 1}`), name: "<Tom & Co>" }
   expect guide_for(scene).contains("<title>&lt;Tom &amp; Co&gt;: wall</title>")
+}
+
+test "each key's frame is drawn and numbered, unless the camera has passed the layer" {
+  svg = guide_for(samples.with_keys(`{"frame": 1}, {"frame": 3, "x": 50}, {"frame": 4, "z": 150}`))
+  expect path_in(svg, "frame-1").starts_with("M32 32L232 32L232 132L32 132z")
+  expect path_in(svg, "frame-3").starts_with("M82 32L282 32L282 132L82 132z")
+  expect path_in(svg, "camera-path") == "M132 82L157 82L182 82"
+  expect svg.contains(">1</text>") and svg.contains(">3</text>") and not svg.contains("frame-4")
 }

@@ -1,22 +1,26 @@
-// field-guides SHOT [--out FOLDER]
+// field-guides SHOT [--out FOLDER] [--every N]
 //
 // Reads a shot, prints the canvas that each layer needs, and saves a guide for each.
 import cli
 import io
 import system
 import ./camera
+import ./frames
 import ./guide
-import ./plan { Plan }
-import ./shot { Shot }
+import ./plan
+import ./shot
 import ./summary
 
 // Works out how much of each background layer a moving camera sees.
 data Options {
   shot: cli.File,
-  out: cli.File?,  // save each layer's guide in FOLDER, as LAYER.svg
+  out: cli.File?,              // save each layer's guide in FOLDER, as LAYER.svg
+  interval: frames.Interval?,  // draw every Nth frame, as well as the keys
 }
 
-Options is cli.Cli { shot as "SHOT", out as "-o --out FOLDER" }
+Options is cli.Cli {
+  shot as "SHOT", out as "-o --out FOLDER", interval as "--every N"
+}
 
 // The ways that a run can fail. Each one holds the message for the user.
 type Failure = refused(Text) | read_failed(Text) | write_failed(Text)
@@ -31,7 +35,10 @@ fn run(options: Options) {
   views = camera.views(parsed) catch e { fail Failure.refused(e.message()) }
   plans = plan.for_layers(parsed, views) catch e { fail Failure.refused(e.message()) }
   if options.out is some(folder) {
-    save_guides(parsed, plans, folder.path(), options.shot.path()) catch e {
+    fields = frames.choose(views, options.interval)
+    guides =
+      plans.map(job => Guide { name: job.layer.name, svg: guide.draw(parsed, views, fields, job) })
+    save_guides(guides, folder.path(), options.shot.path()) catch e {
       fail Failure.write_failed("{e}")
     }
   }
@@ -39,17 +46,19 @@ fn run(options: Options) {
   io.write_stdout(summary.of(plans)) catch e { fail Failure.write_failed("{e}") }
 }
 
-fn save_guides(scene: Shot, plans: [Plan], folder: Path, shot_file: Path) {
-  for job in plans {
-    file = guide_file(folder, job)
+data Guide { name: Text, svg: Text }
+
+fn Guide.file_in(self, folder: Path) -> Path { "{folder}/{@name}.svg" }
+
+fn save_guides(guides: [Guide], folder: Path, shot_file: Path) {
+  for drawn in guides {
+    file = drawn.file_in(folder)
     if io.is_same_file(file, shot_file) { fail io.error(file, :exists) }
   }
 
   io.make_folders(folder)
-  for job in plans { io.save(guide_file(folder, job), guide.draw(scene, job)) }
+  for drawn in guides { io.save(drawn.file_in(folder), drawn.svg) }
 }
-
-fn guide_file(folder: Path, job: Plan) -> Path { "{folder}/{job.layer.name}.svg" }
 
 fn report_error(exit_code: u8, message: Str) -> u8 {
   io.report(exit_code, "field-guides: {system.unquoted_line(message)}")

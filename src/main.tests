@@ -96,3 +96,11 @@ test "a guide never replaces the shot" with scenarios {
 test "a folder that can't be made exits with 3" with scenarios {
   with_tool(() => { expect run_command("pan.json -o pan.json").exit_code == 3 })
 }
+
+test "--every draws more frames" with scenarios {
+  with_tool(() => {
+    expect run_command("pan.json -o guides --every 5").exit_code == 0
+    expect (read_file("guides/sky.svg") else "").count("id='frame-") == 4
+    expect run_command("pan.json -o guides --every 0").exit_code == 2
+  })
+}

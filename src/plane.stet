@@ -17,6 +17,11 @@ pub fn Bounds.around(points: [Point]) -> Bounds {
   Bounds { low, high }
 }
 
+pub fn Bounds.centered(center: Point, size: Point) -> Bounds {
+  Bounds { low: center - size / 2.0, high: center + size / 2.0 }
+}
+
+pub fn Bounds.center(self) -> Point { (@low + @high) / 2.0 }
 pub fn Bounds.size(self) -> Point { @high - @low }
 
 pub fn Bounds.meets(self, other: Bounds) -> Bool {

@@ -54,3 +54,12 @@ pub fn rectangle(box: Bounds) -> Text {
   size = box.size()
   "M{number(box.low.x)} {number(box.low.y)}h{number(size.x)}v{number(size.y)}h{number(-size.x)}z"
 }
+
+pub fn line_through(points: [Point]) -> Text {
+  "M" + points.map(point => "{number(point.x)} {number(point.y)}").join("L")
+}
+
+pub fn cross(center: Point, arm: F64) -> Text {
+  line_through([center - vec2(arm, 0.0), center + vec2(arm, 0.0)])
+    + line_through([center - vec2(0.0, arm), center + vec2(0.0, arm)])
+}

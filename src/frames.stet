@@ -1,0 +1,112 @@
+// Draws the numbered camera frames, and the path that the center of the screen follows.
+import markup
+import vectors { vec2 }
+import ./camera { View }
+import ./plane { Bounds, Point }
+import ./sheet { Sheet, cross, line_through, rectangle }
+
+// A shot that's exported from a camera curve has a key in every frame, which would bury the guide.
+const max_drawn_keys = 12
+
+const badge_text_size = 1.7
+const badge_places_per_side = 12
+
+pub type Interval = Int where it >= 1
+
+// As on a layout drawing, a move starts green and ends red.
+table Role | color: Str {
+  start    | "#12803c"
+  between  | "#5b4bb0"
+  end      | "#cc2936"
+}
+
+// A run of frames in which the camera holds still, or a single frame of a move.
+pub data Field { view: View, last_frame: Int, role: Role }
+
+fn Field.name(self) -> Text {
+  if @last_frame == @view.frame { "{@view.frame}" } else { "{@view.frame}–{@last_frame}" }
+}
+
+// Returns the fields to draw: the keys, and each frame whose number is a multiple of `interval`.
+pub fn choose(views: [View], interval: Interval?) -> List<Field> {
+  keys = thinned(views.filter(view => view.is_key).map(view => view.frame))
+  holds = views.chunks_by(view => (view.position, view.corners)).list()
+  var fields = List<Field>()
+  for index, hold in holds {
+    is_wanted = hold.any(view => {
+      keys.has(view.frame) or (interval is some(step) and view.frame % step == 0)
+    })
+
+    role: Role = if index == 0 { :start } else if index == holds.size - 1 { :end } else { :between }
+    if is_wanted {
+      fields.push(Field { view: hold[0], last_frame: hold[hold.size - 1].frame, role })
+    }
+  }
+
+  fields
+}
+
+// Returns an even spread that includes the first and the last.
+fn thinned(keys: [Int]) -> List<Int> {
+  if keys.size <= max_drawn_keys { return keys }
+  List.filled_by(max_drawn_keys, index => keys[index * (keys.size - 1) / (max_drawn_keys - 1)])
+}
+
+pub fn draw_path(page: Sheet, views: [View], depth: F64) -> Html {
+  var centers = views.filter(view => view.faces(depth)).map(view => center_on(page, view, depth))
+  centers.dedup()
+  dashes = "{page.units(0.5)} {page.units(0.35)}"
+  "<path id='camera-path' fill='none' stroke='{Role.between.color}' stroke-width='{page.units(0.14)}' stroke-dasharray='{dashes}' d='{line_through(centers)}'/>\n"
+}
+
+// The numbers come after all the outlines, so that no line crosses a number.
+pub fn draw(page: Sheet, fields: [Field], depth: F64) -> Html {
+  var outlines = List<Html>(), badges = List<Html>(), taken = List<Bounds>()
+  for field in fields {
+    if not field.view.faces(depth) { continue }
+
+    corners = field.view.field(depth).map(corner => page.grid.to_pixels(corner))
+    center = cross(center_on(page, field.view, depth), 0.9 * page.unit)
+    width = page.units(if field.role is :between { 0.13 } else { 0.22 })
+    outlines.push(
+      "<path id='frame-{field.view.frame}' stroke='{field.role.color}' stroke-width='{width}' d='{line_through(corners)}z{center}'/>\n"
+    )
+    size = vec2(page.label_width(badge_text_size, field.name()) + page.unit, 2.4 * page.unit)
+    badges.push(badge(page, field, place_badge(edit taken, corners, size)))
+  }
+
+  """
+    <g id='frames' fill='none'>
+    {outlines}</g>
+    <g id='numbers' fill='#fff' font-weight='bold' text-anchor='middle'>
+    {badges}</g>
+
+    """
+}
+
+fn center_on(page: Sheet, view: View, depth: F64) -> Point {
+  page.grid.to_pixels(view.project(view.center, depth))
+}
+
+// Returns the first free place on the frame's outline, clockwise from the screen's top left. If the
+// outline is crowded all the way around, the badge goes on that corner anyway.
+fn place_badge(edit taken: List<Bounds>, corners: [Point], size: Point) -> Bounds {
+  for side, corner in corners {
+    for place in 0..badge_places_per_side {
+      share = F64(place) / F64(badge_places_per_side)
+      box = Bounds.centered(corner.mix(corners[(side + 1) % corners.size], share), size)
+      if not taken.any(other => other.meets(box)) {
+        taken.push(box)
+        return box
+      }
+    }
+  }
+
+  Bounds.centered(corners[0], size)
+}
+
+fn badge(page: Sheet, field: Field, box: Bounds) -> Html {
+  baseline = box.center() + vec2(0.0, 0.36 * badge_text_size * page.unit)
+  label = page.label(baseline, badge_text_size, field.name())
+  "<path fill='{field.role.color}' d='{rectangle(box)}'/>{label}"
+}

@@ -1,0 +1,29 @@
+import ./camera
+import ./samples
+
+fn chosen(keys: Str, interval: Interval? = none) -> List<Text> {
+  choose(camera.views(samples.with_keys(keys)), interval).map(field => field.name())
+}
+
+test "the keys are drawn, with any frames that are asked for" {
+  keys = `{"frame": 1}, {"frame": 10, "x": 5}, {"frame": 25, "x": 9}`
+  expect chosen(keys) == ["1", "10", "25"]
+  expect chosen(keys, 8) == ["1", "8", "10", "16", "24", "25"]
+}
+
+test "a hold is drawn once" {
+  expect chosen(`{"frame": 1}, {"frame": 9}, {"frame": 12, "x": 5}, {"frame": 20}`, 4)
+    == ["1–9", "12–20"]
+}
+
+test "a key in every frame is thinned to a dozen" {
+  keys = List.filled_by(100, frame => "\{\"frame\": {frame}, \"x\": {frame}}").join(",")
+  expect chosen(keys) == List.filled_by(12, index => "{index * 9}")
+}
+
+test "a number moves along its frame to keep clear of another" {
+  corners = [vec2(0.0, 0.0), vec2(120.0, 0.0), vec2(120.0, 60.0), vec2(0.0, 60.0)]
+  var taken = List<Bounds>()
+  expect place_badge(edit taken, corners, vec2(14.0, 8.0)).center() == vec2(0.0, 0.0)
+  expect place_badge(edit taken, corners, vec2(14.0, 8.0)).center() == vec2(20.0, 0.0)
+}

@@ -2,6 +2,7 @@
 import markup
 import vectors { vec2 }
 import ./camera { View }
+import ./crosses
 import ./frames { Field }
 import ./outline
 import ./plan { Painting, Plan }
@@ -49,6 +50,7 @@ pub fn draw(scene: Shot, views: [View], fields: [Field], job: Plan) -> Text {
     hatching(page),
     zones(painting),
     canvas_edge(page),
+    crosses.draw(page),
     frames.draw_path(page, views, job.layer.depth),
     frames.draw(page, fields, job.layer.depth),
     header(page, heading),

@@ -40,3 +40,9 @@ test "each key's frame is drawn and numbered, unless the camera has passed the l
   expect path_in(svg, "camera-path") == "M132 82L157 82L182 82"
   expect svg.contains(">1</text>") and svg.contains(">3</text>") and not svg.contains("frame-4")
 }
+
+test "a cross is drawn at the stage position that it's labeled with" {
+  svg = guide_for(samples.with_keys(`{"frame": 1}`))
+  expect svg.contains("<circle cx='232' cy='32'") and svg.contains(">100, -50</text>")
+  expect svg.contains("<circle cx='132' cy='82'") and svg.contains(">0, 0</text>")
+}

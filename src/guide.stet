@@ -11,9 +11,10 @@ import ./region { Region }
 import ./sheet { Sheet, ink, number, rectangle }
 import ./shot { Shot }
 
-// These are painted in this order.
+// These are drawn in this order. The solid zone lies on top of the paint, and no others overlap.
 table Zone | fill: Str     | meaning: Str {
   paint    | "#bfe0f2"     | "Paint"
+  solid    | "#84b9dc"     | "Paint opaque: solid shape"
   border   | "#ffd477"     | "Safety border: paint too"
   skip     | "url(#hatch)" | "Skip: hidden in every frame"
 }
@@ -21,6 +22,7 @@ table Zone | fill: Str     | meaning: Str {
 fn pixels_of(zone: Zone, painting: Painting) -> read Region {
   match zone {
     :paint => painting.areas.paint
+    :solid => painting.opaque
     :border => painting.areas.border
     :skip => painting.areas.skip
   }

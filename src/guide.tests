@@ -46,3 +46,9 @@ test "a cross is drawn at the stage position that it's labeled with" {
   expect svg.contains("<circle cx='232' cy='32'") and svg.contains(">100, -50</text>")
   expect svg.contains("<circle cx='132' cy='82'") and svg.contains(">0, 0</text>")
 }
+
+test "a solid is marked on the layer at its own depth" {
+  svg = guide_for(samples.with_keys(`{"frame": 1}`, "{pillar(100, 60, 500)}, {pillar(101, 0, 9)}"))
+  expect path_in(svg, "solid") == "M192 32h40v100h-40v-100z"
+  expect path_in(svg, "paint") == "M32 32h200v100h-200v-100z"
+}

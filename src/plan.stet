@@ -1,13 +1,14 @@
 // What each layer's painter has to do.
 import ./areas { Areas }
 import ./camera { View }
+import ./region { Region }
 import ./shot { Layer, Shot }
 import ./sight { Grid }
 
 // There's no painting if the camera never sees the layer.
 pub data Plan { layer: Layer, painting: Painting? }
 
-pub data Painting { grid: Grid, closest_frame: Int, areas: Areas }
+pub data Painting { grid: Grid, closest_frame: Int, areas: Areas, opaque: Region }
 
 // This includes the safety border.
 pub fn Painting.pixels_to_paint(self) -> Int { @areas.paint.area() + @areas.border.area() }
@@ -19,5 +20,6 @@ pub fn for_layers(scene: Shot, views: [View]) -> List<Plan> {
 fn painting_for(scene: Shot, views: [View], layer: Layer) -> Painting? {
   found = try sight.look(views, scene.solids, layer)
   sorted = try Areas.of(found.seen, found.in_frame, scene.border)
-  Painting { grid: found.grid, closest_frame: found.closest_frame, areas: sorted }
+  opaque = found.opaque_part(scene.solids, layer.depth)
+  Painting { grid: found.grid, closest_frame: found.closest_frame, areas: sorted, opaque }
 }

@@ -1,4 +1,5 @@
 // Projects every frame onto one layer, and combines the pixels that they see.
+import vectors { vec2 }
 import ./camera { View }
 import ./plane { Bounds, Point }
 import ./region { Region }
@@ -53,6 +54,20 @@ pub fn look(views: [View], solids: [Solid], layer: Layer) -> Sight? {
   Sight { grid, closest_frame: closest.frame, in_frame, seen }
 }
 
+// Returns the seen pixels that the layer's own solids fill. They have to be painted opaque, since
+// the guides for deeper layers count on it.
+pub fn Sight.opaque_part(self, solids: [Solid], depth: F64) -> Region {
+  rect = @seen.bounds() else return @seen
+  (left, top, right, bottom) = (F64(rect.left), F64(rect.top), F64(rect.right), F64(rect.bottom))
+  opening = [vec2(left, top), vec2(right, top), vec2(right, bottom), vec2(left, bottom)]
+  shapes = solids
+    .filter(solid => solid.depth == depth)
+    .map(solid => shape_of(solid, point => @grid.to_pixels(point)))
+  var clear = Region.blank(@seen.rows.size)
+  for part in sweep.uncovered(opening, shapes) { part.draw(edit clear) }
+  @seen.without(clear)
+}
+
 // Returns the view that magnifies the layer most. A frame in which it's wholly hidden doesn't
 // count.
 fn closest_view(views: [View], solids: [Solid], depth: F64) -> View? {
@@ -70,18 +85,18 @@ fn can_hide(solid: Solid, view: View, depth: F64) -> Bool {
 fn visible_parts(view: View, solids: [Solid], depth: F64) -> List<Trapezoid> {
   var shapes = List<Shape>()
   for solid in solids {
-    if can_hide(solid, view, depth) { shapes.push(silhouette(solid, view)) }
+    if can_hide(solid, view, depth) {
+      shapes.push(shape_of(solid, point => view.to_window(point, solid.depth)))
+    }
   }
 
   sweep.uncovered(view.corners, shapes)
 }
 
-fn silhouette(solid: Solid, view: View) -> Shape {
+fn shape_of(solid: Solid, place: fn(Point) -> Point) -> Shape {
   Shape {
-    outline: points_of(solid.outline).map(point => view.to_window(point, solid.depth)),
-    holes: solid.holes.map(
-      hole => points_of(hole).map(point => view.to_window(point, solid.depth))
-    ),
+    outline: points_of(solid.outline).map(place),
+    holes: solid.holes.map(hole => points_of(hole).map(place)),
   }
 }
 

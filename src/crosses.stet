@@ -19,14 +19,14 @@ pub fn draw(page: Sheet) -> Html {
       marks.push(
         "<path d='{cross(at, 1.1 * page.unit)}'/><circle cx='{number(at.x)}' cy='{number(at.y)}' r='{page.units(0.55)}'/>\n"
       )
-      labels.push(page.label(at + vec2(0.0, 2.2 * page.unit), 0.95, "{column.name}, {row.name}"))
+      labels.push(page.label(at + vec2(0.0, 2.2 * page.unit), 1.05, "{column.name}, {row.name}"))
     }
   }
 
   """
     <g id='crosses' fill='none' stroke='{ink}' stroke-width='{page.units(0.08)}'>
     {marks}</g>
-    <g id='cross-labels' text-anchor='middle'>
+    <g id='cross-labels' text-anchor='middle' stroke='#fff' stroke-width='{page.units(0.25)}' stroke-linejoin='round' paint-order='stroke'>
     {labels}</g>
 
     """

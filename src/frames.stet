@@ -59,29 +59,33 @@ pub fn draw_path(page: Sheet, views: [View], depth: F64) -> Html {
   "<path id='camera-path' fill='none' stroke='{Role.between.color}' stroke-width='{page.units(0.14)}' stroke-dasharray='{dashes}' d='{line_through(centers)}'/>\n"
 }
 
-// The numbers come after all the outlines, so that no line crosses a number.
-pub fn draw(page: Sheet, fields: [Field], depth: F64) -> Html {
-  var outlines = List<Html>(), badges = List<Html>(), taken = List<Bounds>()
-  for field in fields {
-    if not field.view.faces(depth) { continue }
-
-    corners = field.view.field(depth).map(corner => page.grid.to_pixels(corner))
+pub fn draw_outlines(page: Sheet, fields: [Field], depth: F64) -> Html {
+  var outlines = List<Html>()
+  for field in fields.filter(field => field.view.faces(depth)) {
+    corners = line_through(corners_on(page, field.view, depth))
     center = cross(center_on(page, field.view, depth), 0.9 * page.unit)
     width = page.units(if field.role is :between { 0.13 } else { 0.22 })
     outlines.push(
-      "<path id='frame-{field.view.frame}' stroke='{field.role.color}' stroke-width='{width}' d='{line_through(corners)}z{center}'/>\n"
+      "<path id='frame-{field.view.frame}' stroke='{field.role.color}' stroke-width='{width}' d='{corners}z{center}'/>\n"
     )
-    size = vec2(page.label_width(badge_text_size, field.name()) + page.unit, 2.4 * page.unit)
-    badges.push(badge(page, field, place_badge(edit taken, corners, size)))
   }
 
-  """
-    <g id='frames' fill='none'>
-    {outlines}</g>
-    <g id='numbers' fill='#fff' font-weight='bold' text-anchor='middle'>
-    {badges}</g>
+  "<g id='frames' fill='none'>\n{outlines}</g>\n"
+}
 
-    """
+pub fn draw_numbers(page: Sheet, fields: [Field], depth: F64) -> Html {
+  var badges = List<Html>(), taken = List<Bounds>()
+  for field in fields.filter(field => field.view.faces(depth)) {
+    size = vec2(page.label_width(badge_text_size, field.name()) + page.unit, 2.4 * page.unit)
+    box = place_badge(edit taken, corners_on(page, field.view, depth), size)
+    badges.push(badge(page, field, box))
+  }
+
+  "<g id='numbers' fill='#fff' font-weight='bold' text-anchor='middle'>\n{badges}</g>\n"
+}
+
+fn corners_on(page: Sheet, view: View, depth: F64) -> List<Point> {
+  view.field(depth).map(corner => page.grid.to_pixels(corner))
 }
 
 fn center_on(page: Sheet, view: View, depth: F64) -> Point {

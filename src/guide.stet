@@ -10,6 +10,7 @@ import ./plane { Bounds }
 import ./region { Region }
 import ./sheet { Sheet, ink, number, rectangle }
 import ./shot { Shot }
+import ./sight { Grid }
 
 // These are drawn in this order. The solid zone lies on top of the paint, and no others overlap.
 table Zone | fill: Str     | meaning: Str {
@@ -32,30 +33,18 @@ pub fn draw(scene: Shot, views: [View], fields: [Field], job: Plan) -> Text {
   title = "{scene.name}: {job.layer.name}"
   painting = job.painting else return blank_guide(title)
   page = Sheet.of(painting)
-  canvas = painting.areas.canvas
-  origin = page.grid.origin
-  span = "{scene.keys[0].frame} to {scene.keys[scene.keys.size - 1].frame}"
-  heading: List<(F64, Text)> = [
-    (3.2, title),
-    (2.2, "Canvas {canvas.width()} × {canvas.height()} px, with a {scene.border} px safety border"),
-    (1.4, "Depth {job.layer.depth}. Frames {span}, closest in frame {painting.closest_frame}."),
-    (
-      1.4,
-      "Top left of canvas at x {precise(origin.x)}, y {precise(origin.y)}. "
-        + "{precise(page.grid.scale)} px to a stage unit.",
-    ),
-  ]
+  depth = job.layer.depth
+  (heading, heading_width) = header(page, title, scene, depth, painting)
   (key, key_width) = legend(page)
-  width = heading.map(((size, words)) => page.label_width(size, words)).max() else 0.0
-  paper = paper_for(page, max(width, key_width))
-  document(title, paper, [
+  document(title, paper_for(page, max(heading_width, key_width)), [
     hatching(page),
     zones(painting),
     canvas_edge(page),
+    frames.draw_path(page, views, depth),
+    frames.draw_outlines(page, fields, depth),
     crosses.draw(page),
-    frames.draw_path(page, views, job.layer.depth),
-    frames.draw(page, fields, job.layer.depth),
-    header(page, heading),
+    frames.draw_numbers(page, fields, depth),
+    heading,
     key,
   ])
 }
@@ -123,27 +112,51 @@ fn canvas_edge(page: Sheet) -> Html {
   "<path id='canvas' fill='none' stroke='{ink}' stroke-width='{page.units(0.12)}' d='{rectangle(page.canvas)}'/>\n"
 }
 
-fn header(page: Sheet, lines: [(F64, Text)]) -> Html {
-  var at = page.drawing.low - vec2(0.0, 16.5 * page.unit), labels = List<Html>()
+// Returns the heading and its width.
+fn header(page: Sheet, title: Str, scene: Shot, depth: F64, painting: Painting) -> (Html, F64) {
+  canvas = painting.areas.canvas
+  span = "{scene.keys[0].frame} to {scene.keys[scene.keys.size - 1].frame}"
+  lines: List<(F64, Text)> = [
+    (3.2, title),
+    (2.2, "Canvas {canvas.width()} × {canvas.height()} px, with a {scene.border} px safety border"),
+    (1.4, "Depth {depth}. Frames {span}, closest in frame {painting.closest_frame}."),
+    (1.4, placement(page.grid)),
+  ]
+  var at = page.drawing.low - vec2(0.0, 16.5 * page.unit), labels = List<Html>(), width = 0.0
   for (size, words) in lines {
     at.y += (size + 0.9) * page.unit
     labels.push(page.label(at, size, words))
+    width = max(width, page.label_width(size, words))
   }
 
-  "<g id='heading'>\n{labels}</g>\n"
+  ("<g id='heading'>\n{labels}</g>\n", width)
+}
+
+// Says where the canvas goes on the stage, precisely enough to place every pixel of the largest.
+fn placement(grid: Grid) -> Text {
+  magnitude = grid.scale.log10().floor().to_int() else panic("the scale is above 0")
+  x = rounded(grid.origin.x, magnitude + 3)
+  y = rounded(grid.origin.y, magnitude + 3)
+  "Top left of canvas at x {x}, y {y}. {rounded(grid.scale, 7 - magnitude)} px to a stage unit."
+}
+
+fn rounded(value: F64, places: Int) -> Text {
+  value.to_fixed(max(places, 0)).without_trailing_zeros()
 }
 
 // Returns the legend and its width.
 fn legend(page: Sheet) -> (Html, F64) {
   var at = vec2(page.drawing.low.x, page.drawing.high.y + 4.5 * page.unit), entries = List<Html>()
-  for zone in Zone.all {
+  var kinds = Zone.all.map(zone => (zone.fill, "none", zone.meaning))
+  kinds.push(("none", ink, "Canvas edge"))
+  for (fill, stroke, meaning) in kinds {
     swatch = rectangle(Bounds { low: at, high: at + vec2(3.0, 2.0) * page.unit })
-    entries.push("<path fill='{zone.fill}' d='{swatch}'/>")
-    entries.push(page.label(at + vec2(3.8, 1.5) * page.unit, 1.4, zone.meaning))
-    at.x += 6.0 * page.unit + page.label_width(1.4, zone.meaning)
+    entries.push(
+      "<path fill='{fill}' stroke='{stroke}' stroke-width='{page.units(0.12)}' d='{swatch}'/>"
+    )
+    entries.push(page.label(at + vec2(3.8, 1.5) * page.unit, 1.2, meaning))
+    at.x += 4.5 * page.unit + page.label_width(1.2, meaning)
   }
 
   ("<g id='legend'>\n{entries}</g>\n", at.x - page.drawing.low.x)
 }
-
-fn precise(value: F64) -> Text { value.round_to(6).without_exponent() }

@@ -48,8 +48,8 @@ test "a shot that no canvas can cover is refused, with the frame" with scenarios
     write_file("dive.json", pan.replace(`"x": 100`, `"z": 99.999`))
     expect run_command("dive.json") == CommandResult {
       exit_code: 1,
-      stderr: "field-guides: layer \"hills\": to suit frame 11, the camera's frames would span "
-        + "more than 1,000,000 pixels\n",
+      stderr: "field-guides: layer \"hills\", frame 11: at this frame's scale, "
+        + "the camera's frames would span more than a million pixels\n",
     }
   })
 }

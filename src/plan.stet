@@ -20,6 +20,10 @@ pub fn for_layers(scene: Shot, views: [View]) -> List<Plan> {
 fn painting_for(scene: Shot, views: [View], layer: Layer) -> Painting? {
   found = try sight.look(views, scene.solids, layer)
   sorted = try Areas.of(found.seen, found.in_frame, scene.border)
-  opaque = found.opaque_part(scene.solids, layer.depth)
-  Painting { grid: found.grid, closest_frame: found.closest_frame, areas: sorted, opaque }
+  Painting {
+    grid: found.grid,
+    closest_frame: found.closest_frame,
+    areas: sorted,
+    opaque: found.opaque,
+  }
 }

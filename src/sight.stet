@@ -9,14 +9,20 @@ import ./trapezoid { Trapezoid }
 
 // The most pixels that the camera's frames may span on a layer, across or down. It's over three
 // times what paint programs can open.
-pub const max_span = 1_000_000
+const max_span = 1e6
 
-pub data TooLarge { layer: Text, closest_frame: Int }
+// Further than this many pixels from the origin, floats can't place a point to a thousandth of one.
+const max_reach = 1e12
 
-pub fn TooLarge.message(self) -> Text {
-  need = "to suit frame {@closest_frame}, the camera's frames would span"
-  "layer \"{@layer}\": {need} more than {max_span.with_commas()} pixels"
+pub data Unpaintable { layer: Text, frame: Int, reason: Reason }
+
+pub table Reason  | message: Str {
+  too_large       | "at this frame's scale, the camera's frames would span more than a million pixels"
+  too_far         | "at this frame's scale, the camera's frames are too far from x 0, y 0 to work out"
+  solid_too_large | "at this frame's scale, a solid reaches too far to work out"
 }
+
+pub fn Unpaintable.message(self) -> Text { "layer \"{@layer}\", frame {@frame}: {@reason.message}" }
 
 // A layer's pixels. `origin` is the stage point at the top left of pixel (0, 0), and `scale` is the
 // number of pixels to a stage unit.
@@ -30,67 +36,91 @@ pub data Sight {
   closest_frame: Int,
   in_frame: Region,  // These are inside some frame, though a solid may hide them.
   seen: Region,      // These reach the screen in some frame.
+  // These are seen, and deeper layers count on the layer's own solids filling them.
+  opaque: Region,
 }
 
 // Returns what the views see of the layer, or none if they never see any of it.
 pub fn look(views: [View], solids: [Solid], layer: Layer) -> Sight? {
-  depth = layer.depth
-  facing = views.filter(view => view.faces(depth))
-  closest = try closest_view(facing, solids, depth)
-  extent = Bounds.around(facing.flat_map(view => view.field(depth)))
-  grid = Grid { origin: extent.low, scale: closest.magnification(depth) }
-  size = grid.to_pixels(extent.high)
-  if max(size.x, size.y) > F64(max_span) {
-    fail TooLarge { layer: layer.name, closest_frame: closest.frame }
-  }
-
-  var in_frame = Region.blank(trapezoid.round_up(size.y) + 1)  // The spare row is for rounding.
-  var seen = Region.blank(in_frame.rows.size)
+  facing = views.filter(view => view.faces(layer.depth))
+  closest = try closest_view(facing, solids, layer)
+  (grid, height) = grid_for(facing, closest, layer)
+  var in_frame = Region.blank(height), seen = Region.blank(height)
   for view in facing {
-    draw(edit in_frame, visible_parts(view, [], depth), view, depth, grid)
-    draw(edit seen, visible_parts(view, solids, depth), view, depth, grid)
+    draw(edit in_frame, visible_parts(view, [], layer), view, layer.depth, grid)
+    draw(edit seen, visible_parts(view, solids, layer), view, layer.depth, grid)
   }
 
-  Sight { grid, closest_frame: closest.frame, in_frame, seen }
-}
-
-// Returns the seen pixels that the layer's own solids fill. They have to be painted opaque, since
-// the guides for deeper layers count on it.
-pub fn Sight.opaque_part(self, solids: [Solid], depth: F64) -> Region {
-  rect = @seen.bounds() else return @seen
-  (left, top, right, bottom) = (F64(rect.left), F64(rect.top), F64(rect.right), F64(rect.bottom))
-  opening = [vec2(left, top), vec2(right, top), vec2(right, bottom), vec2(left, bottom)]
-  shapes = solids
-    .filter(solid => solid.depth == depth)
-    .map(solid => shape_of(solid, point => @grid.to_pixels(point)))
-  var clear = Region.blank(@seen.rows.size)
-  for part in sweep.uncovered(opening, shapes) { part.draw(edit clear) }
-  @seen.without(clear)
+  own_shapes = solids
+    .filter(solid => solid.depth == layer.depth)
+    .map(solid => shape_of(solid, point => grid.to_pixels(point)))
+  check_reach(own_shapes, layer, closest)
+  opaque = covered_part(seen, own_shapes)
+  Sight { grid, closest_frame: closest.frame, in_frame, seen, opaque }
 }
 
 // Returns the view that magnifies the layer most. A frame in which it's wholly hidden doesn't
 // count.
-fn closest_view(views: [View], solids: [Solid], depth: F64) -> View? {
-  closest_first = views.sorted_by(view => -view.magnification(depth))
-  closest_first.first_where(view => not visible_parts(view, solids, depth).is_empty())
+fn closest_view(views: [View], solids: [Solid], layer: Layer) -> View? {
+  for view in views.sorted_by(view => -view.magnification(layer.depth)) {
+    if not visible_parts(view, solids, layer).is_empty() { return view }
+  }
+
+  none
+}
+
+// Returns pixels that suit the closest view, and how many rows of them hold all the views.
+fn grid_for(views: [View], closest: View, layer: Layer) -> (Grid, Int) {
+  extent = Bounds.around(views.flat_map(view => view.field(layer.depth)))
+  grid = Grid { origin: extent.low, scale: closest.magnification(layer.depth) }
+  size = grid.to_pixels(extent.high)
+  if size.max_abs_component() > max_span { fail refusal(layer, closest, :too_large) }
+  if not is_in_reach(grid.origin * grid.scale) { fail refusal(layer, closest, :too_far) }
+
+  (grid, trapezoid.round_up(size.y) + 1)  // The spare row is for rounding.
 }
 
 // A solid hides a layer only from between it and the camera. One at the layer's own depth is part
 // of that layer's painting.
-fn can_hide(solid: Solid, view: View, depth: F64) -> Bool {
-  view.faces(solid.depth) and solid.depth < depth
+fn can_hide(solid: Solid, view: View, layer: Layer) -> Bool {
+  view.faces(solid.depth) and solid.depth < layer.depth
 }
 
-// Returns the parts of the view's window through which it sees the layer at `depth`.
-fn visible_parts(view: View, solids: [Solid], depth: F64) -> List<Trapezoid> {
+// Returns the parts of the view's window through which it sees the layer.
+fn visible_parts(view: View, solids: [Solid], layer: Layer) -> List<Trapezoid> {
   var shapes = List<Shape>()
   for solid in solids {
-    if can_hide(solid, view, depth) {
+    if can_hide(solid, view, layer) {
       shapes.push(shape_of(solid, point => view.to_window(point, solid.depth)))
     }
   }
 
+  check_reach(shapes, layer, view)
   sweep.uncovered(view.corners, shapes)
+}
+
+// Returns the pixels that the shapes wholly cover.
+fn covered_part(pixels: Region, shapes: [Shape]) -> Region {
+  rect = pixels.bounds() else return pixels
+  (left, top, right, bottom) = (F64(rect.left), F64(rect.top), F64(rect.right), F64(rect.bottom))
+  opening = [vec2(left, top), vec2(right, top), vec2(right, bottom), vec2(left, bottom)]
+  var clear = Region.blank(pixels.rows.size)
+  for part in sweep.uncovered(opening, shapes) { part.draw(edit clear) }
+  pixels.without(clear)
+}
+
+fn is_in_reach(pixel: Point) -> Bool { pixel.max_abs_component() <= max_reach }
+
+fn check_reach(shapes: [Shape], layer: Layer, view: View) {
+  for shape in shapes {
+    if not (shape.outline.all(is_in_reach) and shape.holes.all(hole => hole.all(is_in_reach))) {
+      fail refusal(layer, view, :solid_too_large)
+    }
+  }
+}
+
+fn refusal(layer: Layer, view: View, reason: Reason) -> Unpaintable {
+  Unpaintable { layer: layer.name, frame: view.frame, reason }
 }
 
 fn shape_of(solid: Solid, place: fn(Point) -> Point) -> Shape {

@@ -54,8 +54,22 @@ test "a close frame in which the layer is hidden doesn't enlarge it" {
 
 test "a camera that passes through a layer sees it until then" {
   expect wall(`{"frame": 0}, {"frame": 4, "z": 200}`).closest_frame == 1
-  expect look_at_wall(`{"frame": 1}, {"frame": 2, "z": 99.999}`) fails TooLarge {
+  expect look_at_wall(`{"frame": 1}, {"frame": 2, "z": 99.999}`) fails Unpaintable {
     layer: "wall",
-    closest_frame: 2,
+    frame: 2,
+    reason: :too_large,
   }
+}
+
+// Here the whole frame rounds to one point, which used to pass for a layer that's never seen.
+test "a shot that's too fine for floats is refused" {
+  expect look_at_wall(`{"frame": 1, "x": 1e9, "z": 99.99999, "zoom": 1000}`) fails Unpaintable {
+    reason: :too_far,
+    ..,
+  }
+
+  expect look_at_wall(
+    `{"frame": 1, "z": 49.99999}`,
+    pillar(50, 1, 1_000_000_000),
+  ) fails Unpaintable { reason: :solid_too_large, .. }
 }

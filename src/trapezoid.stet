@@ -11,7 +11,10 @@ pub const hairline = 1e-6
 // A line that runs down the plane.
 pub data Edge { top: Point, bottom: Point }
 
+// The ends come first, since rounding can leave a very short edge with no height to divide by.
 pub fn Edge.x_at(self, y: F64) -> F64 {
+  if y <= @top.y { return @top.x }
+  if y >= @bottom.y { return @bottom.x }
   @top.x + (@bottom.x - @top.x) * ((y - @top.y) / (@bottom.y - @top.y))
 }
 

@@ -30,3 +30,7 @@ test "a sliver is a hairline at any slope, and a narrow gap isn't" {
   expect not shape(0.0, 100.0, (5.0, 5.0), (5.001, 5.0)).is_hairline()
   expect not shape(0.0, 0.001, (0.0, 0.0), (100.0, 100.0)).is_hairline()
 }
+
+test "a trapezoid that has been rounded flat is still drawn" {
+  expect shape(1.5, 1.5, (2.5, 2.5), (3.5, 3.5)).runs() == [[], [(2, 4)], [], []]
+}

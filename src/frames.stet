@@ -54,7 +54,9 @@ fn thinned(keys: [Int]) -> List<Int> {
 
 pub fn draw_path(page: Sheet, views: [View], depth: F64) -> Html {
   var centers = views.filter(view => view.faces(depth)).map(view => center_on(page, view, depth))
-  centers.dedup()
+
+  // Finer steps wouldn't show.
+  centers.dedup_by(center => (center * (10.0 / page.unit)).map(x => x.round()))
   dashes = "{page.units(0.5)} {page.units(0.35)}"
   "<path id='camera-path' fill='none' stroke='{Role.between.color}' stroke-width='{page.units(0.14)}' stroke-dasharray='{dashes}' d='{line_through(centers)}'/>\n"
 }

@@ -1,4 +1,5 @@
 // What each layer's painter has to do.
+import cores
 import ./areas { Areas }
 import ./camera { View }
 import ./region { Region }
@@ -14,7 +15,7 @@ pub data Painting { grid: Grid, closest_frame: Int, areas: Areas, opaque: Region
 pub fn Painting.pixels_to_paint(self) -> Int { @areas.paint.area() + @areas.border.area() }
 
 pub fn for_layers(scene: Shot, views: [View]) -> List<Plan> {
-  scene.layers.map(layer => Plan { layer, painting: painting_for(scene, views, layer) })
+  cores.map(scene.layers, layer => Plan { layer, painting: painting_for(scene, views, layer) })
 }
 
 fn painting_for(scene: Shot, views: [View], layer: Layer) -> Painting? {

@@ -1,17 +1,4 @@
-import ./camera
-import ./samples { pillar }
-
-fn guide_for(scene: Shot) -> Text {
-  views = camera.views(scene)
-  draw(scene, views, frames.choose(views, none), plan.for_layers(scene, views)[0])
-}
-
-// Returns the path data of the element that has this id.
-fn path_in(svg: Str, id: Str) -> Text {
-  (_, some(element)) = svg.cut_text("id='{id}'") else panic("the guide has the element")
-  (_, some(steps)) = element.cut_text(" d='") else panic("the element is a path")
-  steps.cut('\'').0
-}
+import ./samples { guide_for, path_in, pillar }
 
 test "the areas are drawn in the canvas's own pixels" {
   scene = Shot { ..samples.with_keys(`{"frame": 1}`, pillar(50, -99, -10)), border: 5 }

@@ -3,8 +3,10 @@
 import random { Rng }
 import vectors { Vec3, vec2, vec3 }
 import ./camera
+import ./pixel_sets { pixels_in_path }
 import ./plane { Point }
 import ./region { Region }
+import ./samples { guide_for, path_in }
 import ./shot { Camera, Key, Layer, Shot, Solid }
 import ./sight { Sight }
 
@@ -157,6 +159,43 @@ test "no pixel counts as seen if every frame misses it" (seed: u64) {
         )
         expect not eyes.all(eye => eye.misses_all(corners, scene.solids))
       }
+    }
+  }
+}
+
+// Returns the number that follows `words` in the guide's line about where the canvas goes.
+fn number_after(svg: Str, words: Str) -> F64 {
+  (_, some(line)) = svg.cut_text("Top left") else panic("the guide places its canvas")
+  (_, some(rest)) = line.cut_text(words) else panic("the line has these words")
+  rest.cut(' ').0.trim_suffix(",").trim_suffix(".").to_float() else panic("a number follows")
+}
+
+// This takes the guide at its word, as a painter would. The printed position is rounded to a
+// thousandth of a pixel, so a ray may land just over the edge of the paint, in the border.
+test "whatever a ray reaches is marked for painting in the SVG itself" (seed: u64) {
+  scene = Shot { ..random_shot(seed), border: 1 }
+  svg = guide_for(scene)
+  if svg.contains("Nothing to paint") {
+    expect sight_of(scene) is none
+    return
+  }
+
+  origin = vec2(number_after(svg, "at x "), number_after(svg, ", y "))
+  scale = number_after(svg, ". ")
+  painted = pixels_in_path(path_in(svg, "paint")).union(pixels_in_path(path_in(svg, "border")))
+  expect not painted.has_any(pixels_in_path(path_in(svg, "skip")))
+  for frame in 0..=last_frame {
+    eye = eye_at(scene, frame)
+    for screen in screen_points() {
+      point = eye.cast(screen)
+      if scene.solids.any(solid => eye.is_blocked(point, solid)) { continue }
+
+      pixel = (point - origin) * scale
+      (some(x), some(y)) = (pixel.x.floor().to_int(), pixel.y.floor().to_int()) else {
+        panic("the pixel is near the origin")
+      }
+
+      expect painted.has((x, y))
     }
   }
 }

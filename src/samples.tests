@@ -1,4 +1,8 @@
-// Shots for the tests of several modules.
+// Shots and guides for the tests of several modules.
+import ./camera
+import ./frames
+import ./guide
+import ./plan
 import ./shot { Shot }
 
 // Returns a shot with these keys. Its camera starts at the origin, where the layer at a depth of
@@ -15,4 +19,17 @@ pub fn pillar(depth: Int, left: Int, right: Int) -> Text {
   """
     \{"depth": {depth}, "outline": [[{left}, -999], [{right}, -999], [{right}, 999], [{left}, 999]]}
     """
+}
+
+// Returns the guide for the shot's first layer.
+pub fn guide_for(scene: Shot) -> Text {
+  views = camera.views(scene)
+  guide.draw(scene, views, frames.choose(views, none), plan.for_layers(scene, views)[0])
+}
+
+// Returns the path data of the element that has this id.
+pub fn path_in(svg: Str, id: Str) -> Text {
+  (_, some(element)) = svg.cut_text("id='{id}'") else panic("the guide has the element")
+  (_, some(steps)) = element.cut_text(" d='") else panic("the element is a path")
+  steps.cut('\'').0
 }

@@ -36,7 +36,7 @@ pub data Sight {
   closest_frame: Int,
   in_frame: Region,  // These are inside some frame, though a solid may hide them.
   seen: Region,      // These reach the screen in some frame.
-  // These are seen, and deeper layers count on the layer's own solids filling them.
+  // These are seen, and filled by the layer's own solids.
   opaque: Region,
 }
 

@@ -16,3 +16,29 @@
 4. My canvas is a whole number of pixels, and holds the area to paint with its full safety border.
 5. My painting is never enlarged on screen, even in the closest view.
 6. A shot that can't be worked out is refused with the reason, and my old guides are left alone.
+
+## Other rules
+- A pixel is to be painted if any part of it is seen. Anything thinner than about a millionth of a
+  pixel counts as rounding error, so solids that share an edge don't leak.
+- A canvas's scale suits the frame that magnifies the layer most, among those that see any of it. For
+  a camera that pans or tilts, that's the most magnified spot of the whole frame, or slightly more if
+  it also rolls.
+- The camera rolls about its lens, then tilts, then pans. Angles don't wrap, so 350 to 10 turns back
+  through 180. Zoom changes by equal steps, as the other values do.
+- A layer or a solid that the camera has reached (to a millionth of a unit) or passed is out of sight,
+  and hides nothing.
+- Where an outline crosses itself, inside and outside alternate.
+- The safety border has square corners. It runs around hidden areas too, and takes the place of
+  skippable pixels. "Pixels to paint" includes it.
+- A layer that's never seen gets a guide that says there's nothing to paint.
+- Of more than twelve keys, an even spread of twelve is drawn. A hold is drawn once, as in "96–120".
+- A shot is refused if any frame sees to the horizon, or if the frames span more than a million
+  pixels on a layer, which can happen when the camera flies through one. It's also refused if a
+  layer's frames or a solid lie over 10^12 pixels out, where the arithmetic is too coarse.
+- Ranges: positions and depths within 10^9 of 0, angles within 10^6, zoom 0.001 to 1000, field of
+  view 0.1 to 179, frames 0 to 999,999, screen sides 1 to 100,000, and border 0 to 100,000.
+- An unknown field is refused. Layer names have to differ by more than case, be 1 to 200 bytes long,
+  and have no slash, backslash, control character or leading dot.
+- Each guide replaces its old file whole, but a failing disk can stop a run between two guides. Other
+  files in the folder are left alone, including the guide of a layer that has left the shot. A guide
+  never replaces the shot's own file.

@@ -1,3 +1,78 @@
 # Background Painting Field Guides
 
-Works out how much of each layered background a moving camera will ever see. SPEC.md has the brief.
+Works out how much of each layered background a moving camera will ever see, and draws one SVG
+guide per layer with the exact area that its painter must cover.
+
+Build it with `stet build`, which writes tmp/main, and try the example:
+
+    $ tmp/main examples/valley.json --out tmp/guides --every 24
+    layer      depth       canvas  closest frame  pixels to paint  pixels to skip
+    sky         6000  3239 x 1078             96        2,451,709       2,632,666
+    mountains   2600  3642 x 1469             96        4,425,458       1,499,813
+    village     1300  4421 x 1887             96        6,844,167         875,314
+    ruin         700  6232 x 2339             96       12,003,281               0
+
+That saves tmp/guides/sky.svg and so on. Without `--out`, it only prints the table. The exit code is
+1 for a shot that's refused, 2 for a wrong option or an unreadable file, and 3 if saving fails.
+
+## Reading a guide
+One unit of the SVG is one canvas pixel, so it opens in a paint program at the right scale.
+
+| Mark | Meaning |
+|-|-|
+| Light blue | Seen in some frame. Paint it, leaving it clear only where deeper layers should show through. |
+| Dark blue | A solid shape on this layer. Paint it opaque, because the deeper guides count on it. |
+| Yellow | The safety border. Paint it too. |
+| Hatched | In frame, but hidden behind a solid every time. Skip it. |
+| White | Never in frame. |
+| Black rectangle | The canvas. Its size and its place on the stage are in the heading. |
+| Numbered frames | The camera at its keys, green at the start and red at the end. `--every N` adds each frame whose number is a multiple of N. All frames count toward the area, drawn or not. |
+| Ringed crosses | Alignment crosses, labeled with their stage x and y. Those with the same label are directly behind one another. |
+| Plain crosses | The center of each numbered frame. In that frame, they line up on screen across all layers. |
+
+## Writing a shot
+A shot is a JSON file. On the stage, x runs right, y runs **down**, and z runs away from the camera,
+in any one unit. Each layer is a flat plane at z = `depth`. Angles are in degrees.
+
+```json
+{
+  "name": "Past the pillar",
+  "camera": {"width": 1920, "height": 1080, "field_of_view": 50},
+  "keys": [{"frame": 1}, {"frame": 48, "x": 60, "zoom": 1.2, "ease": "smooth"}],
+  "layers": [{"name": "garden", "depth": 1000}, {"name": "porch", "depth": 500}],
+  "solids": [{"depth": 500, "outline": [[-90, -200], [90, -200], [90, 200], [-90, 200]]}]
+}
+```
+
+- **camera** has the screen's size in pixels, and the field of view across its width at a zoom of 1.
+- **keys** are in rising order of `frame`. Each may set `x`, `y`, `z`, `zoom`, `pan` (to the right),
+  `tilt` (up) and `roll` (clockwise). A value that's left out stays as it was, starting from 0, or
+  from 1 for the zoom. `ease` shapes the move that arrives at the key: `linear` (the default) or
+  `smooth`.
+- **layers** each have a `depth`, and a `name` that's used for the guide's file.
+- **solids** are optional. Each has a `depth` and an `outline` of `[x, y]` points, and may have a
+  `name` and `holes`, which is a list of outlines. A solid hides all deeper layers. If a layer has
+  the same depth, the solid is marked on that layer's guide.
+- **border** is the safety border, in canvas pixels. It's 32 if it's left out.
+
+## What's proved, and what's tested
+**Proved,** given the pixels that were found to be seen and to be in frame:
+- The area to paint is exactly the seen pixels, and none of them is marked skippable.
+- Every pixel within the border's width of a seen one is in the paint or the border, is on the
+  canvas, and isn't skippable.
+- The skippable area is exactly what's in frame and in neither the paint nor the border.
+
+It's also proved that adding a run of pixels to an area adds just those and loses none, that
+rounding an edge outward to whole pixels loses at most two millionths of one, and that no guide is
+saved until every layer has been worked out.
+
+**Only tested:**
+- Finding the seen pixels. On random shots, a separate ray tracer checks that whatever a ray reaches
+  is marked for painting in the SVG, that no painting is enlarged on screen, and that sampled pixels
+  aren't marked as seen when every frame misses them. Overlapping solids and holes are compared with
+  a point-by-point model.
+- That the border and the canvas are no larger than they need to be.
+- Reading the shot, moving the camera between keys, and drawing the SVG.
+
+**Checked at run time:** the range of every number in the shot, and that each layer can be covered
+by a canvas. NOTES.md lists the limits.

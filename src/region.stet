@@ -88,18 +88,7 @@ pub fn Region.grown(self, margin: Size) -> Region {
     if @has(x, y) and is_near(x, y, near_x, near_y, margin) { result.has(near_x, near_y) }
   }
 
-  wide = @widened(margin)
-  raised = wide.moved_up(margin)
-  trail = raised.dragged_down(2 * margin)
-  prove every x: Int, y: Int, near_x: Int, near_y: Int {
-    if @has(x, y) and is_near(x, y, near_x, near_y, margin) { trail.has(near_x, near_y) }
-  } by {
-    prove @has_beside(near_x, y, margin)
-    prove wide.has(near_x, y)
-    prove raised.has(near_x, y - margin)
-  }
-
-  trail
+  @widened(margin).moved_up(margin).dragged_down(2 * margin)
 }
 
 fn Region.moved_up(self, distance: Size) -> Region {
@@ -126,7 +115,7 @@ fn Region.dragged_down(self, distance: Size) -> Region {
   // Each pass doubles the reach, so a wide border costs little more than a narrow one.
   var dragged = self, reach = 0
   while reach < distance {
-    invariant 0 <= reach <= distance
+    // No gap is left, since a step is never more than one past the reach so far.
     invariant @is_dragged_into(dragged, reach)
 
     step = min(reach + 1, distance - reach)

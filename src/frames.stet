@@ -30,7 +30,9 @@ fn Field.name(self) -> Text {
 // Returns the fields to draw: the keys, and each frame whose number is a multiple of `interval`.
 pub fn choose(views: [View], interval: Interval?) -> List<Field> {
   keys = thinned(views.filter(view => view.is_key).map(view => view.frame))
-  holds = views.chunks_by(view => (view.position, view.corners)).list()
+
+  // A zoom leaves the corners where they are on the window, and only changes the focal length.
+  holds = views.chunks_by(view => (view.position, view.focal_length, view.corners)).list()
   var fields = List<Field>()
   for index, hold in holds {
     is_wanted = hold.any(view => {

@@ -16,6 +16,11 @@ test "a hold is drawn once" {
     == ["1–9", "12–20"]
 }
 
+test "a change in any one value is a move, and not a hold" {
+  value = each("x", "y", "z", "zoom", "pan", "tilt", "roll")
+  expect chosen("\{\"frame\": 1}, \{\"frame\": 4, \"{value}\": 2}", 1) == ["1", "2", "3", "4"]
+}
+
 test "a key in every frame is thinned to a dozen" {
   keys = List.filled_by(100, frame => "\{\"frame\": {frame}, \"x\": {frame}}").join(",")
   expect chosen(keys) == List.filled_by(12, index => "{index * 9}")

@@ -1,4 +1,5 @@
-import ./samples { guide_for, path_in, pillar }
+import ./painter { Guide }
+import ./samples { guide_for, guides_for, path_in, pillar }
 
 test "the areas are drawn in the canvas's own pixels" {
   scene = Shot { ..samples.with_keys(`{"frame": 1}`, pillar(50, -99, -10)), border: 5 }
@@ -38,4 +39,68 @@ test "a solid is marked on the layer at its own depth" {
   svg = guide_for(samples.with_keys(`{"frame": 1}`, "{pillar(100, 60, 500)}, {pillar(101, 0, 9)}"))
   expect path_in(svg, "solid") == "M192 32h40v100h-40v-100z"
   expect path_in(svg, "paint") == "M32 32h200v100h-200v-100z"
+}
+
+// A pixel is one unit on the house, and two on the garden. The house's wall fills the right of the
+// screen, apart from a window.
+const house = """
+  \{"name": "House", "camera": \{"width": 12, "height": 8, "field_of_view": 90}, "border": 1,
+   "keys": [\{"frame": 1}],
+   "layers": [\{"name": "garden", "depth": 12}, \{"name": "house", "depth": 6}],
+   "solids": [\{"depth": 6, "outline": [[-3, -9], [9, -9], [9, 9], [-3, 9]],
+                "holes": [[[1, -1], [4, -1], [4, 1], [1, 1]]]}]}
+  """
+
+fn house_guide(layer: Int) -> Guide {
+  Guide.of(guides_for(shot.parse(house))[layer]) else panic("the layer is seen")
+}
+
+test "a window is left clear on its own layer" {
+  expect house_guide(1).letters((-1, 0), (15, 10)) == [
+    ".bbbbbbbbbbbbbb.",
+    ".bpppOOOOOOOOOb.",
+    ".bpppOOOOOOOOOb.",
+    ".bpppOOOOOOOOOb.",
+    ".bpppOOOOpppOOb.",
+    ".bpppOOOOpppOOb.",
+    ".bpppOOOOOOOOOb.",
+    ".bpppOOOOOOOOOb.",
+    ".bpppOOOOOOOOOb.",
+    ".bbbbbbbbbbbbbb.",
+  ]
+}
+
+test "what's behind a window is painted, and what's behind its wall is skipped" {
+  expect house_guide(0).letters((-1, 0), (15, 10)) == [
+    ".bbbbb..........",
+    ".bpppb////////..",
+    ".bpppb////////..",
+    ".bpppb//bbbbb/..",
+    ".bpppb//bpppb/..",
+    ".bpppb//bpppb/..",
+    ".bpppb//bbbbb/..",
+    ".bpppb////////..",
+    ".bpppb////////..",
+    ".bbbbb..........",
+  ]
+}
+
+test "the marks have the colors that the README gives them" {
+  garden = house_guide(0)
+  expect garden.legend == Map.of_pairs([
+    ("#bfe0f2", :paint),   // light blue
+    ("#84b9dc", :opaque),  // dark blue
+    ("#ffd477", :border),  // yellow
+    ("url(#hatch)", :skip),
+    ("#fff", :blank),
+  ])
+
+  // The hatching is a gray stripe on a paler gray.
+  [ground, stripe] = garden.parts("hatch", "rect") else panic("the pattern has two parts")
+  expect ground.get("fill") == "#f1f1f1" and stripe.get("fill") == "#b9b9b9"
+  expect 0.0 < stripe.number("width") < ground.number("width")
+  expect garden.parts("hatch", "pattern")[0].get("width") == ground.get("width")
+
+  [edge] = garden.parts("canvas", "path") else panic("the canvas has one edge")
+  expect edge.get("stroke") == "#22303c" and edge.number("stroke-width") > 0.0
 }

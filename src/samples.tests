@@ -21,11 +21,15 @@ pub fn pillar(depth: Int, left: Int, right: Int) -> Text {
     """
 }
 
-// Returns the guide for the shot's first layer.
-pub fn guide_for(scene: Shot) -> Text {
+// Returns each layer's guide.
+pub fn guides_for(scene: Shot, interval: frames.Interval? = none) -> List<Text> {
   views = camera.views(scene)
-  guide.draw(scene, views, frames.choose(views, none), plan.for_layers(scene, views)[0])
+  fields = frames.choose(views, interval)
+  plan.for_layers(scene, views).map(job => guide.draw(scene, views, fields, job))
 }
+
+// Returns the guide for the shot's first layer.
+pub fn guide_for(scene: Shot) -> Text { guides_for(scene)[0] }
 
 // Returns the path data of the element that has this id.
 pub fn path_in(svg: Str, id: Str) -> Text {

@@ -1,0 +1,107 @@
+// Reads a guide as its painter does, for the tests of several modules. It goes by the color that
+// shows in each pixel and by what the legend says of that color, and never by a zone's id.
+import vectors { vec2 }
+import ./plane { Bounds, Point }
+import ./viewer { Element, Picture, elements_of, to_number }
+
+pub table Mark | meaning: Str                  | letter: Str {
+  paint        | "Paint"                       | "p"
+  opaque       | "Paint opaque: solid shape"   | "O"
+  border       | "Safety border: paint too"    | "b"
+  skip         | "Skip: hidden in every frame" | "/"
+  blank        | ""                            | "."
+}
+
+pub data Guide {
+  elements: List<Element>,
+  heading: List<Text>,
+  paper: Bounds,
+  origin: Point,  // This is the stage point at the canvas's top left.
+  scale: F64,
+  legend: Map<Text, Mark>,  // These are found by their fill.
+  picture: Picture,
+}
+
+// Returns none if the guide says that there's nothing to paint.
+pub fn Guide.of(svg: Str) -> Guide? {
+  elements = elements_of(svg)
+  if elements.any(element => element.text.starts_with("Nothing to paint")) { return none }
+
+  heading = parts_of(elements, "heading", "text").map(line => line.text)
+  [_, _, _, _, _, "x", x, "y", y, scale, "px", ..] = heading[3].words().list() else {
+    panic("the heading places the canvas")
+  }
+
+  // The frames' numbers and the legend's swatches are only labels. Any other fill marks pixels.
+  expect elements.all(element => element.tag != "circle" or element.get("fill") == "none")
+  expect elements.all(element => element.tag != "rect" or element.get("id") == "hatch")
+  paths = elements.filter(element => {
+    element.tag == "path" and element.get("id") is not "numbers" | "legend"
+  })
+
+  Guide {
+    elements,
+    heading,
+    paper: paper_of(elements[0]),
+    origin: vec2(to_number(x.trim_suffix(",")), to_number(y.trim_suffix("."))),
+    scale: to_number(scale),
+    legend: legend_in(elements),
+    picture: Picture.of(paths),
+  }
+}
+
+fn parts_of(elements: [Element], id: Str, tag: Str) -> List<Element> {
+  elements.filter(element => element.get("id") == id and element.tag == tag)
+}
+
+pub fn Guide.parts(self, id: Str, tag: Str) -> List<Element> { parts_of(@elements, id, tag) }
+
+// A paint program has to open the file with one of its pixels on each of the canvas's.
+fn paper_of(svg: Element) -> Bounds {
+  numbers = svg.get("viewBox").words().map(word => to_number(word))
+  [left, top, width, height] = numbers else panic("a view box has four numbers")
+  expect numbers.all(number => number == number.round())
+  expect svg.point("width", "height") == vec2(width, height)
+  Bounds { low: vec2(left, top), high: vec2(left + width, top + height) }
+}
+
+// Each mark needs a fill of its own, and its words have to be just to the right of its swatch.
+fn legend_in(elements: [Element]) -> Map<Text, Mark> {
+  swatches = parts_of(elements, "legend", "path")
+  var legend = Map<Text, Mark>.of_pairs([("#fff", Mark.blank)])
+  for words in parts_of(elements, "legend", "text") {
+    mark = Mark.all.first_where(mark => mark.meaning == words.text) else continue
+    swatch = swatches
+        .filter(swatch => box_of(swatch).high.x < words.number("x"))
+        .max_by(swatch => box_of(swatch).high.x)
+      else panic("the words have a swatch")
+    expect box_of(swatch).low.y < words.number("y") < box_of(swatch).high.y
+    legend[swatch.get("fill")] = mark
+  }
+
+  expect legend.size == Mark.all.size
+  legend
+}
+
+pub fn box_of(path: Element) -> Bounds { Bounds.around(path.lines().flat_map(line => line)) }
+
+pub fn Guide.canvas(self) -> Bounds { box_of(@parts("canvas", "path")[0]) }
+
+pub fn Guide.to_pixels(self, point: Point) -> Point { (point - @origin) * @scale }
+pub fn Guide.to_stage(self, pixel: Point) -> Point { pixel / @scale + @origin }
+
+// Whatever is drawn off the paper doesn't show.
+pub fn Guide.mark_at(self, x: Int, y: Int) -> Mark {
+  if not (@paper.low.x <= F64(x) < @paper.high.x and @paper.low.y <= F64(y) < @paper.high.y) {
+    return :blank
+  }
+
+  @legend.get(@picture.fill_at(x, y)) else panic("the legend explains each fill")
+}
+
+// Returns the marks from `low` up to `high`, as a line of letters for each row.
+pub fn Guide.letters(self, low: (Int, Int), high: (Int, Int)) -> List<Text> {
+  List.filled_by(high.1 - low.1, row => {
+    List.filled_by(high.0 - low.0, column => @mark_at(low.0 + column, low.1 + row).letter).join("")
+  })
+}

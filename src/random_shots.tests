@@ -1,0 +1,97 @@
+// Random shots that use everything a shot can have, for the tests of several modules.
+import math { tau }
+import random { Rng }
+import ./shot { Camera, Key, Layer, Polygon, Shot, Solid }
+import ./tracer
+
+// These are narrow enough that no turn below reaches the horizon.
+const cameras: List<Camera> = [
+  Camera { width: 24, height: 16, field_of_view: 50.0 },
+  Camera { width: 15, height: 15, field_of_view: 38.0 },
+  Camera { width: 9, height: 20, field_of_view: 24.0 },
+]
+
+pub fn random_shot(seed: u64) -> Shot {
+  var rng = random.new(seed)
+  var keys: List<Key> = [random_key(edit rng, rng.below(3), [0.5, 1.0])]
+  for _ in 0..rng.below(4) {
+    frame = keys[keys.size - 1].frame + rng.between(1, 4)
+    keys.push(random_key(edit rng, frame, [0.0, 0.15, 0.5, 1.0]))
+  }
+
+  var scene = Shot {
+    name: "Random",
+    camera: cameras[rng.below(cameras.size)],
+    keys,
+    layers: [Layer { name: "wall", depth: 100.0 }],
+    border: rng.below(4),
+  }
+
+  for name in ["trees", "sky"].first_items(rng.below(3)) {
+    layer = Layer { name, depth: random_depth(edit rng, scene) }
+    scene.layers.insert(rng.below(scene.layers.size + 1), layer)
+  }
+
+  for _ in 0..rng.below(7) { scene.solids.push(random_solid(edit rng, scene.layers)) }
+  scene
+}
+
+fn within(edit rng: Rng, limit: F64) -> F64 { (rng.float() * 2.0 - 1.0) * limit }
+
+// Each value is given by one of the `chances`, so some keys hold, and some change only one thing.
+fn random_key(edit rng: Rng, frame: Int, chances: [F64]) -> Key {
+  chance = chances[rng.below(chances.size)]
+  Key {
+    frame,
+    x: maybe(edit rng, chance, 30.0),
+    y: maybe(edit rng, chance, 30.0),
+    z: maybe(edit rng, chance, 30.0),
+    zoom: maybe(edit rng, chance, 0.3).map(change => 1.3 + change),
+    pan: maybe(edit rng, chance, 30.0),
+    tilt: maybe(edit rng, chance, 30.0),
+    roll: maybe(edit rng, chance, 270.0),
+    ease: if rng.chance(0.5) { :smooth } else { :linear },
+  }
+}
+
+fn maybe(edit rng: Rng, chance: F64, limit: F64) -> F64? {
+  if rng.chance(chance) { within(edit rng, limit) } else { none }
+}
+
+// The camera may pass through the layer, but no frame is just short of it, which would make a
+// canvas too large to check quickly.
+fn random_depth(edit rng: Rng, scene: Shot) -> F64 {
+  loop {
+    depth = if rng.chance(0.3) { within(edit rng, 25.0) } else { 100.0 + within(edit rng, 70.0) }
+    if tracer.eyes(scene).all(eye => not 0.0 < depth - eye.at.z < 8.0) { return depth }
+  }
+}
+
+// Half of the solids are on a layer. Holes may overlap each other, or reach outside their solid.
+fn random_solid(edit rng: Rng, layers: [Layer]) -> Solid {
+  on_layer = layers[rng.below(layers.size)].depth
+  depth = if rng.chance(0.5) { on_layer } else { 50.0 + within(edit rng, 70.0) }
+  (x, y) = (within(edit rng, 40.0), within(edit rng, 40.0))
+  radius = 50.0 + within(edit rng, 40.0)
+  var holes = List<Polygon>()
+  for _ in 0..rng.below(3) {
+    (across, down) = (within(edit rng, radius / 3.0), within(edit rng, radius / 3.0))
+    holes.push(random_ring(edit rng, x + across, y + down, radius / 3.0))
+  }
+
+  Solid { depth, outline: random_ring(edit rng, x, y, radius), holes }
+}
+
+// Most rings are dented, and those whose points are shuffled may run backward or cross themselves.
+fn random_ring(edit rng: Rng, x: F64, y: F64, radius: F64) -> Polygon {
+  count = rng.between(3, 7)
+  var points = List<(shot.Coordinate, shot.Coordinate)>()
+  for index in 0..count {
+    angle = (F64(index) + rng.float()) * tau / F64(count)
+    reach = radius * (0.7 + within(edit rng, 0.4))
+    points.push((x + reach * angle.cos(), y + reach * angle.sin()))
+  }
+
+  if rng.chance(0.3) { rng.shuffle(edit points) }
+  points
+}

@@ -136,6 +136,13 @@ pub fn Eye.share_seen(self, low: Point, high: Point, depth: F64, solids: [Solid]
   })
 }
 
+// Returns how much of the square between `low` and `high` the solids leave clear.
+pub fn share_clear(low: Point, high: Point, solids: [Solid]) -> F64 {
+  share_where(low, high, solids.flat_map(solid => rings_of(solid)), point => {
+    not solids.any(solid => is_solid_at(solid, point))
+  })
+}
+
 fn rings_of(solid: Solid) -> List<List<Point>> {
   (solid.holes + [solid.outline]).map(ring => ring.map(((x, y)) => vec2(F64(x), F64(y))))
 }

@@ -1,0 +1,137 @@
+// Checks the marks on the finished guides of random shots, as their painters see them, against the
+// ray tracer.
+import random { Rng }
+import vectors { vec2 }
+import ./painter { Guide, Mark }
+import ./plane { Bounds, Point }
+import ./random_shots { random_shot }
+import ./samples { guides_for }
+import ./shot { Shot }
+import ./tracer { Eye, eyes_facing, is_solid_at, share_clear }
+import ./viewer { whole }
+
+// A guide prints its place on the stage to within this many pixels.
+const slack = 0.01
+
+// Less than this share of a pixel could be a hairline, which the program may ignore.
+const sliver = 1e-3
+
+data Square { low: Point, high: Point }
+
+// Returns a pixel's place on the stage, with `extra` pixels added to each side.
+fn square_of(guide: Guide, x: Int, y: Int, extra: F64) -> Square {
+  Square {
+    low: guide.to_stage(vec2(F64(x) - extra, F64(y) - extra)),
+    high: guide.to_stage(vec2(F64(x + 1) + extra, F64(y + 1) + extra)),
+  }
+}
+
+fn is_seen_at(guide: Guide, x: Int, y: Int) -> Bool { guide.mark_at(x, y) is :paint | :opaque }
+
+// Returns pixels from some rows: those on both sides of each change of color, and a few others.
+fn pixels_to_check(guide: Guide, edit rng: Rng) -> Set<(Int, Int)> {
+  var pixels = Set<(Int, Int)>()
+  for _ in 0..24 {
+    y = rng.between(whole(guide.paper.low.y), whole(guide.paper.high.y))
+    for x in guide.picture.edges_in(y) { pixels.extend([(x - 1, y), (x, y)]) }
+    for _ in 0..4 {
+      pixels.add((rng.between(whole(guide.paper.low.x), whole(guide.paper.high.x)), y))
+    }
+  }
+
+  pixels
+}
+
+fn check_pixel(scene: Shot, depth: F64, eyes: [Eye], guide: Guide, x: Int, y: Int) {
+  mark = guide.mark_at(x, y)
+  inner = square_of(guide, x, y, -slack)
+  outer = square_of(guide, x, y, slack)
+  if mark is :paint | :opaque {
+    expect eyes.any(eye => eye.share_seen(outer.low, outer.high, depth, scene.solids) > 0.0)
+    own_solids = scene.solids.filter(solid => solid.depth == depth)
+    if mark is :opaque {
+      expect share_clear(inner.low, inner.high, own_solids) < sliver
+    } else {
+      expect share_clear(outer.low, outer.high, own_solids) > 0.0
+    }
+
+    return
+  }
+
+  expect eyes.all(eye => eye.share_seen(inner.low, inner.high, depth, scene.solids) < sliver)
+  steps = List.filled_by(2 * scene.border + 1, index => index - scene.border)
+  is_near_paint = steps.any(across => steps.any(down => is_seen_at(guide, x + across, y + down)))
+  expect (mark is :border) == is_near_paint
+  if mark is :skip {
+    expect eyes.any(eye => eye.share_seen(outer.low, outer.high, depth, []) > 0.0)
+  }
+
+  if mark is :blank {
+    expect eyes.all(eye => eye.share_seen(inner.low, inner.high, depth, []) < sliver)
+  }
+}
+
+test "each pixel has the mark that the README describes" (seed: u64) {
+  scene = random_shot(seed)
+  var rng = random.new(seed)
+  for index, svg in guides_for(scene) {
+    guide = Guide.of(svg) else continue
+    depth = scene.layers[index].depth
+    eyes = eyes_facing(scene, depth)
+    for (x, y) in pixels_to_check(guide, edit rng) { check_pixel(scene, depth, eyes, guide, x, y) }
+  }
+}
+
+test "the canvas just fits what's to be painted, and the heading gives its size" (seed: u64) {
+  scene = random_shot(seed)
+  for svg in guides_for(scene) {
+    guide = Guide.of(svg) else continue
+    var corners = List<Point>()
+    for y in whole(guide.paper.low.y)..whole(guide.paper.high.y) {
+      for edge in guide.picture.edges_in(y) {
+        for x in edge - 1..=edge {
+          if guide.mark_at(x, y) is :paint | :opaque | :border {
+            corners.extend([vec2(F64(x), F64(y)), vec2(F64(x + 1), F64(y + 1))])
+          }
+        }
+      }
+    }
+
+    canvas = guide.canvas()
+    expect canvas == Bounds.around(corners) and canvas.low == Point.zero()
+    expect guide.heading[1]
+      == "Canvas {canvas.high.x} × {canvas.high.y} px, with a {scene.border} px safety border"
+  }
+}
+
+// Returns the marks within the slack of a stage point.
+fn marks_near(guide: Guide, point: Point) -> List<Mark> {
+  pixel = guide.to_pixels(point)
+  [(-slack, -slack), (slack, -slack), (-slack, slack), (slack, slack)].map(
+    ((across, down)) => guide.mark_at(whole(pixel.x + across), whole(pixel.y + down))
+  )
+}
+
+// This is the harm that the guides could do together, though each looked right on its own.
+test "stacked as marked, the paintings leave no gap and cover nothing that should show" (
+  seed: u64,
+) {
+  scene = random_shot(seed)
+  guides = guides_for(scene).map(svg => Guide.of(svg))
+  for eye in tracer.eyes(scene) {
+    for screen in eye.screen_points() {
+      stops = scene.solids.filter(solid => {
+        solid.depth > eye.at.z and is_solid_at(solid, eye.cast(screen, solid.depth))
+      })
+
+      end = stops.map(solid => F64(solid.depth)).min_by(depth => depth) else F64.infinity()
+      for index, layer in scene.layers {
+        if not eye.at.z < layer.depth <= end { continue }
+
+        guide = guides[index] else panic("a ray reached a layer with nothing to paint")
+        marks = marks_near(guide, eye.cast(screen, layer.depth))
+        expect marks.any(mark => mark is :paint or (mark is :opaque and layer.depth == end))
+      }
+    }
+  }
+}

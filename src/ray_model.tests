@@ -2,7 +2,7 @@
 import vectors { vec2 }
 import ./camera
 import ./painter { Guide }
-import ./plane { Point }
+import ./plane { Bounds, Point }
 import ./random_shots { random_shot }
 import ./region { Region }
 import ./samples { guides_for }
@@ -90,5 +90,23 @@ test "whatever a ray reaches is marked for painting in the SVG itself" (seed: u6
         expect guide.mark_at(whole(pixel.x), whole(pixel.y)) is :paint | :opaque | :border
       }
     }
+  }
+}
+
+// The first test says that the scale is large enough, and this one that it's no larger.
+test "the scale suits the frame that's named as the closest" (seed: u64) {
+  scene = random_shot(seed)
+  for layer in scene.layers {
+    wall = sight_of(scene, layer) else continue
+    eye = eyes_facing(scene, layer.depth).first_where(eye => eye.frame == wall.closest_frame)
+      else panic("the closest frame faces the layer")
+    field = Bounds.around(eye.corners(layer.depth))
+    expect eye.share_seen(field.low, field.high, layer.depth, scene.solids) > 0.0
+
+    // The scale is exact unless the screen leans toward the layer by a corner.
+    allowance = if eye.right.z == 0.0 or eye.down.z == 0.0 { 1.001 } else { 1.15 }
+    needs = eye.screen_points().map(screen => eye.magnification(screen, layer.depth))
+    expect needs.all(need => need <= wall.grid.scale * 1.001)
+    expect needs.any(need => wall.grid.scale <= need * allowance)
   }
 }

@@ -118,6 +118,16 @@ fn encloses(ring: Polygon, point: Point) -> Bool {
   is_inside
 }
 
+// Returns the most screen pixels that one stage unit at `depth` covers, at a point of the screen.
+pub fn Eye.magnification(self, screen: Point, depth: F64) -> F64 {
+  point = @cast(screen, depth)
+  step = (depth - @at.z) * 1e-6
+  across = (@on_screen(point + vec2(step, 0.0), depth) - screen) / step
+  down = (@on_screen(point + vec2(0.0, step), depth) - screen) / step
+  (a, b, c) = (across.dot(across), across.dot(down), down.dot(down))
+  ((a + c) / 2.0 + ((a - c) / 2.0).hypot(b)).sqrt()
+}
+
 // Returns how much of the square between `low` and `high` is in frame and not behind a solid.
 pub fn Eye.share_seen(self, low: Point, high: Point, depth: F64, solids: [Solid]) -> F64 {
   var rings: List<List<Point>> = [@corners(depth)]

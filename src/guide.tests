@@ -104,3 +104,17 @@ test "the marks have the colors that the README gives them" {
   [edge] = garden.parts("canvas", "path") else panic("the canvas has one edge")
   expect edge.get("stroke") == "#22303c" and edge.number("stroke-width") > 0.0
 }
+
+test "a move is drawn half as long on a layer that's twice as far" {
+  scene = shot.parse(house.replace(`{"frame": 1}`, `{"frame": 1}, {"frame": 2, "x": -4}`))
+  [garden, near] = guides_for(Shot { ..scene, solids: [] }) else panic("there are two layers")
+  expect garden.contains("Depth 12. ") and near.contains("Depth 6. ")
+  expect path_in(garden, "camera-path") == "M9 5L7 5"
+    and path_in(near, "camera-path") == "M11 5L7 5"
+  expect path_in(garden, "frame-1").starts_with("M3 1L15 1L15 9L3 9z")
+  expect path_in(near, "frame-1").starts_with("M5 1L17 1L17 9L5 9z")
+  for (svg, columns) in [(garden, [3.0, 1.0]), (near, [5.0, 1.0])] {
+    numbers = Guide.of(svg)?.parts("numbers", "text") else panic("the layer is seen")
+    expect numbers.map(number => number.number("x")) == columns
+  }
+}

@@ -1,0 +1,162 @@
+// Checks the frames, numbers, crosses and heading on the finished guides of random shots, against
+// the ray tracer.
+import vectors { vec2 }
+import ./camera
+import ./painter { Guide, box_of }
+import ./plane { Point }
+import ./random_shots { random_shot }
+import ./samples { guides_for }
+import ./shot { Shot }
+import ./sight
+import ./tracer { Eye, eyes_facing }
+import ./viewer { Element, to_number }
+
+// A guide rounds its positions and its place on the stage, by less than this many pixels in all.
+const slack = 0.03
+
+const green = "#12803c"
+const purple = "#5b4bb0"
+const red = "#cc2936"
+
+type Interval = Int where 1 <= it <= 4
+
+fn is_near(a: Point, b: Point) -> Bool { (a - b).length() <= slack }
+
+// Returns how far a point is from a line of one or more points.
+fn distance(point: Point, line: [Point]) -> F64 {
+  var least = (point - line[0]).length()
+  for index in 1..line.size {
+    side = line[index] - line[index - 1]
+    if side == Point.zero() { continue }
+
+    share = ((point - line[index - 1]).dot(side) / side.dot(side)).clamp(0.0, 1.0)
+    least = min(least, (point - line[index - 1] - side * share).length())
+  }
+
+  least
+}
+
+// Returns the point where the two arms of a cross meet.
+fn center_of(arms: [List<Point>]) -> Point {
+  [[left, right], [top, bottom]] = arms else panic("a cross has two arms")
+  expect left.x < right.x and top.y < bottom.y
+  expect is_near((left + right) / 2.0, (top + bottom) / 2.0)
+  (left + right) / 2.0
+}
+
+fn is_stroked(shape: Element) -> Bool {
+  shape.get("stroke") is not "none" | "#fff" and shape.number("stroke-width") > 0.0
+}
+
+data Numbered { eye: Eye, name: Text, color: Text }
+
+// Returns the frames that the README says are drawn. These shots have too few keys to be thinned.
+fn frames_to_draw(scene: Shot, interval: Interval?) -> List<Numbered> {
+  eyes = tracer.eyes(scene)
+  var drawn = List<Numbered>()
+  for hold in eyes.chunks_by(eye => Eye { ..eye, frame: 0 }) {
+    (first, last) = (hold[0].frame, hold[hold.size - 1].frame)
+    has_key = scene.keys.any(key => first <= key.frame <= last)
+    has_multiple = interval is some(step) and hold.any(eye => eye.frame % step == 0)
+    if not (has_key or has_multiple) { continue }
+
+    is_end = last == eyes[eyes.size - 1].frame
+    drawn.push(Numbered {
+      eye: hold[0],
+      name: if first == last { "{first}" } else { "{first}–{last}" },
+      color: if first == eyes[0].frame { green } else if is_end { red } else { purple },
+    })
+  }
+
+  drawn
+}
+
+fn check_frames(scene: Shot, interval: Interval?) {
+  for layer_index, svg in guides_for(scene, interval) {
+    guide = Guide.of(svg) else continue
+    depth = scene.layers[layer_index].depth
+    expected = frames_to_draw(scene, interval).filter(frame => frame.eye.at.z < depth)
+    outlines = guide.elements.filter(element => element.get("id").starts_with("frame-"))
+    badges = guide.parts("numbers", "path")
+    numbers = guide.parts("numbers", "text")
+    expect numbers.map(number => number.text) == expected.map(frame => frame.name)
+    expect outlines.size == expected.size and badges.size == expected.size
+
+    for index, frame in expected {
+      lines = outlines[index].lines()
+      corners = frame.eye.corners(depth).map(corner => guide.to_pixels(corner))
+      expect lines[0].size == 5 and lines[0][4] == lines[0][0]
+      for at, corner in corners { expect is_near(lines[0][at], corner) }
+      expect is_near(center_of(lines[1..]), guide.to_pixels(frame.eye.cast(Point.zero(), depth)))
+      expect is_stroked(outlines[index]) and outlines[index].get("stroke") == frame.color
+
+      // The number is in white, on a snug badge of the frame's color that sits on its outline.
+      badge = box_of(badges[index])
+      baseline = numbers[index].point("x", "y")
+      expect distance(badge.center(), lines[0]) <= slack
+      expect badges[index].get("fill") == frame.color and numbers[index].get("fill") == "#fff"
+      expect numbers[index].get("text-anchor") == "middle"
+      expect (baseline.x - badge.center().x).abs() <= slack
+      expect badge.center().y < baseline.y < badge.high.y
+      expect 1.0 < badge.size().y / numbers[index].number("font-size") < 2.0
+    }
+  }
+}
+
+test "each frame is drawn and numbered where it lands on each layer" (
+  seed: u64,
+  interval: Interval?,
+) {
+  check_frames(random_shot(seed), interval)
+}
+
+test "the camera's path follows the center of the screen across each layer" (seed: u64) {
+  scene = random_shot(seed)
+  for index, svg in guides_for(scene) {
+    guide = Guide.of(svg) else continue
+    depth = scene.layers[index].depth
+    centers = eyes_facing(scene, depth).map(eye => guide.to_pixels(eye.cast(Point.zero(), depth)))
+    [path] = guide.parts("camera-path", "path") else panic("there's one path")
+    [line] = path.lines() else panic("the path is in one piece")
+    expect is_stroked(path) and is_near(line[0], centers[0])
+    expect line.all(point => centers.any(center => is_near(point, center)))
+
+    // A step that's too short to show may be left out.
+    expect centers.all(
+      center => distance(center, line) <= 1.1 * path.number("stroke-width") + slack
+    )
+  }
+}
+
+test "each cross is on the canvas, at the stage position in its label" (seed: u64) {
+  for svg in guides_for(random_shot(seed)) {
+    guide = Guide.of(svg) else continue
+    crosses = guide.parts("crosses", "path")
+    rings = guide.parts("crosses", "circle")
+    labels = guide.parts("cross-labels", "text")
+    expect crosses.size > 0 and rings.size == crosses.size and labels.size == crosses.size
+    for index, label in labels {
+      (x, some(y)) = label.text.cut_text(", ") else panic("a label has two numbers")
+      at = guide.to_pixels(vec2(to_number(x), to_number(y)))
+      expect is_near(at, at.max(Point.zero()).min(guide.canvas().high))
+      expect is_near(center_of(crosses[index].lines()), at) and is_stroked(crosses[index])
+      expect is_near(rings[index].point("cx", "cy"), at) and is_stroked(rings[index])
+      offset = label.point("x", "y") - at
+      expect offset.x.abs() <= slack and 0.0 < offset.y < 3.0 * label.number("font-size")
+    }
+  }
+}
+
+test "each heading is about its own layer" (seed: u64) {
+  scene = random_shot(seed)
+  eyes = tracer.eyes(scene)
+  for index, svg in guides_for(scene) {
+    guide = Guide.of(svg) else continue
+    layer = scene.layers[index]
+    found = sight.look(camera.views(scene), scene.solids, layer) else panic("the layer is seen")
+    expect guide.heading[0] == "Random: {layer.name}"
+    expect guide.heading[2]
+      == "Depth {layer.depth}. Frames {eyes[0].frame} to {eyes[eyes.size - 1].frame}, "
+        + "closest in frame {found.closest_frame}."
+  }
+}

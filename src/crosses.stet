@@ -7,29 +7,34 @@ import ./sheet { Sheet, cross, ink, number }
 // These are in the sheet's units.
 const widest_spacing = 36.0
 const narrowest_spacing = 8.0
+const label_size = 1.05
 
-pub fn draw(page: Sheet) -> Html {
+// Returns the crosses, and the width of the widest label.
+pub fn draw(page: Sheet) -> (Html, F64) {
   low = page.grid.to_stage(page.canvas.low)
   high = page.grid.to_stage(page.canvas.high)
   unit = page.unit / page.grid.scale
-  var marks = List<Html>(), labels = List<Html>()
+  var marks = List<Html>(), labels = List<Html>(), widest = 0.0
   for row in stops(low.y, high.y, unit) {
     for column in stops(low.x, high.x, unit) {
       at = page.grid.to_pixels(vec2(column.position, row.position))
       marks.push(
         "<path d='{cross(at, 1.1 * page.unit)}'/><circle cx='{number(at.x)}' cy='{number(at.y)}' r='{page.units(0.55)}'/>\n"
       )
-      labels.push(page.label(at + vec2(0.0, 2.2 * page.unit), 1.05, "{column.name}, {row.name}"))
+      words = "{column.name}, {row.name}"
+      labels.push(page.label(at + vec2(0.0, 2.2 * page.unit), label_size, words))
+      widest = max(widest, page.label_width(label_size, words))
     }
   }
 
-  """
+  groups: Html = """
     <g id='crosses' fill='none' stroke='{ink}' stroke-width='{page.units(0.08)}'>
     {marks}</g>
     <g id='cross-labels' text-anchor='middle' stroke='#fff' stroke-width='{page.units(0.25)}' stroke-linejoin='round' paint-order='stroke'>
     {labels}</g>
 
     """
+  (groups, widest)
 }
 
 data Stop { position: F64, name: Text }

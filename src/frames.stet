@@ -77,15 +77,17 @@ pub fn draw_outlines(page: Sheet, fields: [Field], depth: F64) -> Html {
   "<g id='frames' fill='none'>\n{outlines}</g>\n"
 }
 
-pub fn draw_numbers(page: Sheet, fields: [Field], depth: F64) -> Html {
-  var badges = List<Html>(), taken = List<Bounds>()
+// Returns the numbers, and the width of the widest.
+pub fn draw_numbers(page: Sheet, fields: [Field], depth: F64) -> (Html, F64) {
+  var badges = List<Html>(), taken = List<Bounds>(), widest = 0.0
   for field in fields.filter(field => field.view.faces(depth)) {
     size = vec2(page.label_width(badge_text_size, field.name()) + page.unit, 2.4 * page.unit)
     box = place_badge(edit taken, corners_on(page, field.view, depth), size)
     badges.push(badge(page, field, box))
+    widest = max(widest, size.x)
   }
 
-  "<g id='numbers' fill='#fff' font-weight='bold' text-anchor='middle'>\n{badges}</g>\n"
+  ("<g id='numbers' fill='#fff' font-weight='bold' text-anchor='middle'>\n{badges}</g>\n", widest)
 }
 
 fn corners_on(page: Sheet, view: View, depth: F64) -> List<Point> {

@@ -36,14 +36,17 @@ pub fn draw(scene: Shot, views: [View], fields: [Field], job: Plan) -> Text {
   depth = job.layer.depth
   (heading, heading_width) = header(page, title, scene, depth, painting)
   (key, key_width) = legend(page)
-  document(title, paper_for(page, max(heading_width, key_width)), [
+  (marks, mark_width) = crosses.draw(page)
+  (numbers, number_width) = frames.draw_numbers(page, fields, depth)
+  paper = paper_for(page, max(heading_width, key_width), max(mark_width, number_width))
+  document(title, paper, [
     hatching(page),
     zones(painting),
     canvas_edge(page),
     frames.draw_path(page, views, depth),
     frames.draw_outlines(page, fields, depth),
-    crosses.draw(page),
-    frames.draw_numbers(page, fields, depth),
+    marks,
+    numbers,
     heading,
     key,
   ])
@@ -79,11 +82,14 @@ fn document(title: Str, paper: Bounds, parts: [Html]) -> Text {
 }
 
 // The edges are on whole pixels, so the canvas's pixels line up with the file's.
-fn paper_for(page: Sheet, text_width: F64) -> Bounds {
+fn paper_for(page: Sheet, text_width: F64, label_width: F64) -> Bounds {
+  side = max(5.0 * page.unit, label_width / 2.0)  // A label may be centered on the drawing's edge.
   right = max(page.drawing.high.x, page.drawing.low.x + text_width)
   Bounds {
-    low: (page.drawing.low - vec2(5.0, 19.0) * page.unit).map(edge => edge.floor()),
-    high: (vec2(right, page.drawing.high.y) + vec2(5.0, 10.0) * page.unit).map(edge => edge.ceil()),
+    low: (page.drawing.low - vec2(side, 19.0 * page.unit)).map(edge => edge.floor()),
+    high: (vec2(right, page.drawing.high.y) + vec2(side, 10.0 * page.unit)).map(
+      edge => edge.ceil()
+    ),
   }
 }
 

@@ -3,7 +3,7 @@
 import vectors { vec2 }
 import ./camera
 import ./painter { Guide, box_of }
-import ./plane { Point }
+import ./plane { Bounds, Point }
 import ./random_shots { random_shot }
 import ./samples { guides_for }
 import ./shot { Shot }
@@ -159,4 +159,39 @@ test "each heading is about its own layer" (seed: u64) {
       == "Depth {layer.depth}. Frames {eyes[0].frame} to {eyes[eyes.size - 1].frame}, "
         + "closest in frame {found.closest_frame}."
   }
+}
+
+// Returns the room that some words take, in a typical font.
+fn room_for(words: Element) -> Bounds {
+  size = words.number("font-size")
+  width = 0.6 * size * F64(words.text.char_count())
+  left = words.number("x") - if words.get("text-anchor") == "middle" { width / 2.0 } else { 0.0 }
+  Bounds { low: vec2(left, words.number("y") - size), high: vec2(left + width, words.number("y")) }
+}
+
+fn check_layout(guide: Guide) {
+  shapes = guide.elements.filter(shape => shape.tag == "path" and shape.get("d") != "")
+  texts = guide.elements.filter(element => element.tag == "text")
+  for box in shapes.map(shape => box_of(shape)) + texts.map(words => room_for(words)) {
+    expect box.low.max(guide.paper.low) == box.low and box.high.min(guide.paper.high) == box.high
+  }
+
+  // The heading and the legend cover none of the drawing.
+  for shape in shapes.filter(shape => shape.get("id") is not "paper" | "legend") {
+    box = box_of(shape)
+    expect guide.parts("heading", "text").all(words => room_for(words).high.y < box.low.y)
+    expect guide.parts("legend", "path").all(swatch => box_of(swatch).low.y > box.high.y)
+  }
+}
+
+test "nothing runs off the paper" (seed: u64, interval: Interval?) {
+  for svg in guides_for(random_shot(seed), interval) {
+    if Guide.of(svg) is some(guide) { check_layout(guide) }
+  }
+}
+
+test "a long frame number or cross label at the canvas's edge stays on the paper" {
+  keys = each(`{"frame": 100001}, {"frame": 100024}`, `{"frame": 1, "x": -1234500, "y": -7654300}`)
+  scene = Shot { ..samples.with_keys(keys), border: 0 }
+  check_layout(Guide.of(samples.guide_for(scene)) else panic("the wall is seen"))
 }

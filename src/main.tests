@@ -1,5 +1,10 @@
 // These tests run the real main on a simulated machine.
-import server/scenarios { CommandResult, read_file, run_command, write_file }
+import json
+import server/scenarios { CommandResult, check_concurrent, read_file, run_command, write_file }
+import ./painter { Mark }
+import ./random_shots { random_shot }
+import ./samples { guides_for }
+import ./viewer { whole }
 
 // At a distance of 100, this camera shows one stage unit in each pixel.
 const pan = """
@@ -102,5 +107,90 @@ test "--every draws more frames" with scenarios {
     expect run_command("pan.json -o guides --every 5").exit_code == 0
     expect (read_file("guides/sky.svg") else "").count("id='frame-") == 4
     expect run_command("pan.json -o guides --every 0").exit_code == 2
+  })
+}
+
+// Returns how many pixels of the guide have one of these marks, as the table prints it.
+fn count_marked(drawn: painter.Guide, marks: [Mark]) -> Text {
+  var count = 0
+  for y in whole(drawn.paper.low.y)..whole(drawn.paper.high.y) {
+    edges = drawn.picture.edges_in(y).keys().sorted()
+    for index in 1..edges.size {
+      if marks.has(drawn.mark_at(edges[index - 1], y)) { count += edges[index] - edges[index - 1] }
+    }
+  }
+
+  count.with_commas()
+}
+
+// The ray tracer checks what `guides_for` returns, so this carries its checks over to the files.
+test "each layer's file holds its own guide, and its row of the table agrees" (seed: u64)
+    with scenarios {
+  scene = random_shot(seed)
+  with_tool(() => {
+    write_file("random.json", json.encode(scene))
+    ran = run_command("random.json -o guides --every 2")
+    rows = ran.stdout.lines()[1..].map(row => row.words().list().join(" "))
+    expect ran.exit_code == 0 and rows.size == scene.layers.size
+    for index, svg in guides_for(scene, 2) {
+      layer = scene.layers[index]
+      expect read_file("guides/{layer.name}.svg") == svg
+      drawn = painter.Guide.of(svg) else {
+        expect rows[index] == "{layer.name} {layer.depth.without_exponent()} never seen"
+        continue
+      }
+
+      size = drawn.canvas().size()
+      closest = drawn.heading[2].cut_last(' ').1 else panic("the line ends with the closest frame")
+      expect rows[index]
+        == "{layer.name} {layer.depth.without_exponent()} {size.x} x {size.y} "
+          + "{closest.trim_suffix(".")} {count_marked(drawn, [:paint, :opaque, :border])} "
+          + count_marked(drawn, [:skip])
+    }
+  })
+}
+
+const old_files: List<Text> = ["guides/sky.svg", "guides/hills.svg", "guides/gone.svg"]
+
+test "no kind of refusal changes a guide, makes a folder or prints a table" with scenarios {
+  (before, after, reason) = each(
+    (`"x": 100`, `"zom": 2`, "zom"),
+    (`"x": 100`, `"tilt": -80`, "sees to the horizon"),
+    (`"x": 100`, `"z": 99.999`, "more than a million pixels"),
+    (`"x": 100`, `"x": 1e9, "z": 99.99999`, "a solid reaches too far"),
+    (`"frame": 1}, {"frame": 11, "x": 100`, `"frame": 1, "x": 1e9, "z": 199.9999`, "too far from"),
+    (`[500, 99], [-500, 99]]`, `[500, 99]], "holes": [[[0, 0], [1, 1]]]`, "three points"),
+  )
+  with_tool(() => {
+    for file in old_files { write_file(file, "old") }
+    write_file("bad.json", pan.replace(before, after))
+    for folder in ["guides", "new"] {
+      ran = run_command("bad.json -o {folder}")
+      expect ran.exit_code == 1 and ran.stdout == "" and ran.stderr.contains(reason)
+    }
+
+    expect old_files.all(file => read_file(file) == "old")
+    expect scenarios.main_host()
+      .edit_disk(disk => disk.is_folder("guides") and not disk.is_folder("new"))
+  })
+}
+
+test "whatever fails, each guide is the old one or the whole new one" with scenarios {
+  [sky, hills] = guides_for(shot.parse(pan)) else panic("there are two layers")
+  with_tool(() => {
+    for file in old_files { write_file(file, "old") }
+    ran = simulate(() => run_command("pan.json -o guides"))
+    for (file, svg) in [("guides/sky.svg", sky), ("guides/hills.svg", hills)] {
+      expect read_file(file) == svg or (ran.exit_code != 0 and read_file(file) == "old")
+    }
+
+    expect read_file("guides/gone.svg") == "old" and read_file("pan.json") == pan
+  })
+}
+
+test "two runs can save in one new folder at the same time" with scenarios {
+  with_tool(() => {
+    write_file("other.json", pan.replace(`"hills"`, `"dunes"`).replace(`"sky"`, `"sea"`))
+    check_concurrent("pan.json -o guides", each("pan.json -o guides", "other.json -o guides"))
   })
 }

@@ -24,12 +24,17 @@ fn extreme_key(edit rng: Rng, frame: Int) -> Text {
     """
 }
 
+fn extreme_ring(edit rng: Rng) -> Text {
+  "[{List.filled_by(4, _ => "[{place(edit rng)}, {place(edit rng)}]").join(", ")}]"
+}
+
 fn extreme_shot(seed: u64) -> Text {
   var rng = random.new(seed), keys = List<Text>(), solids = List<Text>()
   for index in 0..=rng.below(2) { keys.push(extreme_key(edit rng, index * 2)) }
   for _ in 0..rng.below(3) {
-    points = List.filled_by(4, _ => "[{place(edit rng)}, {place(edit rng)}]").join(", ")
-    solids.push("\{\"depth\": {place(edit rng)}, \"outline\": [{points}]}")
+    outline = extreme_ring(edit rng)
+    holes = List.filled_by(rng.below(2), _ => extreme_ring(edit rng)).join(", ")
+    solids.push("\{\"depth\": {place(edit rng)}, \"outline\": {outline}, \"holes\": [{holes}]}")
   }
 
   """

@@ -34,3 +34,37 @@ test "each layer's name has to give it a file of its own" {
     == `"layers[1].name": must be usable as the name of a file`
   expect refusal("hills", "Côte & <dunes>") == "accepted"
 }
+
+test "each number may be at either end of its range, and no further" {
+  (before, name, low, high, step) = each(
+    (`"x": 5`, each("x", "y", "z"), -1e9, 1e9, 1.0),
+    (`"x": 5`, each("pan", "tilt", "roll"), -1e6, 1e6, 1.0),
+    (`"depth": 100`, "depth", -1e9, 1e9, 1.0),
+    (`"zoom": 2`, "zoom", 0.001, 1000.0, 1e-6),
+    (`"field_of_view": 90`, "field_of_view", 0.1, 179.0, 1e-6),
+    (`"width": 200`, "width", 1.0, 100_000.0, 1.0),
+    (`"height": 100`, "height", 1.0, 100_000.0, 1.0),
+  )
+  for value in [low, high] { expect refusal(before, "\"{name}\": {value}") == "accepted" }
+  for value in [low - step, high + step] {
+    expect refusal(before, "\"{name}\": {value}").contains(name)
+  }
+}
+
+test "frames, borders and names have their limits too" {
+  expect refusal(`"frame": 1`, `"frame": 0`) == "accepted"
+  expect refusal(`"frame": 1`, `"frame": -1`).contains("keys[0].frame")
+  expect refusal(`"frame": 9`, `"frame": 999999`) == "accepted"
+  expect refusal(`"frame": 9`, `"frame": 1000000`).contains("keys[1].frame")
+  expect refusal(`"keys"`, "\"border\": {each(0, 100_000)}, \"keys\"") == "accepted"
+  expect refusal(`"keys"`, "\"border\": {each(-1, 100_001)}, \"keys\"").contains("border")
+  expect refusal("hills", "h".repeat(200)) == "accepted"
+  expect refusal("hills", "h".repeat(201)).contains("layers[1].name")
+}
+
+test "a shot needs a key and a layer" {
+  expect refusal(`{"frame": 1}, {"frame": 9, "x": 5, "zoom": 2, "ease": "smooth"}`, "")
+    == `"keys": needs at least one key`
+  expect refusal(`{"name": "sky", "depth": 100}, {"name": "hills", "depth": 50}`, "")
+    == `"layers": needs at least one layer`
+}

@@ -73,3 +73,33 @@ test "a shot that's too fine for floats is refused" {
     pillar(50, 1, 1_000_000_000),
   ) fails Unpaintable { reason: :solid_too_large, .. }
 }
+
+test "a hole that's too far out is refused, on the layer itself or in front of it" {
+  solid = """
+    \{"depth": {each(50, 100)}, "outline": [[0, 0], [9, 0], [0, 9]],
+     "holes": [[[1, 1], [1e9, 1], [1, 2]]]}
+    """
+  expect look_at_wall(`{"frame": 1, "z": 49, "zoom": 1000}`, solid) fails Unpaintable {
+    reason: :solid_too_large,
+    ..,
+  }
+}
+
+test "the frames may span a million pixels, across or down, and no more" {
+  (axis, side) = each(("x", 200), ("y", 100))
+  expect look_at_wall("{still}, \{\"frame\": 2, \"{axis}\": {999_999 - side}}") is not none
+  expect look_at_wall(
+    "{still}, \{\"frame\": 2, \"{axis}\": {1_000_001 - side}}"
+  ) fails Unpaintable { reason: :too_large, .. }
+}
+
+test "a slit of a ten-thousandth of a pixel is seen" {
+  slit = `{"depth": 50, "outline": [[10.00005, -999], [999, -999], [999, 999], [10.00005, 999]]}`
+  expect wall(still, "{pillar(50, -999, 10)}, {slit}").seen.area() == 100
+}
+
+test "solids that share an edge on the layer leave no seam in what's opaque" {
+  upper = `{"depth": 100, "outline": [[-30, -20], [30, -20], [30, 20]]}`
+  lower = `{"depth": 100, "outline": [[-30, -20], [30, 20], [-30, 20]]}`
+  expect wall(still, "{upper}, {lower}").opaque.area() == 60 * 40
+}

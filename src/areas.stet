@@ -8,6 +8,8 @@ pub type Areas {
   pub readonly canvas: Rect,
 }
 
+pub spec fn Areas.is_painted(self, x: Int, y: Int) -> Bool { @paint.has(x, y) or @border.has(x, y) }
+
 // Returns none if nothing is seen.
 pub fn Areas.of(seen: Region, in_frame: Region, margin: Size) -> Areas? {
   // The area to paint is exactly what's seen.
@@ -25,6 +27,21 @@ pub fn Areas.of(seen: Region, in_frame: Region, margin: Size) -> Areas? {
           and not areas.skip.has(near_x, near_y)
       }
     }
+  }
+
+  // The border is no wider than that, and lies outside the paint.
+  claim if result is some(areas) {
+    every x: Int, y: Int {
+      if areas.border.has(x, y) { seen.has_near(x, y, margin) and not seen.has(x, y) }
+    }
+  }
+
+  // The canvas is no larger than it has to be, since the paint or the border meets all four sides.
+  claim if result is some(areas) {
+    (any y: Int { areas.is_painted(areas.canvas.left, y) })
+      and (any y: Int { areas.is_painted(areas.canvas.right - 1, y) })
+      and (any x: Int { areas.is_painted(x, areas.canvas.top) })
+      and (any x: Int { areas.is_painted(x, areas.canvas.bottom - 1) })
   }
 
   // The rest of what's in frame is skippable, and nothing else is.

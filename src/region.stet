@@ -44,11 +44,21 @@ pub fn Region.area(self) -> Int {
   @rows.sum(line => line.spans.sum(span => span.end - span.start))
 }
 
+// Whether there's a pixel in the rectangle's first and last column, and in its first and last row.
+pub spec fn Region.reaches_sides_of(self, rect: Rect) -> Bool {
+  (any y: Int { @has(rect.left, y) })
+    and (any y: Int { @has(rect.right - 1, y) })
+    and (any x: Int { @has(x, rect.top) })
+    and (any x: Int { @has(x, rect.bottom - 1) })
+}
+
 // Returns the smallest rectangle around the pixels, or none if there aren't any.
 pub fn Region.bounds(self) -> Rect? {
   claim every x: Int, y: Int {
     if @has(x, y) { result is some(rect) and rect.has(x, y) }
   }
+
+  claim if result is some(rect) { @reaches_sides_of(rect) }
 
   var found: Rect? = none
   for index, line in @rows {
@@ -57,10 +67,12 @@ pub fn Region.bounds(self) -> Rect? {
     }
 
     invariant if found is some(rect) { rect.top <= rect.bottom <= @top + index }
+    invariant if found is some(rect) { @reaches_sides_of(rect) }
 
     first = line.spans.first() else continue
     last = line.spans[line.spans.size - 1]
     y = @top + index
+    prove @has(first.start, y) and @has(last.end - 1, y)
     rect = found else Rect { left: first.start, top: y, right: last.end, bottom: y }
     left = min(rect.left, first.start)
     right = max(rect.right, last.end)
@@ -82,18 +94,51 @@ pub spec fn is_near(x: Int, y: Int, other_x: Int, other_y: Int, margin: Int) -> 
   x - margin <= other_x <= x + margin and y - margin <= other_y <= y + margin
 }
 
+// Whether the region has a pixel within `margin` of this one, both across and down.
+pub spec fn Region.has_near(self, x: Int, y: Int, margin: Int) -> Bool {
+  any own_y in @top..@top + @rows.size {
+    own_y - margin <= y <= own_y + margin and @has_near_in_row(x, own_y, margin)
+  }
+}
+
+pub spec fn Region.has_near_in_row(self, x: Int, y: Int, margin: Int) -> Bool {
+  any own_x: Int { @has(own_x, y) and own_x - margin <= x <= own_x + margin }
+}
+
 // Adds `margin` pixels on every side, with square corners.
 pub fn Region.grown(self, margin: Size) -> Region {
   claim every x: Int, y: Int, near_x: Int, near_y: Int {
     if @has(x, y) and is_near(x, y, near_x, near_y, margin) { result.has(near_x, near_y) }
   }
 
+  claim every x: Int, y: Int {
+    if result.has(x, y) { @has_near(x, y, margin) }
+  }
+
+  prove every x: Int, y: Int {
+    if @has_beside(x, y, margin) { @has_near_in_row(x, y, margin) }
+  } by {
+    nearest_in_run(self, x, y, margin)
+  }
+
   @widened(margin).moved_up(margin).dragged_down(2 * margin)
+}
+
+proof fn nearest_in_run(pixels: Region, x: Int, y: Int, margin: Size) {
+  require pixels.has_beside(x, y, margin)
+
+  claim pixels.has_near_in_row(x, y, margin)
+
+  spans = pixels.rows[y - pixels.top].spans
+  if spans.first_where(span => span.start - margin <= x < span.end + margin) is some(span) {
+    prove pixels.has(max(span.start, min(x, span.end - 1)), y)
+  }
 }
 
 fn Region.moved_up(self, distance: Size) -> Region {
   claim every x: Int, y: Int { result.has(x, y) == @has(x, y + distance) }
   claim result.top == @top - distance
+  claim result.rows.size == @rows.size
 
   Region { top: @top - distance, rows: @rows }
 }
@@ -104,6 +149,7 @@ spec fn Region.has_beside(self, x: Int, y: Int, margin: Int) -> Bool {
 
 fn Region.widened(self, margin: Size) -> Region {
   claim every x: Int, y: Int { result.has(x, y) == @has_beside(x, y, margin) }
+  claim result.top == @top and result.rows.size == @rows.size
 
   Region { top: @top, rows: @rows.map(line => line.widened(margin)) }
 }
@@ -111,12 +157,14 @@ fn Region.widened(self, margin: Size) -> Region {
 // Returns every pixel that the region passes over as it moves down by `distance`.
 fn Region.dragged_down(self, distance: Size) -> Region {
   claim @is_dragged_into(result, distance)
+  claim @accounts_for(result, distance)
 
   // Each pass doubles the reach, so a wide border costs little more than a narrow one.
   var dragged = self, reach = 0
   while reach < distance {
     // No gap is left, since a step is never more than one past the reach so far.
     invariant @is_dragged_into(dragged, reach)
+    invariant reach <= distance and @accounts_for(dragged, reach)
 
     step = min(reach + 1, distance - reach)
     dragged = dragged.with_copy_below(step)
@@ -129,6 +177,15 @@ fn Region.dragged_down(self, distance: Size) -> Region {
 spec fn Region.is_dragged_into(self, trail: Region, reach: Int) -> Bool {
   every x: Int, y: Int, below: Int {
     if @has(x, y) and y <= below <= y + reach { trail.has(x, below) }
+  }
+}
+
+// Whether each pixel of `trail` is at most `reach` below one of the region's.
+spec fn Region.accounts_for(self, trail: Region, reach: Int) -> Bool {
+  every x: Int, below: Int {
+    if trail.has(x, below) {
+      any y in @top..@top + @rows.size { @has(x, y) and y <= below <= y + reach }
+    }
   }
 }
 

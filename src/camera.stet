@@ -31,14 +31,26 @@ pub data View {
 
 // Returns the view in each frame, from the first key to the last.
 pub fn views(shot: Shot) -> List<View> {
+  // No frame is left out, and none is repeated.
+  claim if succeeds {
+    result.size == shot.keys[shot.keys.size - 1].frame - shot.keys[0].frame + 1
+      and every index, view in result { view.frame == shot.keys[0].frame + index }
+  }
+
   first = shot.keys[0]
   var pose = Pose {}.with_key(first)
   var frames: List<View> = [pose.view(shot.camera, first.frame, is_key: true)]
   for index in 1..shot.keys.size {
+    invariant frames.size == shot.keys[index - 1].frame - first.frame + 1
+    invariant every at, view in frames { view.frame == first.frame + at }
+
     start = shot.keys[index - 1].frame
     key = shot.keys[index]
     target = pose.with_key(key)
     for frame in start + 1..key.frame {
+      invariant frames.size == frame - first.frame
+      invariant every at, view in frames { view.frame == first.frame + at }
+
       progress = eased(key.ease, F64(frame - start) / F64(key.frame - start))
       frames.push((pose + (target - pose) * progress).view(shot.camera, frame, is_key: false))
     }

@@ -28,6 +28,8 @@ type Failure = refused(Text) | read_failed(Text) | write_failed(Text)
 fn run(options: Options) {
   // Nothing is saved until every layer has been worked out, so a refused shot changes no file.
   claim before io.save(_, _) { plan.for_layers returned _ }
+  claim if fails Failure.refused(_) { io.save never called and io.make_folders never called }
+  claim if options.out is none { io.save never called and io.make_folders never called }
   claim never uses files except [files.read, io.save, io.make_folders]
 
   source = io.read(options.shot.path()) catch e { fail Failure.read_failed("{e}") }
@@ -51,6 +53,9 @@ data Guide { name: Text, svg: Text }
 fn Guide.file_in(self, folder: Path) -> Path { "{folder}/{@name}.svg" }
 
 fn save_guides(guides: [Guide], folder: Path, shot_file: Path) {
+  // It succeeds only if every guide has been saved.
+  claim if succeeds { io.save.calls.size == guides.size and not io.save failed _ }
+
   for drawn in guides {
     file = drawn.file_in(folder)
     if io.is_same_file(file, shot_file) { fail io.error(file, :exists) }

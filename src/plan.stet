@@ -9,12 +9,27 @@ import ./sight { Grid }
 // There's no painting if the camera never sees the layer.
 pub data Plan { layer: Layer, painting: Painting? }
 
-pub data Painting { grid: Grid, closest_frame: Int, areas: Areas, opaque: Region }
+pub type Painting {
+  pub readonly grid: Grid,
+  pub readonly closest_frame: Int,
+  pub readonly areas: Areas,
+  pub readonly opaque: Region,
+}
+  // Only what's seen is marked opaque.
+  claim every x: Int, y: Int {
+    if @opaque.has(x, y) { @areas.paint.has(x, y) }
+  }
 
 // This includes the safety border.
 pub fn Painting.pixels_to_paint(self) -> Int { @areas.paint.area() + @areas.border.area() }
 
 pub fn for_layers(scene: Shot, views: [View]) -> List<Plan> {
+  // Each layer gets one plan, in the shot's order.
+  claim if succeeds {
+    result.size == scene.layers.size
+      and every index, job in result { identical(job.layer, scene.layers[index]) }
+  }
+
   cores.map(scene.layers, layer => Plan { layer, painting: painting_for(scene, views, layer) })
 }
 

@@ -42,6 +42,12 @@ pub data Sight {
 
 // Returns what the views see of the layer, or none if they never see any of it.
 pub fn look(views: [View], solids: [Solid], layer: Layer) -> Sight? {
+  claim if succeeds and result is some(found) {
+    every x: Int, y: Int {
+      if found.opaque.has(x, y) { found.seen.has(x, y) }
+    }
+  }
+
   facing = views.filter(view => view.faces(layer.depth))
   closest = try closest_view(facing, solids, layer)
   (grid, height) = grid_for(facing, closest, layer)
@@ -101,6 +107,10 @@ fn visible_parts(view: View, solids: [Solid], layer: Layer) -> List<Trapezoid> {
 
 // Returns the pixels that the shapes wholly cover.
 fn covered_part(pixels: Region, shapes: [Shape]) -> Region {
+  claim every x: Int, y: Int {
+    if result.has(x, y) { pixels.has(x, y) }
+  }
+
   rect = pixels.bounds() else return pixels
   (left, top, right, bottom) = (F64(rect.left), F64(rect.top), F64(rect.right), F64(rect.bottom))
   opening = [vec2(left, top), vec2(right, top), vec2(right, bottom), vec2(left, bottom)]
@@ -131,6 +141,11 @@ fn shape_of(solid: Solid, place: fn(Point) -> Point) -> Shape {
 }
 
 fn draw(edit pixels: Region, parts: [Trapezoid], view: View, depth: F64, grid: Grid) {
+  // One frame never takes away what another has seen.
+  claim every x: Int, y: Int {
+    if (old pixels).has(x, y) { pixels.has(x, y) }
+  }
+
   for part in parts {
     part.mapped(point => grid.to_pixels(view.project(point, depth))).draw(edit pixels)
   }

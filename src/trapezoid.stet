@@ -43,6 +43,10 @@ pub fn Trapezoid.mapped(self, place: fn(Point) -> Point) -> Trapezoid {
 
 // Adds every pixel that the trapezoid touches, however little of it.
 pub fn Trapezoid.draw(self, edit pixels: Region) {
+  claim every x: Int, y: Int {
+    if (old pixels).has(x, y) { pixels.has(x, y) }
+  }
+
   for y in round_down(@left.top.y)..round_up(@left.bottom.y) {
     top = max(F64(y), @left.top.y)
     bottom = min(F64(y + 1), @left.bottom.y)

@@ -1,5 +1,6 @@
 import ./painter { Guide }
 import ./samples { guide_for, guides_for, path_in, pillar }
+import ./viewer
 
 test "the areas are drawn in the canvas's own pixels" {
   scene = Shot { ..samples.with_keys(`{"frame": 1}`, pillar(50, -99, -10)), border: 5 }
@@ -13,7 +14,9 @@ test "the areas are drawn in the canvas's own pixels" {
 }
 
 test "a layer that's never seen gets a guide that says so" {
-  expect guide_for(samples.with_keys(`{"frame": 1, "z": 200}`)).contains("Nothing to paint")
+  svg = guide_for(samples.with_keys(`{"frame": 1, "z": 200}`))
+  expect viewer.elements_of(svg).filter(element => element.tag == "text").map(line => line.text)
+    == ["Test: wall", "Nothing to paint: the camera never sees this layer."]
 }
 
 test "names are escaped" {
@@ -103,6 +106,8 @@ test "the marks have the colors that the README gives them" {
 
   [edge] = garden.parts("canvas", "path") else panic("the canvas has one edge")
   expect edge.get("stroke") == "#22303c" and edge.number("stroke-width") > 0.0
+  expect garden.parts("legend", "text").last()?.text == "Canvas edge"
+  expect garden.parts("legend", "path").last()?.get("stroke") == edge.get("stroke")
 }
 
 test "a move is drawn half as long on a layer that's twice as far" {
@@ -117,4 +122,21 @@ test "a move is drawn half as long on a layer that's twice as far" {
     numbers = Guide.of(svg)?.parts("numbers", "text") else panic("the layer is seen")
     expect numbers.map(number => number.number("x")) == columns
   }
+}
+
+test "the heading places even the far end of a very long canvas" {
+  zoom = each(0.00123456789, 1.00000049, 987.654321)
+  far = 999_000.0 / zoom
+  keys = "\{\"frame\": 1, \"zoom\": {zoom}}, \{\"frame\": 2, \"x\": {far}}"
+  long = Guide.of(guide_for(samples.with_keys(keys))) else panic("the wall is seen")
+  expect (long.to_pixels(vec2(far, 0.0)) - vec2(999_132.0, 82.0)).length() < 0.1
+}
+
+test "a wide border is drawn at its full width" {
+  border = each(33, 1000, 100_000)
+  wide = Guide.of(guide_for(Shot { ..samples.with_keys(`{"frame": 1}`), border }))
+    else panic("the wall is seen")
+  expect wide.canvas().size() == vec2(F64(200 + 2 * border), F64(100 + 2 * border))
+  expect wide.letters((border - 1, border - 1), (border + 1, border + 1)) == ["bb", "bp"]
+  expect wide.letters((-1, -1), (1, 1)) == ["..", ".b"]
 }

@@ -14,6 +14,7 @@ import ./viewer { Element, to_number }
 // A guide rounds its positions and its place on the stage, by less than this many pixels in all.
 const slack = 0.03
 
+const ink = "#22303c"
 const green = "#12803c"
 const purple = "#5b4bb0"
 const red = "#cc2936"
@@ -176,6 +177,13 @@ fn check_layout(guide: Guide) {
     expect box.low.max(guide.paper.low) == box.low and box.high.min(guide.paper.high) == box.high
   }
 
+  // No lettering is invisible, and no zone is drawn over the marks.
+  expect texts.all(words => words.number("font-size") > 0.0)
+  expect texts.all(words => words.get("id") == "numbers" or words.get("fill") == ink)
+  zones =
+    shapes.filter(shape => shape.get("id") != "legend" and guide.legend.has(shape.get("fill")))
+  expect shapes[..zones.size] == zones
+
   // The heading and the legend cover none of the drawing.
   for shape in shapes.filter(shape => shape.get("id") is not "paper" | "legend") {
     box = box_of(shape)
@@ -184,7 +192,7 @@ fn check_layout(guide: Guide) {
   }
 }
 
-test "nothing runs off the paper" (seed: u64, interval: Interval?) {
+test "nothing runs off the paper, or is hidden" (seed: u64, interval: Interval?) {
   for svg in guides_for(random_shot(seed), interval) {
     if Guide.of(svg) is some(guide) { check_layout(guide) }
   }

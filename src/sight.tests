@@ -103,3 +103,20 @@ test "solids that share an edge on the layer leave no seam in what's opaque" {
   lower = `{"depth": 100, "outline": [[-30, -20], [30, 20], [-30, 20]]}`
   expect wall(still, "{upper}, {lower}").opaque.area() == 60 * 40
 }
+
+test "a solid hides a layer from just in front of it" {
+  solid = `{"depth": 99.9999, "outline": [[-9.5, -99], [9.5, -99], [9.5, 99], [-9.5, 99]]}`
+  expect wall(still, solid).top_runs() == [(0, 91), (109, 200)]
+}
+
+// The random shots are short, and have few solids.
+test "every frame of a long shot counts" {
+  sight = wall(`{"frame": 0}, {"frame": 2999, "x": 899700}`)
+  expect sight.top_runs() == List.filled_by(3000, frame => (300 * frame, 300 * frame + 200))
+}
+
+test "every one of a hundred solids counts" {
+  fence = List.filled_by(100, post => pillar(50, 2 * post - 100, 2 * post - 99)).join(", ")
+  sight = wall(`{"frame": 1, "z": -50}`, fence)
+  expect sight.top_runs() == List.filled_by(100, post => (2 * post + 1, 2 * post + 2))
+}

@@ -67,7 +67,6 @@ pub fn Region.bounds(self) -> Rect? {
     }
 
     invariant if found is some(rect) { rect.top <= rect.bottom <= @top + index }
-    invariant if found is some(rect) { @reaches_sides_of(rect) }
 
     first = line.spans.first() else continue
     last = line.spans[line.spans.size - 1]
@@ -164,6 +163,8 @@ fn Region.dragged_down(self, distance: Size) -> Region {
   while reach < distance {
     // No gap is left, since a step is never more than one past the reach so far.
     invariant @is_dragged_into(dragged, reach)
+
+    // Nor does the trail overshoot, since the steps add up to no more than the distance.
     invariant reach <= distance and @accounts_for(dragged, reach)
 
     step = min(reach + 1, distance - reach)

@@ -56,23 +56,42 @@ in any one unit. Each layer is a flat plane at z = `depth`. Angles are in degree
 - **border** is the safety border, in canvas pixels. It's 32 if it's left out.
 
 ## What's proved, and what's tested
-**Proved,** given the pixels that were found to be seen and to be in frame:
+**Proved about a layer's areas,** given the border's width and the pixels that were found to be seen
+and to be in frame:
 - The area to paint is exactly the seen pixels, and none of them is marked skippable.
 - Every pixel within the border's width of a seen one is in the paint or the border, is on the
   canvas, and isn't skippable.
+- The border holds no other pixel, and the paint or the border reaches all four sides of the canvas.
 - The skippable area is exactly what's in frame and in neither the paint nor the border.
+- Only pixels in the area to paint are marked opaque.
 
-It's also proved that adding a run of pixels to an area adds just those and loses none, that
-rounding an edge outward to whole pixels loses at most two millionths of one, and that no guide is
-saved until every layer has been worked out.
+Those proofs start after the geometry, and stop before the SVG is drawn.
 
-**Only tested:**
-- Finding the seen pixels. On random shots, a separate ray tracer checks that whatever a ray reaches
-  is marked for painting in the SVG, that no painting is enlarged on screen, and that sampled pixels
-  aren't marked as seen when every frame misses them. Overlapping solids and holes are compared with
-  a point-by-point model.
-- That the border and the canvas are no larger than they need to be.
-- Reading the shot, moving the camera between keys, and drawing the SVG.
+**Proved about the steps around them:**
+- The camera is worked out once for each frame number, from the first key to the last, and each layer
+  gets one plan.
+- Adding a run of pixels to an area adds just those, and drawing one frame's pixels loses none that
+  another frame saw. Rounding an edge outward to whole pixels loses at most two millionths of one.
+- No guide is saved until every layer has been worked out. A refused shot, or a run without `--out`,
+  saves nothing and makes no folder.
+- The step that saves the guides succeeds only after as many saves as it has guides, with none failing.
 
-**Checked at run time:** the range of every number in the shot, and that each layer can be covered
-by a canvas. NOTES.md lists the limits.
+**Only tested.** A separate ray tracer checks random shots with up to three layers, four keys and 13
+frames. They have holds, eases, every kind of move, and up to six solids that may be dented, cross
+themselves or have holes. The tests read each finished SVG as a painter does, by the color that shows
+in a pixel and what the legend says of it. They check that:
+- Whatever a ray reaches is marked for painting, and sampled pixels have the right mark: paint,
+  opaque, border, skip or none.
+- Stacked as marked, the paintings leave no gap, and cover nothing that should show.
+- No painting is enlarged on screen, and its scale is at most 15% more than its closest frame needs.
+- On every layer, the frames, their numbers, the camera's path and the crosses are in the right
+  places, the heading is right, and nothing runs off the paper.
+- Each layer's file holds its own guide, and the printed table agrees with it.
+
+Longer shots, more solids, wide borders, exact ties and reading the shot are tested by examples, and
+extreme numbers at random. On a simulated disk that fails or loses power, each guide is the old one or
+the whole new one. The tests use a small SVG reader of their own and estimate the width of lettering,
+so they don't show how a paint program draws a guide.
+
+**Checked at run time:** the range of every number in the shot, that each layer can be covered by a
+canvas, and that no guide would replace the shot's file. NOTES.md lists the limits.

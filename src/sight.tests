@@ -120,3 +120,8 @@ test "every one of a hundred solids counts" {
   sight = wall(`{"frame": 1, "z": -50}`, fence)
   expect sight.top_runs() == List.filled_by(100, post => (2 * post + 1, 2 * post + 2))
 }
+
+// By the ray tracer, no spot of this frame is magnified more than 2.267 times.
+test "a pan with a tilt gets no more pixels than it needs" {
+  expect wall(`{"frame": 1, "zoom": 2.5, "pan": 50, "tilt": 35}`).grid.scale.is_near(2.267, 1e-4)
+}

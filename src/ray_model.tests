@@ -1,4 +1,5 @@
 // Checks the sight of each layer of a random shot against the ray tracer.
+import random
 import vectors { vec2 }
 import ./camera
 import ./painter { Guide }
@@ -6,9 +7,9 @@ import ./plane { Bounds, Point }
 import ./random_shots { random_shot }
 import ./region { Region }
 import ./samples { guides_for }
-import ./shot { Layer, Shot }
+import ./shot { Camera, Key, Layer, Shot }
 import ./sight { Sight }
-import ./tracer { eyes_facing }
+import ./tracer { Eye, eyes_facing }
 import ./viewer { whole }
 
 fn holds(pixels: Region, pixel: Point) -> Bool {
@@ -102,11 +103,37 @@ test "the scale suits the frame that's named as the closest" (seed: u64) {
       else panic("the closest frame faces the layer")
     field = Bounds.around(eye.corners(layer.depth))
     expect eye.share_seen(field.low, field.high, layer.depth, scene.solids) > 0.0
+    check_scale(wall.grid.scale, eye, layer.depth)
+  }
+}
 
-    // The scale is exact unless the screen leans toward the layer by a corner.
-    allowance = if eye.right.z == 0.0 or eye.down.z == 0.0 { 1.001 } else { 1.15 }
-    needs = eye.screen_points().map(screen => eye.magnification(screen, layer.depth))
-    expect needs.all(need => need <= wall.grid.scale * 1.001)
-    expect needs.any(need => wall.grid.scale <= need * allowance)
+fn check_scale(scale: F64, eye: Eye, depth: F64) {
+  needs = eye.screen_points().map(screen => eye.magnification(screen, depth))
+  expect needs.all(need => need <= scale * 1.00001)
+  expect needs.any(need => scale <= need * 1.001)
+}
+
+// The random shots keep to narrow lenses and gentle turns. These go all the way to the horizon.
+test "any lens at any angle gets the scale that its most magnified spot needs" (seed: u64) {
+  var rng = random.new(seed)
+  lens = Camera {
+    width: rng.between(100, 4000),
+    height: rng.between(100, 4000),
+    field_of_view: 0.1 + 178.9 * rng.float().powi(2),
+  }
+
+  still = samples.with_keys(`{"frame": 1}`)
+  for _ in 0..10 {
+    reach = 180.0 * rng.float()
+    (pan, tilt) = (reach * (rng.float() - 0.5), reach * (rng.float() - 0.5))
+    key = Key { ..still.keys[0], pan, tilt, roll: 360.0 * rng.float() }
+    scene = Shot { ..still, camera: lens, keys: [key] }
+    eye = tracer.eyes(scene)[0]
+    lean = eye.right.z.abs() * eye.half_screen.x + eye.down.z.abs() * eye.half_screen.y
+    if lean < eye.forward.z * eye.focal {
+      check_scale(camera.views(scene)[0].magnification(100.0), eye, 100.0)
+    } else {
+      expect camera.views(scene) fails camera.SeesHorizon { frame: 1 }
+    }
   }
 }

@@ -21,8 +21,7 @@
 - A pixel is to be painted if any part of it is seen. Anything thinner than about a millionth of a
   pixel counts as rounding error, so solids that share an edge don't leak.
 - A canvas's scale suits the frame that magnifies the layer most, among those that see any of it. For
-  a camera that pans or tilts, that's the most magnified spot of the whole frame, or up to about 15%
-  more if it combines any two of pan, tilt and roll.
+  a camera that pans or tilts, that's the most magnified spot of the whole frame.
 - The camera rolls about its lens, then tilts, then pans. Angles don't wrap, so 350 to 10 turns back
   through 180. Zoom changes by equal steps, as the other values do.
 - A layer or a solid that the camera has reached (to a millionth of a unit) or passed is out of sight,

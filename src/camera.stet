@@ -10,6 +10,10 @@ const touching = 1e-6
 // A ray that gains less depth than this for each unit of length runs along the layers.
 const grazing = 1e-9
 
+// The magnification is measured this often along each side of the screen. Fewer steps could
+// overstate it, but never understate it.
+const steps_per_side = 4
+
 pub data SeesHorizon { frame: Int }
 
 pub fn SeesHorizon.message(self) -> Text {
@@ -129,22 +133,20 @@ fn rotated(point: Point, degrees: F64) -> Point {
 fn Pose.view(self, camera: Camera, frame: Int, is_key: Bool) -> View {
   half_width = F64(camera.width) / 2.0
   focal_length = @zoom * half_width / (camera.field_of_view / 2.0).to_radians().tan()
-  right = @turn(vec3(1.0, 0.0, 0.0))
-  down = @turn(vec3(0.0, 1.0, 0.0))
-  forward = @turn(vec3(0.0, 0.0, 1.0))
+  axes = Axes {
+    right: @turn(vec3(1.0, 0.0, 0.0)),
+    down: @turn(vec3(0.0, 1.0, 0.0)),
+    forward: @turn(vec3(0.0, 0.0, 1.0)),
+  }
 
-  // A turned camera magnifies a layer unevenly, by nearness times stretch. Each of those is
-  // greatest at a corner, so the product of their greatest values covers the whole frame.
-  var corners = [Point.zero(); 4], nearness = 0.0, stretch = 0.0
+  half_screen = vec2(half_width, F64(camera.height) / 2.0) / focal_length
+  var screen = [Point.zero(); 4], corners = [Point.zero(); 4]
   for index, (across, along) in [(-1.0, -1.0), (1.0, -1.0), (1.0, 1.0), (-1.0, 1.0)] {
-    u = across * half_width / focal_length
-    v = along * F64(camera.height) / 2.0 / focal_length
-    ray = forward + right * u + down * v
+    screen[index] = half_screen.times(vec2(across, along))
+    ray = axes.ray_through(screen[index])
     if ray.z <= grazing * ray.length() { fail SeesHorizon { frame } }
 
     corners[index] = ray.xy() * (focal_length / ray.z)
-    nearness = max(nearness, ray.z)
-    stretch = max(stretch, greatest_stretch((right - forward * u).xy(), (down - forward * v).xy()))
   }
 
   View {
@@ -153,9 +155,45 @@ fn Pose.view(self, camera: Camera, frame: Int, is_key: Bool) -> View {
     position: vec3(@x, @y, @z),
     focal_length,
     corners,
-    center: forward.xy() * (focal_length / forward.z),
-    sharpness: focal_length * nearness * stretch,
+    center: axes.forward.xy() * (focal_length / axes.forward.z),
+    sharpness: focal_length * axes.greatest_magnification(screen),
   }
+}
+
+// The camera's own directions on the stage. A spot on its screen is in focal lengths from the
+// center.
+data Axes { right: Vec3<F64>, down: Vec3<F64>, forward: Vec3<F64> }
+
+fn Axes.ray_through(self, spot: Point) -> Vec3<F64> { @forward + @right * spot.x + @down * spot.y }
+
+// A turned camera magnifies a layer unevenly, by nearness times stretch. Both are 1 all over the
+// screen of a camera that faces the layers squarely.
+data Distortion { nearness: F64, stretch: F64 }
+
+fn Axes.distortion_at(self, spot: Point) -> Distortion {
+  Distortion {
+    nearness: @ray_through(spot).z,
+    stretch: greatest_stretch((@right - @forward * spot.x).xy(), (@down - @forward * spot.y).xy()),
+  }
+}
+
+// Returns the most that the turn magnifies any spot of the screen with these corners.
+//
+// Along any line, nearness is linear and stretch is convex. So their product is greatest on the
+// screen's edge, though not always at a corner. And between two spots, it's at most the greatest of
+// its two values there and the mean of the two mixed products.
+fn Axes.greatest_magnification(self, screen: [Point; 4]) -> F64 {
+  var greatest = 0.0, last = @distortion_at(screen[0])
+  for side, corner in screen {
+    for step in 1..=steps_per_side {
+      next = @distortion_at(corner.mix(screen[(side + 1) % 4], F64(step) / F64(steps_per_side)))
+      between = (last.nearness * next.stretch + next.nearness * last.stretch) / 2.0
+      greatest = max(greatest, max(between, next.nearness * next.stretch))
+      last = next
+    }
+  }
+
+  greatest
 }
 
 // Returns the most that the matrix with these rows lengthens any vector.

@@ -137,3 +137,16 @@ test "any lens at any angle gets the scale that its most magnified spot needs" (
     }
   }
 }
+
+test "the most magnified spot may lie between two corners" {
+  scene = Shot {
+    ..samples.with_keys(`{"frame": 1, "pan": 61.64, "roll": 19.33}`),
+    camera: Camera { width: 1362, height: 100, field_of_view: 58.19 },
+  }
+
+  eye = tracer.eyes(scene)[0]
+  [top, middle, bottom] = [-50.0, 0.0, 50.0].map(y => eye.magnification(vec2(-681.0, y), 100.0))
+    else panic("there are three spots")
+  expect middle > max(top, bottom) * 1.000005
+  expect middle <= camera.views(scene)[0].magnification(100.0) * 1.000002
+}

@@ -1,0 +1,17 @@
+#!/bin/sh
+# Runs a foreground of 2,000 blades of grass that cross one another, which takes a second or two.
+set -eu
+
+awk 'BEGIN {
+  print "{\"name\": \"Grass\", \"camera\": {\"width\": 1920, \"height\": 1080, \"field_of_view\": 90},"
+  print " \"border\": 0, \"keys\": [{\"frame\": 1}, {\"frame\": 12, \"x\": 80}],"
+  print " \"layers\": [{\"name\": \"field\", \"depth\": 960}], \"solids\": ["
+  for (i = 0; i < 2000; i++) {
+    x = i * 7919 % 10007 / 10 - 480
+    printf "%s{\"depth\": 480, \"outline\": [[%f, 280], [%f, 280], [%f, %f]]}\n", i ? "," : "",
+      x, x + 1.2, x + i * i % 1009 / 10 - 50, i * i * i % 14009 / 100
+  }
+  print "]}"
+}' > grass.json
+timeout 60 "$PROGRAM" grass.json --out guides > printed
+grep -q ' 2000 x 1080 ' printed

@@ -1,3 +1,4 @@
+import random { Rng }
 import vectors { vec2 }
 
 fn ring(points: [(Int, Int)]) -> List<Point> { points.map(((x, y)) => vec2(F64(x), F64(y))) }
@@ -77,4 +78,38 @@ test "a point is in one trapezoid if it's uncovered, and otherwise in none" (
 
     expect found == if is_inside(opening, point) and not is_covered { 1 } else { 0 }
   }
+}
+
+// Returns a ring of three to six points, which lie within `reach` of `center`.
+fn scribble(edit rng: Rng, center: Point, reach: Point) -> List<Point> {
+  List.filled_by(
+    rng.between(3, 6),
+    _ => center + reach.times(vec2(rng.float() * 2.0 - 1.0, rng.float() * 2.0 - 1.0)),
+  )
+}
+
+// Each shape meets only its neighbors, as in grass or a hedge.
+fn hedge(edit rng: Rng, length: Size) -> List<List<Point>> {
+  List.filled_by(length, x => scribble(edit rng, vec2(F64(x), 5.0), vec2(1.0, 6.0)))
+}
+
+// Time and memory both go with the number of trapezoids.
+test "a hedge that's four times as long takes about four times the work" (
+  seed: u64,
+  is_cut_out: Bool,
+) {
+  var rng = random.new(seed), counts = List<Int>()
+  opening = box(0, 0, rng.between(200, 2000), 10)
+  for length in [50, 200] {
+    rings = hedge(edit rng, length)
+    shapes: List<Shape> = if is_cut_out {
+      [Shape { outline: opening, holes: rings }]
+    } else {
+      rings.map(outline => Shape { outline })
+    }
+
+    counts.push(uncovered(opening, shapes).size)
+  }
+
+  expect counts[1] < 10 * counts[0]
 }

@@ -3,7 +3,14 @@
 // Shapes are subtracted before anything is rounded to pixels. Otherwise the pixels along the join
 // of two shapes would count as seen, since neither shape covers them alone.
 import ./plane { Bounds, Point }
+import ./strip { Strip }
 import ./trapezoid { Edge, Trapezoid }
+
+// Each corner or crossing starts a new trapezoid in every gap that's level with it, so the work on
+// grass or leaves would grow with the square of their number. To prevent that, a strip with more
+// than `max_abreast` sides at one height is swept in two halves.
+const max_abreast = 16
+const max_halvings = 10  // No halving parts sides that lie on top of one another.
 
 // A shape covers what's inside its outline and outside all of its holes. Where an outline or a hole
 // crosses itself, inside and outside alternate.
@@ -12,15 +19,44 @@ pub data Shape { outline: List<Point>, holes: List<List<Point>> = [] }
 // Returns the uncovered part of `opening`, as trapezoids that don't overlap.
 pub fn uncovered(opening: [Point], shapes: [Shape]) -> List<Trapezoid> {
   extent = Bounds.around(opening)
-  scene = Scene.new(opening, shapes.filter(shape => Bounds.around(shape.outline).meets(extent)))
-  levels = scene.levels(extent.low.y, extent.high.y)
-  sides = scene.sides.sorted_by(side => side.edge.top.y)
+  near = shapes.filter(shape => Bounds.around(shape.outline).meets(extent))
+  var open = List<Trapezoid>()
+  sweep_strip(edit open, Strip { left: extent.low.x, right: extent.high.x }, opening, near, 0)
+  open
+}
 
-  var cover = scene.cover, open = List<Trapezoid>(), active = List<Side>(), next = 0
+fn sweep_strip(
+  edit open: List<Trapezoid>,
+  strip: Strip,
+  opening: [Point],
+  shapes: [Shape],
+  halvings: Int,
+) {
+  slot = strip.clip(opening)
+  if slot.is_empty() { return }
+
+  pieces = shapes.filter_map(shape => shape.within(strip))
+  scene = Scene.new(slot, pieces)
+  if halvings < max_halvings and scene.is_crowded(strip) {
+    for half in strip.halves() { sweep_strip(edit open, half, slot, pieces, halvings + 1) }
+  } else {
+    scene.sweep(edit open)
+  }
+}
+
+fn Shape.within(self, strip: Strip) -> Shape? {
+  outline = strip.clip(@outline)
+  if outline.is_empty() { return none }
+  Shape { outline, holes: @holes.map(hole => strip.clip(hole)).filter(hole => not hole.is_empty()) }
+}
+
+fn Scene.sweep(self, edit open: List<Trapezoid>) {
+  levels = @levels()
+  var cover = copy @cover, active = List<Side>(), next = 0
   for index in 1..levels.size {
     top = levels[index - 1]
-    while next < sides.size and sides[next].edge.top.y <= top {
-      active.push(sides[next])
+    while next < @sides.size and @sides[next].edge.top.y <= top {
+      active.push(@sides[next])
       next += 1
     }
 
@@ -32,8 +68,6 @@ pub fn uncovered(opening: [Point], shapes: [Shape]) -> List<Trapezoid> {
       add_gaps(edit open, edit cover, active, cuts[cut - 1], cuts[cut])
     }
   }
-
-  open
 }
 
 // An edge of a ring, which is an outline or a hole.
@@ -59,11 +93,16 @@ fn Cover.cross(edit self, side: Side) {
   if misses == 0 { @covering_shapes += 1 }
 }
 
-data Scene { sides: List<Side> = [], cover: Cover }
+// `sides` are those that are level with some of the opening, in the order that they start.
+data Scene { extent: Bounds, sides: List<Side> = [], cover: Cover }
 
 fn Scene.new(opening: [Point], shapes: [Shape]) -> Scene {
   // Shape 0 covers the whole plane, apart from one hole, which is the opening.
-  var scene = Scene { cover: Cover { misses: [0], covering_shapes: 1 } }
+  var scene = Scene {
+    extent: Bounds.around(opening),
+    cover: Cover { misses: [0], covering_shapes: 1 },
+  }
+
   scene.add_ring(opening, Ring { shape: 0, is_hole: true })
   for index, shape in shapes {
     scene.cover.misses.push(1)
@@ -73,6 +112,7 @@ fn Scene.new(opening: [Point], shapes: [Shape]) -> Scene {
     }
   }
 
+  scene.sides.sort_by(side => side.edge.top.y)
   scene
 }
 
@@ -87,17 +127,34 @@ fn Scene.add_ring(edit self, points: [Point], ring: Ring) {
       Edge { top: to, bottom: from }
     }
 
-    @sides.push(Side { edge, ring: @cover.rings.size })
+    if edge.top.y < @extent.high.y and edge.bottom.y > @extent.low.y {
+      @sides.push(Side { edge, ring: @cover.rings.size })
+    }
   }
 
   @cover.rings.push(ring)
 }
 
-// Returns the heights from `top` to `bottom` at which a side starts or ends, in order.
-fn Scene.levels(self, top: F64, bottom: F64) -> List<F64> {
+// Sides that run along the strip's own edges don't count, since its halves would have them too.
+fn Scene.is_crowded(self, strip: Strip) -> Bool {
+  var abreast = List<Edge>()
+  for side in @sides {
+    edge = side.edge
+    if edge.top.x == edge.bottom.x and not strip.left < edge.top.x < strip.right { continue }
+
+    abreast.retain(other => other.bottom.y > edge.top.y)
+    abreast.push(edge)
+    if abreast.size > max_abreast { return true }
+  }
+
+  false
+}
+
+// Returns the heights in the opening at which a side starts or ends, in order.
+fn Scene.levels(self) -> List<F64> {
   var levels = List<F64>()
   for side in @sides { levels.extend([side.edge.top.y, side.edge.bottom.y]) }
-  levels.retain(y => top <= y <= bottom)
+  levels.retain(y => @extent.low.y <= y <= @extent.high.y)
   in_order(levels)
 }
 

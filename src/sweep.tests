@@ -55,6 +55,18 @@ fn is_inside(points: [Point], point: Point) -> Bool {
   crossings % 2 == 1
 }
 
+fn check_point(point: Point, opening: [Point], shapes: [Shape], parts: [Trapezoid]) {
+  is_covered = shapes.any(shape => {
+    is_inside(shape.outline, point) and not shape.holes.any(hole => is_inside(hole, point))
+  })
+
+  found = parts.count(part => {
+    is_inside([part.left.top, part.right.top, part.right.bottom, part.left.bottom], point)
+  })
+
+  expect found == if is_inside(opening, point) and not is_covered { 1 } else { 0 }
+}
+
 test "a point is in one trapezoid if it's uncovered, and otherwise in none" (
   drawn: List<(Corners, Corners?)>,
 ) {
@@ -68,15 +80,7 @@ test "a point is in one trapezoid if it's uncovered, and otherwise in none" (
   for step in 0..196 {
     // These offsets keep the points off every line through the grid.
     point = vec2(F64(step % 14) / 2.0 - 0.31830988, F64(step / 14) / 2.0 - 0.27182818)
-    is_covered = shapes.any(shape => {
-      is_inside(shape.outline, point) and not shape.holes.any(hole => is_inside(hole, point))
-    })
-
-    found = parts.count(part => {
-      is_inside([part.left.top, part.right.top, part.right.bottom, part.left.bottom], point)
-    })
-
-    expect found == if is_inside(opening, point) and not is_covered { 1 } else { 0 }
+    check_point(point, opening, shapes, parts)
   }
 }
 
@@ -112,4 +116,42 @@ test "a hedge that's four times as long takes about four times the work" (
   }
 
   expect counts[1] < 10 * counts[0]
+}
+
+// On a grid, corners and sides often lie just where two strips meet.
+test "nothing is lost or added where crowded scenery is swept in strips" (
+  seed: u64,
+  is_on_grid: Bool,
+) {
+  var rng = random.new(seed)
+  rings = hedge(edit rng, 32).map(points => {
+    points.map(point => vec2(point.x / 2.0, point.y)
+      .map(x => if is_on_grid { x.round() } else { x }))
+  })
+
+  shapes =
+    rings.chunks(rng.between(1, 3)).map(group => Shape { outline: group[0], holes: group[1..] })
+  opening = ring([(2, 0), (16, 1), (13, 10), (0, 8)])
+  parts = uncovered(opening, shapes)
+  for _ in 0..200 {
+    check_point(vec2(18.0 * rng.float() - 1.0, 10.0 * rng.float()), opening, shapes, parts)
+  }
+}
+
+test "nothing leaks through a fan of many shapes, however far they reach" {
+  reach = each(20.0, 1e12)
+  rim = List.filled_by(100, step => {
+    angle = (3.6 * F64(step)).to_radians()
+    vec2(angle.cos(), angle.sin()) * reach
+  })
+
+  fan = List.filled_by(100, step => Shape {
+    outline: [vec2(3.3, 4.7), rim[step], rim[(step + 1) % 100]],
+  })
+
+  expect uncovered(box(0, 0, 10, 10), fan).is_empty()
+}
+
+test "many copies of a shape cover what one does" {
+  expect open_area(List.filled(40, Shape { outline: ring([(0, 0), (10, 10), (0, 10)]) })) == 50.0
 }

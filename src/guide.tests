@@ -88,6 +88,22 @@ test "what's behind a window is painted, and what's behind its wall is skipped" 
   ]
 }
 
+// In frame 2, the ray through x 2.25 of the house lands at x 3.5 of the garden.
+test "the very edge of a wall is marked opaque, since the garden behind it is skipped" {
+  moving = house.replace(`{"frame": 1}`, `{"frame": 1}, {"frame": 2, "x": 1}`)
+  scene = shot.parse(moving.replace("[-3,", "[2.9,").replace("[9,", "[-9,"))
+  [some(garden), some(near)] = guides_for(Shot { ..scene, border: 0 }).map(svg => Guide.of(svg))
+    else panic("both layers are seen")
+  expect garden.letters((-6, 0), (7, 1)) == ["////////ppppp"]
+  expect near.letters((0, 0), (13, 1)) == ["OOOOOOOOOpppp"]
+}
+
+test "a rope that fills no whole pixel is still marked" {
+  rope = `{"depth": 100, "outline": [[0.1, -99], [1.9, -99], [1.9, 99], [0.1, 99]]}`
+  expect path_in(guide_for(samples.with_keys(`{"frame": 1}`, rope)), "solid")
+    == "M132 32h2v100h-2v-100z"
+}
+
 test "the marks have the colors that the README gives them" {
   garden = house_guide(0)
   expect garden.legend == Map.of_pairs([

@@ -16,6 +16,9 @@ const slack = 0.01
 // Less than this share of a pixel could be a hairline, which the program may ignore.
 const sliver = 1e-3
 
+// The tracer's own rounding stays below this share of a pixel.
+const noise = 1e-9
+
 data Square { low: Point, high: Point }
 
 // Returns a pixel's place on the stage, with `extra` pixels added to each side.
@@ -24,6 +27,11 @@ fn square_of(guide: Guide, x: Int, y: Int, extra: F64) -> Square {
     low: guide.to_stage(vec2(F64(x) - extra, F64(y) - extra)),
     high: guide.to_stage(vec2(F64(x + 1) + extra, F64(y + 1) + extra)),
   }
+}
+
+// Returns how much of a square the solids at `depth` fill.
+fn share_solid(scene: Shot, depth: F64, square: Square) -> F64 {
+  1.0 - share_clear(square.low, square.high, scene.solids.filter(solid => solid.depth == depth))
 }
 
 fn is_seen_at(guide: Guide, x: Int, y: Int) -> Bool { guide.mark_at(x, y) is :paint | :opaque }
@@ -48,11 +56,10 @@ fn check_pixel(scene: Shot, depth: F64, eyes: [Eye], guide: Guide, x: Int, y: In
   outer = square_of(guide, x, y, slack)
   if mark is :paint | :opaque {
     expect eyes.any(eye => eye.share_seen(outer.low, outer.high, depth, scene.solids) > 0.0)
-    own_solids = scene.solids.filter(solid => solid.depth == depth)
     if mark is :opaque {
-      expect share_clear(inner.low, inner.high, own_solids) < sliver
+      expect share_solid(scene, depth, outer) > noise
     } else {
-      expect share_clear(outer.low, outer.high, own_solids) > 0.0
+      expect share_solid(scene, depth, inner) < sliver
     }
 
     return
@@ -104,16 +111,16 @@ test "the canvas just fits what's to be painted, and the heading gives its size"
   }
 }
 
-// Returns the marks within the slack of a stage point.
-fn marks_near(guide: Guide, point: Point) -> List<Mark> {
+// Returns the pixels within the slack of a stage point.
+fn pixels_near(guide: Guide, point: Point) -> List<(Int, Int)> {
   pixel = guide.to_pixels(point)
   [(-slack, -slack), (slack, -slack), (-slack, slack), (slack, slack)].map(
-    ((across, down)) => guide.mark_at(whole(pixel.x + across), whole(pixel.y + down))
+    ((across, down)) => (whole(pixel.x + across), whole(pixel.y + down))
   )
 }
 
 // This is the harm that the guides could do together, though each looked right on its own.
-test "stacked as marked, the paintings leave no gap and cover nothing that should show" (
+test "stacked as marked, the paintings leave no gap and cover only the pixels that a solid touches" (
   seed: u64,
 ) {
   scene = random_shot(seed)
@@ -129,8 +136,18 @@ test "stacked as marked, the paintings leave no gap and cover nothing that shoul
         if not eye.at.z < layer.depth <= end { continue }
 
         guide = guides[index] else panic("a ray reached a layer with nothing to paint")
-        marks = marks_near(guide, eye.cast(screen, layer.depth))
-        expect marks.any(mark => mark is :paint or (mark is :opaque and layer.depth == end))
+        pixels = pixels_near(guide, eye.cast(screen, layer.depth))
+        if layer.depth == end {
+          expect pixels.any(((x, y)) => guide.mark_at(x, y) is :opaque)
+        } else {
+          // A pixel on a solid's edge has to be opaque, though some rays would pass through it.
+          expect pixels.any(((x, y)) => {
+            mark = guide.mark_at(x, y)
+            mark is :paint
+              or (mark is :opaque
+                and share_solid(scene, layer.depth, square_of(guide, x, y, slack)) > noise)
+          })
+        }
       }
     }
   }

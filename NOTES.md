@@ -18,8 +18,9 @@
 6. A shot that can't be worked out is refused with the reason, and my old guides are left alone.
 
 ## Other rules
-- A pixel is to be painted if any part of it is seen. Anything thinner than about a millionth of a
-  pixel counts as rounding error, so solids that share an edge don't leak.
+- A pixel is to be painted if any part of it is seen, and opaque if a solid on its layer fills any part
+  of it. Anything thinner than about a millionth of a screen pixel counts as rounding error, so solids
+  that share an edge don't leak.
 - A canvas's scale suits the frame that magnifies the layer most, among those that see any of it. For
   a camera that pans or tilts, that's the most magnified spot of the whole frame.
 - The camera rolls about its lens, then tilts, then pans. Angles don't wrap, so 350 to 10 turns back

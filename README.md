@@ -82,7 +82,8 @@ themselves or have holes. The tests read each finished SVG as a painter does, by
 in a pixel and what the legend says of it. They check that:
 - Whatever a ray reaches is marked for painting, and sampled pixels have the right mark: paint,
   opaque, border, skip or none.
-- Stacked as marked, the paintings leave no gap, and cover nothing that should show.
+- Stacked as marked, the paintings leave no gap, and are only marked opaque in pixels that a solid
+  touches.
 - No painting is enlarged on screen, and its scale is at most 0.1% more than its closest frame needs.
 - On every layer, the frames, their numbers, the camera's path and the crosses are in the right
   places, the heading is right, and nothing runs off the paper.

@@ -88,6 +88,12 @@ pub fn Region.without(self, other: Region) -> Region {
   Region { top: @top, rows }
 }
 
+pub fn Region.intersection(self, other: Region) -> Region {
+  claim every x: Int, y: Int { result.has(x, y) == (@has(x, y) and other.has(x, y)) }
+
+  @without(@without(other))
+}
+
 // Whether two pixels are within `margin` of each other, both across and down.
 pub spec fn is_near(x: Int, y: Int, other_x: Int, other_y: Int, margin: Int) -> Bool {
   x - margin <= other_x <= x + margin and y - margin <= other_y <= y + margin

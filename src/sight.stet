@@ -36,7 +36,7 @@ pub data Sight {
   closest_frame: Int,
   in_frame: Region,  // These are inside some frame, though a solid may hide them.
   seen: Region,      // These reach the screen in some frame.
-  // These are seen, and filled by the layer's own solids.
+  // These are seen, and hold some of the layer's own solids.
   opaque: Region,
 }
 
@@ -61,7 +61,7 @@ pub fn look(views: [View], solids: [Solid], layer: Layer) -> Sight? {
     .filter(solid => solid.depth == layer.depth)
     .map(solid => shape_of(solid, point => grid.to_pixels(point)))
   check_reach(own_shapes, layer, closest)
-  opaque = covered_part(seen, own_shapes)
+  opaque = touched_part(seen, own_shapes)
   Sight { grid, closest_frame: closest.frame, in_frame, seen, opaque }
 }
 
@@ -105,8 +105,9 @@ fn visible_parts(view: View, solids: [Solid], layer: Layer) -> List<Trapezoid> {
   sweep.uncovered(view.corners, shapes)
 }
 
-// Returns the pixels that the shapes wholly cover.
-fn covered_part(pixels: Region, shapes: [Shape]) -> Region {
+// Returns the pixels that the shapes touch, however little, since deeper layers count on all of a
+// solid to hide them.
+fn touched_part(pixels: Region, shapes: [Shape]) -> Region {
   claim every x: Int, y: Int {
     if result.has(x, y) { pixels.has(x, y) }
   }
@@ -114,9 +115,9 @@ fn covered_part(pixels: Region, shapes: [Shape]) -> Region {
   rect = pixels.bounds() else return pixels
   (left, top, right, bottom) = (F64(rect.left), F64(rect.top), F64(rect.right), F64(rect.bottom))
   opening = [vec2(left, top), vec2(right, top), vec2(right, bottom), vec2(left, bottom)]
-  var clear = Region.blank(pixels.rows.size)
-  for part in sweep.uncovered(opening, shapes) { part.draw(edit clear) }
-  pixels.without(clear)
+  var touched = Region.blank(pixels.rows.size)
+  for part in sweep.covered(opening, shapes) { part.draw(edit touched) }
+  touched.intersection(pixels)
 }
 
 fn is_in_reach(pixel: Point) -> Bool { pixel.max_abs_component() <= max_reach }

@@ -1,4 +1,4 @@
-// Finds the part of an opening that no shape covers, by sweeping down the plane.
+// Finds the part of an opening that shapes cover, or the rest of it, by sweeping down the plane.
 //
 // Shapes are subtracted before anything is rounded to pixels. Otherwise the pixels along the join
 // of two shapes would count as seen, since neither shape covers them alone.
@@ -18,29 +18,36 @@ pub data Shape { outline: List<Point>, holes: List<List<Point>> = [] }
 
 // Returns the uncovered part of `opening`, as trapezoids that don't overlap.
 pub fn uncovered(opening: [Point], shapes: [Shape]) -> List<Trapezoid> {
-  extent = Bounds.around(opening)
-  near = shapes.filter(shape => Bounds.around(shape.outline).meets(extent))
-  var open = List<Trapezoid>()
-  sweep_strip(edit open, Strip { left: extent.low.x, right: extent.high.x }, opening, near, 0)
-  open
+  find(:uncovered, opening, shapes)
 }
 
-fn sweep_strip(
-  edit open: List<Trapezoid>,
-  strip: Strip,
-  opening: [Point],
-  shapes: [Shape],
-  halvings: Int,
-) {
+// Returns the covered part of `opening`, as trapezoids that don't overlap.
+pub fn covered(opening: [Point], shapes: [Shape]) -> List<Trapezoid> {
+  find(:covered, opening, shapes)
+}
+
+type Part = covered | uncovered
+
+data Search { wanted: Part, found: List<Trapezoid> = [] }
+
+fn find(wanted: Part, opening: [Point], shapes: [Shape]) -> List<Trapezoid> {
+  extent = Bounds.around(opening)
+  near = shapes.filter(shape => Bounds.around(shape.outline).meets(extent))
+  var search = Search { wanted }
+  search.sweep_strip(Strip { left: extent.low.x, right: extent.high.x }, opening, near, 0)
+  search.found
+}
+
+fn Search.sweep_strip(edit self, strip: Strip, opening: [Point], shapes: [Shape], halvings: Int) {
   slot = strip.clip(opening)
   if slot.is_empty() { return }
 
   pieces = shapes.filter_map(shape => shape.within(strip))
   scene = Scene.new(slot, pieces)
   if halvings < max_halvings and scene.is_crowded(strip) {
-    for half in strip.halves() { sweep_strip(edit open, half, slot, pieces, halvings + 1) }
+    for half in strip.halves() { @sweep_strip(half, slot, pieces, halvings + 1) }
   } else {
-    scene.sweep(edit open)
+    @sweep(scene)
   }
 }
 
@@ -50,13 +57,13 @@ fn Shape.within(self, strip: Strip) -> Shape? {
   Shape { outline, holes: @holes.map(hole => strip.clip(hole)).filter(hole => not hole.is_empty()) }
 }
 
-fn Scene.sweep(self, edit open: List<Trapezoid>) {
-  levels = @levels()
-  var cover = copy @cover, active = List<Side>(), next = 0
+fn Search.sweep(edit self, scene: Scene) {
+  levels = scene.levels()
+  var cover = copy scene.cover, active = List<Side>(), next = 0
   for index in 1..levels.size {
     top = levels[index - 1]
-    while next < @sides.size and @sides[next].edge.top.y <= top {
-      active.push(@sides[next])
+    while next < scene.sides.size and scene.sides[next].edge.top.y <= top {
+      active.push(scene.sides[next])
       next += 1
     }
 
@@ -65,7 +72,7 @@ fn Scene.sweep(self, edit open: List<Trapezoid>) {
     for cut in 1..cuts.size {
       middle = (cuts[cut - 1] + cuts[cut]) / 2.0
       active.sort_by(side => side.edge.x_at(middle))
-      add_gaps(edit open, edit cover, active, cuts[cut - 1], cuts[cut])
+      @add_gaps(edit cover, active, cuts[cut - 1], cuts[cut])
     }
   }
 }
@@ -82,6 +89,12 @@ data Cover {
   // For each shape, 1 if the point is outside its outline, plus 1 for each hole that it's in.
   misses: List<Int> = [],
   covering_shapes: Int = 0,
+}
+
+// Returns none if the point is outside the opening, which is the hole in shape 0.
+fn Cover.part(self) -> Part? {
+  if @misses[0] == 0 { return none }
+  if @covering_shapes == 0 { :uncovered } else { :covered }
 }
 
 fn Cover.cross(edit self, side: Side) {
@@ -186,13 +199,13 @@ fn in_order(take levels: List<F64>) -> List<F64> {
   levels
 }
 
-// Adds the uncovered gaps between `sides`, which are in order and don't cross within the band.
-fn add_gaps(edit open: List<Trapezoid>, edit cover: Cover, sides: [Side], top: F64, bottom: F64) {
+// Adds the wanted gaps between `sides`, which are in order and don't cross within the band.
+fn Search.add_gaps(edit self, edit cover: Cover, sides: [Side], top: F64, bottom: F64) {
   for index, side in sides {
-    if cover.covering_shapes == 0 {
+    if cover.part() == @wanted {
       left = sides[index - 1].edge.between(top, bottom)
       gap = Trapezoid { left, right: side.edge.between(top, bottom) }
-      if not gap.is_hairline() { open.push(gap) }
+      if not gap.is_hairline() { @found.push(gap) }
     }
 
     cover.cross(side)

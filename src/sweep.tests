@@ -55,19 +55,32 @@ fn is_inside(points: [Point], point: Point) -> Bool {
   crossings % 2 == 1
 }
 
-fn check_point(point: Point, opening: [Point], shapes: [Shape], parts: [Trapezoid]) {
-  is_covered = shapes.any(shape => {
-    is_inside(shape.outline, point) and not shape.holes.any(hole => is_inside(hole, point))
-  })
-
-  found = parts.count(part => {
+fn count_around(point: Point, parts: [Trapezoid]) -> Int {
+  parts.count(part => {
     is_inside([part.left.top, part.right.top, part.right.bottom, part.left.bottom], point)
   })
-
-  expect found == if is_inside(opening, point) and not is_covered { 1 } else { 0 }
 }
 
-test "a point is in one trapezoid if it's uncovered, and otherwise in none" (
+fn check_points(points: [Point], opening: [Point], shapes: [Shape]) {
+  (open, filled) = (uncovered(opening, shapes), covered(opening, shapes))
+  for point in points {
+    is_covered = shapes.any(shape => {
+      is_inside(shape.outline, point) and not shape.holes.any(hole => is_inside(hole, point))
+    })
+
+    expected = if not is_inside(opening, point) {
+      (0, 0)
+    } else if is_covered {
+      (0, 1)
+    } else {
+      (1, 0)
+    }
+
+    expect (count_around(point, open), count_around(point, filled)) == expected
+  }
+}
+
+test "each point of the opening is in one trapezoid of its own kind, and in no other" (
   drawn: List<(Corners, Corners?)>,
 ) {
   opening = ring([(1, 0), (6, 1), (5, 6), (0, 4)])
@@ -76,12 +89,12 @@ test "a point is in one trapezoid if it's uncovered, and otherwise in none" (
     holes: if hole is some(points) { [ring(points.map(((x, y)) => (Int(x), Int(y))))] } else { [] },
   })
 
-  parts = uncovered(opening, shapes)
-  for step in 0..196 {
-    // These offsets keep the points off every line through the grid.
-    point = vec2(F64(step % 14) / 2.0 - 0.31830988, F64(step / 14) / 2.0 - 0.27182818)
-    check_point(point, opening, shapes, parts)
-  }
+  // These offsets keep the points off every line through the grid.
+  points = List.filled_by(196, step => {
+    vec2(F64(step % 14) / 2.0 - 0.31830988, F64(step / 14) / 2.0 - 0.27182818)
+  })
+
+  check_points(points, opening, shapes)
 }
 
 // Returns a ring of three to six points, which lie within `reach` of `center`.
@@ -132,10 +145,8 @@ test "nothing is lost or added where crowded scenery is swept in strips" (
   shapes =
     rings.chunks(rng.between(1, 3)).map(group => Shape { outline: group[0], holes: group[1..] })
   opening = ring([(2, 0), (16, 1), (13, 10), (0, 8)])
-  parts = uncovered(opening, shapes)
-  for _ in 0..200 {
-    check_point(vec2(18.0 * rng.float() - 1.0, 10.0 * rng.float()), opening, shapes, parts)
-  }
+  points = List.filled_by(200, _ => vec2(18.0 * rng.float() - 1.0, 10.0 * rng.float()))
+  check_points(points, opening, shapes)
 }
 
 test "nothing leaks through a fan of many shapes, however far they reach" {

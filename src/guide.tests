@@ -156,3 +156,11 @@ test "a wide border is drawn at its full width" {
   expect wide.letters((border - 1, border - 1), (border + 1, border + 1)) == ["bb", "bp"]
   expect wide.letters((-1, -1), (1, 1)) == ["..", ".b"]
 }
+
+test "a layer that's only seen between the twelve drawn keys still gets a numbered frame" {
+  keys = List.filled_by(100, frame => {
+    "\{\"frame\": {frame}, \"x\": {frame}, \"z\": {if frame == 4 { 0 } else { 150 }}}"
+  })
+
+  expect guide_for(samples.with_keys(keys.join(","))).contains("id='frame-4'")
+}

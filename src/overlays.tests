@@ -1,12 +1,13 @@
 // Checks the frames, numbers, crosses and heading on the finished guides of random shots, against
 // the ray tracer.
+import random
 import vectors { vec2 }
 import ./camera
 import ./painter { Guide, box_of }
 import ./plane { Bounds, Point }
 import ./random_shots { random_shot }
 import ./samples { guides_for }
-import ./shot { Shot }
+import ./shot { Key, Layer, Shot }
 import ./sight
 import ./tracer { Eye, eyes_facing }
 import ./viewer { Element, to_number }
@@ -109,6 +110,24 @@ test "each frame is drawn and numbered where it lands on each layer" (
   interval: Interval?,
 ) {
   check_frames(random_shot(seed), interval)
+}
+
+test "however many keys there are, each layer that's seen has a numbered frame" (seed: u64) {
+  var rng = random.new(seed), scene = random_shot(seed)
+  first = scene.keys[0]
+
+  // The camera is mostly past every layer, and now and then pulls back beyond some of them.
+  scene.layers = List.filled_by(3, index => Layer { name: "{index}", depth: 100.0 * F64(index) })
+  scene.keys = List.filled_by(rng.between(1, 60), index => {
+    steps_back = if rng.chance(0.1) { rng.between(1, 3) } else { 0 }
+    Key { ..first, frame: 3 * index, z: 250.0 - 100.0 * F64(steps_back) }
+  })
+
+  for svg in guides_for(scene) {
+    guide = Guide.of(svg) else continue
+    expect not guide.parts("numbers", "text").is_empty()
+    expect guide.elements.any(element => element.get("id").starts_with("frame-"))
+  }
 }
 
 test "the camera's path follows the center of the screen across each layer" (seed: u64) {

@@ -31,7 +31,9 @@
 - The safety border has square corners. It runs around hidden areas too, and takes the place of
   skippable pixels. "Pixels to paint" includes it.
 - A layer that's never seen gets a guide that says there's nothing to paint.
-- Of more than twelve keys, an even spread of twelve is drawn. A hold is drawn once, as in "96–120".
+- Of more than twelve keys, an even spread of twelve is drawn. If that misses the furthest back that
+  the camera goes, a key from there is added, so every layer that's seen has a numbered frame.
+- A hold is drawn once, as in "96–120".
 - A shot is refused if any frame sees to the horizon, or if the frames span more than a million
   pixels on a layer, which can happen when the camera flies through one. It's also refused if a
   layer's frames or a solid lie over 10^12 pixels out, where the arithmetic is too coarse.

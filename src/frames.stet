@@ -29,7 +29,7 @@ fn Field.name(self) -> Text {
 
 // Returns the fields to draw: the keys, and each frame whose number is a multiple of `interval`.
 pub fn choose(views: [View], interval: Interval?) -> List<Field> {
-  keys = thinned(views.filter(view => view.is_key).map(view => view.frame))
+  keys = thinned(views.filter(view => view.is_key)).map(view => view.frame)
 
   // A zoom leaves the corners where they are on the window, and only changes the focal length.
   holds = views.chunks_by(view => (view.position, view.focal_length, view.corners)).list()
@@ -48,10 +48,19 @@ pub fn choose(views: [View], interval: Interval?) -> List<Field> {
   fields
 }
 
-// Returns an even spread that includes the first and the last.
-fn thinned(keys: [Int]) -> List<Int> {
+// Returns an even spread that includes the first and the last. It also includes a key from the
+// furthest back that the camera goes, since some layers may be behind all the others.
+fn thinned(keys: [View]) -> List<View> {
   if keys.size <= max_drawn_keys { return keys }
-  List.filled_by(max_drawn_keys, index => keys[index * (keys.size - 1) / (max_drawn_keys - 1)])
+
+  spread =
+    List.filled_by(max_drawn_keys, index => keys[index * (keys.size - 1) / (max_drawn_keys - 1)])
+  rearmost = keys.min_by(key => key.position.z) else panic("there are keys")
+  if spread.any(key => key.position.z == rearmost.position.z) {
+    spread
+  } else {
+    spread + [rearmost]
+  }
 }
 
 pub fn draw_path(page: Sheet, views: [View], depth: F64) -> Html {

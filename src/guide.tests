@@ -164,3 +164,9 @@ test "a layer that's only seen between the twelve drawn keys still gets a number
 
   expect guide_for(samples.with_keys(keys.join(","))).contains("id='frame-4'")
 }
+
+test "a canvas that starts a hair before the origin isn't placed at -0" {
+  scene = Shot { ..samples.with_keys(`{"frame": 1, "x": 99.9999, "y": 50}`), border: 0 }
+  placed = Guide.of(guide_for(scene)) else panic("the wall is seen")
+  expect placed.heading[3] == "Top left of canvas at x 0, y 0. 1 px to a stage unit."
+}

@@ -170,3 +170,9 @@ test "a canvas that starts a hair before the origin isn't placed at -0" {
   placed = Guide.of(guide_for(scene)) else panic("the wall is seen")
   expect placed.heading[3] == "Top left of canvas at x 0, y 0. 1 px to a stage unit."
 }
+
+test "a number in the heading has a sign only if it rounds to below 0" {
+  places = each(-3..20)
+  share = each(-12.0, -0.6, -0.4, -1e-9, -0.0, 0.4, 0.6)
+  expect rounded(share / 10.0.powi(max(places, 0)), places).starts_with("-") == (share < -0.5)
+}

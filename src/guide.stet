@@ -147,7 +147,8 @@ fn placement(grid: Grid) -> Text {
 }
 
 fn rounded(value: F64, places: Int) -> Text {
-  value.to_fixed(max(places, 0)).without_trailing_zeros()
+  digits = value.to_fixed(max(places, 0)).without_trailing_zeros()
+  if digits == "-0" { "0" } else { digits }
 }
 
 // Returns the legend and its width.

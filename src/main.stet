@@ -32,6 +32,13 @@ fn run(options: Options) {
   claim if options.out is none { io.save never called and io.make_folders never called }
   claim never uses files except [files.read, io.save, io.make_folders]
 
+  // A run with `--out` succeeds only after a save for each of the shot's layers.
+  claim if succeeds and options.out is not none {
+    last shot.parse returned scene
+      and io.save.calls.size == scene.layers.size
+      and not io.save failed _
+  }
+
   source = io.read(options.shot.path()) catch e { fail Failure.read_failed("{e}") }
   parsed = shot.parse(source) catch e { fail Failure.refused("{e}") }
   views = camera.views(parsed) catch e { fail Failure.refused(e.message()) }
@@ -55,6 +62,9 @@ fn Guide.file_in(self, folder: Path) -> Path { "{folder}/{@name}.svg" }
 fn save_guides(guides: [Guide], folder: Path, shot_file: Path) {
   // It succeeds only if every guide has been saved.
   claim if succeeds { io.save.calls.size == guides.size and not io.save failed _ }
+
+  // Each save is of the next guide, so none is saved in place of another.
+  claim before io.save(_, contents) { contents == guides[io.save.calls.size].svg.bytes }
 
   for drawn in guides {
     file = drawn.file_in(folder)

@@ -2,7 +2,7 @@
 import cores
 import ./areas { Areas }
 import ./camera { View }
-import ./region { Region }
+import ./region { Region, is_near }
 import ./shot { Layer, Shot }
 import ./sight { Grid }
 
@@ -23,6 +23,20 @@ pub type Painting {
 // This includes the safety border.
 pub fn Painting.pixels_to_paint(self) -> Int { @areas.paint.area() + @areas.border.area() }
 
+// Whether the border is just `width` wide all around the paint, on the canvas and never skipped.
+pub spec fn Painting.has_border(self, width: Int) -> Bool {
+  (every x: Int, y: Int, near_x: Int, near_y: Int {
+    if @areas.paint.has(x, y) and is_near(x, y, near_x, near_y, width) {
+      @areas.is_painted(near_x, near_y)
+        and @areas.canvas.has(near_x, near_y)
+        and not @areas.skip.has(near_x, near_y)
+    }
+  })
+    and every x: Int, y: Int {
+      if @areas.border.has(x, y) { @areas.paint.has_near(x, y, width) }
+    }
+}
+
 pub fn for_layers(scene: Shot, views: [View]) -> List<Plan> {
   // Each layer gets one plan, in the shot's order.
   claim if succeeds {
@@ -30,10 +44,19 @@ pub fn for_layers(scene: Shot, views: [View]) -> List<Plan> {
       and every index, job in result { identical(job.layer, scene.layers[index]) }
   }
 
+  // Each painting has the border that the shot asks for.
+  claim if succeeds {
+    every job in result {
+      if job.painting is some(painting) { painting.has_border(scene.border) }
+    }
+  }
+
   cores.map(scene.layers, layer => Plan { layer, painting: painting_for(scene, views, layer) })
 }
 
 fn painting_for(scene: Shot, views: [View], layer: Layer) -> Painting? {
+  claim if succeeds and result is some(painting) { painting.has_border(scene.border) }
+
   found = try sight.look(views, scene.solids, layer)
   sorted = try Areas.of(found.seen, found.in_frame, scene.border)
   Painting {

@@ -1,8 +1,19 @@
 # Notes
 
 ## Open questions about the spec
-- **Does "every frame" include the motion between frames?** It's taken to mean whole frames only. A
-  fast move with motion blur may show a little more, which the safety border has to absorb.
+- **Should a layer that the camera flies through have a limit on its scale?** It has none, so the last
+  frame before the layer sets it, even through an open doorway. That can ask for billions of pixels, or
+  get the whole shot refused. With a limit, the painting would be enlarged for a few frames.
+- **Is the "closest view" the whole frame, or just the part that isn't hidden?** It's taken to be the
+  whole frame. If a solid hides the near side of a steep pan, that gives several times the pixels needed.
+- **Who paints a solid that's on no layer, or on two?** It hides deeper layers either way, but is marked
+  on no guide, or on both. A mistyped depth thus goes unnoticed. Such a shot could be refused instead.
+- **Should the guides change all together or not at all?** They're saved one by one, so a run that stops
+  can leave old and new side by side. Preventing that takes a journal in the guides' folder.
+- **Do any two layers need a ringed cross in common?** Each spaces its own, so they may share none. They
+  can still be lined up by the labels, or by the plain crosses of a frame that both show.
+- **Does "every frame" include the motion between frames?** It's taken to mean whole frames only. With
+  motion blur, a move of more than the border's width in a frame can show more than the border covers.
 - **Is the canvas the whole camera move, or only what's seen?** It's taken to be the smallest
   rectangle around the area to paint and its border, so a camera frame may reach beyond it.
 - **How does the camera move between positions?** In a straight line, at a steady speed or eased.
@@ -34,13 +45,13 @@
 - Of more than twelve keys, an even spread of twelve is drawn. If that misses the furthest back that
   the camera goes, a key from there is added, so every layer that's seen has a numbered frame.
 - A hold is drawn once, as in "96–120".
-- A shot is refused if any frame sees to the horizon, or if the frames span more than a million
-  pixels on a layer, which can happen when the camera flies through one. It's also refused if a
-  layer's frames or a solid lie over 10^12 pixels out, where the arithmetic is too coarse.
+- A shot is refused if any frame sees to the horizon or faces away, even once it has passed every layer,
+  or if the frames span more than a million pixels on a layer, even where they're hidden. It's also
+  refused if a layer's frames or a solid lie over 10^12 pixels out, where the arithmetic is too coarse.
 - Ranges: positions and depths within 10^9 of 0, angles within 10^6, zoom 0.001 to 1000, field of
   view 0.1 to 179, frames 0 to 999,999, screen sides 1 to 100,000, and border 0 to 100,000.
 - An unknown field is refused. Layer names have to differ by more than case, be 1 to 200 bytes long,
   and have no slash, backslash, control character or leading dot.
-- Each guide replaces its old file whole, but a failing disk can stop a run between two guides. Other
-  files in the folder are left alone, including the guide of a layer that has left the shot. A guide
-  never replaces the shot's own file.
+- Each guide replaces its old file whole, and a run stops at the first that it can't save, as when the
+  disk is full or the name is a link. Other files in the folder are left alone, including the guide of
+  a layer that has left the shot. A guide never replaces the shot's own file.

@@ -56,10 +56,9 @@ in any one unit. Each layer is a flat plane at z = `depth`. Angles are in degree
 - **border** is the safety border, in canvas pixels. It's 32 if it's left out.
 
 ## What's proved, and what's tested
-**Proved about a layer's areas,** given the border's width and the pixels that were found to be seen
-and to be in frame:
+**Proved about a layer's areas,** given the pixels that were found to be seen and to be in frame:
 - The area to paint is exactly the seen pixels, and none of them is marked skippable.
-- Every pixel within the border's width of a seen one is in the paint or the border, is on the
+- Every pixel within the shot's `border` of a seen one is in the paint or the border, is on the
   canvas, and isn't skippable.
 - The border holds no other pixel, and the paint or the border reaches all four sides of the canvas.
 - The skippable area is exactly what's in frame and in neither the paint nor the border.
@@ -68,13 +67,15 @@ and to be in frame:
 Those proofs start after the geometry, and stop before the SVG is drawn.
 
 **Proved about the steps around them:**
-- The camera is worked out once for each frame number, from the first key to the last, and each layer
-  gets one plan.
+- Unless the shot is refused, each frame number from the first key to the last gets one view, and each
+  layer gets one plan. What a view sees, and which shots are refused, is only tested.
 - Adding a run of pixels to an area adds just those, and drawing one frame's pixels loses none that
   another frame saw. Rounding an edge outward to whole pixels loses at most two millionths of one.
+  That a frame adds the pixels that it sees is only tested.
 - No guide is saved until every layer has been worked out. A refused shot, or a run without `--out`,
   saves nothing and makes no folder.
-- The step that saves the guides succeeds only after as many saves as it has guides, with none failing.
+- A run with `--out` succeeds only after one save for each layer, with none failing, and no guide is
+  saved in place of another. What a guide holds, and its file's name, are only tested.
 
 **Only tested.** A separate ray tracer checks random shots with up to three layers, four keys and 13
 frames. They have holds, eases, every kind of move, and up to six solids that may be dented, cross
@@ -89,10 +90,13 @@ in a pixel and what the legend says of it. They check that:
   places, the heading is right, and nothing runs off the paper.
 - Each layer's file holds its own guide, and the printed table agrees with it.
 
-Longer shots, more solids, wide borders, exact ties and reading the shot are tested by examples, and
-extreme numbers at random. On a simulated disk that fails or loses power, each guide is the old one or
-the whole new one. The tests use a small SVG reader of their own and estimate the width of lettering,
-so they don't show how a paint program draws a guide.
+Longer shots, more solids, wide borders, exact ties and reading the shot are tested by examples.
+Crowded scenery, the scale for any lens and angle, a numbered frame on each guide of many keys, and
+extreme numbers are tested at random.
+
+On a simulated disk that fails or loses power, each guide is the old one or the whole new one. The
+tests use a small SVG reader of their own and estimate the width of lettering, so they don't show how
+a paint program draws a guide.
 
 **Checked at run time:** the range of every number in the shot, that each layer can be covered by a
 canvas, and that no guide would replace the shot's file. NOTES.md lists the limits.

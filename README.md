@@ -14,6 +14,7 @@ Build it with `stet build`, which writes tmp/main, and try the example:
 
 That saves tmp/guides/sky.svg and so on. Without `--out`, it only prints the table. The exit code is
 1 for a shot that's refused, 2 for a wrong option or an unreadable file, and 3 if saving fails.
+Guides are saved one by one, so after exit code 3 old and new ones may be mixed. Run it again.
 
 ## Reading a guide
 One unit of the SVG is one canvas pixel, so it opens in a paint program at the right scale.
@@ -53,7 +54,8 @@ in any one unit. Each layer is a flat plane at z = `depth`. Angles are in degree
 - **solids** are optional. Each has a `depth` and an `outline` of `[x, y]` points, and may have a
   `name` and `holes`, which is a list of outlines. A solid hides all deeper layers. If a layer has
   the same depth, the solid is marked on that layer's guide.
-- **border** is the safety border, in canvas pixels. It's 32 if it's left out.
+- **border** is the safety border, in canvas pixels. It's 32 if it's left out. Only whole frames count
+  toward the area to paint, so motion blur can need a wider border.
 
 ## What's proved, and what's tested
 **Proved about a layer's areas,** given the pixels that were found to be seen and to be in frame:

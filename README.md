@@ -57,6 +57,13 @@ in any one unit. Each layer is a flat plane at z = `depth`. Angles are in degree
 - **border** is the safety border, in canvas pixels. It's 32 if it's left out. Only whole frames count
   toward the area to paint, so motion blur can need a wider border.
 
+A solid whose depth is exactly that of no layer, or of more than one, gets a warning on standard
+error. It may be meant, as for a prop that's made elsewhere, so the shot is accepted and the exit code
+stays 0. Solids count from 0.
+
+    field-guides: warning: solids[0] "Pillar" at depth 499 is on no layer, so nobody is told to paint it
+    field-guides: warning: solids[1] at depth 500 is on more than one layer: "porch", "vines"
+
 ## What's proved, and what's tested
 **Proved about a layer's areas,** given the pixels that were found to be seen and to be in frame:
 - The area to paint is exactly the seen pixels, and none of them is marked skippable.

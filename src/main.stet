@@ -10,6 +10,7 @@ import ./guide
 import ./plan
 import ./shot
 import ./summary
+import ./warnings
 
 // Works out how much of each background layer a moving camera sees.
 data Options {
@@ -53,6 +54,11 @@ fn run(options: Options) {
   }
 
   io.write_stdout(summary.of(plans)) catch e { fail Failure.write_failed("{e}") }
+
+  // These come last, since a run that fails gives only its reason.
+  for warning in warnings.of(parsed) {
+    io.print_error("field-guides: warning: {warning.message()}")
+  }
 }
 
 data Guide { name: Text, svg: Text }

@@ -194,3 +194,96 @@ test "two runs can save in one new folder at the same time" with scenarios {
     check_concurrent("pan.json -o guides", each("pan.json -o guides", "other.json -o guides"))
   })
 }
+
+const porch = """
+  \{"name": "Porch", "camera": \{"width": 200, "height": 100, "field_of_view": 90},
+   "keys": [\{"frame": 1}], "border": 2,
+   "layers": [\{"name": "garden", "depth": 1000}, \{"name": "porch", "depth": 500}],
+   "solids": [\{"name": "Pillar", "depth": 500,
+                "outline": [[-100, -400], [100, -400], [100, 400], [-100, 400]]}]}
+  """
+
+const mistyped = porch.replace(`"Pillar", "depth": 500`, `"Pillar", "depth": 499`)
+
+const porch_summary = """
+  layer   depth     canvas  closest frame  pixels to paint  pixels to skip
+  garden   1000  204 x 104              1           17,472           3,600
+  porch     500  204 x 104              1           21,216               0
+
+  """
+
+fn run_shot(source: Str, options: Str = "--out guides") -> CommandResult {
+  write_file("shot.json", source)
+  run_command("shot.json {options}".trim())
+}
+
+test "a solid on no layer gets a warning, with or without --out" with scenarios {
+  with_tool(() => {
+    expect run_shot(porch) == CommandResult { stdout: porch_summary }
+    expect run_shot(mistyped, each("", "--out guides")) == CommandResult {
+      stdout: """
+        layer   depth     canvas  closest frame  pixels to paint  pixels to skip
+        garden   1000  204 x 104              1           17,472           3,600
+        porch     500  204 x 104              1           17,472           3,600
+
+        """,
+      stderr: `field-guides: warning: solids[0] "Pillar" at depth 499 is on no layer, `
+        + "so nobody is told to paint it\n",
+    }
+  })
+}
+
+test "a solid on two layers gets a warning, without a name that's empty or missing" with scenarios {
+  source = porch
+    .replace(`"name": "Pillar", `, each("", `"name": "", `))
+    .replace(`500}]`, `500}, {"name": "vines", "depth": 500}]`)
+  with_tool(() => {
+    expect run_shot(source, "") == CommandResult {
+      stdout: porch_summary
+        + "vines     500  204 x 104              1           21,216               0\n",
+      stderr: "field-guides: warning: solids[0] at depth 500 is on more than one layer: "
+        + "\"porch\", \"vines\"\n",
+    }
+  })
+}
+
+test "a warning gives a long name in full, even of a solid that's never seen" with scenarios {
+  name = "é".repeat(2000)
+  source = mistyped.replace("Pillar", name).replace("499", "-5")
+  with_tool(() => {
+    expect run_shot(source).stderr
+      == "field-guides: warning: solids[0] \"{name}\" at depth -5 is on no layer, "
+        + "so nobody is told to paint it\n"
+  })
+}
+
+test "a run that fails gives only its reason" with scenarios {
+  with_tool(() => {
+    expect run_shot(mistyped.replace(`"frame": 1`, `"frame": 1, "pan": 60`)) == CommandResult {
+      exit_code: 1,
+      stderr: "field-guides: in frame 1 the camera turns so far that it sees to the horizon, "
+        + "which no canvas can cover\n",
+    }
+
+    unsaved = run_shot(mistyped, "--out pan.json")
+    expect unsaved.exit_code == 3 and unsaved.stderr.lines().size == 1
+    expect not unsaved.stderr.contains("warning")
+  })
+}
+
+test "the solids that are warned of are those that aren't on exactly one layer" (seed: u64)
+    with scenarios {
+  var scene = random_shot(seed)
+  if seed % 2 == 0 { scene.layers.push(shot.Layer { name: "twin", depth: 100.0 }) }
+  var expected = List<Text>()
+  for index, solid in scene.solids {
+    painters = scene.layers.count(layer => layer.depth == solid.depth)
+    if painters != 1 { expected.push("solids[{index}]") }
+  }
+
+  with_tool(() => {
+    ran = run_shot(json.encode(scene), "")
+    expect ran.exit_code == 0
+    expect ran.stderr.lines().map(line => copy line.words().list()[2]) == expected
+  })
+}

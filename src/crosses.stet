@@ -56,13 +56,13 @@ fn stops(low: F64, high: F64, unit: F64) -> List<Stop> {
 }
 
 // Returns the largest of …, 0.5, 1, 2, 5, 10, … that fits in `limit`, and its decimal places.
-fn round_spacing(limit: F64) -> (F64, Int) {
+pub fn round_spacing(limit: F64) -> (F64, Int) {
   exponent = whole(limit.log10().floor())
   power = F64.from_decimal(1, exponent)
   digit = if limit >= 5.0 * power { 5.0 } else if limit >= 2.0 * power { 2.0 } else { 1.0 }
   (digit * power, max(-exponent, 0))
 }
 
-fn whole(value: F64) -> Int {
+pub fn whole(value: F64) -> Int {
   value.to_int() else panic("the canvas is near enough to the origin")
 }

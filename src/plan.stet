@@ -1,7 +1,9 @@
 // What each layer's painter has to do.
 import cores
+import vectors { vec2 }
 import ./areas { Areas }
 import ./camera { View }
+import ./plane { Bounds }
 import ./region { Region, is_near }
 import ./shot { Layer, Shot }
 import ./sight { Grid }
@@ -22,6 +24,14 @@ pub type Painting {
 
 // This includes the safety border.
 pub fn Painting.pixels_to_paint(self) -> Int { @areas.paint.area() + @areas.border.area() }
+
+pub fn Painting.canvas_on_stage(self) -> Bounds {
+  canvas = @areas.canvas
+  Bounds {
+    low: @grid.to_stage(vec2(F64(canvas.left), F64(canvas.top))),
+    high: @grid.to_stage(vec2(F64(canvas.right), F64(canvas.bottom))),
+  }
+}
 
 // Whether the border is just `width` wide all around the paint, on the canvas and never skipped.
 pub spec fn Painting.has_border(self, width: Int) -> Bool {

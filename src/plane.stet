@@ -24,6 +24,19 @@ pub fn Bounds.centered(center: Point, size: Point) -> Bounds {
 pub fn Bounds.center(self) -> Point { (@low + @high) / 2.0 }
 pub fn Bounds.size(self) -> Point { @high - @low }
 
+pub fn Bounds.has(self, point: Point) -> Bool {
+  @low.x <= point.x <= @high.x and @low.y <= point.y <= @high.y
+}
+
+// If the boxes don't meet, the result is inside out, and has no points.
+pub fn Bounds.intersection(self, other: Bounds) -> Bounds {
+  Bounds { low: @low.max(other.low), high: @high.min(other.high) }
+}
+
+pub fn Bounds.grown(self, margin: F64) -> Bounds {
+  Bounds { low: @low - vec2(margin, margin), high: @high + vec2(margin, margin) }
+}
+
 pub fn Bounds.meets(self, other: Bounds) -> Bool {
   @low.x <= other.high.x
     and other.low.x <= @high.x

@@ -29,7 +29,12 @@ One unit of the SVG is one canvas pixel, so it opens in a paint program at the r
 | Black rectangle | The canvas. Its size and its place on the stage are in the heading. |
 | Numbered frames | The camera at its keys, green at the start and red at the end. `--every N` adds each frame whose number is a multiple of N. All frames count toward the area, drawn or not. |
 | Ringed crosses | Alignment crosses, labeled with their stage x and y. Those with the same label are directly behind one another. |
+| Magenta cross with two rings | The shared cross. It's at the same stage position on every guide, with the same label, so pin the paintings together by it. It's at "0, 0" if that's inside every canvas, and otherwise at a round position that is. |
 | Plain crosses | The center of each numbered frame. In that frame, they line up on screen across all layers. |
+
+There's a shared cross only if two or more layers are seen, and some area of the stage lies on all of
+their canvases. A camera that looks well to one side may leave none. Then place each painting by the
+position in its heading.
 
 ## Writing a shot
 A shot is a JSON file. On the stage, x runs right, y runs **down**, and z runs away from the camera,

@@ -2,15 +2,18 @@
 // with the same label are directly behind one another on every layer.
 import markup
 import vectors { vec2 }
+import ./plane { Bounds }
 import ./sheet { Sheet, cross, ink, number }
 
 // These are in the sheet's units.
 const widest_spacing = 36.0
 const narrowest_spacing = 8.0
+const arm = 1.1
 const label_size = 1.05
 
-// Returns the crosses, and the width of the widest label.
-pub fn draw(page: Sheet) -> (Html, F64) {
+// Returns the crosses, and the width of the widest label. A cross is left out if it or its label
+// would overlap one of the `reserved` boxes.
+pub fn draw(page: Sheet, reserved: [Bounds]) -> (Html, F64) {
   low = page.grid.to_stage(page.canvas.low)
   high = page.grid.to_stage(page.canvas.high)
   unit = page.unit / page.grid.scale
@@ -18,11 +21,15 @@ pub fn draw(page: Sheet) -> (Html, F64) {
   for row in stops(low.y, high.y, unit) {
     for column in stops(low.x, high.x, unit) {
       at = page.grid.to_pixels(vec2(column.position, row.position))
-      marks.push(
-        "<path d='{cross(at, 1.1 * page.unit)}'/><circle cx='{number(at.x)}' cy='{number(at.y)}' r='{page.units(0.55)}'/>\n"
-      )
+      baseline = at + vec2(0.0, 2.2 * page.unit)
       words = "{column.name}, {row.name}"
-      labels.push(page.label(at + vec2(0.0, 2.2 * page.unit), label_size, words))
+      room = [page.cross_room(at, arm), page.label_room(baseline, label_size, words)]
+      if room.any(box => box.meets_any(reserved)) { continue }
+
+      marks.push(
+        "<path d='{cross(at, arm * page.unit)}'/><circle cx='{number(at.x)}' cy='{number(at.y)}' r='{page.units(0.55)}'/>\n"
+      )
+      labels.push(page.label(baseline, label_size, words))
       widest = max(widest, page.label_width(label_size, words))
     }
   }

@@ -50,7 +50,7 @@ test "an extreme shot is refused, or else gets a sound guide" (seed: u64) {
   scene = shot.parse(extreme_shot(seed))
   views = camera.views(scene) catch _ { return }
   plans = plan.for_layers(scene, views) catch _ { return }
-  svg = guide.draw(scene, views, frames.choose(views, 1), plans[0])
+  svg = guide.draw(scene, views, frames.choose(views, 1), none, plans[0])
   expect not svg.contains("NaN") and not svg.lower_ascii().contains("inf")
 
   // With nothing in the way, a layer that's ahead needs at least a screenful of pixels.

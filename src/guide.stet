@@ -6,8 +6,9 @@ import ./crosses
 import ./frames { Field }
 import ./outline
 import ./plan { Painting, Plan }
-import ./plane { Bounds }
+import ./plane { Bounds, Point }
 import ./region { Region }
+import ./shared_cross
 import ./sheet { Sheet, ink, number, rectangle }
 import ./shot { Shot }
 import ./sight { Grid }
@@ -29,16 +30,19 @@ fn pixels_of(zone: Zone, painting: Painting) -> read Region {
   }
 }
 
-pub fn draw(scene: Shot, views: [View], fields: [Field], job: Plan) -> Text {
+// `common` is where the shared cross is on the stage, if the shot has one.
+pub fn draw(scene: Shot, views: [View], fields: [Field], common: Point?, job: Plan) -> Text {
   title = "{scene.name}: {job.layer.name}"
   painting = job.painting else return blank_guide(title)
   page = Sheet.of(painting)
   depth = job.layer.depth
   (heading, heading_width) = header(page, title, scene, depth, painting)
-  (key, key_width) = legend(page)
-  (marks, mark_width) = crosses.draw(page)
+  (key, key_width) = legend(page, has_shared_cross: common is not none)
+  pin = shared_cross.draw(page, common)
+  (marks, mark_width) = crosses.draw(page, pin.room)
   (numbers, number_width) = frames.draw_numbers(page, fields, depth)
-  paper = paper_for(page, max(heading_width, key_width), max(mark_width, number_width))
+  label_width = max(pin.label_width, max(mark_width, number_width))
+  paper = paper_for(page, max(heading_width, key_width), label_width)
   document(title, paper, [
     hatching(page),
     zones(painting),
@@ -46,6 +50,7 @@ pub fn draw(scene: Shot, views: [View], fields: [Field], job: Plan) -> Text {
     frames.draw_path(page, views, depth),
     frames.draw_outlines(page, fields, depth),
     marks,
+    pin.svg,
     numbers,
     heading,
     key,
@@ -152,7 +157,7 @@ fn rounded(value: F64, places: Int) -> Text {
 }
 
 // Returns the legend and its width.
-fn legend(page: Sheet) -> (Html, F64) {
+fn legend(page: Sheet, has_shared_cross: Bool) -> (Html, F64) {
   var at = vec2(page.drawing.low.x, page.drawing.high.y + 4.5 * page.unit), entries = List<Html>()
   var kinds = Zone.all.map(zone => (zone.fill, "none", zone.meaning))
   kinds.push(("none", ink, "Canvas edge"))
@@ -163,6 +168,14 @@ fn legend(page: Sheet) -> (Html, F64) {
     )
     entries.push(page.label(at + vec2(3.8, 1.5) * page.unit, 1.2, meaning))
     at.x += 4.5 * page.unit + page.label_width(1.2, meaning)
+  }
+
+  // This has a second line to itself, which is shorter than the first.
+  if has_shared_cross {
+    start = vec2(page.drawing.low.x, at.y + 2.6 * page.unit)
+    entries.push(shared_cross.symbol(page, start + vec2(1.5, 1.1) * page.unit))
+    meaning = "Shared cross: the same stage position on every guide"
+    entries.push(page.label(start + vec2(3.8, 1.5) * page.unit, 1.2, meaning))
   }
 
   ("<g id='legend'>\n{entries}</g>\n", at.x - page.drawing.low.x)

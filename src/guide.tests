@@ -122,8 +122,11 @@ test "the marks have the colors that the README gives them" {
 
   [edge] = garden.parts("canvas", "path") else panic("the canvas has one edge")
   expect edge.get("stroke") == "#22303c" and edge.number("stroke-width") > 0.0
-  expect garden.parts("legend", "text").last()?.text == "Canvas edge"
-  expect garden.parts("legend", "path").last()?.get("stroke") == edge.get("stroke")
+  expect garden.parts("legend", "text")[4].text == "Canvas edge"
+  expect garden.parts("legend", "path")[4].get("stroke") == edge.get("stroke")
+
+  // magenta
+  expect garden.parts("shared-cross", "path").map(arms => arms.get("stroke")) == ["#c2188f"]
 }
 
 test "a move is drawn half as long on a layer that's twice as far" {

@@ -8,6 +8,7 @@ import ./camera
 import ./frames
 import ./guide
 import ./plan
+import ./shared_cross
 import ./shot
 import ./summary
 import ./warnings
@@ -46,8 +47,11 @@ fn run(options: Options) {
   plans = plan.for_layers(parsed, views) catch e { fail Failure.refused(e.message()) }
   if options.out is some(folder) {
     fields = frames.choose(views, options.interval)
-    guides =
-      plans.map(job => Guide { name: job.layer.name, svg: guide.draw(parsed, views, fields, job) })
+    common = shared_cross.position(plans)
+    guides = plans.map(job => {
+      Guide { name: job.layer.name, svg: guide.draw(parsed, views, fields, common, job) }
+    })
+
     save_guides(guides, folder.path(), options.shot.path()) catch e {
       fail Failure.write_failed("{e}")
     }

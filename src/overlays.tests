@@ -148,16 +148,21 @@ test "the camera's path follows the center of the screen across each layer" (see
   }
 }
 
+fn position_in(label: Element) -> Point {
+  (x, some(y)) = label.text.cut_text(", ") else panic("a label has two numbers")
+  vec2(to_number(x), to_number(y))
+}
+
 test "each cross is on the canvas, at the stage position in its label" (seed: u64) {
   for svg in guides_for(random_shot(seed)) {
     guide = Guide.of(svg) else continue
     crosses = guide.parts("crosses", "path")
     rings = guide.parts("crosses", "circle")
     labels = guide.parts("cross-labels", "text")
-    expect crosses.size > 0 and rings.size == crosses.size and labels.size == crosses.size
+    expect crosses.size + guide.parts("shared-cross", "path").size > 0
+    expect rings.size == crosses.size and labels.size == crosses.size
     for index, label in labels {
-      (x, some(y)) = label.text.cut_text(", ") else panic("a label has two numbers")
-      at = guide.to_pixels(vec2(to_number(x), to_number(y)))
+      at = guide.to_pixels(position_in(label))
       expect is_near(at, at.max(Point.zero()).min(guide.canvas().high))
       expect is_near(center_of(crosses[index].lines()), at) and is_stroked(crosses[index])
       expect is_near(rings[index].point("cx", "cy"), at) and is_stroked(rings[index])
@@ -221,4 +226,127 @@ test "a long frame number or cross label at the canvas's edge stays on the paper
   keys = each(`{"frame": 100001}, {"frame": 100024}`, `{"frame": 1, "x": -1234500, "y": -7654300}`)
   scene = Shot { ..samples.with_keys(keys), border: 0 }
   check_layout(Guide.of(samples.guide_for(scene)) else panic("the wall is seen"))
+}
+
+// Checks a guide's shared cross and its entry in the legend, and returns the cross's label.
+fn shared_label(guide: Guide) -> Element? {
+  entries = guide.parts("legend", "text").filter(words => words.text.starts_with("Shared cross"))
+  [label] = guide.parts("shared-cross-label", "text") else {
+    expect entries.is_empty()
+    expect not guide.elements.any(element => element.get("id").starts_with("shared"))
+    return none
+  }
+
+  [arms] = guide.parts("shared-cross", "path") else panic("there's one shared cross")
+  rings = guide.parts("shared-cross", "circle")
+  at = guide.to_pixels(position_in(label))
+  expect is_near(at, at.max(Point.zero()).min(guide.canvas().high))
+  expect is_near(center_of(arms.lines()), at) and is_stroked(arms)
+  expect rings.size == 2 and rings.all(ring => is_near(ring.point("cx", "cy"), at))
+  expect rings.all(is_stroked) and arms.get("stroke") != ink
+  offset = label.point("x", "y") - at
+  expect offset.x.abs() <= slack and 0.0 < offset.y < 3.0 * label.number("font-size")
+
+  // The legend shows the same symbol, just to the left of its name.
+  [name] = entries else panic("the legend names it once")
+  samples = guide.parts("legend", "circle")
+  expect samples.map(ring => (ring.get("r"), ring.get("stroke")))
+    == rings.map(ring => (ring.get("r"), ring.get("stroke")))
+  gap = name.point("x", "y") - samples[0].point("cx", "cy")
+  expect 0.0 < gap.x < 3.0 * name.number("font-size") and gap.y.abs() < name.number("font-size")
+  label
+}
+
+// Whether the point is on the canvas that the heading describes, by at least `margin` pixels.
+fn is_on_canvas(guide: Guide, point: Point, margin: F64) -> Bool {
+  at = guide.to_pixels(point)
+  size = guide.canvas().size()
+  margin <= at.x <= size.x - margin and margin <= at.y <= size.y - margin
+}
+
+test "if the canvases have an area in common, one cross marks the same position on them all" (
+  seed: u64,
+) {
+  guides = guides_for(random_shot(seed)).filter_map(svg => Guide.of(svg))
+  labels = guides.filter_map(guide => shared_label(guide))
+  if labels.first() is some(first) {
+    expect guides.size >= 2 and labels.size == guides.size
+    expect labels.all(label => label.text == first.text)
+    if guides.all(guide => is_on_canvas(guide, Point.zero(), slack)) { expect first.text == "0, 0" }
+  } else if guides.size >= 2 {
+    // A common area would start at the left of one canvas, and at the top of one.
+    corners = guides.map(guide => guide.to_stage(vec2(2.0 * slack, 2.0 * slack)))
+    for left in corners {
+      for top in corners {
+        expect not guides.all(guide => is_on_canvas(guide, vec2(left.x, top.y), slack))
+      }
+    }
+  }
+}
+
+// Returns the room that each cross in a group takes, and the room for its label.
+fn rooms_of(guide: Guide, id: Str, label_id: Str) -> List<List<Bounds>> {
+  arms = guide.parts(id, "path")
+  labels = guide.parts(label_id, "text")
+  List.filled_by(arms.size, index => [box_of(arms[index]), room_for(labels[index])])
+}
+
+fn overlaps(some_boxes: [Bounds], others: [Bounds], margin: F64) -> Bool {
+  some_boxes.any(box => others.any(other => box.grown(margin).meets(other)))
+}
+
+test "a layer's own crosses stay, unless they'd overlap the shared one or its label" (seed: u64) {
+  scene = random_shot(seed)
+  for index, svg in guides_for(scene) {
+    guide = Guide.of(svg) else continue
+    [shared] = rooms_of(guide, "shared-cross", "shared-cross-label") else continue
+    alone = Guide.of(samples.guide_for(Shot { ..scene, layers: [scene.layers[index]] }))
+      else panic("the layer is seen")
+    kept = guide.parts("cross-labels", "text")
+    labels = alone.parts("cross-labels", "text")
+    expect kept.all(label => labels.has(label))
+
+    // The program and this test each estimate the room for lettering, within half its size.
+    for at, room in rooms_of(alone, "crosses", "cross-labels") {
+      doubt = labels[at].number("font-size") / 2.0
+      if kept.has(labels[at]) {
+        expect not overlaps(room, shared, -doubt / 2.0)
+      } else {
+        expect overlaps(room, shared, doubt)
+      }
+    }
+  }
+}
+
+const long_pan = """
+  \{"name": "Long pan", "camera": \{"width": 1920, "height": 1080, "field_of_view": 50},
+   "keys": [\{"frame": 1}, \{"frame": 240, "x": 6000}],
+   "layers": [\{"name": "sky", "depth": 8000}, \{"name": "bg", "depth": 1000},
+              \{"name": "fg", "depth": 300}]}
+  """
+
+fn shared_labels(source: Str) -> List<Text?> {
+  guides_for(shot.parse(source)).map(svg => {
+    guide = Guide.of(svg) else panic("the layer is seen")
+    check_layout(guide)
+    shared_label(guide)?.text
+  })
+}
+
+test "the guides of a long pan share a cross" {
+  expect shared_labels(long_pan) == ["0, 0", "0, 0", "0, 0"]
+
+  // Here the canvases have x from 9856 to 16144 in common, and y from 647 to 813.
+  further = long_pan.replace(`"frame": 1}`, `"frame": 1, "x": 10000, "y": 730}`)
+  expect shared_labels(further.replace("6000", "16000"))
+    == ["14000, 750", "14000, 750", "14000, 750"]
+}
+
+test "canvases with no area in common share no cross" {
+  expect shared_labels("""
+    \{"name": "Looking aside", "camera": \{"width": 64, "height": 36, "field_of_view": 30},
+     "keys": [\{"frame": 1, "pan": 40}], "border": 2,
+     "layers": [\{"name": "sky", "depth": 8000}, \{"name": "fg", "depth": 300}]}
+    """)
+    == [none, none]
 }

@@ -44,4 +44,6 @@ pub fn Bounds.meets(self, other: Bounds) -> Bool {
     and other.low.y <= @high.y
 }
 
+pub fn Bounds.meets_any(self, others: [Bounds]) -> Bool { others.any(other => @meets(other)) }
+
 expect Bounds.around([vec2(1.0, 5.0), vec2(3.0, -2.0)]).size() == vec2(2.0, 7.0)

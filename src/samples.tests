@@ -3,6 +3,7 @@ import ./camera
 import ./frames
 import ./guide
 import ./plan
+import ./shared_cross
 import ./shot { Shot }
 
 // Returns a shot with these keys. Its camera starts at the origin, where the layer at a depth of
@@ -25,7 +26,9 @@ pub fn pillar(depth: Int, left: Int, right: Int) -> Text {
 pub fn guides_for(scene: Shot, interval: frames.Interval? = none) -> List<Text> {
   views = camera.views(scene)
   fields = frames.choose(views, interval)
-  plan.for_layers(scene, views).map(job => guide.draw(scene, views, fields, job))
+  plans = plan.for_layers(scene, views)
+  common = shared_cross.position(plans)
+  plans.map(job => guide.draw(scene, views, fields, common, job))
 }
 
 // Returns the guide for the shot's first layer.

@@ -1,11 +1,20 @@
 // The one cross that's on every guide, by which the paintings are pinned together.
+import markup
 import vectors { vec2 }
 import ./crosses
 import ./plan { Plan }
 import ./plane { Bounds, Point }
+import ./sheet { Sheet, cross, number }
 
 // An overlap of less than this many pixels is rounding error, as between canvases that only touch.
 const hairline = 1e-6
+
+const color = "#c2188f"
+
+// These are in the sheet's units.
+const arm = 1.4
+const label_size = 1.15
+const label_drop = 2.6
 
 // Returns the cross's place on the stage. It's none unless two or more layers are seen, and their
 // canvases have an area in common.
@@ -42,4 +51,32 @@ fn round_between(low: F64, high: F64) -> F64 {
 
   // Rounding can only miss a range that's a few floats wide.
   if low <= round <= high { round } else { low }
+}
+
+// The cross as it's drawn on one guide. `room` is the boxes that it and its label take up.
+pub data Drawn { svg: Html = "", room: List<Bounds> = [], label_width: F64 = 0.0 }
+
+pub fn draw(page: Sheet, on_stage: Point?) -> Drawn {
+  point = on_stage else return Drawn {}
+  at = page.grid.to_pixels(point)
+  baseline = at + vec2(0.0, label_drop * page.unit)
+  words = "{point.x.without_exponent()}, {point.y.without_exponent()}"
+  svg: Html = """
+    <g id='shared-cross'>{symbol(page, at)}</g>
+    <g id='shared-cross-label' font-weight='bold' text-anchor='middle' stroke='#fff' stroke-width='{page.units(0.25)}' stroke-linejoin='round' paint-order='stroke'>
+    {page.label(baseline, label_size, words)}</g>
+
+    """
+  room = [page.cross_room(at, arm), page.label_room(baseline, label_size, words)]
+  Drawn { svg, room, label_width: page.label_width(label_size, words) }
+}
+
+// It has two rings, so that it stands out on a print without color too.
+pub fn symbol(page: Sheet, at: Point) -> Html {
+  var parts: List<Html> = ["<path d='{cross(at, arm * page.unit)}'/>"]
+  for radius in [0.55, 1.0] {
+    parts.push("<circle cx='{number(at.x)}' cy='{number(at.y)}' r='{page.units(radius)}'/>")
+  }
+
+  "<g fill='none' stroke='{color}' stroke-width='{page.units(0.14)}'>{parts}</g>"
 }

@@ -48,6 +48,16 @@ pub fn Sheet.label_width(self, size: F64, words: Str) -> F64 {
   F64(unicode.display_width(words)) * 0.66 * size * @unit
 }
 
+// Returns the box that a label takes up, if it's centered on `at`.
+pub fn Sheet.label_room(self, at: Point, size: F64, words: Str) -> Bounds {
+  height = size * @unit
+  Bounds.centered(at - vec2(0.0, 0.3 * height), vec2(@label_width(size, words), height))
+}
+
+pub fn Sheet.cross_room(self, center: Point, arm: F64) -> Bounds {
+  Bounds { low: center, high: center }.grown(arm * @unit)
+}
+
 pub fn number(value: F64) -> Text { value.round_to(2).without_exponent() }
 
 pub fn rectangle(box: Bounds) -> Text {

@@ -35,6 +35,8 @@ None.
   "0, 0" if that's inside the area, and otherwise at a round position near its middle, which the label
   gives exactly. The area's very edge, to a millionth of the finest canvas's pixel, isn't inside it.
 - A layer's own cross is left out if it or its label would overlap the shared cross or its label.
+- A frame's number never covers the shared cross or its label. It moves along its frame, or if there's
+  no room there, to just above the cross.
 - Where an outline crosses itself, inside and outside alternate.
 - The safety border has square corners. It runs around hidden areas too, and takes the place of
   skippable pixels. "Pixels to paint" includes it.

@@ -86,12 +86,12 @@ pub fn draw_outlines(page: Sheet, fields: [Field], depth: F64) -> Html {
   "<g id='frames' fill='none'>\n{outlines}</g>\n"
 }
 
-// Returns the numbers, and the width of the widest.
-pub fn draw_numbers(page: Sheet, fields: [Field], depth: F64) -> (Html, F64) {
+// Returns the numbers, and the width of the widest. No number covers a `reserved` box.
+pub fn draw_numbers(page: Sheet, fields: [Field], depth: F64, reserved: [Bounds]) -> (Html, F64) {
   var badges = List<Html>(), taken = List<Bounds>(), widest = 0.0
   for field in fields.filter(field => field.view.faces(depth)) {
     size = vec2(page.label_width(badge_text_size, field.name()) + page.unit, 2.4 * page.unit)
-    box = place_badge(edit taken, corners_on(page, field.view, depth), size)
+    box = place_badge(edit taken, reserved, corners_on(page, field.view, depth), size)
     badges.push(badge(page, field, box))
     widest = max(widest, size.x)
   }
@@ -108,20 +108,30 @@ fn center_on(page: Sheet, view: View, depth: F64) -> Point {
 }
 
 // Returns the first free place on the frame's outline, clockwise from the screen's top left. If the
-// outline is crowded all the way around, the badge goes on that corner anyway.
-fn place_badge(edit taken: List<Bounds>, corners: [Point], size: Point) -> Bounds {
+// outline is crowded all the way around, the badge goes on that corner anyway, or else just above
+// what's reserved there.
+fn place_badge(
+  edit taken: List<Bounds>,
+  reserved: [Bounds],
+  corners: [Point],
+  size: Point,
+) -> Bounds {
   for side, corner in corners {
     for place in 0..badge_places_per_side {
       share = F64(place) / F64(badge_places_per_side)
       box = Bounds.centered(corner.mix(corners[(side + 1) % corners.size], share), size)
-      if not taken.any(other => other.meets(box)) {
+      if not box.meets_any(taken) and not box.meets_any(reserved) {
         taken.push(box)
         return box
       }
     }
   }
 
-  Bounds.centered(corners[0], size)
+  on_corner = Bounds.centered(corners[0], size)
+  if not on_corner.meets_any(reserved) { return on_corner }
+
+  top = Bounds.around(reserved.map(box => box.low)).low.y
+  Bounds.centered(vec2(corners[0].x, top - 0.6 * size.y), size)
 }
 
 fn badge(page: Sheet, field: Field, box: Bounds) -> Html {

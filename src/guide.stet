@@ -40,7 +40,7 @@ pub fn draw(scene: Shot, views: [View], fields: [Field], common: Point?, job: Pl
   (key, key_width) = legend(page, has_shared_cross: common is not none)
   pin = shared_cross.draw(page, common)
   (marks, mark_width) = crosses.draw(page, pin.room)
-  (numbers, number_width) = frames.draw_numbers(page, fields, depth)
+  (numbers, number_width) = frames.draw_numbers(page, fields, depth, pin.room)
   label_width = max(pin.label_width, max(mark_width, number_width))
   paper = paper_for(page, max(heading_width, key_width), label_width)
   document(title, paper, [

@@ -284,11 +284,17 @@ test "if the canvases have an area in common, one cross marks the same position 
   }
 }
 
+// Digits are three quarters as tall as their font.
+fn room_for_digits(label: Element) -> Bounds {
+  room = room_for(label)
+  Bounds { ..room, low: room.low + vec2(0.0, label.number("font-size") / 4.0) }
+}
+
 // Returns the room that each cross in a group takes, and the room for its label.
 fn rooms_of(guide: Guide, id: Str, label_id: Str) -> List<List<Bounds>> {
   arms = guide.parts(id, "path")
   labels = guide.parts(label_id, "text")
-  List.filled_by(arms.size, index => [box_of(arms[index]), room_for(labels[index])])
+  List.filled_by(arms.size, index => [box_of(arms[index]), room_for_digits(labels[index])])
 }
 
 fn overlaps(some_boxes: [Bounds], others: [Bounds], margin: F64) -> Bool {
@@ -310,7 +316,7 @@ test "a layer's own crosses stay, unless they'd overlap the shared one or its la
     for at, room in rooms_of(alone, "crosses", "cross-labels") {
       doubt = labels[at].number("font-size") / 2.0
       if kept.has(labels[at]) {
-        expect not overlaps(room, shared, -doubt / 2.0)
+        expect not overlaps(room, shared, -slack)
       } else {
         expect overlaps(room, shared, doubt)
       }
@@ -349,4 +355,34 @@ test "canvases with no area in common share no cross" {
      "layers": [\{"name": "sky", "depth": 8000}, \{"name": "fg", "depth": 300}]}
     """)
     == [none, none]
+}
+
+fn check_uncovered(guide: Guide) {
+  badges = guide.parts("numbers", "path").map(badge => box_of(badge))
+  for room in rooms_of(guide, "shared-cross", "shared-cross-label") {
+    expect not overlaps(badges, room, -slack)
+  }
+}
+
+test "no frame's number covers the shared cross or its label" (seed: u64, interval: Interval?) {
+  for svg in guides_for(random_shot(seed), interval) {
+    if Guide.of(svg) is some(guide) { check_uncovered(guide) }
+  }
+}
+
+test "a number keeps off a shared cross at its frame's corner, or one that's larger than its frame" {
+  keys = each(
+    `{"frame": 1, "x": 100, "y": 50}`,
+    `{"frame": 1}, {"frame": 2, "zoom": 100}`,
+    `{"frame": 1, "y": 49.9}, {"frame": 2, "y": 0.4, "zoom": 100}`,
+  )
+  layers = [Layer { name: "near", depth: 100.0 }, Layer { name: "far", depth: 101.0 }]
+  scene = Shot { ..samples.with_keys(keys), layers }
+  for svg in guides_for(scene) {
+    guide = Guide.of(svg) else panic("the layer is seen")
+    expect shared_label(guide)?.text == "0, 0"
+    expect guide.parts("numbers", "text").size == scene.keys.size
+    check_uncovered(guide)
+    check_layout(guide)
+  }
 }

@@ -4,6 +4,8 @@ import ./camera
 import ./frames
 import ./guide
 import ./plan
+import ./shared_cross
+import ./sheet
 import ./shot
 
 fn pick(edit rng: Rng, choices: [F64]) -> F64 { choices[rng.below(choices.size)] }
@@ -67,4 +69,20 @@ test "a barely rolled frame far from the origin has a sliver that rounds flat" {
      "layers": [\{"name": "wall", "depth": 1}]}
     """)
   expect plan.for_layers(scene, camera.views(scene))[0].painting is not none
+}
+
+test "an extreme shot's shared cross is on every canvas" (seed: u64) {
+  set_time_limit(120s)
+  var rng = random.new(seed), scene = shot.parse(extreme_shot(seed))
+  scene.layers.push(shot.Layer { name: "other", depth: pick(edit rng, [4e-6, 2.0, 1e9]) })
+  views = camera.views(scene) catch _ { return }
+  plans = plan.for_layers(scene, views) catch _ { return }
+  common = shared_cross.position(plans) else return
+  for job in plans {
+    painting = job.painting else panic("both layers are seen")
+    page = sheet.Sheet.of(painting)
+    expect page.canvas.grown(0.005).has(page.grid.to_pixels(common))
+    svg = guide.draw(scene, views, frames.choose(views, 1), common, job)
+    expect not svg.contains("NaN") and not svg.lower_ascii().contains("inf")
+  }
 }

@@ -287,3 +287,41 @@ test "the solids that are warned of are those that aren't on exactly one layer" 
     expect ran.stderr.lines().map(line => copy line.words().list()[2]) == expected
   })
 }
+
+test "the saved guides of a long pan share a cross, and nothing is warned of" with scenarios {
+  (source, label) = each((samples.long_pan, "0, 0"), (samples.long_pan_further_on, "14000, 750"))
+  with_tool(() => {
+    expect run_shot(source) == CommandResult {
+      stdout: """
+        layer  depth        canvas  closest frame  pixels to paint  pixels to skip
+        sky     8000   3529 x 1144              1        4,037,176               0
+        bg      1000  14337 x 1144              1       16,401,528               0
+        fg       300  43159 x 1144              1       49,373,896               0
+
+        """,
+    }
+
+    expect ["sky", "bg", "fg"].all(layer => saved_shared_labels(layer) == [label])
+  })
+}
+
+test "canvases with no area in common get no shared cross, and no warning" with scenarios {
+  with_tool(() => {
+    expect run_shot(samples.looking_aside) == CommandResult {
+      stdout: """
+        layer  depth    canvas  closest frame  pixels to paint  pixels to skip
+        sky     8000  115 x 63              1            6,117               0
+        fg       300  115 x 63              1            6,117               0
+
+        """,
+    }
+
+    expect saved_shared_labels("sky").is_empty() and saved_shared_labels("fg").is_empty()
+  })
+}
+
+fn saved_shared_labels(layer: Str) -> List<Text> {
+  svg = read_file("guides/{layer}.svg") else panic("the guide was saved")
+  drawn = painter.Guide.of(svg) else panic("the layer is seen")
+  drawn.parts("shared-cross-label", "text").map(label => label.text)
+}

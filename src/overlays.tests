@@ -324,13 +324,6 @@ test "a layer's own crosses stay, unless they'd overlap the shared one or its la
   }
 }
 
-const long_pan = """
-  \{"name": "Long pan", "camera": \{"width": 1920, "height": 1080, "field_of_view": 50},
-   "keys": [\{"frame": 1}, \{"frame": 240, "x": 6000}],
-   "layers": [\{"name": "sky", "depth": 8000}, \{"name": "bg", "depth": 1000},
-              \{"name": "fg", "depth": 300}]}
-  """
-
 fn shared_labels(source: Str) -> List<Text?> {
   guides_for(shot.parse(source)).map(svg => {
     guide = Guide.of(svg) else panic("the layer is seen")
@@ -340,21 +333,12 @@ fn shared_labels(source: Str) -> List<Text?> {
 }
 
 test "the guides of a long pan share a cross" {
-  expect shared_labels(long_pan) == ["0, 0", "0, 0", "0, 0"]
-
-  // Here the canvases have x from 9856 to 16144 in common, and y from 647 to 813.
-  further = long_pan.replace(`"frame": 1}`, `"frame": 1, "x": 10000, "y": 730}`)
-  expect shared_labels(further.replace("6000", "16000"))
-    == ["14000, 750", "14000, 750", "14000, 750"]
+  expect shared_labels(samples.long_pan) == ["0, 0", "0, 0", "0, 0"]
+  expect shared_labels(samples.long_pan_further_on) == ["14000, 750", "14000, 750", "14000, 750"]
 }
 
 test "canvases with no area in common share no cross" {
-  expect shared_labels("""
-    \{"name": "Looking aside", "camera": \{"width": 64, "height": 36, "field_of_view": 30},
-     "keys": [\{"frame": 1, "pan": 40}], "border": 2,
-     "layers": [\{"name": "sky", "depth": 8000}, \{"name": "fg", "depth": 300}]}
-    """)
-    == [none, none]
+  expect shared_labels(samples.looking_aside) == [none, none]
 }
 
 fn check_uncovered(guide: Guide) {

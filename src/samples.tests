@@ -22,6 +22,24 @@ pub fn pillar(depth: Int, left: Int, right: Int) -> Text {
     """
 }
 
+pub const long_pan = """
+  \{"name": "Long pan", "camera": \{"width": 1920, "height": 1080, "field_of_view": 50},
+   "keys": [\{"frame": 1}, \{"frame": 240, "x": 6000}],
+   "layers": [\{"name": "sky", "depth": 8000}, \{"name": "bg", "depth": 1000},
+              \{"name": "fg", "depth": 300}]}
+  """
+
+// These canvases have x from 9856 to 16144 in common, and y from 647 to 813.
+pub const long_pan_further_on =
+  long_pan.replace(`"frame": 1}`, `"frame": 1, "x": 10000, "y": 730}`).replace("6000", "16000")
+
+// These canvases have no area in common.
+pub const looking_aside = """
+  \{"name": "Looking aside", "camera": \{"width": 64, "height": 36, "field_of_view": 30},
+   "keys": [\{"frame": 1, "pan": 40}], "border": 2,
+   "layers": [\{"name": "sky", "depth": 8000}, \{"name": "fg", "depth": 300}]}
+  """
+
 // Returns each layer's guide.
 pub fn guides_for(scene: Shot, interval: frames.Interval? = none) -> List<Text> {
   views = camera.views(scene)

@@ -14,7 +14,7 @@ END
 diff expected printed
 
 for layer in sky mountains village ruin; do
-  for part in paint border skip canvas crosses frame-1 frame-24 frame-96; do
+  for part in paint border skip canvas crosses shared-cross frame-1 frame-24 frame-96; do
     grep -q "id='$part'" "guides/$layer.svg" || { echo "$layer.svg has no $part"; exit 1; }
   done
 done

@@ -11,6 +11,13 @@ END
 "$PROGRAM" largest.json --out largest > printed
 grep -q ' 1199999 x 1199999 ' printed
 
+# The shared cross is found on the largest canvases too, and a stray solid is warned of.
+sed 's/"depth": 100}/&, {"name": "sky", "depth": 200}/' largest.json > layered.json
+"$PROGRAM" layered.json --out layered > printed 2> warned
+grep -q "id='shared-cross'" layered/wall.svg
+grep -q "id='shared-cross'" layered/sky.svg
+grep -q 'warning: solids.0. at depth 50 is on no layer' warned
+
 cat > longest.json <<'END'
 {"name": "Longest", "camera": {"width": 200, "height": 100, "field_of_view": 90},
  "border": 0, "keys": [{"frame": 0}, {"frame": 999999, "x": 5000}],

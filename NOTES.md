@@ -33,7 +33,8 @@ None.
 - Warnings follow the table, in the shot's order. A run that fails gives only its reason.
 - The shared cross needs two or more seen layers, and an area that's on all of their canvases. It's at
   "0, 0" if that's inside the area, and otherwise at a round position near its middle, which the label
-  gives exactly. The area's very edge, to a millionth of the finest canvas's pixel, isn't inside it.
+  gives exactly. The area's very edge, to a millionth of the finest canvas's pixel, isn't inside it, so
+  canvases that only touch share no cross.
 - A layer's own cross is left out if it or its label would overlap the shared cross or its label.
 - A frame's number never covers the shared cross or its label. It moves along its frame, or if there's
   no room there, to just above the cross.

@@ -90,6 +90,12 @@ Those proofs start after the geometry, and stop before the SVG is drawn.
   saves nothing and makes no folder.
 - A run with `--out` succeeds only after one save for each layer, with none failing, and no guide is
   saved in place of another. What a guide holds, and its file's name, are only tested.
+- Every solid that isn't on exactly one layer gets one warning, in the shot's order, and no other solid
+  gets any. A run that succeeds prints a line for each, and a run that fails prints none. What the lines
+  say is only tested.
+- If a position is chosen for the shared cross, it's never off the canvas of a layer that's seen. Where
+  a canvas lies on the stage, that a position is chosen whenever there's a common area, which position
+  that is, and how it's drawn are only tested.
 
 **Only tested.** A separate ray tracer checks random shots with up to three layers, four keys and 13
 frames. They have holds, eases, every kind of move, and up to six solids that may be dented, cross
@@ -102,6 +108,8 @@ in a pixel and what the legend says of it. They check that:
 - No painting is enlarged on screen, and its scale is at most 0.1% more than its closest frame needs.
 - On every layer, the frames, their numbers, the camera's path and the crosses are in the right
   places, the heading is right, and nothing runs off the paper.
+- If the canvases have an area in common, every guide has the shared cross, with the same label and an
+  entry in its legend. No number covers it, and only the crosses that would overlap it are left out.
 - Each layer's file holds its own guide, and the printed table agrees with it.
 
 Longer shots, more solids, wide borders, exact ties and reading the shot are tested by examples.

@@ -41,6 +41,12 @@ fn run(options: Options) {
       and not io.save failed _
   }
 
+  // A run that succeeds prints a line for each warning, and one that fails prints none.
+  claim if fails { io.print_error never called }
+  claim if succeeds {
+    last warnings.of returned found and io.print_error.calls.size == found.size
+  }
+
   source = io.read(options.shot.path()) catch e { fail Failure.read_failed("{e}") }
   parsed = shot.parse(source) catch e { fail Failure.refused("{e}") }
   views = camera.views(parsed) catch e { fail Failure.refused(e.message()) }

@@ -37,6 +37,15 @@ pub fn Bounds.grown(self, margin: F64) -> Bounds {
   Bounds { low: @low - vec2(margin, margin), high: @high + vec2(margin, margin) }
 }
 
+pub fn Bounds.shrunk(self, margin: F64) -> Bounds {
+  require margin >= 0.0
+  claim every point: Point {
+    if result.has(point) { @has(point) }
+  }
+
+  Bounds { low: @low + vec2(margin, margin), high: @high - vec2(margin, margin) }
+}
+
 pub fn Bounds.meets(self, other: Bounds) -> Bool {
   @low.x <= other.high.x
     and other.low.x <= @high.x

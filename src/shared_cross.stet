@@ -16,11 +16,27 @@ const arm = 1.4
 const label_size = 1.15
 const label_drop = 2.6
 
+// The claims use this in place of `not box.has(point)`, since no type says that an edge isn't NaN.
+spec fn is_off(box: Bounds, point: Point) -> Bool {
+  point.x < box.low.x or point.x > box.high.x or point.y < box.low.y or point.y > box.high.y
+}
+
 // Returns the cross's place on the stage. It's none unless two or more layers are seen, and their
 // canvases have an area in common.
 pub fn position(plans: [Plan]) -> Point? {
+  // It's never off the canvas of a layer that's seen.
+  claim if result is some(point) {
+    every job in plans {
+      if job.painting is some(painting) { not is_off(painting.canvas_on_stage(), point) }
+    }
+  }
+
   var canvases = List<Bounds>(), finest = 0.0
-  for job in plans {
+  for index, job in plans {
+    invariant every done in plans[..index] {
+      if done.painting is some(seen) { canvases.any(box => identical(box, seen.canvas_on_stage())) }
+    }
+
     painting = job.painting else continue
     canvases.push(painting.canvas_on_stage())
     finest = max(finest, painting.grid.scale)
@@ -28,13 +44,45 @@ pub fn position(plans: [Plan]) -> Point? {
 
   if canvases.size < 2 { return none }
 
+  common = common_area(canvases)
+  point = try round_point_in(common.shrunk(hairline / finest))
+  prove common.has(point)
+  prove canvases.all(box => not is_off(box, point))
+  point
+}
+
+fn common_area(canvases: [Bounds]) -> Bounds {
+  require canvases.size > 0
+  claim every point: Point {
+    if canvases.all(box => box.has(point)) { result.has(point) }
+  }
+
+  claim every point: Point {
+    if result.has(point) { canvases.all(box => not is_off(box, point)) }
+  }
+
   var common = canvases[0]
-  for canvas in canvases { common = common.intersection(canvas) }
-  round_point_in(common.grown(-hairline / finest))
+  for index, canvas in canvases {
+    invariant every point: Point {
+      if canvases.all(box => box.has(point)) { common.has(point) }
+    }
+
+    invariant every point: Point {
+      if common.has(point) { canvases[..index].all(box => not is_off(box, point)) }
+    }
+
+    common = common.intersection(canvas)
+  }
+
+  common
 }
 
 // Returns none if the box has no area.
 fn round_point_in(area: Bounds) -> Point? {
+  claim (result is not none) == (area.low.x < area.high.x and area.low.y < area.high.y)
+  claim if result is some(point) { area.has(point) }
+  claim if result is some(point) and area.has(Point.zero()) { point == Point.zero() }
+
   if not (area.low.x < area.high.x and area.low.y < area.high.y) { return none }
   if area.has(Point.zero()) { return Point.zero() }
 
@@ -43,6 +91,8 @@ fn round_point_in(area: Bounds) -> Point? {
 
 // Returns a round number in the middle half of the range.
 fn round_between(low: F64, high: F64) -> F64 {
+  claim if low <= high { low <= result <= high }
+
   (spacing, places) = crosses.round_spacing((high - low) / 2.0)
   step = crosses.whole(((low + high) / 2.0 / spacing).round())
 

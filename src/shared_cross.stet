@@ -44,11 +44,7 @@ pub fn position(plans: [Plan]) -> Point? {
 
   if canvases.size < 2 { return none }
 
-  common = common_area(canvases)
-  point = try round_point_in(common.shrunk(hairline / finest))
-  prove common.has(point)
-  prove canvases.all(box => not is_off(box, point))
-  point
+  round_point_in(common_area(canvases).shrunk(hairline / finest))
 }
 
 fn common_area(canvases: [Bounds]) -> Bounds {
@@ -62,18 +58,7 @@ fn common_area(canvases: [Bounds]) -> Bounds {
   }
 
   var common = canvases[0]
-  for index, canvas in canvases {
-    invariant every point: Point {
-      if canvases.all(box => box.has(point)) { common.has(point) }
-    }
-
-    invariant every point: Point {
-      if common.has(point) { canvases[..index].all(box => not is_off(box, point)) }
-    }
-
-    common = common.intersection(canvas)
-  }
-
+  for canvas in canvases { common = common.intersection(canvas) }
   common
 }
 

@@ -12,14 +12,24 @@ None.
 6. A shot that can't be worked out is refused with the reason, and my old guides are left alone.
 7. A run that succeeds warns me of every solid that isn't on exactly one layer, and of no other.
 8. If my layers' canvases have an area in common, one cross marks the same stage position on every guide.
+9. All of a cut-out's artwork that reaches the screen is marked for painting, and is never enlarged.
+10. I'm never told to paint or skip a pixel of a cut-out that holds only air.
+11. A sheer solid never changes what's to be painted or skipped on a deeper layer.
+
+On a cut-out, rules 1 to 5 are about its artwork. Its air isn't something to see, paint or enlarge.
 
 ## Other rules
-- A pixel is to be painted if any part of it is seen, and opaque if a solid on its layer fills any part
-  of it. Anything thinner than about a millionth of a screen pixel counts as rounding error, so solids
-  that share an edge don't leak.
+- A pixel is to be painted if any artwork in it is seen, and opaque if a solid on its layer that isn't
+  sheer fills any part of it. Anything thinner than about a millionth of a screen pixel counts as
+  rounding error, so solids that share an edge don't leak.
+- A cut-out's pixel is skippable if some artwork in it is in frame, even in a frame that doesn't see the
+  cut-out, and it's neither paint nor border. Seeing the air in it makes no difference.
 - A canvas's scale suits the frame that magnifies the layer most, among those that see any of it. For
   a camera that pans or tilts, that's the most magnified spot of the whole frame, hidden parts too.
   The scale has no cap, even on a layer that the camera flies through.
+- A cut-out's closest frame is the earliest on a tie. Scales within one part in 10^12 are tied, since a
+  roll changes the scale by rounding alone.
+- A layer's pixels start from the top left of all the camera's frames on it, whether or not they see it.
 - The canvas surrounds only what's seen, with its border, so a camera frame may reach beyond it.
 - Only whole frames count, and not the motion between them.
 - The camera moves in a straight line from key to key, so a curve needs a key for each frame. Solids
@@ -34,7 +44,8 @@ None.
 - The shared cross needs two or more seen layers, and an area that's on all of their canvases. It's at
   "0, 0" if that's inside the area, and otherwise at a round position near its middle, which the label
   gives exactly. The area's very edge, to a millionth of the finest canvas's pixel, isn't inside it, so
-  canvases that only touch share no cross.
+  canvases that only touch share no cross. If there's no such area, the same rule is tried on the
+  ordinary layers' canvases alone.
 - A layer's own cross is left out if it or its label would overlap the shared cross or its label.
 - A frame's number never covers the shared cross or its label. It moves along its frame, or if there's
   no room there, to just above the cross.
@@ -45,9 +56,14 @@ None.
 - Of more than twelve keys, an even spread of twelve is drawn. If that misses the furthest back that
   the camera goes, a key from there is added, so every layer that's seen has a numbered frame.
 - A hold is drawn once, as in "96–120".
+- Green and red are for the start and the end of the shot, so all of a cut-out's frames may be purple.
+- A cut-out with no solid at its depth is refused as the shot is read, before the camera is worked out.
+  The first such layer is named. A sheer solid is enough.
 - A shot is refused if any frame sees to the horizon or faces away, even once it has passed every layer,
   or if the frames span more than a million pixels on a layer, even where they're hidden. It's also
   refused if a layer's frames or a solid lie over 10^12 pixels out, where the arithmetic is too coarse.
+  A cut-out's frames, seeing it or not, and its own solids are measured at its canvas's scale. A sheer
+  solid is only measured on its own layer.
 - Ranges: positions and depths within 10^9 of 0, angles within 10^6, zoom 0.001 to 1000, field of
   view 0.1 to 179, frames 0 to 999,999, screen sides 1 to 100,000, and border 0 to 100,000.
 - An unknown field is refused. Layer names have to differ by more than case, be 1 to 200 bytes long,

@@ -320,8 +320,36 @@ test "canvases with no area in common get no shared cross, and no warning" with 
   })
 }
 
-fn saved_shared_labels(layer: Str) -> List<Text> {
+fn saved_guide(layer: Str) -> painter.Guide {
   svg = read_file("guides/{layer}.svg") else panic("the guide was saved")
-  drawn = painter.Guide.of(svg) else panic("the layer is seen")
-  drawn.parts("shared-cross-label", "text").map(label => label.text)
+  painter.Guide.of(svg) else panic("the layer is seen")
+}
+
+fn saved_shared_labels(layer: Str) -> List<Text> {
+  saved_guide(layer).parts("shared-cross-label", "text").map(label => label.text)
+}
+
+test "glass is painted light blue and hides nothing, and stray smoke is warned of" with scenarios {
+  source = """
+    \{"name": "No cut-out", "camera": \{"width": 200, "height": 100, "field_of_view": 90},
+     "keys": [\{"frame": 1}], "border": 2,
+     "layers": [\{"name": "garden", "depth": 1000},
+                \{"name": "porch", "depth": 500}],
+     "solids": [\{"name": "Pillar", "depth": 500, "sheer": false,
+                  "outline": [[-100, -400], [100, -400], [100, 400], [-100, 400]]},
+                \{"name": "Glass", "depth": 500, "sheer": true,
+                  "outline": [[100, -400], [400, -400], [400, 400], [100, 400]]},
+                \{"name": "Smoke", "depth": 300, "sheer": true,
+                  "outline": [[-400, -400], [0, -400], [0, 400], [-400, 400]]}]}
+    """
+  with_tool(() => {
+    expect run_shot(source) == CommandResult {
+      stdout: porch_summary,
+      stderr: `field-guides: warning: solids[2] "Smoke" at depth 300 is on no layer, `
+        + "so nobody is told to paint it\n",
+    }
+
+    expect saved_guide("porch").letters((2, 50), (202, 51))
+      == ["p".repeat(80) + "O".repeat(40) + "p".repeat(80)]
+  })
 }

@@ -29,9 +29,10 @@ fn square_of(guide: Guide, x: Int, y: Int, extra: F64) -> Square {
   }
 }
 
-// Returns how much of a square the solids at `depth` fill.
+// Returns how much of a square the solids at `depth` fill, apart from the sheer ones.
 fn share_solid(scene: Shot, depth: F64, square: Square) -> F64 {
-  1.0 - share_clear(square.low, square.high, scene.solids.filter(solid => solid.depth == depth))
+  solids = scene.solids.filter(solid => solid.depth == depth and not solid.sheer)
+  1.0 - share_clear(square.low, square.high, solids)
 }
 
 fn is_seen_at(guide: Guide, x: Int, y: Int) -> Bool { guide.mark_at(x, y) is :paint | :opaque }
@@ -128,7 +129,9 @@ test "stacked as marked, the paintings leave no gap and cover only the pixels th
   for eye in tracer.eyes(scene) {
     for screen in eye.screen_points() {
       stops = scene.solids.filter(solid => {
-        solid.depth > eye.at.z and is_solid_at(solid, eye.cast(screen, solid.depth))
+        not solid.sheer
+          and solid.depth > eye.at.z
+          and is_solid_at(solid, eye.cast(screen, solid.depth))
       })
 
       end = stops.map(solid => F64(solid.depth)).min_by(depth => depth) else F64.infinity()
@@ -150,5 +153,14 @@ test "stacked as marked, the paintings leave no gap and cover only the pixels th
         }
       }
     }
+  }
+}
+
+test "a layer's guide is the same without the sheer solids in front of it" (seed: u64) {
+  scene = random_shot(seed)
+  for layer in scene.layers {
+    alone = Shot { ..scene, layers: [layer] }
+    solids = scene.solids.filter(solid => not (solid.sheer and solid.depth < layer.depth))
+    expect guides_for(alone) == guides_for(Shot { ..alone, solids })
   }
 }

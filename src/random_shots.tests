@@ -79,7 +79,7 @@ fn random_solid(edit rng: Rng, layers: [Layer]) -> Solid {
     holes.push(random_ring(edit rng, x + across, y + down, radius / 3.0))
   }
 
-  Solid { depth, outline: random_ring(edit rng, x, y, radius), holes }
+  Solid { depth, outline: random_ring(edit rng, x, y, radius), holes, sheer: rng.chance(0.2) }
 }
 
 // Most rings are dented, and those whose points are shuffled may run backward or cross themselves.

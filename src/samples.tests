@@ -22,6 +22,9 @@ pub fn pillar(depth: Int, left: Int, right: Int) -> Text {
     """
 }
 
+// Returns the JSON for the same solid, made sheer.
+pub fn sheer(solid: Str) -> Text { solid.replace(`"depth"`, `"sheer": true, "depth"`) }
+
 pub const long_pan = """
   \{"name": "Long pan", "camera": \{"width": 1920, "height": 1080, "field_of_view": 50},
    "keys": [\{"frame": 1}, \{"frame": 240, "x": 6000}],

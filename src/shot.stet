@@ -54,8 +54,14 @@ pub type Layers = List<Layer>
   where it.size > 0, "needs at least one layer",
     have_distinct_names(it), "must all have different names"
 
-// A flat, opaque shape, which hides whatever is deeper, except through its holes.
-pub data Solid { name: Title = "", depth: Coordinate, outline: Polygon, holes: List<Polygon> = [] }
+// A flat shape, which hides whatever is deeper, except through its holes.
+pub data Solid {
+  name: Title = "",
+  depth: Coordinate,
+  outline: Polygon,
+  holes: List<Polygon> = [],
+  sheer: Bool = false,  // A sheer solid is artwork, but hides nothing and isn't opaque.
+}
 
 pub type Polygon = List<(Coordinate, Coordinate)> where it.size >= 3, "needs at least three points"
 

@@ -36,7 +36,7 @@ pub data Sight {
   closest_frame: Int,
   in_frame: Region,  // These are inside some frame, though a solid may hide them.
   seen: Region,      // These reach the screen in some frame.
-  // These are seen, and hold some of the layer's own solids.
+  // These are seen, and hold some of one of the layer's own solids that isn't sheer.
   opaque: Region,
 }
 
@@ -57,11 +57,9 @@ pub fn look(views: [View], solids: [Solid], layer: Layer) -> Sight? {
     draw(edit seen, visible_parts(view, solids, layer), view, layer.depth, grid)
   }
 
-  own_shapes = solids
-    .filter(solid => solid.depth == layer.depth)
-    .map(solid => shape_of(solid, point => grid.to_pixels(point)))
-  check_reach(own_shapes, layer, closest)
-  opaque = touched_part(seen, own_shapes)
+  own = solids.filter(solid => solid.depth == layer.depth)
+  check_reach(shapes_on(grid, own), layer, closest)
+  opaque = touched_part(seen, shapes_on(grid, own.filter(solid => not solid.sheer)))
   Sight { grid, closest_frame: closest.frame, in_frame, seen, opaque }
 }
 
@@ -89,7 +87,7 @@ fn grid_for(views: [View], closest: View, layer: Layer) -> (Grid, Int) {
 // A solid hides a layer only from between it and the camera. One at the layer's own depth is part
 // of that layer's painting.
 fn can_hide(solid: Solid, view: View, layer: Layer) -> Bool {
-  view.faces(solid.depth) and solid.depth < layer.depth
+  not solid.sheer and view.faces(solid.depth) and solid.depth < layer.depth
 }
 
 // Returns the parts of the view's window through which it sees the layer.
@@ -139,6 +137,10 @@ fn shape_of(solid: Solid, place: fn(Point) -> Point) -> Shape {
     outline: points_of(solid.outline).map(place),
     holes: solid.holes.map(hole => points_of(hole).map(place)),
   }
+}
+
+fn shapes_on(grid: Grid, solids: [Solid]) -> List<Shape> {
+  solids.map(solid => shape_of(solid, point => grid.to_pixels(point)))
 }
 
 fn draw(edit pixels: Region, parts: [Trapezoid], view: View, depth: F64, grid: Grid) {

@@ -1,5 +1,5 @@
 import ./region { Rect }
-import ./samples { pillar }
+import ./samples { pillar, sheer }
 
 fn look_at_wall(keys: Str, solids: Str = "") -> Sight? {
   scene = samples.with_keys(keys, solids)
@@ -124,4 +124,14 @@ test "every one of a hundred solids counts" {
 // By the ray tracer, no spot of this frame is magnified more than 2.267 times.
 test "a pan with a tilt gets no more pixels than it needs" {
   expect wall(`{"frame": 1, "zoom": 2.5, "pan": 50, "tilt": 35}`).grid.scale.is_near(2.267, 1e-4)
+}
+
+test "a sheer solid hides nothing, however far it reaches" {
+  expect wall(still, sheer(pillar(50, -10, 10))).top_runs() == [(0, 200)]
+  expect wall(`{"frame": 1, "z": 49.99999}`, sheer(pillar(50, -1, 1_000_000_000))).top_runs()
+    == [(0, 200)]
+}
+
+test "a sheer solid neither adds to what's opaque nor takes from it" {
+  expect wall(still, "{pillar(100, 0, 10)}, {sheer(pillar(100, 5, 50))}").opaque.area() == 10 * 100
 }

@@ -95,7 +95,9 @@ pub fn Eye.in_line(self, point: Point, from: F64, to: F64) -> Point {
 
 pub fn Eye.is_blocked(self, point: Point, depth: F64, solids: [Solid]) -> Bool {
   solids.any(solid => {
-    @at.z < solid.depth < depth and is_solid_at(solid, @in_line(point, depth, solid.depth))
+    not solid.sheer
+      and @at.z < solid.depth < depth
+      and is_solid_at(solid, @in_line(point, depth, solid.depth))
   })
 }
 

@@ -1,4 +1,5 @@
-// Finds the part of an opening that shapes cover, or the rest of it, by sweeping down the plane.
+// Finds the part of an opening that shapes cover, the rest of it, or the artwork that shows in the
+// rest, by sweeping down the plane.
 //
 // Shapes are subtracted before anything is rounded to pixels. Otherwise the pixels along the join
 // of two shapes would count as seen, since neither shape covers them alone.
@@ -26,23 +27,43 @@ pub fn covered(opening: [Point], shapes: [Shape]) -> List<Trapezoid> {
   find(:covered, opening, shapes)
 }
 
-type Part = covered | uncovered
+// Returns the part of `opening` in which `artwork` shows from behind the shapes, as trapezoids that
+// don't overlap.
+pub fn exposed(opening: [Point], shapes: [Shape], artwork: [Shape]) -> List<Trapezoid> {
+  find(:exposed, opening, shapes, artwork)
+}
+
+type Part = covered | uncovered | exposed
+
+// The shapes are in front of the artwork.
+data Stack { shapes: List<Shape>, artwork: List<Shape> }
+
+fn Stack.within(self, strip: Strip) -> Stack {
+  Stack {
+    shapes: @shapes.filter_map(shape => shape.within(strip)),
+    artwork: @artwork.filter_map(shape => shape.within(strip)),
+  }
+}
 
 data Search { wanted: Part, found: List<Trapezoid> = [] }
 
-fn find(wanted: Part, opening: [Point], shapes: [Shape]) -> List<Trapezoid> {
+fn find(wanted: Part, opening: [Point], shapes: [Shape], artwork: [Shape] = []) -> List<Trapezoid> {
   extent = Bounds.around(opening)
-  near = shapes.filter(shape => Bounds.around(shape.outline).meets(extent))
+  near = Stack { shapes: near_to(extent, shapes), artwork: near_to(extent, artwork) }
   var search = Search { wanted }
   search.sweep_strip(Strip { left: extent.low.x, right: extent.high.x }, opening, near, 0)
   search.found
 }
 
-fn Search.sweep_strip(edit self, strip: Strip, opening: [Point], shapes: [Shape], halvings: Int) {
+fn near_to(extent: Bounds, shapes: [Shape]) -> List<Shape> {
+  shapes.filter(shape => Bounds.around(shape.outline).meets(extent))
+}
+
+fn Search.sweep_strip(edit self, strip: Strip, opening: [Point], stack: Stack, halvings: Int) {
   slot = strip.clip(opening)
   if slot.is_empty() { return }
 
-  pieces = shapes.filter_map(shape => shape.within(strip))
+  pieces = stack.within(strip)
   scene = Scene.new(slot, pieces)
   if halvings < max_halvings and scene.is_crowded(strip) {
     for half in strip.halves() { @sweep_strip(half, slot, pieces, halvings + 1) }
@@ -80,7 +101,7 @@ fn Search.sweep(edit self, scene: Scene) {
 // An edge of a ring, which is an outline or a hole.
 data Side { edge: Edge, ring: Int }
 
-data Ring { shape: Int, is_hole: Bool, is_inside: Bool = false }
+data Ring { shape: Int, is_hole: Bool, is_artwork: Bool = false, is_inside: Bool = false }
 
 // What covers a point that's moving to the right. It starts outside every ring, and since rings are
 // closed, it's outside them all again after it has crossed the last side.
@@ -89,27 +110,29 @@ data Cover {
   // For each shape, 1 if the point is outside its outline, plus 1 for each hole that it's in.
   misses: List<Int> = [],
   covering_shapes: Int = 0,
+  artwork_shapes: Int = 0,
 }
 
 // Returns none if the point is outside the opening, which is the hole in shape 0.
 fn Cover.part(self) -> Part? {
   if @misses[0] == 0 { return none }
-  if @covering_shapes == 0 { :uncovered } else { :covered }
+  if @covering_shapes > 0 { :covered } else if @artwork_shapes > 0 { :exposed } else { :uncovered }
 }
 
 fn Cover.cross(edit self, side: Side) {
   edit ring = @rings[side.ring]
   ring.is_inside = not ring.is_inside
   edit misses = @misses[ring.shape]
-  if misses == 0 { @covering_shapes -= 1 }
+  edit count = if ring.is_artwork { @artwork_shapes } else { @covering_shapes }
+  if misses == 0 { count -= 1 }
   misses += if ring.is_inside == ring.is_hole { 1 } else { -1 }
-  if misses == 0 { @covering_shapes += 1 }
+  if misses == 0 { count += 1 }
 }
 
 // `sides` are those that are level with some of the opening, in the order that they start.
 data Scene { extent: Bounds, sides: List<Side> = [], cover: Cover }
 
-fn Scene.new(opening: [Point], shapes: [Shape]) -> Scene {
+fn Scene.new(opening: [Point], stack: Stack) -> Scene {
   // Shape 0 covers the whole plane, apart from one hole, which is the opening.
   var scene = Scene {
     extent: Bounds.around(opening),
@@ -117,16 +140,18 @@ fn Scene.new(opening: [Point], shapes: [Shape]) -> Scene {
   }
 
   scene.add_ring(opening, Ring { shape: 0, is_hole: true })
-  for index, shape in shapes {
-    scene.cover.misses.push(1)
-    scene.add_ring(shape.outline, Ring { shape: index + 1, is_hole: false })
-    for hole in shape.holes {
-      scene.add_ring(hole, Ring { shape: index + 1, is_hole: true })
-    }
-  }
+  for shape in stack.shapes { scene.add_shape(shape, is_artwork: false) }
+  for shape in stack.artwork { scene.add_shape(shape, is_artwork: true) }
 
   scene.sides.sort_by(side => side.edge.top.y)
   scene
+}
+
+fn Scene.add_shape(edit self, added: Shape, is_artwork: Bool) {
+  shape = @cover.misses.size
+  @cover.misses.push(1)
+  @add_ring(added.outline, Ring { shape, is_hole: false, is_artwork })
+  for hole in added.holes { @add_ring(hole, Ring { shape, is_hole: true, is_artwork }) }
 }
 
 fn Scene.add_ring(edit self, points: [Point], ring: Ring) {

@@ -61,22 +61,30 @@ fn count_around(point: Point, parts: [Trapezoid]) -> Int {
   })
 }
 
+fn is_covered(point: Point, shapes: [Shape]) -> Bool {
+  shapes.any(shape => {
+    is_inside(shape.outline, point) and not shape.holes.any(hole => is_inside(hole, point))
+  })
+}
+
 fn check_points(points: [Point], opening: [Point], shapes: [Shape]) {
   (open, filled) = (uncovered(opening, shapes), covered(opening, shapes))
+  (front, artwork) = (shapes[..shapes.size / 2], shapes[shapes.size / 2..])
+  showing = exposed(opening, front, artwork)
   for point in points {
-    is_covered = shapes.any(shape => {
-      is_inside(shape.outline, point) and not shape.holes.any(hole => is_inside(hole, point))
-    })
-
     expected = if not is_inside(opening, point) {
       (0, 0)
-    } else if is_covered {
+    } else if is_covered(point, shapes) {
       (0, 1)
     } else {
       (1, 0)
     }
 
     expect (count_around(point, open), count_around(point, filled)) == expected
+
+    shows =
+      is_inside(opening, point) and is_covered(point, artwork) and not is_covered(point, front)
+    expect count_around(point, showing) == if shows { 1 } else { 0 }
   }
 }
 
@@ -165,4 +173,14 @@ test "nothing leaks through a fan of many shapes, however far they reach" {
 
 test "many copies of a shape cover what one does" {
   expect open_area(List.filled(40, Shape { outline: ring([(0, 0), (10, 10), (0, 10)]) })) == 50.0
+}
+
+test "artwork doesn't show if it only touches the opening, or shares an edge with what hides it" {
+  opening = box(0, 0, 10, 10)
+  expect exposed(opening, [], [Shape { outline: box(10, 2, 20, 8) }]).is_empty()
+  expect exposed(opening, [], [Shape { outline: box(-5, -5, 15, 15), holes: [opening] }]).is_empty()
+
+  front = Shape { outline: ring([(-9, -1), (1, -1), (10, 20), (-9, 20)]) }
+  expect exposed(opening, [front], [Shape { outline: ring([(1, -1), (7, 13), (0, 13)]) }])
+    .is_empty()
 }

@@ -3,6 +3,7 @@
 // Reads a shot, prints the canvas that each layer needs, and saves a guide for each.
 import cli
 import io
+import json
 import system
 import ./camera
 import ./frames
@@ -48,7 +49,13 @@ fn run(options: Options) {
   }
 
   source = io.read(options.shot.path()) catch e { fail Failure.read_failed("{e}") }
-  parsed = shot.parse(source) catch e { fail Failure.refused("{e}") }
+  parsed = shot.parse(source) catch e {
+    fail Failure.refused(match e {
+      json.Error(mistake) => "{mistake}"
+      shot.EmptyCutout(empty) => empty.message()
+    })
+  }
+
   views = camera.views(parsed) catch e { fail Failure.refused(e.message()) }
   plans = plan.for_layers(parsed, views) catch e { fail Failure.refused(e.message()) }
   if options.out is some(folder) {

@@ -160,6 +160,7 @@ test "no kind of refusal changes a guide, makes a folder or prints a table" with
     (`"x": 100`, `"x": 1e9, "z": 99.99999`, "a solid reaches too far"),
     (`"frame": 1}, {"frame": 11, "x": 100`, `"frame": 1, "x": 1e9, "z": 199.9999`, "too far from"),
     (`[500, 99], [-500, 99]]`, `[500, 99]], "holes": [[[0, 0], [1, 1]]]`, "three points"),
+    (`"depth": 200`, `"depth": 200, "cutout": true`, "is a cut-out"),
   )
   with_tool(() => {
     for file in old_files { write_file(file, "old") }
@@ -334,7 +335,7 @@ test "glass is painted light blue and hides nothing, and stray smoke is warned o
     \{"name": "No cut-out", "camera": \{"width": 200, "height": 100, "field_of_view": 90},
      "keys": [\{"frame": 1}], "border": 2,
      "layers": [\{"name": "garden", "depth": 1000},
-                \{"name": "porch", "depth": 500}],
+                \{"name": "porch", "depth": 500, "cutout": false}],
      "solids": [\{"name": "Pillar", "depth": 500, "sheer": false,
                   "outline": [[-100, -400], [100, -400], [100, 400], [-100, 400]]},
                 \{"name": "Glass", "depth": 500, "sheer": true,
@@ -351,5 +352,16 @@ test "glass is painted light blue and hides nothing, and stray smoke is warned o
 
     expect saved_guide("porch").letters((2, 50), (202, 51))
       == ["p".repeat(80) + "O".repeat(40) + "p".repeat(80)]
+  })
+}
+
+test "a cut-out with no solid at its depth is refused, and nothing is saved" with scenarios {
+  with_tool(() => {
+    expect run_shot(mistyped.replace("500}", `500, "cutout": true}`)) == CommandResult {
+      exit_code: 1,
+      stderr: "field-guides: layer \"porch\" is a cut-out, but no solid is at its depth\n",
+    }
+
+    expect scenarios.main_host().edit_disk(disk => not disk.is_folder("guides"))
   })
 }

@@ -48,7 +48,9 @@ pub type Keys = List<Key>
   where it.size > 0, "needs at least one key",
     every i in 1..it.size { it[i - 1].frame < it[i].frame }, "must be in rising order of frame"
 
-pub data Layer { name: LayerName, depth: Coordinate }
+// An ordinary layer is an endless painting. A cut-out's artwork is just the solids at its depth,
+// and the rest of it is air.
+pub data Layer { name: LayerName, depth: Coordinate, cutout: Bool = false }
 
 pub type Layers = List<Layer>
   where it.size > 0, "needs at least one layer",
@@ -69,8 +71,24 @@ pub fn points_of(polygon: Polygon) -> List<Point> { polygon.map(((x, y)) => vec2
 
 pub Shot is Json
 
-// A misspelled field is refused, since ignoring it would silently change the camera's move.
-pub fn parse(source: [u8]) -> Shot { json.decode_strict<Shot>(source) }
+pub data EmptyCutout { layer: Text }
+
+pub fn EmptyCutout.message(self) -> Text {
+  "layer \"{@layer}\" is a cut-out, but no solid is at its depth"
+}
+
+pub fn parse(source: [u8]) -> Shot {
+  // A misspelled field is refused, since ignoring it would silently change the camera's move.
+  scene = json.decode_strict<Shot>(source)
+  if first_empty_cutout(scene) is some(layer) { fail EmptyCutout { layer: layer.name } }
+  scene
+}
+
+fn first_empty_cutout(scene: Shot) -> Layer? {
+  scene.layers.first_where(layer => {
+    layer.cutout and not scene.solids.any(solid => solid.depth == layer.depth)
+  })
+}
 
 fn is_printable(text: Str) -> Bool { not text.chars.any(char => char.is_unsafe_to_print()) }
 

@@ -68,3 +68,14 @@ test "a shot needs a key and a layer" {
   expect refusal(`{"name": "sky", "depth": 100}, {"name": "hills", "depth": 50}`, "")
     == `"layers": needs at least one layer`
 }
+
+test "a cut-out needs a solid at exactly its depth, and the first without one is named" {
+  hills = valid.replace(`"depth": 50}`, `"depth": 50, "cutout": true}`)
+  expect parse(hills).layers.map(layer => layer.cutout) == [false, true]
+  expect parse(hills.replace(`"outline"`, `"sheer": true, "outline"`)).solids[0].sheer
+
+  missed = hills.replace(`{"depth": 50,`, `{"depth": 50.0000001,`)
+  expect parse(missed) fails EmptyCutout { layer: "hills" }
+  both = missed.replace(`"depth": 100}`, `"depth": 100, "cutout": true}`)
+  expect parse(both) fails EmptyCutout { layer: "sky" }
+}

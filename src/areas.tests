@@ -5,9 +5,11 @@ type Margin = Int where 0 <= it <= 7
 test "the areas match a model that takes each pixel in turn" (
   seen: List<Stroke>,
   hidden: List<Stroke>,
+  out_of_frame: List<Stroke>?,  // This is none for an ordinary layer.
   margin: Margin,
 ) {
-  found = Areas.of(drawn(seen), drawn(seen + hidden), margin)
+  artwork = out_of_frame.map(strokes => drawn(seen + hidden + strokes))
+  found = Areas.of(drawn(seen), drawn(seen + hidden), artwork, margin)
   expect (found is none) == seen.is_empty()
   areas = found else return
 
@@ -19,7 +21,8 @@ test "the areas match a model that takes each pixel in turn" (
   }
 
   expect pixels_in(areas.paint) == pixels_of(seen)
-  expect pixels_in(areas.border) == near.difference(pixels_of(seen))
+  safe = if artwork is some(pixels) { near.intersection(pixels_in(pixels)) } else { near }
+  expect pixels_in(areas.border) == safe.difference(pixels_of(seen))
   expect pixels_in(areas.skip) == pixels_of(hidden).difference(near)
 
   xs = near.map(((x, _)) => x)

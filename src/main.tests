@@ -365,3 +365,131 @@ test "a cut-out with no solid at its depth is refused, and nothing is saved" wit
     expect scenarios.main_host().edit_disk(disk => not disk.is_folder("guides"))
   })
 }
+
+// Returns a shot with the porch's camera and border.
+fn staged(keys: Str, layers: Str, solids: [Text]) -> Text {
+  """
+    \{"name": "Staged", "camera": \{"width": 200, "height": 100, "field_of_view": 90}, "border": 2,
+     "keys": [{keys}], "layers": [{layers}], "solids": [{solids.join(", ")}]}
+    """
+}
+
+// Returns the JSON for a rectangular solid.
+fn board(depth: Int, left: Int, top: Int, right: Int, bottom: Int) -> Text {
+  """
+    \{"depth": {depth},
+     "outline": [[{left}, {top}], [{right}, {top}], [{right}, {bottom}], [{left}, {bottom}]]}
+    """
+}
+
+const still = `{"frame": 1}`
+
+test "a cut-out has a border only where its artwork runs out of frame" with scenarios {
+  with_tool(() => {
+    expect run_shot(porch.replace("500}", `500, "cutout": true}`)) == CommandResult {
+      stdout: """
+        layer   depth     canvas  closest frame  pixels to paint  pixels to skip
+        garden   1000  204 x 104              1           17,472           3,600
+        porch     500   44 x 104              1            4,160               0
+
+        """,
+    }
+
+    expect saved_guide("porch").letters((0, 0), (4, 3)) == ["..bb", "..bb", "..OO"]
+  })
+}
+
+const arch = staged(
+  `{"frame": 1}, {"frame": 5, "z": 400}, {"frame": 6, "z": 499.99}, {"frame": 7, "z": 600}`,
+  `{"name": "garden", "depth": 1100}, {"name": "arch", "depth": 500, "cutout": true}`,
+  [
+    """
+      \{"depth": 500, "outline": [[-600, -400], [600, -400], [600, 400], [-600, 400]],
+       "holes": [[[-150, -80], [150, -80], [150, 80], [-150, 80]]]}
+      """,
+  ],
+)
+
+test "an arch is scaled for the last frame that sees it, and its opening is white" with scenarios {
+  with_tool(() => {
+    expect run_shot(arch) == CommandResult {
+      stdout: """
+        layer   depth     canvas  closest frame  pixels to paint  pixels to skip
+        garden   1100  284 x 144              7           40,896          55,904
+        arch      500  504 x 254              4          116,016               0
+
+        """,
+    }
+
+    stone: List<Text> = ["O".repeat(152)]
+    expect saved_guide("arch").letters((176, 86), (328, 168))
+      == stone + List.filled(80, "O{".".repeat(150)}O") + stone
+  })
+}
+
+test "a trunk is dark blue even among its leaves, which are light blue" with scenarios {
+  source = staged(
+    still,
+    `{"name": "garden", "depth": 1000}, {"name": "tree", "depth": 500, "cutout": true}`,
+    [board(500, -50, -100, 50, 400), samples.sheer(board(500, -202, -200, 202, 0))],
+  )
+  with_tool(() => {
+    expect run_shot(source) == CommandResult {
+      stdout: """
+        layer   depth     canvas  closest frame  pixels to paint  pixels to skip
+        garden   1000  204 x 104              1           20,096           1,088
+        tree      500    86 x 94              1            4,320               0
+
+        """,
+    }
+
+    expect saved_guide("tree").letters((31, 21), (35, 23)) == ["pppp", "ppOO"]
+    expect saved_guide("tree").letters((31, 41), (35, 43)) == ["ppOO", "..OO"]
+  })
+}
+
+test "a fence has a border where it runs behind a pillar, and is skipped beyond" with scenarios {
+  source = staged(
+    still,
+    `{"name": "fence", "depth": 1000, "cutout": true}, {"name": "porch", "depth": 500, "cutout": true}`,
+    [board(500, -100, -400, 100, 400), board(1000, -600, 100, 2000, 300)],
+  )
+  with_tool(() => {
+    expect run_shot(source) == CommandResult {
+      stdout: """
+        layer  depth    canvas  closest frame  pixels to paint  pixels to skip
+        fence   1000  164 x 24              1            2,520             720
+        porch    500  44 x 104              1            4,160               0
+
+        """,
+    }
+
+    expect saved_guide("fence").letters((40, 1), (46, 3)) == ["......", "OObb//"]
+  })
+}
+
+test "a cut-out is never seen if only its air is" with scenarios {
+  source = staged(
+    still,
+    """
+      \{"name": "statue", "depth": 1000, "cutout": true},
+      \{"name": "gate", "depth": 800, "cutout": true}, \{"name": "porch", "depth": 500}
+      """,
+    [
+      board(500, -102, -400, 102, 400),
+      board(1000, -203, -100, 203, 100),
+      board(800, 800, -100, 900, 100),
+    ],
+  )
+  with_tool(() => {
+    expect run_shot(source) == CommandResult {
+      stdout: """
+        layer   depth      canvas  closest frame  pixels to paint  pixels to skip
+        statue   1000  never seen
+        gate      800  never seen
+        porch     500   204 x 104              1           21,216               0
+
+        """,
+    }
+  })
+}

@@ -178,7 +178,8 @@ test "each heading is about its own layer" (seed: u64) {
   for index, svg in guides_for(scene) {
     guide = Guide.of(svg) else continue
     layer = scene.layers[index]
-    found = sight.look(camera.views(scene), scene.solids, layer) else panic("the layer is seen")
+    found = sight.look(camera.views(scene), scene.solids, layer, scene.border)
+      else panic("the layer is seen")
     expect guide.heading[0] == "Random: {layer.name}"
     expect guide.heading[2]
       == "Depth {layer.depth}. Frames {eyes[0].frame} to {eyes[eyes.size - 1].frame}, "

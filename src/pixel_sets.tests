@@ -1,5 +1,5 @@
 // Small generated regions, and the same pixels as plain sets, for the tests of several modules.
-import ./region { Region }
+import ./region { Rect, Region }
 import ./row { Span }
 
 pub type Small = Int where 0 <= it < 12
@@ -9,7 +9,7 @@ pub data Stroke { x: Small, y: Small, extra_length: Small }
 fn Stroke.end(self) -> Int { @x + 1 + @extra_length / 2 }
 
 pub fn drawn(strokes: [Stroke]) -> Region {
-  var area = Region.blank(12)
+  var area = Region.blank_over(Rect { left: 0, top: 0, right: 17, bottom: 12 })
   for stroke in strokes {
     area.add(stroke.y, Span { start: stroke.x, end: stroke.end() })
   }

@@ -6,7 +6,7 @@ import ./camera { View }
 import ./plane { Bounds }
 import ./region { Region, is_near }
 import ./shot { Layer, Shot }
-import ./sight { Grid }
+import ./sight { Cutout, Grid }
 
 // There's no painting if the camera never sees the layer.
 pub data Plan { layer: Layer, painting: Painting? }
@@ -16,6 +16,7 @@ pub type Painting {
   pub readonly closest_frame: Int,
   pub readonly areas: Areas,
   pub readonly opaque: Region,
+  pub readonly cutout: Cutout?,
 }
   // Only what's seen is marked opaque.
   claim every x: Int, y: Int {
@@ -33,11 +34,16 @@ pub fn Painting.canvas_on_stage(self) -> Bounds {
   }
 }
 
-// Whether the border is just `width` wide all around the paint, on the canvas and never skipped.
+pub spec fn Painting.is_air(self, x: Int, y: Int) -> Bool {
+  @cutout is some(cutout) and not cutout.artwork.has(x, y)
+}
+
+// Whether the border is just `width` wide all around the paint, except in the air, and is on the
+// canvas and never skipped.
 pub spec fn Painting.has_border(self, width: Int) -> Bool {
   (every x: Int, y: Int, near_x: Int, near_y: Int {
     if @areas.paint.has(x, y) and is_near(x, y, near_x, near_y, width) {
-      @areas.is_painted(near_x, near_y)
+      (@areas.is_painted(near_x, near_y) or @is_air(near_x, near_y))
         and @areas.canvas.has(near_x, near_y)
         and not @areas.skip.has(near_x, near_y)
     }
@@ -67,12 +73,13 @@ pub fn for_layers(scene: Shot, views: [View]) -> List<Plan> {
 fn painting_for(scene: Shot, views: [View], layer: Layer) -> Painting? {
   claim if succeeds and result is some(painting) { painting.has_border(scene.border) }
 
-  found = try sight.look(views, scene.solids, layer)
-  sorted = try Areas.of(found.seen, found.in_frame, scene.border)
+  found = try sight.look(views, scene.solids, layer, scene.border)
+  sorted = try Areas.of(found.seen, found.in_frame, found.cutout?.artwork, scene.border)
   Painting {
     grid: found.grid,
     closest_frame: found.closest_frame,
     areas: sorted,
     opaque: found.opaque,
+    cutout: found.cutout,
   }
 }

@@ -18,7 +18,7 @@ fn holds(pixels: Region, pixel: Point) -> Bool {
 }
 
 fn sight_of(scene: Shot, layer: Layer) -> Sight? {
-  sight.look(camera.views(scene), scene.solids, layer)
+  sight.look(camera.views(scene), scene.solids, layer, scene.border)
 }
 
 test "whatever a ray reaches counts as seen, and is never enlarged" (seed: u64) {

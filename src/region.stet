@@ -7,6 +7,15 @@ pub data Rect { left: Int, top: Int, right: Int, bottom: Int }
 pub fn Rect.width(self) -> Int { @right - @left }
 pub fn Rect.height(self) -> Int { @bottom - @top }
 
+pub fn Rect.grown(self, margin: Int) -> Rect {
+  Rect {
+    left: @left - margin,
+    top: @top - margin,
+    right: @right + margin,
+    bottom: @bottom + margin,
+  }
+}
+
 pub spec fn Rect.has(self, x: Int, y: Int) -> Bool { @left <= x < @right and @top <= y < @bottom }
 
 pub type Region { pub readonly top: Int, pub readonly rows: List<Row> }
@@ -15,9 +24,9 @@ pub spec fn Region.has(self, x: Int, y: Int) -> Bool {
   @top <= y < @top + @rows.size and @rows[y - @top].has(x)
 }
 
-// Returns an empty region, with room for the rows from 0 up to `height`.
-pub fn Region.blank(height: Size) -> Region {
-  Region { top: 0, rows: List.filled(height, Row.empty()) }
+// Returns an empty region, with room for the rectangle's rows.
+pub fn Region.blank_over(rect: Rect) -> Region {
+  Region { top: rect.top, rows: List.filled(rect.height(), Row.empty()) }
 }
 
 pub fn Region.bottom(self) -> Int { @top + @rows.size }

@@ -15,6 +15,13 @@ pub fn with_keys(keys: Str, solids: Str = "") -> Shot {
     """)
 }
 
+// Returns the same shot, with its layer as a cut-out.
+pub fn cutout_with_keys(keys: Str, solids: Str) -> Shot {
+  var scene = with_keys(keys, solids)
+  scene.layers = [shot.Layer { ..scene.layers[0], cutout: true }]
+  scene
+}
+
 // Returns the JSON for a tall solid that reaches from `left` to `right`.
 pub fn pillar(depth: Int, left: Int, right: Int) -> Text {
   """

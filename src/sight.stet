@@ -2,8 +2,8 @@
 import vectors { vec2 }
 import ./camera { View }
 import ./plane { Bounds, Point }
-import ./region { Region }
-import ./shot { Layer, Solid, points_of }
+import ./region { Rect, Region }
+import ./shot { Border, Layer, Solid, points_of }
 import ./sweep { Shape }
 import ./trapezoid { Trapezoid }
 
@@ -13,6 +13,10 @@ const max_span = 1e6
 
 // Further than this many pixels from the origin, floats can't place a point to a thousandth of one.
 const max_reach = 1e12
+
+// Magnifications that differ by less than this share are tied, since a roll changes them by
+// rounding alone. Across the widest span, it comes to a hairline.
+const tie = trapezoid.hairline / max_span
 
 pub data Unpaintable { layer: Text, frame: Int, reason: Reason }
 
@@ -38,10 +42,17 @@ pub data Sight {
   seen: Region,      // These reach the screen in some frame.
   // These are seen, and hold some of one of the layer's own solids that isn't sheer.
   opaque: Region,
+  cutout: Cutout?,
 }
 
-// Returns what the views see of the layer, or none if they never see any of it.
-pub fn look(views: [View], solids: [Solid], layer: Layer) -> Sight? {
+// What a cut-out has that an ordinary layer doesn't.
+pub data Cutout {
+  artwork: Region,    // These hold some artwork. They go as far as the border could reach.
+  frames: List<Int>,  // Some artwork reaches the screen in each of these. They're in order.
+}
+
+// Returns what the views see of the layer's artwork, or none if they never see any of it.
+pub fn look(views: [View], solids: [Solid], layer: Layer, border: Border) -> Sight? {
   claim if succeeds and result is some(found) {
     every x: Int, y: Int {
       if found.opaque.has(x, y) { found.seen.has(x, y) }
@@ -49,39 +60,63 @@ pub fn look(views: [View], solids: [Solid], layer: Layer) -> Sight? {
   }
 
   facing = views.filter(view => view.faces(layer.depth))
-  closest = try closest_view(facing, solids, layer)
-  (grid, height) = grid_for(facing, closest, layer)
-  var in_frame = Region.blank(height), seen = Region.blank(height)
+  own = solids.filter(solid => solid.depth == layer.depth)
+  closest = try closest_view(facing, solids, own, layer)
+  (grid, extent) = grid_for(facing, closest, layer)
+  var in_frame = Region.blank_over(extent), seen = Region.blank_over(extent), frames = List<Int>()
   for view in facing {
-    draw(edit in_frame, visible_parts(view, [], layer), view, layer.depth, grid)
-    draw(edit seen, visible_parts(view, solids, layer), view, layer.depth, grid)
+    draw(edit in_frame, visible_parts(view, [], own, layer), view, layer.depth, grid)
+    parts = visible_parts(view, solids, own, layer)
+    draw(edit seen, parts, view, layer.depth, grid)
+    if not parts.is_empty() { frames.push(view.frame) }
   }
 
-  own = solids.filter(solid => solid.depth == layer.depth)
-  check_reach(shapes_on(grid, own), layer, closest)
+  own_shapes = shapes_on(grid, own)
+  check_reach(own_shapes, layer, closest)
+  var cutout: Cutout? = none
+  if layer.cutout {
+    artwork = touched(extent.grown(border), own_shapes)
+
+    // Far from the origin, rounding can take a frame's view of an edge into the air beside it.
+    in_frame = in_frame.intersection(artwork)
+    seen = seen.intersection(artwork)
+    cutout = Cutout { artwork, frames }
+  }
+
   opaque = touched_part(seen, shapes_on(grid, own.filter(solid => not solid.sheer)))
-  Sight { grid, closest_frame: closest.frame, in_frame, seen, opaque }
+  Sight { grid, closest_frame: closest.frame, in_frame, seen, opaque, cutout }
 }
 
-// Returns the view that magnifies the layer most. A frame in which it's wholly hidden doesn't
+// Returns the view that magnifies the layer most. A frame that sees none of its artwork doesn't
 // count.
-fn closest_view(views: [View], solids: [Solid], layer: Layer) -> View? {
-  for view in views.sorted_by(view => -view.magnification(layer.depth)) {
-    if not visible_parts(view, solids, layer).is_empty() { return view }
+fn closest_view(views: [View], solids: [Solid], own: [Solid], layer: Layer) -> View? {
+  by_scale = views.sorted_by(view => -view.magnification(layer.depth))
+  closest = try first_to_see(by_scale, solids, own, layer)
+  if not layer.cutout { return closest }
+
+  least = closest.magnification(layer.depth) * (1.0 - tie)
+  first_to_see(views.filter(view => view.magnification(layer.depth) >= least), solids, own, layer)
+}
+
+fn first_to_see(views: [View], solids: [Solid], own: [Solid], layer: Layer) -> View? {
+  for view in views {
+    if not visible_parts(view, solids, own, layer).is_empty() { return view }
   }
 
   none
 }
 
-// Returns pixels that suit the closest view, and how many rows of them hold all the views.
-fn grid_for(views: [View], closest: View, layer: Layer) -> (Grid, Int) {
+// Returns pixels that suit the closest view, and a rectangle of them that holds all the views.
+fn grid_for(views: [View], closest: View, layer: Layer) -> (Grid, Rect) {
   extent = Bounds.around(views.flat_map(view => view.field(layer.depth)))
   grid = Grid { origin: extent.low, scale: closest.magnification(layer.depth) }
   size = grid.to_pixels(extent.high)
   if size.max_abs_component() > max_span { fail refusal(layer, closest, :too_large) }
   if not is_in_reach(grid.origin * grid.scale) { fail refusal(layer, closest, :too_far) }
 
-  (grid, trapezoid.round_up(size.y) + 1)  // The spare row is for rounding.
+  // The spare column and row are for rounding.
+  (right, bottom) = (trapezoid.round_up(size.x) + 1, trapezoid.round_up(size.y) + 1)
+  (grid, Rect { left: 0, top: 0, right, bottom })
 }
 
 // A solid hides a layer only from between it and the camera. One at the layer's own depth is part
@@ -90,8 +125,9 @@ fn can_hide(solid: Solid, view: View, layer: Layer) -> Bool {
   not solid.sheer and view.faces(solid.depth) and solid.depth < layer.depth
 }
 
-// Returns the parts of the view's window through which it sees the layer.
-fn visible_parts(view: View, solids: [Solid], layer: Layer) -> List<Trapezoid> {
+// Returns the parts of the view's window through which it sees the layer's artwork, past `solids`.
+// `own` is the solids at the layer's depth.
+fn visible_parts(view: View, solids: [Solid], own: [Solid], layer: Layer) -> List<Trapezoid> {
   var shapes = List<Shape>()
   for solid in solids {
     if can_hide(solid, view, layer) {
@@ -100,7 +136,12 @@ fn visible_parts(view: View, solids: [Solid], layer: Layer) -> List<Trapezoid> {
   }
 
   check_reach(shapes, layer, view)
-  sweep.uncovered(view.corners, shapes)
+  if not layer.cutout { return sweep.uncovered(view.corners, shapes) }
+
+  // The artwork's reach is only checked at the canvas's scale, so a frame that sees just air may be
+  // as close as it likes.
+  artwork = own.map(solid => shape_of(solid, point => view.to_window(point, layer.depth)))
+  sweep.exposed(view.corners, shapes, artwork)
 }
 
 // Returns the pixels that the shapes touch, however little, since deeper layers count on all of a
@@ -111,11 +152,15 @@ fn touched_part(pixels: Region, shapes: [Shape]) -> Region {
   }
 
   rect = pixels.bounds() else return pixels
+  touched(rect, shapes).intersection(pixels)
+}
+
+fn touched(rect: Rect, shapes: [Shape]) -> Region {
   (left, top, right, bottom) = (F64(rect.left), F64(rect.top), F64(rect.right), F64(rect.bottom))
   opening = [vec2(left, top), vec2(right, top), vec2(right, bottom), vec2(left, bottom)]
-  var touched = Region.blank(pixels.rows.size)
-  for part in sweep.covered(opening, shapes) { part.draw(edit touched) }
-  touched.intersection(pixels)
+  var pixels = Region.blank_over(rect)
+  for part in sweep.covered(opening, shapes) { part.draw(edit pixels) }
+  pixels
 }
 
 fn is_in_reach(pixel: Point) -> Bool { pixel.max_abs_component() <= max_reach }

@@ -3,7 +3,7 @@ import ./samples { pillar, sheer }
 
 fn look_at_wall(keys: Str, solids: Str = "") -> Sight? {
   scene = samples.with_keys(keys, solids)
-  look(camera.views(scene), scene.solids, scene.layers[0])
+  look(camera.views(scene), scene.solids, scene.layers[0], scene.border)
 }
 
 fn wall(keys: Str, solids: Str = "") -> Sight {
@@ -134,4 +134,57 @@ test "a sheer solid hides nothing, however far it reaches" {
 
 test "a sheer solid neither adds to what's opaque nor takes from it" {
   expect wall(still, "{pillar(100, 0, 10)}, {sheer(pillar(100, 5, 50))}").opaque.area() == 10 * 100
+}
+
+fn look_at_cutout(keys: Str, solids: Str) -> Sight? {
+  scene = samples.cutout_with_keys(keys, solids)
+  look(camera.views(scene), scene.solids, scene.layers[0], scene.border)
+}
+
+fn cutout(keys: Str, solids: Str) -> Sight {
+  look_at_cutout(keys, solids) else panic("the cut-out is seen")
+}
+
+test "a cut-out's pixels start from the top left of all the frames, seeing it or not" {
+  sight = cutout(`{"frame": 1, "x": -300.5}, {"frame": 2, "x": 0}`, pillar(100, 0, 10))
+  expect sight.top_runs() == [(400, 411)] and sight.cutout?.frames == [2]
+}
+
+test "a frame that sees only air doesn't count, however close it is" {
+  keys = `{"frame": 1}, {"frame": 2, "z": 99.99999, "zoom": 1000}`
+  sight = cutout(keys, "{pillar(100, -999, -10)}, {pillar(100, 10, 999)}")
+  expect sight.closest_frame == 1 and sight.top_runs() == [(0, 90), (110, 200)]
+}
+
+test "artwork is in frame even in a frame that doesn't see the cut-out" {
+  solids = "{pillar(100, 0, 10)}, {pillar(100, 300, 305)}, {pillar(50, 290, 310)}"
+  sight = cutout(`{"frame": 1}, {"frame": 2, "x": 300}`, solids)
+  expect sight.cutout?.frames == [1]
+  expect sight.seen.area() == 10 * 100 and sight.in_frame.area() == 15 * 100
+}
+
+test "in a roll, a cut-out's closest frame is the first that sees it" (degrees: u8) {
+  keys = """
+    \{"frame": 1, "x": 5000, "roll": {degrees}}, \{"frame": 2, "x": 0}, \{"frame": 30, "roll": 300}
+    """
+  expect cutout(keys, pillar(100, 0, 10)).closest_frame == 2
+}
+
+test "a frame that's only a billionth closer to a cut-out isn't tied" {
+  expect cutout(`{"frame": 1}, {"frame": 2, "z": 1e-7}`, pillar(100, 0, 10)).closest_frame == 2
+}
+
+test "a cut-out has the same limits, which count frames and solids that are never seen" {
+  post = pillar(100, 0, 10)
+  expect look_at_cutout(`{"frame": 1}, {"frame": 2, "x": 999799}`, post) is not none
+  expect look_at_cutout(`{"frame": 1}, {"frame": 2, "x": 999801}`, post) fails Unpaintable {
+    reason: :too_large,
+    ..,
+  }
+
+  far = sheer(pillar(100, 999, 1_000_000_000))
+  expect look_at_cutout(`{"frame": 1, "z": 99.99}`, "{post}, {far}") fails Unpaintable {
+    reason: :solid_too_large,
+    ..,
+  }
 }

@@ -7,7 +7,7 @@ fn shape(top: F64, bottom: F64, left: (F64, F64), right: (F64, F64)) -> Trapezoi
 }
 
 fn Trapezoid.runs(self) -> List<List<(Int, Int)>> {
-  var pixels = Region.blank(4)
+  var pixels = Region.blank_over(region.Rect { left: 0, top: 0, right: 6, bottom: 4 })
   @draw(edit pixels)
   pixels.rows.map(line => line.spans.map(span => (span.start, span.end)))
 }

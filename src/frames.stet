@@ -2,6 +2,7 @@
 import markup
 import vectors { vec2 }
 import ./camera { View }
+import ./plan { Painting }
 import ./plane { Bounds, Point }
 import ./sheet { Sheet, cross, line_through, rectangle }
 
@@ -30,17 +31,17 @@ fn Field.name(self) -> Text {
 // Returns the fields to draw: the keys, and each frame whose number is a multiple of `interval`.
 pub fn choose(views: [View], interval: Interval?) -> List<Field> {
   keys = thinned(views.filter(view => view.is_key)).map(view => view.frame)
+  fields_where(views, frame => keys.has(frame) or (interval is some(step) and frame % step == 0))
+}
 
+// Returns a field for each hold, or frame of a move, that has a wanted frame.
+fn fields_where(views: [View], is_wanted: fn(Int) -> Bool) -> List<Field> {
   // A zoom leaves the corners where they are on the window, and only changes the focal length.
   holds = views.chunks_by(view => (view.position, view.focal_length, view.corners)).list()
   var fields = List<Field>()
   for index, hold in holds {
-    is_wanted = hold.any(view => {
-      keys.has(view.frame) or (interval is some(step) and view.frame % step == 0)
-    })
-
     role: Role = if index == 0 { :start } else if index == holds.size - 1 { :end } else { :between }
-    if is_wanted {
+    if hold.any(view => is_wanted(view.frame)) {
       fields.push(Field { view: hold[0], last_frame: hold[hold.size - 1].frame, role })
     }
   }
@@ -63,18 +64,52 @@ fn thinned(keys: [View]) -> List<View> {
   }
 }
 
-pub fn draw_path(page: Sheet, views: [View], depth: F64) -> Html {
-  var centers = views.filter(view => view.faces(depth)).map(view => center_on(page, view, depth))
+// What one layer's guide shows of the camera. The path is on the stage, and may be in pieces.
+pub data Track { fields: List<Field>, path: List<List<Point>> }
 
-  // Finer steps wouldn't show.
-  centers.dedup_by(center => (center * (10.0 / page.unit)).map(x => x.round()))
+pub fn Track.of(views: [View], chosen: [Field], painting: Painting, depth: F64) -> Track {
+  cutout = painting.cutout else return Track {
+    fields: chosen.filter(field => field.view.faces(depth)),
+    path: [centers_of(views.filter(view => view.faces(depth)), depth)],
+  }
+
+  var wanted = Set.of(chosen.map(field => field.view.frame))
+  wanted.extend([cutout.first_frame(), cutout.last_frame(), painting.closest_frame])
+  stretches = views
+    .chunks_by(view => cutout.is_seen_in(view.frame))
+    .filter(stretch => cutout.is_seen_in(stretch[0].frame))
+  Track {
+    fields: fields_where(views, frame => wanted.has(frame) and cutout.is_seen_in(frame)),
+    path: stretches.map(stretch => centers_of(stretch, depth)),
+  }
+}
+
+fn centers_of(views: [View], depth: F64) -> List<Point> {
+  views.map(view => view.project(view.center, depth))
+}
+
+// Returns the corners of the fields and of the path, on the stage.
+pub fn Track.corners(self, depth: F64) -> List<Point> {
+  @fields.flat_map(field => field.view.field(depth)) + @path.flat_map(piece => piece)
+}
+
+pub fn draw_path(page: Sheet, path: [List<Point>]) -> Html {
+  var steps = ""
+  for piece in path {
+    var centers = piece.map(center => page.grid.to_pixels(center))
+
+    // Finer steps wouldn't show.
+    centers.dedup_by(center => (center * (10.0 / page.unit)).map(x => x.round()))
+    steps.add(line_through(centers))
+  }
+
   dashes = "{page.units(0.5)} {page.units(0.35)}"
-  "<path id='camera-path' fill='none' stroke='{Role.between.color}' stroke-width='{page.units(0.14)}' stroke-dasharray='{dashes}' d='{line_through(centers)}'/>\n"
+  "<path id='camera-path' fill='none' stroke='{Role.between.color}' stroke-width='{page.units(0.14)}' stroke-dasharray='{dashes}' d='{steps}'/>\n"
 }
 
 pub fn draw_outlines(page: Sheet, fields: [Field], depth: F64) -> Html {
   var outlines = List<Html>()
-  for field in fields.filter(field => field.view.faces(depth)) {
+  for field in fields {
     corners = line_through(corners_on(page, field.view, depth))
     center = cross(center_on(page, field.view, depth), 0.9 * page.unit)
     width = page.units(if field.role is :between { 0.13 } else { 0.22 })
@@ -89,7 +124,7 @@ pub fn draw_outlines(page: Sheet, fields: [Field], depth: F64) -> Html {
 // Returns the numbers, and the width of the widest. No number covers a `reserved` box.
 pub fn draw_numbers(page: Sheet, fields: [Field], depth: F64, reserved: [Bounds]) -> (Html, F64) {
   var badges = List<Html>(), taken = List<Bounds>(), widest = 0.0
-  for field in fields.filter(field => field.view.faces(depth)) {
+  for field in fields {
     size = vec2(page.label_width(badge_text_size, field.name()) + page.unit, 2.4 * page.unit)
     box = place_badge(edit taken, reserved, corners_on(page, field.view, depth), size)
     badges.push(badge(page, field, box))

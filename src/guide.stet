@@ -3,7 +3,7 @@ import markup
 import vectors { vec2 }
 import ./camera { View }
 import ./crosses
-import ./frames { Field }
+import ./frames { Field, Track }
 import ./outline
 import ./plan { Painting, Plan }
 import ./plane { Bounds, Point }
@@ -34,21 +34,29 @@ fn pixels_of(zone: Zone, painting: Painting) -> read Region {
 pub fn draw(scene: Shot, views: [View], fields: [Field], common: Point?, job: Plan) -> Text {
   title = "{scene.name}: {job.layer.name}"
   painting = job.painting else return blank_guide(title)
-  page = Sheet.of(painting)
   depth = job.layer.depth
+  track = Track.of(views, fields, painting, depth)
+
+  // An ordinary layer's canvas and hatching already cover all of its frames.
+  page = if job.layer.cutout {
+    Sheet.of(painting, track.corners(depth))
+  } else {
+    Sheet.of(painting)
+  }
+
   (heading, heading_width) = header(page, title, scene, depth, painting)
   (key, key_width) = legend(page, has_shared_cross: common is not none)
   pin = shared_cross.draw(page, common)
   (marks, mark_width) = crosses.draw(page, pin.room)
-  (numbers, number_width) = frames.draw_numbers(page, fields, depth, pin.room)
+  (numbers, number_width) = frames.draw_numbers(page, track.fields, depth, pin.room)
   label_width = max(pin.label_width, max(mark_width, number_width))
   paper = paper_for(page, max(heading_width, key_width), label_width)
   document(title, paper, [
     hatching(page),
     zones(painting),
     canvas_edge(page),
-    frames.draw_path(page, views, depth),
-    frames.draw_outlines(page, fields, depth),
+    frames.draw_path(page, track.path),
+    frames.draw_outlines(page, track.fields, depth),
     marks,
     pin.svg,
     numbers,

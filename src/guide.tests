@@ -179,3 +179,22 @@ test "a number in the heading has a sign only if it rounds to below 0" {
   share = each(-12.0, -0.6, -0.4, -1e-9, -0.0, 0.4, 0.6)
   expect rounded(share / 10.0.powi(max(places, 0)), places).starts_with("-") == (share < -0.5)
 }
+
+test "a cut-out's path breaks where the camera loses sight of it" {
+  keys = `{"frame": 0}, {"frame": 20, "x": 2000}`
+  posts = "{pillar(100, 240, 260)}, {pillar(100, 740, 760)}"
+  svg = guide_for(Shot { ..samples.cutout_with_keys(keys, posts), border: 0 })
+  expect path_in(svg, "camera-path") == "M-40 50L60 50M460 50L560 50"
+  expect svg.count("id='frame-") == 2 and svg.contains("'frame-2'") and svg.contains("'frame-8'")
+}
+
+test "a lamp post's sheet is the same size, however far the pan goes on" {
+  papers = [10, 1000].map(last => {
+    keys = "\{\"frame\": 0}, \{\"frame\": {last}, \"x\": {100 * last}}"
+    svg = guide_for(samples.cutout_with_keys(keys, pillar(100, 240, 260)))
+    Guide.of(svg)?.paper else panic("the post is seen")
+  })
+
+  // The two frames that see it span 300 pixels.
+  expect papers[0] == papers[1] and 300.0 < papers[0].size().x < 340.0
+}

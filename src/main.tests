@@ -326,6 +326,10 @@ fn saved_guide(layer: Str) -> painter.Guide {
   painter.Guide.of(svg) else panic("the layer is seen")
 }
 
+fn saved_numbers(layer: Str) -> List<Text> {
+  saved_guide(layer).parts("numbers", "text").map(number => number.text)
+}
+
 fn saved_shared_labels(layer: Str) -> List<Text> {
   saved_guide(layer).parts("shared-cross-label", "text").map(label => label.text)
 }
@@ -424,6 +428,7 @@ test "an arch is scaled for the last frame that sees it, and its opening is whit
     stone: List<Text> = ["O".repeat(152)]
     expect saved_guide("arch").letters((176, 86), (328, 168))
       == stone + List.filled(80, "O{".".repeat(150)}O") + stone
+    expect saved_numbers("arch") == ["1", "4"]
   })
 }
 
@@ -491,5 +496,32 @@ test "a cut-out is never seen if only its air is" with scenarios {
 
         """,
     }
+  })
+}
+
+const two_posts = staged(
+  `{"frame": 1}, {"frame": 31, "x": 3000}, {"frame": 36}`,
+  """
+    \{"name": "sky", "depth": 2000}, \{"name": "garden", "depth": 1000},
+    \{"name": "lamp", "depth": 500, "cutout": true}, \{"name": "sign", "depth": 250, "cutout": true}
+    """,
+  [board(500, 1450, -200, 1550, 400), board(250, 2900, -50, 3000, 50)],
+)
+
+test "a post in a long pan has only the frames that see it" with scenarios {
+  with_tool(() => {
+    expect run_shot(two_posts, "--out guides --every 8") == CommandResult {
+      stdout: """
+        layer   depth     canvas  closest frame  pixels to paint  pixels to skip
+        sky      2000  354 x 104              1           36,816               0
+        garden   1000  504 x 104              1           52,416               0
+        lamp      500    24 x 94             11            1,840               0
+        sign      250    44 x 44             28            1,600               0
+
+        """,
+    }
+
+    expect saved_numbers("lamp") == ["11", "16", "21"]
+    expect saved_numbers("sign") == ["28", "31–36"]
   })
 }

@@ -12,15 +12,18 @@ pub const ink = "#22303c"
 pub data Sheet {
   grid: Grid,  // This places stage points on the sheet.
   canvas: Bounds,
-  drawing: Bounds,  // This holds the canvas and every camera frame.
+  drawing: Bounds,  // This holds the canvas, the hatching, and the frames and path that are drawn.
   unit: F64,  // Lettering and lines are sized by this, so they read well on any size of sheet.
 }
 
-pub fn Sheet.of(painting: Painting) -> Sheet {
+// The sheet holds the canvas, the hatching and the stage points in `outliers`.
+pub fn Sheet.of(painting: Painting, outliers: [Point] = []) -> Sheet {
   canvas = painting.areas.canvas
   corner = vec2(F64(canvas.left), F64(canvas.top))
   size = vec2(F64(canvas.width()), F64(canvas.height()))
+  grid = Grid { origin: painting.grid.to_stage(corner), scale: painting.grid.scale }
   var extremes: List<Point> = [Point.zero(), size]
+  extremes.append(outliers.map(point => grid.to_pixels(point)))
   if painting.areas.skip.bounds() is some(skip) {
     extremes.push(vec2(F64(skip.left), F64(skip.top)) - corner)
     extremes.push(vec2(F64(skip.right), F64(skip.bottom)) - corner)
@@ -29,7 +32,7 @@ pub fn Sheet.of(painting: Painting) -> Sheet {
   drawing = Bounds.around(extremes)
   span = drawing.size()
   Sheet {
-    grid: Grid { origin: painting.grid.to_stage(corner), scale: painting.grid.scale },
+    grid,
     canvas: Bounds { low: Point.zero(), high: size },
     drawing,
     unit: max((span.x * span.y).sqrt() / 80.0, span.max_abs_component() / 200.0),

@@ -51,6 +51,13 @@ pub data Cutout {
   frames: List<Int>,  // Some artwork reaches the screen in each of these. They're in order.
 }
 
+pub fn Cutout.first_frame(self) -> Int { @frames[0] }
+pub fn Cutout.last_frame(self) -> Int { @frames[@frames.size - 1] }
+
+pub fn Cutout.is_seen_in(self, frame: Int) -> Bool {
+  @frames.get(@frames.partition_point(other => other < frame)) == frame
+}
+
 // Returns what the views see of the layer's artwork, or none if they never see any of it.
 pub fn look(views: [View], solids: [Solid], layer: Layer, border: Border) -> Sight? {
   claim if succeeds and result is some(found) {

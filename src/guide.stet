@@ -13,6 +13,8 @@ import ./sheet { Sheet, ink, number, rectangle }
 import ./shot { Shot }
 import ./sight { Grid }
 
+const line_gap = 0.9  // This is between the heading's lines, in the sheet's units.
+
 // These are drawn in this order. The solid zone lies on top of the paint, and no others overlap.
 table Zone | fill: Str     | meaning: Str {
   paint    | "#bfe0f2"     | "Paint"
@@ -44,13 +46,13 @@ pub fn draw(scene: Shot, views: [View], fields: [Field], common: Point?, job: Pl
     Sheet.of(painting)
   }
 
-  (heading, heading_width) = header(page, title, scene, depth, painting)
-  (key, key_width) = legend(page, has_shared_cross: common is not none)
+  (heading, heading_size) = header(page, title, scene, depth, painting)
+  (key, key_width) = legend(page, is_cutout: job.layer.cutout, has_shared_cross: common is not none)
   pin = shared_cross.draw(page, common)
   (marks, mark_width) = crosses.draw(page, pin.room)
   (numbers, number_width) = frames.draw_numbers(page, track.fields, depth, pin.room)
   label_width = max(pin.label_width, max(mark_width, number_width))
-  paper = paper_for(page, max(heading_width, key_width), label_width)
+  paper = paper_for(page, heading_size.y, max(heading_size.x, key_width), label_width)
   document(title, paper, [
     hatching(page),
     zones(painting),
@@ -95,11 +97,11 @@ fn document(title: Str, paper: Bounds, parts: [Html]) -> Text {
 }
 
 // The edges are on whole pixels, so the canvas's pixels line up with the file's.
-fn paper_for(page: Sheet, text_width: F64, label_width: F64) -> Bounds {
+fn paper_for(page: Sheet, heading_height: F64, text_width: F64, label_width: F64) -> Bounds {
   side = max(5.0 * page.unit, label_width / 2.0)  // A label may be centered on the drawing's edge.
   right = max(page.drawing.high.x, page.drawing.low.x + text_width)
   Bounds {
-    low: (page.drawing.low - vec2(side, 19.0 * page.unit)).map(edge => edge.floor()),
+    low: (page.drawing.low - vec2(side, heading_height)).map(edge => edge.floor()),
     high: (vec2(right, page.drawing.high.y) + vec2(side, 10.0 * page.unit)).map(
       edge => edge.ceil()
     ),
@@ -131,24 +133,31 @@ fn canvas_edge(page: Sheet) -> Html {
   "<path id='canvas' fill='none' stroke='{ink}' stroke-width='{page.units(0.12)}' d='{rectangle(page.canvas)}'/>\n"
 }
 
-// Returns the heading and its width.
-fn header(page: Sheet, title: Str, scene: Shot, depth: F64, painting: Painting) -> (Html, F64) {
+// Returns the heading and its size, which includes the margins above and below it.
+fn header(page: Sheet, title: Str, scene: Shot, depth: F64, painting: Painting) -> (Html, Point) {
   canvas = painting.areas.canvas
   span = "{scene.keys[0].frame} to {scene.keys[scene.keys.size - 1].frame}"
-  lines: List<(F64, Text)> = [
+  var lines: List<(F64, Text)> = [
     (3.2, title),
     (2.2, "Canvas {canvas.width()} × {canvas.height()} px, with a {scene.border} px safety border"),
     (1.4, "Depth {depth}. Frames {span}, closest in frame {painting.closest_frame}."),
     (1.4, placement(page.grid)),
   ]
-  var at = page.drawing.low - vec2(0.0, 16.5 * page.unit), labels = List<Html>(), width = 0.0
+  var rise = 16.5
+  if painting.cutout is some(cutout) {
+    (first, last) = (cutout.first_frame(), cutout.last_frame())
+    lines.push((1.4, "Cut-out, first seen in frame {first} and last in frame {last}."))
+    rise += 1.4 + line_gap
+  }
+
+  var at = page.drawing.low - vec2(0.0, rise * page.unit), labels = List<Html>(), width = 0.0
   for (size, words) in lines {
-    at.y += (size + 0.9) * page.unit
+    at.y += (size + line_gap) * page.unit
     labels.push(page.label(at, size, words))
     width = max(width, page.label_width(size, words))
   }
 
-  ("<g id='heading'>\n{labels}</g>\n", width)
+  ("<g id='heading'>\n{labels}</g>\n", vec2(width, (rise + 2.5) * page.unit))
 }
 
 // Says where the canvas goes on the stage, precisely enough to place every pixel of the largest.
@@ -165,9 +174,10 @@ fn rounded(value: F64, places: Int) -> Text {
 }
 
 // Returns the legend and its width.
-fn legend(page: Sheet, has_shared_cross: Bool) -> (Html, F64) {
+fn legend(page: Sheet, is_cutout: Bool, has_shared_cross: Bool) -> (Html, F64) {
   var at = vec2(page.drawing.low.x, page.drawing.high.y + 4.5 * page.unit), entries = List<Html>()
   var kinds = Zone.all.map(zone => (zone.fill, "none", zone.meaning))
+  if is_cutout { kinds.push(("#fff", "#b9b9b9", "Leave clear")) }
   kinds.push(("none", ink, "Canvas edge"))
   for (fill, stroke, meaning) in kinds {
     swatch = rectangle(Bounds { low: at, high: at + vec2(3.0, 2.0) * page.unit })

@@ -198,3 +198,14 @@ test "a lamp post's sheet is the same size, however far the pan goes on" {
   // The two frames that see it span 300 pixels.
   expect papers[0] == papers[1] and 300.0 < papers[0].size().x < 340.0
 }
+
+test "only a cut-out's guide says when it's seen, and to leave the white clear" {
+  source = house.replace(`"depth": 6}`, `"depth": 6, "cutout": true}`)
+  [some(garden), some(near)] =
+    guides_for(shot.parse(source)).map(svg => Guide.of(svg)) else panic("both layers are seen")
+  expect near.heading[4..] == ["Cut-out, first seen in frame 1 and last in frame 1."]
+  expect near.parts("legend", "text")[4].text == "Leave clear"
+  expect near.parts("legend", "path")[4].get("fill") == "#fff"
+  expect garden.heading.size == 4
+  expect garden.parts("legend", "text").all(words => words.text != "Leave clear")
+}

@@ -523,5 +523,7 @@ test "a post in a long pan has only the frames that see it" with scenarios {
 
     expect saved_numbers("lamp") == ["11", "16", "21"]
     expect saved_numbers("sign") == ["28", "31–36"]
+    expect saved_guide("lamp").heading[4] == "Cut-out, first seen in frame 11 and last in frame 21."
+    expect saved_guide("sign").heading[4] == "Cut-out, first seen in frame 28 and last in frame 36."
   })
 }

@@ -9,7 +9,7 @@ pub table Mark | meaning: Str                  | letter: Str {
   opaque       | "Paint opaque: solid shape"   | "O"
   border       | "Safety border: paint too"    | "b"
   skip         | "Skip: hidden in every frame" | "/"
-  blank        | ""                            | "."
+  blank        | "Leave clear"                 | "."
 }
 
 pub data Guide {

@@ -77,11 +77,11 @@ test "an extreme shot's shared cross is on every canvas" (seed: u64) {
   scene.layers.push(shot.Layer { name: "other", depth: pick(edit rng, [4e-6, 2.0, 1e9]) })
   views = camera.views(scene) catch _ { return }
   plans = plan.for_layers(scene, views) catch _ { return }
-  common = shared_cross.position(plans) else return
+  common = shared_cross.choose(plans) else return
   for job in plans {
     painting = job.painting else panic("both layers are seen")
     page = sheet.Sheet.of(painting)
-    expect page.canvas.grown(0.005).has(page.grid.to_pixels(common))
+    expect page.canvas.grown(0.005).has(page.grid.to_pixels(common.position))
     svg = guide.draw(scene, views, frames.choose(views, 1), common, job)
     expect not svg.contains("NaN") and not svg.lower_ascii().contains("inf")
   }

@@ -8,7 +8,7 @@ import ./outline
 import ./plan { Painting, Plan }
 import ./plane { Bounds, Point }
 import ./region { Region }
-import ./shared_cross
+import ./shared_cross { Scope, SharedCross }
 import ./sheet { Sheet, ink, number, rectangle }
 import ./shot { Shot }
 import ./sight { Grid }
@@ -32,8 +32,8 @@ fn pixels_of(zone: Zone, painting: Painting) -> read Region {
   }
 }
 
-// `common` is where the shared cross is on the stage, if the shot has one.
-pub fn draw(scene: Shot, views: [View], fields: [Field], common: Point?, job: Plan) -> Text {
+// `common` is the shot's shared cross, if it has one.
+pub fn draw(scene: Shot, views: [View], fields: [Field], common: SharedCross?, job: Plan) -> Text {
   title = "{scene.name}: {job.layer.name}"
   painting = job.painting else return blank_guide(title)
   depth = job.layer.depth
@@ -47,8 +47,9 @@ pub fn draw(scene: Shot, views: [View], fields: [Field], common: Point?, job: Pl
   }
 
   (heading, heading_size) = header(page, title, scene, depth, painting)
-  (key, key_width) = legend(page, is_cutout: job.layer.cutout, has_shared_cross: common is not none)
-  pin = shared_cross.draw(page, common)
+  shared = if common?.is_on(job.layer) == true { common } else { none }
+  (key, key_width) = legend(page, shared?.scope, is_cutout: job.layer.cutout)
+  pin = shared_cross.draw(page, shared?.position)
   (marks, mark_width) = crosses.draw(page, pin.room)
   (numbers, number_width) = frames.draw_numbers(page, track.fields, depth, pin.room)
   label_width = max(pin.label_width, max(mark_width, number_width))
@@ -174,7 +175,7 @@ fn rounded(value: F64, places: Int) -> Text {
 }
 
 // Returns the legend and its width.
-fn legend(page: Sheet, is_cutout: Bool, has_shared_cross: Bool) -> (Html, F64) {
+fn legend(page: Sheet, shared_by: Scope?, is_cutout: Bool) -> (Html, F64) {
   var at = vec2(page.drawing.low.x, page.drawing.high.y + 4.5 * page.unit), entries = List<Html>()
   var kinds = Zone.all.map(zone => (zone.fill, "none", zone.meaning))
   if is_cutout { kinds.push(("#fff", "#b9b9b9", "Leave clear")) }
@@ -189,10 +190,10 @@ fn legend(page: Sheet, is_cutout: Bool, has_shared_cross: Bool) -> (Html, F64) {
   }
 
   // This has a second line to itself, which is shorter than the first.
-  if has_shared_cross {
+  if shared_by is some(scope) {
     start = vec2(page.drawing.low.x, at.y + 2.6 * page.unit)
     entries.push(shared_cross.symbol(page, start + vec2(1.5, 1.1) * page.unit))
-    meaning = "Shared cross: the same stage position on every guide"
+    meaning = "Shared cross: the same stage position on {scope.guides}"
     entries.push(page.label(start + vec2(3.8, 1.5) * page.unit, 1.2, meaning))
   }
 

@@ -60,7 +60,7 @@ fn run(options: Options) {
   plans = plan.for_layers(parsed, views) catch e { fail Failure.refused(e.message()) }
   if options.out is some(folder) {
     fields = frames.choose(views, options.interval)
-    common = shared_cross.position(plans)
+    common = shared_cross.choose(plans)
     guides = plans.map(job => {
       Guide { name: job.layer.name, svg: guide.draw(parsed, views, fields, common, job) }
     })

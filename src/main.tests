@@ -527,3 +527,18 @@ test "a post in a long pan has only the frames that see it" with scenarios {
     expect saved_guide("sign").heading[4] == "Cut-out, first seen in frame 28 and last in frame 36."
   })
 }
+
+test "the ordinary layers keep their cross when the cut-outs are too far apart" with scenarios {
+  with_tool(() => {
+    expect run_shot(two_posts, "--out guides --every 8").exit_code == 0
+    for layer in ["sky", "garden"] {
+      expect saved_shared_labels(layer) == ["0, 0"]
+      expect saved_guide(layer).parts("legend", "text").last()?.text
+        == "Shared cross: the same stage position on every guide but the cut-outs"
+    }
+
+    for layer in ["lamp", "sign"] {
+      expect read_file("guides/{layer}.svg")?.lower_ascii().contains("shared") == false
+    }
+  })
+}

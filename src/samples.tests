@@ -55,7 +55,7 @@ pub fn guides_for(scene: Shot, interval: frames.Interval? = none) -> List<Text> 
   views = camera.views(scene)
   fields = frames.choose(views, interval)
   plans = plan.for_layers(scene, views)
-  common = shared_cross.position(plans)
+  common = shared_cross.choose(plans)
   plans.map(job => guide.draw(scene, views, fields, common, job))
 }
 

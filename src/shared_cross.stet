@@ -5,6 +5,7 @@ import ./crosses
 import ./plan { Plan }
 import ./plane { Bounds, Point }
 import ./sheet { Sheet, cross, number }
+import ./shot { Layer }
 
 // An overlap of less than this many pixels is rounding error, as between canvases that only touch.
 const hairline = 1e-6
@@ -21,21 +22,55 @@ spec fn is_off(box: Bounds, point: Point) -> Bool {
   point.x < box.low.x or point.x > box.high.x or point.y < box.low.y or point.y > box.high.y
 }
 
-// Returns the cross's place on the stage. It's none unless two or more layers are seen, and their
-// canvases have an area in common.
-pub fn position(plans: [Plan]) -> Point? {
-  // It's never off the canvas of a layer that's seen.
+// The layers that share the cross. These are tried in this order.
+pub table Scope   | guides: Str {
+  all_layers      | "every guide"
+  ordinary_layers | "every guide but the cut-outs"
+}
+
+fn Scope.includes(self, layer: Layer) -> Bool { self is :all_layers or not layer.cutout }
+
+pub data SharedCross { position: Point, scope: Scope }
+
+pub fn SharedCross.is_on(self, layer: Layer) -> Bool { @scope.includes(layer) }
+
+pub fn choose(plans: [Plan]) -> SharedCross? {
+  // It's never off the canvas of a seen layer whose guide has it.
+  claim if result is some(chosen) {
+    every job in plans {
+      if chosen.is_on(job.layer) and job.painting is some(painting) {
+        not is_off(painting.canvas_on_stage(), chosen.position)
+      }
+    }
+  }
+
+  for scope in Scope.all {
+    if position(plans, scope) is some(point) { return SharedCross { position: point, scope } }
+  }
+
+  none
+}
+
+// Returns the cross's place on the stage. It's none unless two or more of the scope's layers are
+// seen, and their canvases have an area in common.
+fn position(plans: [Plan], scope: Scope) -> Point? {
   claim if result is some(point) {
     every job in plans {
-      if job.painting is some(painting) { not is_off(painting.canvas_on_stage(), point) }
+      if scope.includes(job.layer) and job.painting is some(painting) {
+        not is_off(painting.canvas_on_stage(), point)
+      }
     }
   }
 
   var canvases = List<Bounds>(), finest = 0.0
   for index, job in plans {
     invariant every done in plans[..index] {
-      if done.painting is some(seen) { canvases.any(box => identical(box, seen.canvas_on_stage())) }
+      if scope.includes(done.layer) and done.painting is some(seen) {
+        canvases.any(box => identical(box, seen.canvas_on_stage()))
+      }
     }
+
+    if not scope.includes(job.layer) { continue }
 
     painting = job.painting else continue
     canvases.push(painting.canvas_on_stage())

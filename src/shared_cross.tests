@@ -6,7 +6,7 @@ import ./shot { Layer, Shot }
 fn position_for(keys: Str, depths: [F64]) -> Point? {
   layers = depths.map(depth => Layer { name: "{depth}", depth })
   scene = Shot { ..samples.with_keys(keys), layers, border: 0 }
-  position(plan.for_layers(scene, camera.views(scene)))
+  choose(plan.for_layers(scene, camera.views(scene)))?.position
 }
 
 test "the cross is at the origin if that's inside the common area, however far from its middle" {
@@ -37,7 +37,7 @@ fn position_beside(edge: F64) -> Point? {
   wall = "\{\"depth\": 200, \"outline\": [[{edge}, -999], [999, -999], [999, 999], [{edge}, 999]]}"
   layers = [Layer { name: "near", depth: 100.0 }, Layer { name: "far", depth: 200.0000001 }]
   scene = Shot { ..samples.with_keys(`{"frame": 1, "x": 100, "y": 700}`, wall), layers, border: 0 }
-  position(plan.for_layers(scene, camera.views(scene)))
+  choose(plan.for_layers(scene, camera.views(scene)))?.position
 }
 
 test "canvases that only touch have no area in common, but one pixel is enough" {
@@ -60,4 +60,35 @@ test "a round number is found in any range, and is short and central if the rang
     places = round.without_exponent().cut('.').1?.size else 0
     expect places == 0 or 10.0.powi(-places) > width / 21.0
   }
+}
+
+// The camera starts at the origin, and jumps to x 1000 as it passes the ordinary layers. The
+// cut-out is a post beyond them, whose left side is at `left`.
+fn cross_with_post(left: Int, depths: [F64]) -> SharedCross? {
+  keys = `{"frame": 1}, {"frame": 2, "x": 1000, "z": 400}`
+  post = Layer { name: "post", depth: 500.0, cutout: true }
+  scene = Shot {
+    ..samples.with_keys(keys, samples.pillar(500, left, left + 20)),
+    layers: depths.map(depth => Layer { name: "{depth}", depth }) + [post],
+    border: 0,
+  }
+
+  choose(plan.for_layers(scene, camera.views(scene)))
+}
+
+test "the cross moves onto a cut-out's canvas if it can, and otherwise leaves the cut-out out" {
+  expect cross_with_post(50, [100.0, 300.0])
+    == SharedCross { position: vec2(60.0, 0.0), scope: :all_layers }
+  expect cross_with_post(1000, [100.0, 300.0])
+    == SharedCross { position: Point.zero(), scope: :ordinary_layers }
+}
+
+test "one ordinary layer shares a cross with a cut-out, or not at all" {
+  expect cross_with_post(50, [100.0])?.scope == :all_layers
+  expect cross_with_post(1000, [100.0]) is none
+}
+
+test "a cut-out that's never seen makes no difference to the cross" {
+  expect cross_with_post(5000, [100.0, 300.0])
+    == SharedCross { position: Point.zero(), scope: :all_layers }
 }

@@ -6,7 +6,7 @@ import ./painter { Guide, Mark }
 import ./plane { Bounds, Point }
 import ./random_shots { random_shot }
 import ./samples { guides_for }
-import ./shot { Shot }
+import ./shot { Layer, Shot }
 import ./tracer { Eye, eyes_facing, is_solid_at, share_clear }
 import ./viewer { whole }
 
@@ -35,6 +35,13 @@ fn share_solid(scene: Shot, depth: F64, square: Square) -> F64 {
   1.0 - share_clear(square.low, square.high, solids)
 }
 
+fn share_artwork(scene: Shot, layer: Layer, square: Square) -> F64 {
+  if not layer.cutout { return 1.0 }
+
+  solids = scene.solids.filter(solid => solid.depth == layer.depth)
+  1.0 - share_clear(square.low, square.high, solids)
+}
+
 fn is_seen_at(guide: Guide, x: Int, y: Int) -> Bool { guide.mark_at(x, y) is :paint | :opaque }
 
 // Returns pixels from some rows: those on both sides of each change of color, and a few others.
@@ -51,31 +58,36 @@ fn pixels_to_check(guide: Guide, edit rng: Rng) -> Set<(Int, Int)> {
   pixels
 }
 
-fn check_pixel(scene: Shot, depth: F64, eyes: [Eye], guide: Guide, x: Int, y: Int) {
+fn check_pixel(scene: Shot, layer: Layer, eyes: [Eye], guide: Guide, x: Int, y: Int) {
   mark = guide.mark_at(x, y)
   inner = square_of(guide, x, y, -slack)
   outer = square_of(guide, x, y, slack)
   if mark is :paint | :opaque {
-    expect eyes.any(eye => eye.share_seen(outer.low, outer.high, depth, scene.solids) > 0.0)
+    expect eyes.any(eye => eye.share_seen(outer.low, outer.high, layer, scene.solids) > 0.0)
     if mark is :opaque {
-      expect share_solid(scene, depth, outer) > noise
+      expect share_solid(scene, layer.depth, outer) > noise
     } else {
-      expect share_solid(scene, depth, inner) < sliver
+      expect share_solid(scene, layer.depth, inner) < sliver
     }
 
     return
   }
 
-  expect eyes.all(eye => eye.share_seen(inner.low, inner.high, depth, scene.solids) < sliver)
+  expect eyes.all(eye => eye.share_seen(inner.low, inner.high, layer, scene.solids) < sliver)
   steps = List.filled_by(2 * scene.border + 1, index => index - scene.border)
   is_near_paint = steps.any(across => steps.any(down => is_seen_at(guide, x + across, y + down)))
-  expect (mark is :border) == is_near_paint
+  if mark is :border {
+    expect is_near_paint and share_artwork(scene, layer, outer) > noise
+  } else {
+    expect not is_near_paint or share_artwork(scene, layer, inner) < sliver
+  }
+
   if mark is :skip {
-    expect eyes.any(eye => eye.share_seen(outer.low, outer.high, depth, []) > 0.0)
+    expect eyes.any(eye => eye.share_in_frame(outer.low, outer.high, layer, scene.solids) > 0.0)
   }
 
   if mark is :blank {
-    expect eyes.all(eye => eye.share_seen(inner.low, inner.high, depth, []) < sliver)
+    expect eyes.all(eye => eye.share_in_frame(inner.low, inner.high, layer, scene.solids) < sliver)
   }
 }
 
@@ -84,29 +96,36 @@ test "each pixel has the mark that the README describes" (seed: u64) {
   var rng = random.new(seed)
   for index, svg in guides_for(scene) {
     guide = Guide.of(svg) else continue
-    depth = scene.layers[index].depth
-    eyes = eyes_facing(scene, depth)
-    for (x, y) in pixels_to_check(guide, edit rng) { check_pixel(scene, depth, eyes, guide, x, y) }
+    layer = scene.layers[index]
+    eyes = eyes_facing(scene, layer.depth)
+    for (x, y) in pixels_to_check(guide, edit rng) { check_pixel(scene, layer, eyes, guide, x, y) }
   }
+}
+
+fn box_around(guide: Guide, marks: [Mark]) -> Bounds {
+  var corners = List<Point>()
+  for y in whole(guide.paper.low.y)..whole(guide.paper.high.y) {
+    for edge in guide.picture.edges_in(y) {
+      for x in edge - 1..=edge {
+        if marks.has(guide.mark_at(x, y)) {
+          corners.extend([vec2(F64(x), F64(y)), vec2(F64(x + 1), F64(y + 1))])
+        }
+      }
+    }
+  }
+
+  Bounds.around(corners)
 }
 
 test "the canvas just fits what's to be painted, and the heading gives its size" (seed: u64) {
   scene = random_shot(seed)
-  for svg in guides_for(scene) {
+  for index, svg in guides_for(scene) {
     guide = Guide.of(svg) else continue
-    var corners = List<Point>()
-    for y in whole(guide.paper.low.y)..whole(guide.paper.high.y) {
-      for edge in guide.picture.edges_in(y) {
-        for x in edge - 1..=edge {
-          if guide.mark_at(x, y) is :paint | :opaque | :border {
-            corners.extend([vec2(F64(x), F64(y)), vec2(F64(x + 1), F64(y + 1))])
-          }
-        }
-      }
-    }
-
     canvas = guide.canvas()
-    expect canvas == Bounds.around(corners) and canvas.low == Point.zero()
+    painted = box_around(guide, [:paint, :opaque, :border])
+    expect canvas == painted or scene.layers[index].cutout
+    expect canvas.intersection(painted) == painted and canvas.low == Point.zero()
+    expect canvas == box_around(guide, [:paint, :opaque]).grown(F64(scene.border))
     expect guide.heading[1]
       == "Canvas {canvas.high.x} × {canvas.high.y} px, with a {scene.border} px safety border"
   }
@@ -138,8 +157,11 @@ test "stacked as marked, the paintings leave no gap and cover only the pixels th
       for index, layer in scene.layers {
         if not eye.at.z < layer.depth <= end { continue }
 
+        point = eye.cast(screen, layer.depth)
+        if layer.cutout and not eye.reaches(point, layer, scene.solids) { continue }
+
         guide = guides[index] else panic("a ray reached a layer with nothing to paint")
-        pixels = pixels_near(guide, eye.cast(screen, layer.depth))
+        pixels = pixels_near(guide, point)
         if layer.depth == end {
           expect pixels.any(((x, y)) => guide.mark_at(x, y) is :opaque)
         } else {

@@ -9,7 +9,7 @@ import ./random_shots { random_shot }
 import ./samples { guides_for }
 import ./shot { Key, Layer, Shot }
 import ./sight
-import ./tracer { Eye, eyes_facing }
+import ./tracer { Eye, eyes_on }
 import ./viewer { Element, to_number }
 
 // A guide rounds its positions and its place on the stage, by less than this many pixels in all.
@@ -50,17 +50,25 @@ fn is_stroked(shape: Element) -> Bool {
   shape.get("stroke") is not "none" | "#fff" and shape.number("stroke-width") > 0.0
 }
 
+fn closest_frame(scene: Shot, layer: Layer) -> Int {
+  found = sight.look(camera.views(scene), scene.solids, layer, scene.border)
+  found?.closest_frame else panic("the layer is seen")
+}
+
 data Numbered { eye: Eye, name: Text, color: Text }
 
 // Returns the frames that the README says are drawn. These shots have too few keys to be thinned.
-fn frames_to_draw(scene: Shot, interval: Interval?) -> List<Numbered> {
+fn frames_to_draw(scene: Shot, layer: Layer, interval: Interval?) -> List<Numbered> {
   eyes = tracer.eyes(scene)
+  shown = eyes_on(scene, layer).map(eye => eye.frame)
+  added = [shown[0], shown[shown.size - 1], closest_frame(scene, layer)]
   var drawn = List<Numbered>()
   for hold in eyes.chunks_by(eye => Eye { ..eye, frame: 0 }) {
     (first, last) = (hold[0].frame, hold[hold.size - 1].frame)
     has_key = scene.keys.any(key => first <= key.frame <= last)
     has_multiple = interval is some(step) and hold.any(eye => eye.frame % step == 0)
-    if not (has_key or has_multiple) { continue }
+    has_added = layer.cutout and added.any(frame => first <= frame <= last)
+    if not (shown.has(first) and (has_key or has_multiple or has_added)) { continue }
 
     is_end = last == eyes[eyes.size - 1].frame
     drawn.push(Numbered {
@@ -77,7 +85,7 @@ fn check_frames(scene: Shot, interval: Interval?) {
   for layer_index, svg in guides_for(scene, interval) {
     guide = Guide.of(svg) else continue
     depth = scene.layers[layer_index].depth
-    expected = frames_to_draw(scene, interval).filter(frame => frame.eye.at.z < depth)
+    expected = frames_to_draw(scene, scene.layers[layer_index], interval)
     outlines = guide.elements.filter(element => element.get("id").starts_with("frame-"))
     badges = guide.parts("numbers", "path")
     numbers = guide.parts("numbers", "text")
@@ -130,21 +138,36 @@ test "however many keys there are, each layer that's seen has a numbered frame" 
   }
 }
 
+// An ordinary layer's path is in one piece, and a cut-out's joins only consecutive frames.
+fn path_pieces(scene: Shot, layer: Layer) -> List<List<Eye>> {
+  eyes = eyes_on(scene, layer)
+  var pieces = List<List<Eye>>()
+  for index, eye in eyes {
+    if index == 0 or (layer.cutout and eyes[index - 1].frame != eye.frame - 1) { pieces.push([]) }
+    pieces[pieces.size - 1].push(eye)
+  }
+
+  pieces
+}
+
 test "the camera's path follows the center of the screen across each layer" (seed: u64) {
   scene = random_shot(seed)
   for index, svg in guides_for(scene) {
     guide = Guide.of(svg) else continue
-    depth = scene.layers[index].depth
-    centers = eyes_facing(scene, depth).map(eye => guide.to_pixels(eye.cast(Point.zero(), depth)))
+    layer = scene.layers[index]
     [path] = guide.parts("camera-path", "path") else panic("there's one path")
-    [line] = path.lines() else panic("the path is in one piece")
-    expect is_stroked(path) and is_near(line[0], centers[0])
-    expect line.all(point => centers.any(center => is_near(point, center)))
+    pieces = path_pieces(scene, layer)
+    expect path.lines().size == pieces.size
+    for at, line in path.lines() {
+      centers = pieces[at].map(eye => guide.to_pixels(eye.cast(Point.zero(), layer.depth)))
+      expect is_stroked(path) and is_near(line[0], centers[0])
+      expect line.all(point => centers.any(center => is_near(point, center)))
 
-    // A step that's too short to show may be left out.
-    expect centers.all(
-      center => distance(center, line) <= 1.1 * path.number("stroke-width") + slack
-    )
+      // A step that's too short to show may be left out.
+      expect centers.all(
+        center => distance(center, line) <= 1.1 * path.number("stroke-width") + slack
+      )
+    }
   }
 }
 
@@ -178,12 +201,16 @@ test "each heading is about its own layer" (seed: u64) {
   for index, svg in guides_for(scene) {
     guide = Guide.of(svg) else continue
     layer = scene.layers[index]
-    found = sight.look(camera.views(scene), scene.solids, layer, scene.border)
-      else panic("the layer is seen")
     expect guide.heading[0] == "Random: {layer.name}"
     expect guide.heading[2]
       == "Depth {layer.depth}. Frames {eyes[0].frame} to {eyes[eyes.size - 1].frame}, "
-        + "closest in frame {found.closest_frame}."
+        + "closest in frame {closest_frame(scene, layer)}."
+    expect guide.heading.size == if layer.cutout { 5 } else { 4 }
+    if layer.cutout {
+      seeing = eyes_on(scene, layer)
+      (first, last) = (seeing[0].frame, seeing[seeing.size - 1].frame)
+      expect guide.heading[4] == "Cut-out, first seen in frame {first} and last in frame {last}."
+    }
   }
 }
 
@@ -265,16 +292,21 @@ fn is_on_canvas(guide: Guide, point: Point, margin: F64) -> Bool {
   margin <= at.x <= size.x - margin and margin <= at.y <= size.y - margin
 }
 
-test "if the canvases have an area in common, one cross marks the same position on them all" (
-  seed: u64,
-) {
-  guides = guides_for(random_shot(seed)).filter_map(svg => Guide.of(svg))
+// Checks that either all the guides have the same cross, or their canvases have no area in common.
+// Returns whether they have it. `ending` is how its entry in the legend should end.
+fn check_shared(guides: [Guide], ending: Str) -> Bool {
   labels = guides.filter_map(guide => shared_label(guide))
-  if labels.first() is some(first) {
-    expect guides.size >= 2 and labels.size == guides.size
-    expect labels.all(label => label.text == first.text)
+  if labels.first() is some(first) and labels.size == guides.size {
+    expect guides.size >= 2 and labels.all(label => label.text == first.text)
     if guides.all(guide => is_on_canvas(guide, Point.zero(), slack)) { expect first.text == "0, 0" }
-  } else if guides.size >= 2 {
+    for guide in guides {
+      expect guide.parts("legend", "text").any(words => words.text.ends_with(ending))
+    }
+
+    return true
+  }
+
+  if guides.size >= 2 {
     // A common area would start at the left of one canvas, and at the top of one.
     corners = guides.map(guide => guide.to_stage(vec2(2.0 * slack, 2.0 * slack)))
     for left in corners {
@@ -283,6 +315,26 @@ test "if the canvases have an area in common, one cross marks the same position 
       }
     }
   }
+
+  false
+}
+
+test "if the canvases have an area in common, one cross marks the same position on them all" (
+  seed: u64,
+) {
+  scene = random_shot(seed)
+  var ordinary = List<Guide>(), cutouts = List<Guide>()
+  for index, svg in guides_for(scene) {
+    guide = Guide.of(svg) else continue
+    if scene.layers[index].cutout { cutouts.push(guide) } else { ordinary.push(guide) }
+  }
+
+  if check_shared(ordinary + cutouts, "on every guide") { return }
+
+  expect cutouts.all(guide => shared_label(guide) is none)
+  if check_shared(ordinary, "on every guide but the cut-outs") { return }
+
+  expect ordinary.all(guide => shared_label(guide) is none)
 }
 
 // Digits are three quarters as tall as their font.

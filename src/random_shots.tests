@@ -33,7 +33,20 @@ pub fn random_shot(seed: u64) -> Shot {
   }
 
   for _ in 0..rng.below(7) { scene.solids.push(random_solid(edit rng, scene.layers)) }
+  for name in ["arch", "lamp"].first_items(rng.below(3)) { add_cutout(edit rng, edit scene, name) }
   scene
+}
+
+// Some share their depth, and so their solids, with another layer. Small solids come and go from
+// the frame.
+fn add_cutout(edit rng: Rng, edit scene: Shot, name: Str) {
+  twin = scene.layers[rng.below(scene.layers.size)].depth
+  depth = if rng.chance(0.2) { twin } else { random_depth(edit rng, scene) }
+  scene.layers.insert(rng.below(scene.layers.size + 1), Layer { name, depth, cutout: true })
+  for _ in 0..rng.between(1, 2) {
+    radius = 25.0 + within(edit rng, 22.0)
+    scene.solids.push(solid_at(edit rng, depth, radius))
+  }
 }
 
 fn within(edit rng: Rng, limit: F64) -> F64 { (rng.float() * 2.0 - 1.0) * limit }
@@ -67,12 +80,17 @@ fn random_depth(edit rng: Rng, scene: Shot) -> F64 {
   }
 }
 
-// Half of the solids are on a layer. Holes may overlap each other, or reach outside their solid.
+// Half of the solids are on a layer.
 fn random_solid(edit rng: Rng, layers: [Layer]) -> Solid {
   on_layer = layers[rng.below(layers.size)].depth
   depth = if rng.chance(0.5) { on_layer } else { 50.0 + within(edit rng, 70.0) }
-  (x, y) = (within(edit rng, 40.0), within(edit rng, 40.0))
   radius = 50.0 + within(edit rng, 40.0)
+  solid_at(edit rng, depth, radius)
+}
+
+// Holes may overlap each other, or reach outside their solid.
+fn solid_at(edit rng: Rng, depth: F64, radius: F64) -> Solid {
+  (x, y) = (within(edit rng, 40.0), within(edit rng, 40.0))
   var holes = List<Polygon>()
   for _ in 0..rng.below(3) {
     (across, down) = (within(edit rng, radius / 3.0), within(edit rng, radius / 3.0))

@@ -28,7 +28,7 @@ test "whatever a ray reaches counts as seen, and is never enlarged" (seed: u64) 
     for eye in eyes_facing(scene, layer.depth) {
       for screen in eye.screen_points() {
         point = eye.cast(screen, layer.depth)
-        if eye.is_blocked(point, layer.depth, scene.solids) { continue }
+        if not eye.reaches(point, layer, scene.solids) { continue }
 
         wall = found else panic("a ray reached a layer that's never seen")
         expect holds(wall.seen, (point - wall.grid.origin) * wall.grid.scale)
@@ -45,10 +45,13 @@ test "whatever a ray aims at counts as in frame" (seed: u64) {
   scene = random_shot(seed)
   for layer in scene.layers {
     wall = sight_of(scene, layer) else continue
+    own = scene.solids.filter(solid => solid.depth == layer.depth)
     for eye in eyes_facing(scene, layer.depth) {
       for screen in eye.screen_points() {
-        pixel = (eye.cast(screen, layer.depth) - wall.grid.origin) * wall.grid.scale
-        expect holds(wall.in_frame, pixel)
+        point = eye.cast(screen, layer.depth)
+        if eye.reaches(point, layer, own) {
+          expect holds(wall.in_frame, (point - wall.grid.origin) * wall.grid.scale)
+        }
       }
     }
   }
@@ -64,7 +67,7 @@ test "no pixel counts as seen if every frame misses it" (seed: u64) {
         for x in [span.start, (span.start + span.end) / 2, span.end - 1] {
           low = vec2(F64(x), F64(y)) / wall.grid.scale + wall.grid.origin
           high = vec2(F64(x + 1), F64(y + 1)) / wall.grid.scale + wall.grid.origin
-          expect eyes.any(eye => eye.share_seen(low, high, layer.depth, scene.solids) > 0.0)
+          expect eyes.any(eye => eye.share_seen(low, high, layer, scene.solids) > 0.0)
         }
       }
     }
@@ -85,7 +88,7 @@ test "whatever a ray reaches is marked for painting in the SVG itself" (seed: u6
     for eye in eyes_facing(scene, layer.depth) {
       for screen in eye.screen_points() {
         point = eye.cast(screen, layer.depth)
-        if eye.is_blocked(point, layer.depth, scene.solids) { continue }
+        if not eye.reaches(point, layer, scene.solids) { continue }
 
         pixel = guide.to_pixels(point)
         expect guide.mark_at(whole(pixel.x), whole(pixel.y)) is :paint | :opaque | :border
@@ -102,7 +105,7 @@ test "the scale suits the frame that's named as the closest" (seed: u64) {
     eye = eyes_facing(scene, layer.depth).first_where(eye => eye.frame == wall.closest_frame)
       else panic("the closest frame faces the layer")
     field = Bounds.around(eye.corners(layer.depth))
-    expect eye.share_seen(field.low, field.high, layer.depth, scene.solids) > 0.0
+    expect eye.share_seen(field.low, field.high, layer, scene.solids) > 0.0
     check_scale(wall.grid.scale, eye, layer.depth)
   }
 }

@@ -1,9 +1,9 @@
 // A slow ray tracer, for the tests of several modules. It's written from the README, and shares no
 // geometry with the program.
 import vectors { Vec3, vec2, vec3 }
-import ./plane { Point }
+import ./plane { Bounds, Point }
 import ./samples
-import ./shot { Key, Polygon, Shot, Solid }
+import ./shot { Key, Layer, Polygon, Shot, Solid }
 
 // The camera in one frame. Points on its screen are in pixels from the center.
 pub data Eye {
@@ -25,6 +25,11 @@ pub fn eyes(scene: Shot) -> List<Eye> {
 // Returns the eyes that the layer at `depth` is in front of.
 pub fn eyes_facing(scene: Shot, depth: F64) -> List<Eye> {
   eyes(scene).filter(eye => eye.at.z < depth)
+}
+
+// Returns the eyes that a layer's guide may show. A cut-out's has only those that see it.
+pub fn eyes_on(scene: Shot, layer: Layer) -> List<Eye> {
+  eyes_facing(scene, layer.depth).filter(eye => not layer.cutout or eye.sees(layer, scene.solids))
 }
 
 fn value_at(keys: [Key], frame: Int, start: F64, value_in: fn(Key) -> F64?) -> F64 {
@@ -93,7 +98,14 @@ pub fn Eye.in_line(self, point: Point, from: F64, to: F64) -> Point {
   @at.xy() * (1.0 - share) + point * share
 }
 
-pub fn Eye.is_blocked(self, point: Point, depth: F64, solids: [Solid]) -> Bool {
+// Whether there's artwork at this point of the layer, with nothing in its way.
+pub fn Eye.reaches(self, point: Point, layer: Layer, solids: [Solid]) -> Bool {
+  is_artwork = not layer.cutout
+    or solids.any(solid => solid.depth == layer.depth and is_solid_at(solid, point))
+  is_artwork and not @is_blocked(point, layer.depth, solids)
+}
+
+fn Eye.is_blocked(self, point: Point, depth: F64, solids: [Solid]) -> Bool {
   solids.any(solid => {
     not solid.sheer
       and @at.z < solid.depth < depth
@@ -130,11 +142,25 @@ pub fn Eye.magnification(self, screen: Point, depth: F64) -> F64 {
   ((a + c) / 2.0 + ((a - c) / 2.0).hypot(b)).sqrt()
 }
 
-// Returns how much of the square between `low` and `high` is in frame and not behind a solid.
-pub fn Eye.share_seen(self, low: Point, high: Point, depth: F64, solids: [Solid]) -> F64 {
+// Measuring the whole frame is slow, so some rays are tried first.
+fn Eye.sees(self, layer: Layer, solids: [Solid]) -> Bool {
+  field = Bounds.around(@corners(layer.depth))
+  @screen_points().any(screen => @reaches(@cast(screen, layer.depth), layer, solids))
+    or (@share_in_frame(field.low, field.high, layer, solids) > 0.0
+      and @share_seen(field.low, field.high, layer, solids) > 0.0)
+}
+
+// Returns how much of the square between `low` and `high` is artwork that's in frame.
+pub fn Eye.share_in_frame(self, low: Point, high: Point, layer: Layer, solids: [Solid]) -> F64 {
+  @share_seen(low, high, layer, solids.filter(solid => solid.depth == layer.depth))
+}
+
+// Returns how much of the square between `low` and `high` is artwork that reaches the screen.
+pub fn Eye.share_seen(self, low: Point, high: Point, layer: Layer, solids: [Solid]) -> F64 {
+  depth = layer.depth
   var rings: List<List<Point>> = [@corners(depth)]
   for solid in solids {
-    if @at.z < solid.depth < depth {
+    if @at.z < solid.depth < depth or (layer.cutout and solid.depth == depth) {
       rings.extend(rings_of(solid).map(ring => ring.map(at => @in_line(at, solid.depth, depth))))
     }
   }
@@ -144,7 +170,7 @@ pub fn Eye.share_seen(self, low: Point, high: Point, depth: F64, solids: [Solid]
     (Vec3.of(point, depth) - @at).dot(@forward) > 0.0
       and screen.x < @half_screen.x
       and screen.y < @half_screen.y
-      and not @is_blocked(point, depth, solids)
+      and @reaches(point, layer, solids)
   })
 }
 
@@ -209,7 +235,15 @@ test "the tracer measures what's seen past a solid and through its hole" {
       \{"depth": 50, "outline": [[0, 0], [10, 0], [0, 10]], "holes": [[[1, 1], [3, 1], [3, 3], [1, 3]]]}
       """,
   )
-  eye = eyes(scene)[0]
-  expect eye.share_seen(vec2(0.0, 0.0), vec2(20.0, 20.0), 100.0, scene.solids).is_near(0.54, 1e-9)
-  expect eye.share_seen(vec2(95.0, 0.0), vec2(115.0, 20.0), 100.0, []).is_near(0.25, 1e-9)
+  (eye, wall) = (eyes(scene)[0], scene.layers[0])
+  expect eye.share_seen(vec2(0.0, 0.0), vec2(20.0, 20.0), wall, scene.solids).is_near(0.54, 1e-9)
+  expect eye.share_seen(vec2(95.0, 0.0), vec2(115.0, 20.0), wall, []).is_near(0.25, 1e-9)
+}
+
+test "the tracer measures only a cut-out's artwork" {
+  solids = "{samples.pillar(100, 0, 10)}, {samples.pillar(50, 3, 7)}"
+  scene = samples.cutout_with_keys(`{"frame": 1}`, solids)
+  (eye, low, high) = (eyes(scene)[0], Point.zero(), vec2(20.0, 20.0))
+  expect eye.share_seen(low, high, scene.layers[0], scene.solids).is_near(0.3, 1e-9)
+  expect eye.share_in_frame(low, high, scene.layers[0], scene.solids).is_near(0.5, 1e-9)
 }

@@ -86,3 +86,18 @@ test "an extreme shot's shared cross is on every canvas" (seed: u64) {
     expect not svg.contains("NaN") and not svg.lower_ascii().contains("inf")
   }
 }
+
+test "an extreme cut-out is refused, or else gets a sound guide" (seed: u64) {
+  set_time_limit(120s)
+  var scene = shot.parse(extreme_shot(seed))
+  for index, solid in scene.solids {
+    scene.layers.push(shot.Layer { name: "{index}", depth: solid.depth, cutout: true })
+  }
+
+  views = camera.views(scene) catch _ { return }
+  plans = plan.for_layers(scene, views) catch _ { return }
+  for job in plans {
+    svg = guide.draw(scene, views, frames.choose(views, 1), shared_cross.choose(plans), job)
+    expect not svg.contains("NaN") and not svg.lower_ascii().contains("inf")
+  }
+}

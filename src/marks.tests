@@ -186,3 +186,23 @@ test "a layer's guide is the same without the sheer solids in front of it" (seed
     expect guides_for(alone) == guides_for(Shot { ..alone, solids })
   }
 }
+
+test "a cut-out with no air in sight has the same areas as an ordinary layer" (seed: u64) {
+  var scene = random_shot(seed)
+  scene.solids.push(shot.Solid {
+    depth: 100.0,
+    outline: [(-1e5, -1e5), (1e5, -1e5), (0.0, 1e5)],
+    sheer: true,
+  })
+
+  [ordinary, filled] = [false, true].map(cutout => {
+    svg = samples.guide_for(Shot {
+      ..scene,
+      layers: [Layer { name: "wall", depth: 100.0, cutout }],
+    })
+
+    Guide.of(svg).map(_ => ["paint", "solid", "border", "skip"].map(id => samples.path_in(svg, id)))
+  }) else panic("there are two guides")
+
+  expect filled == ordinary
+}

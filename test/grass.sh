@@ -15,3 +15,8 @@ awk 'BEGIN {
 }' > grass.json
 timeout 60 "$PROGRAM" grass.json --out guides > printed
 grep -q ' 2000 x 1080 ' printed
+
+# The grass itself can be a cut-out.
+sed 's/"depth": 960}/"depth": 480, "cutout": true}/' grass.json > cutout.json
+timeout 60 "$PROGRAM" cutout.json --out guides > printed
+grep -q 'first seen in frame 1 and last in frame 12' guides/field.svg

@@ -26,3 +26,16 @@ END
 "$PROGRAM" longest.json --out longest > printed
 grep -q ' 5200 x 100 ' printed
 [ "$(wc -c < longest/wall.svg)" -lt 100000 ]
+
+# A cut-out can be as large, and be in as long a shot.
+sed 's/"depth": 100}/"depth": 50, "cutout": true}/; s/\[-40, 40\], \[0, 10\], \[40, 40\]/[-200, 60], [0, -70], [200, 60]/' \
+  largest.json > cutout.json
+"$PROGRAM" cutout.json --out cutout > printed
+grep -q ' 1199999 x 1199999 ' printed
+
+sed 's/"depth": 100}\]/"depth": 100, "cutout": true}], "solids": [{"depth": 100, "outline": [[600, 0], [4400, 0], [600, 9]]}]/' \
+  longest.json > passing.json
+"$PROGRAM" passing.json --out passing > printed
+grep -q ' 3800 x 9 ' printed
+grep -q 'first seen in frame 100000 and last in frame 899999' passing/wall.svg
+[ "$(wc -c < passing/wall.svg)" -lt 100000 ]

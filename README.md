@@ -10,7 +10,7 @@ Build it with `stet build`, which writes tmp/main, and try the example:
     sky         6000  3239 x 1078             96        2,451,709       2,632,666
     mountains   2600  3642 x 1469             96        4,425,458       1,499,813
     village     1300  4421 x 1887             96        6,844,167         875,314
-    ruin         700  6232 x 2339             96       12,003,281               0
+    ruin         700  3204 x 1405             65        1,708,541               0
 
 That saves tmp/guides/sky.svg and so on. Without `--out`, it only prints the table. The exit code is
 1 for a shot that's refused, 2 for a wrong option or an unreadable file, and 3 if saving fails.
@@ -22,10 +22,10 @@ One unit of the SVG is one canvas pixel, so it opens in a paint program at the r
 | Mark | Meaning |
 |-|-|
 | Light blue | Seen in some frame. Paint it, leaving it clear only where deeper layers should show through. |
-| Dark blue | A solid shape on this layer. Paint it opaque, because the deeper guides count on it. |
+| Dark blue | A solid shape on this layer, unless it's sheer. Paint it opaque, because the deeper guides count on it. |
 | Yellow | The safety border. Paint it too. |
 | Hatched | In frame, but hidden behind a solid every time. Skip it. |
-| White | Never in frame. |
+| White | Never in frame, or a cut-out's air. Leave the air clear. |
 | Black rectangle | The canvas. Its size and its place on the stage are in the heading. |
 | Numbered frames | The camera at its keys, green at the start and red at the end. `--every N` adds each frame whose number is a multiple of N. All frames count toward the area, drawn or not. |
 | Ringed crosses | Alignment crosses, labeled with their stage x and y. Those with the same label are directly behind one another. |
@@ -34,7 +34,12 @@ One unit of the SVG is one canvas pixel, so it opens in a paint program at the r
 
 There's a shared cross only if two or more layers are seen, and some area of the stage lies on all of
 their canvases. A camera that looks well to one side may leave none. Then place each painting by the
-position in its heading.
+position in its heading. If only the ordinary layers have an area in common, they share a cross
+and the cut-outs have none, as the cross's entry in the legend says.
+
+A cut-out's guide shows only frames that see it, and adds the first, the last and the closest of them.
+The camera's path breaks where the cut-out is out of sight, and the heading says when it's first and
+last seen.
 
 ## Writing a shot
 A shot is a JSON file. On the stage, x runs right, y runs **down**, and z runs away from the camera,
@@ -55,10 +60,11 @@ in any one unit. Each layer is a flat plane at z = `depth`. Angles are in degree
   `tilt` (up) and `roll` (clockwise). A value that's left out stays as it was, starting from 0, or
   from 1 for the zoom. `ease` shapes the move that arrives at the key: `linear` (the default) or
   `smooth`.
-- **layers** each have a `depth`, and a `name` that's used for the guide's file.
+- **layers** each have a `depth`, and a `name` that's used for the guide's file. A layer may be a
+  `cutout`.
 - **solids** are optional. Each has a `depth` and an `outline` of `[x, y]` points, and may have a
-  `name` and `holes`, which is a list of outlines. A solid hides all deeper layers. If a layer has
-  the same depth, the solid is marked on that layer's guide.
+  `name` and `holes`, which is a list of outlines. A solid hides all deeper layers, unless it's
+  `sheer`. If a layer has the same depth, the solid is marked on that layer's guide.
 - **border** is the safety border, in canvas pixels. It's 32 if it's left out. Only whole frames count
   toward the area to paint, so motion blur can need a wider border.
 
@@ -68,6 +74,24 @@ stays 0. Solids count from 0.
 
     field-guides: warning: solids[0] "Pillar" at depth 499 is on no layer, so nobody is told to paint it
     field-guides: warning: solids[1] at depth 500 is on more than one layer: "porch", "vines"
+
+## Cut-outs and sheer solids
+Both of these fields are false if they're left out.
+
+**`"cutout": true`** on a layer is for an overlay, such as a tree or an arch. An ordinary layer is an
+endless painting, but a cut-out's artwork is just the solids at exactly its depth. All else is air,
+including any hole that no other solid fills. The example's ruin is one.
+- A frame sees a cut-out only if some artwork reaches the screen, and only those frames count toward
+  its scale. So the camera can go through an arch without needing a huge canvas.
+- Air is never painted or skipped, and counts in neither column of the table.
+- The safety border takes only pixels that hold artwork, as where a shape runs out of frame or behind
+  a nearer solid. The canvas still reaches the border's full width beyond the paint on all four sides.
+- If no solid is at its depth, the shot is refused:
+
+      field-guides: layer "porch" is a cut-out, but no solid is at its depth
+
+**`"sheer": true`** on a solid is for leaves, glass or smoke. It's artwork, and is marked light blue. It
+hides nothing and makes no pixel opaque, on any kind of layer, and is warned of like any solid.
 
 ## What's proved, and what's tested
 **Proved about a layer's areas,** given the pixels that were found to be seen and to be in frame:

@@ -12,7 +12,7 @@
     {"name": "sky", "depth": 6000},
     {"name": "mountains", "depth": 2600},
     {"name": "village", "depth": 1300},
-    {"name": "ruin", "depth": 700}
+    {"name": "ruin", "depth": 700, "cutout": true}
   ],
   "solids": [
     {"name": "Peaks", "depth": 2600, "outline": [

@@ -8,13 +8,15 @@ layer      depth       canvas  closest frame  pixels to paint  pixels to skip
 sky         6000  3239 x 1078             96        2,451,709       2,632,666
 mountains   2600  3642 x 1469             96        4,425,458       1,499,813
 village     1300  4421 x 1887             96        6,844,167         875,314
-ruin         700  6232 x 2339             96       12,003,281               0
+ruin         700  3204 x 1405             65        1,708,541               0
 END
 "$PROGRAM" "$shot" --out guides --every 24 > printed
 diff expected printed
 
 for layer in sky mountains village ruin; do
-  for part in paint border skip canvas crosses shared-cross frame-1 frame-24 frame-96; do
+  closest=96
+  if [ "$layer" = ruin ]; then closest=65; fi  # This cut-out is out of frame from then on.
+  for part in paint border skip canvas crosses shared-cross frame-1 frame-24 "frame-$closest"; do
     grep -q "id='$part'" "guides/$layer.svg" || { echo "$layer.svg has no $part"; exit 1; }
   done
 done

@@ -10,12 +10,17 @@ pub type Areas {
 
 pub spec fn Areas.is_painted(self, x: Int, y: Int) -> Bool { @paint.has(x, y) or @border.has(x, y) }
 
-spec fn is_air(artwork: Region?, x: Int, y: Int) -> Bool {
+pub spec fn is_air(artwork: Region?, x: Int, y: Int) -> Bool {
   artwork is some(pixels) and not pixels.has(x, y)
 }
 
 // Returns none if nothing is seen. `artwork` is none for an ordinary layer, which has no air.
 pub fn Areas.of(seen: Region, in_frame: Region, artwork: Region?, margin: Size) -> Areas? {
+  // Only artwork counts as in frame.
+  proved require every x: Int, y: Int {
+    if in_frame.has(x, y) { not is_air(artwork, x, y) }
+  }
+
   // The area to paint is exactly what's seen.
   claim every x: Int, y: Int {
     seen.has(x, y) == (result is some(areas) and areas.paint.has(x, y))

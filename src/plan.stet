@@ -23,6 +23,13 @@ pub type Painting {
     if @opaque.has(x, y) { @areas.paint.has(x, y) }
   }
 
+  // Nobody is told to paint or skip air.
+  claim if @cutout is some(cutout) {
+    every x: Int, y: Int {
+      if @areas.is_painted(x, y) or @areas.skip.has(x, y) { cutout.artwork.has(x, y) }
+    }
+  }
+
 // This includes the safety border.
 pub fn Painting.pixels_to_paint(self) -> Int { @areas.paint.area() + @areas.border.area() }
 
@@ -67,11 +74,19 @@ pub fn for_layers(scene: Shot, views: [View]) -> List<Plan> {
     }
   }
 
+  // Every cut-out is planned as one, and no ordinary layer is.
+  claim if succeeds {
+    every job in result {
+      if job.painting is some(painting) { (painting.cutout is not none) == job.layer.cutout }
+    }
+  }
+
   cores.map(scene.layers, layer => Plan { layer, painting: painting_for(scene, views, layer) })
 }
 
 fn painting_for(scene: Shot, views: [View], layer: Layer) -> Painting? {
   claim if succeeds and result is some(painting) { painting.has_border(scene.border) }
+  claim if succeeds and result is some(painting) { (painting.cutout is not none) == layer.cutout }
 
   found = try sight.look(views, scene.solids, layer, scene.border)
   sorted = try Areas.of(found.seen, found.in_frame, found.cutout?.artwork, scene.border)

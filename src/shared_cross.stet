@@ -44,6 +44,11 @@ pub fn choose(plans: [Plan]) -> SharedCross? {
     }
   }
 
+  // No ordinary layer is left out of it.
+  claim if result is some(chosen) {
+    every job in plans { job.layer.cutout or chosen.is_on(job.layer) }
+  }
+
   for scope in Scope.all {
     if position(plans, scope) is some(point) { return SharedCross { position: point, scope } }
   }

@@ -78,6 +78,15 @@ pub fn EmptyCutout.message(self) -> Text {
 }
 
 pub fn parse(source: [u8]) -> Shot {
+  // Every cut-out has some artwork.
+  claim if succeeds {
+    every layer in result.layers {
+      if layer.cutout {
+        any solid in result.solids { solid.depth == layer.depth }
+      }
+    }
+  }
+
   // A misspelled field is refused, since ignoring it would silently change the camera's move.
   scene = json.decode_strict<Shot>(source)
   if first_empty_cutout(scene) is some(layer) { fail EmptyCutout { layer: layer.name } }

@@ -66,6 +66,14 @@ pub fn look(views: [View], solids: [Solid], layer: Layer, border: Border) -> Sig
     }
   }
 
+  // Only a cut-out has air, and none of it counts as seen or in frame.
+  claim if succeeds and result is some(found) { (found.cutout is not none) == layer.cutout }
+  claim if succeeds and result is some(found) and found.cutout is some(cut) {
+    every x: Int, y: Int {
+      if found.seen.has(x, y) or found.in_frame.has(x, y) { cut.artwork.has(x, y) }
+    }
+  }
+
   facing = views.filter(view => view.faces(layer.depth))
   own = solids.filter(solid => solid.depth == layer.depth)
   closest = try closest_view(facing, solids, own, layer)

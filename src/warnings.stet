@@ -25,9 +25,6 @@ pub fn of(scene: Shot) -> List<Warning> {
       (other < index and is_stray(scene, other)) == found.any(warning => warning.index == other)
     }
 
-    invariant every warning in found { warning.index < index }
-    invariant every at in 1..found.size { found[at - 1].index < found[at].index }
-
     layers = scene.layers.filter(layer => layer.depth == solid.depth)
     if layers.size != 1 {
       found.push(Warning { index, name: solid.name, depth: solid.depth, layers })

@@ -94,19 +94,23 @@ including any hole that no other solid fills. The example's ruin is one.
 hides nothing and makes no pixel opaque, on any kind of layer, and is warned of like any solid.
 
 ## What's proved, and what's tested
-**Proved about a layer's areas,** given the pixels that were found to be seen and to be in frame:
+**Proved about a layer's areas,** given the pixels that were found to be seen, to be in frame and,
+on a cut-out, to hold artwork:
 - The area to paint is exactly the seen pixels, and none of them is marked skippable.
-- Every pixel within the shot's `border` of a seen one is in the paint or the border, is on the
-  canvas, and isn't skippable.
-- The border holds no other pixel, and the paint or the border reaches all four sides of the canvas.
+- Every pixel within the shot's `border` of a seen one is on the canvas, isn't skippable, and is in the
+  paint or the border unless it's air.
+- The border holds no other pixel, and no side of the canvas is further than `border` from the paint.
 - The skippable area is exactly what's in frame and in neither the paint nor the border.
 - Only pixels in the area to paint are marked opaque.
+- On every cut-out, no pixel of air is in the paint, the border or the skippable area. Finding which
+  pixels are air is only tested.
 
 Those proofs start after the geometry, and stop before the SVG is drawn.
 
 **Proved about the steps around them:**
 - Unless the shot is refused, each frame number from the first key to the last gets one view, and each
-  layer gets one plan. What a view sees, and which shots are refused, is only tested.
+  layer gets one plan. What a view sees, and which shots are refused, is only tested, except that no
+  shot is accepted with a cut-out that has no solid.
 - Adding a run of pixels to an area adds just those, and drawing one frame's pixels loses none that
   another frame saw. Rounding an edge outward to whole pixels loses at most two millionths of one.
   That a frame adds the pixels that it sees is only tested.
@@ -117,23 +121,25 @@ Those proofs start after the geometry, and stop before the SVG is drawn.
 - Every solid that isn't on exactly one layer gets one warning, in the shot's order, and no other solid
   gets any. A run that succeeds prints a line for each, and a run that fails prints none. What the lines
   say is only tested.
-- If a position is chosen for the shared cross, it's never off the canvas of a layer that's seen. Where
-  a canvas lies on the stage, that a position is chosen whenever there's a common area, which position
-  that is, and how it's drawn are only tested.
+- If a position is chosen for the shared cross, it's never off the canvas of a seen layer that shares
+  it. Where a canvas lies on the stage, that a position is chosen whenever there's a common area, which
+  position that is, whether the cut-outs share it, and how it's drawn are only tested.
 
-**Only tested.** A separate ray tracer checks random shots with up to three layers, four keys and 13
-frames. They have holds, eases, every kind of move, and up to six solids that may be dented, cross
-themselves or have holes. The tests read each finished SVG as a painter does, by the color that shows
-in a pixel and what the legend says of it. They check that:
-- Whatever a ray reaches is marked for painting, and sampled pixels have the right mark: paint,
+**Only tested.** A separate ray tracer checks random shots with up to three ordinary layers, two
+cut-outs, four keys and 13 frames. They have holds, eases, every kind of move, and up to ten solids that
+may be sheer, be dented, cross themselves or have holes. The tests read each finished SVG as a painter
+does, by the color that shows in a pixel and what the legend says of it. They check that:
+- Whatever artwork a ray reaches is marked for painting, and sampled pixels have the right mark: paint,
   opaque, border, skip or none.
+- A sheer solid changes nothing that's painted or skipped on a deeper layer.
 - Stacked as marked, the paintings leave no gap, and are only marked opaque in pixels that a solid
   touches.
 - No painting is enlarged on screen, and its scale is at most 0.1% more than its closest frame needs.
 - On every layer, the frames, their numbers, the camera's path and the crosses are in the right
   places, the heading is right, and nothing runs off the paper.
 - If the canvases have an area in common, every guide has the shared cross, with the same label and an
-  entry in its legend. No number covers it, and only the crosses that would overlap it are left out.
+  entry in its legend. If only the ordinary layers' canvases do, just their guides have it. No number
+  covers it, and only the crosses that would overlap it are left out.
 - Each layer's file holds its own guide, and the printed table agrees with it.
 
 Longer shots, more solids, wide borders, exact ties and reading the shot are tested by examples.

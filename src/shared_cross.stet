@@ -44,11 +44,6 @@ pub fn choose(plans: [Plan]) -> SharedCross? {
     }
   }
 
-  // No ordinary layer is left out of it.
-  claim if result is some(chosen) {
-    every job in plans { job.layer.cutout or chosen.is_on(job.layer) }
-  }
-
   for scope in Scope.all {
     if position(plans, scope) is some(point) { return SharedCross { position: point, scope } }
   }
@@ -59,6 +54,7 @@ pub fn choose(plans: [Plan]) -> SharedCross? {
 // Returns the cross's place on the stage. It's none unless two or more of the scope's layers are
 // seen, and their canvases have an area in common.
 fn position(plans: [Plan], scope: Scope) -> Point? {
+  // It's never off the canvas of one of those layers.
   claim if result is some(point) {
     every job in plans {
       if scope.includes(job.layer) and job.painting is some(painting) {

@@ -1,7 +1,9 @@
 # Notes
 
 ## Open questions about the spec
-None.
+- Should the brush fill a narrow gap of air in a cut-out, as between the pales of a fence? Its ticket
+  fills any narrow gap, "hatched or white", but rule 10 says that air is never painted, and paint there
+  would show on screen. So rule 10 is kept: on a cut-out, the brush fills only pixels that hold artwork.
 
 ## Rules that must always hold
 1. Everything that the camera sees, in any frame, is inside the area I'm told to paint.
@@ -15,6 +17,8 @@ None.
 9. All of a cut-out's artwork that reaches the screen is marked for painting, and is never enlarged.
 10. I'm never told to paint or skip a pixel of a cut-out that holds only air.
 11. A sheer solid never changes what's to be painted or skipped on a deeper layer.
+12. The brush never changes the light or dark blue, or my canvas's size, scale or place.
+13. Every pixel that I'm told to skip lies in a brush-sized square with nothing to paint in it.
 
 On a cut-out, rules 1 to 5 are about its artwork. Its air isn't something to see, paint or enlarge.
 
@@ -51,7 +55,9 @@ On a cut-out, rules 1 to 5 are about its artwork. Its air isn't something to see
   no room there, to just above the cross.
 - Where an outline crosses itself, inside and outside alternate.
 - The safety border has square corners. It runs around hidden areas too, and takes the place of
-  skippable pixels. "Pixels to paint" includes it.
+  skippable pixels. "Pixels to paint" includes it, and the gaps that the brush fills are part of it.
+- A brush-sized square may lie over a cut-out's air, even where that's within the border's width of
+  the paint.
 - A layer that's never seen gets a guide that says there's nothing to paint.
 - Of more than twelve keys, an even spread of twelve is drawn. If that misses the furthest back that
   the camera goes, a key from there is added, so every layer that's seen has a numbered frame.
@@ -65,7 +71,8 @@ On a cut-out, rules 1 to 5 are about its artwork. Its air isn't something to see
   A cut-out's frames, seeing it or not, and its own solids are measured at its canvas's scale. A sheer
   solid is only measured on its own layer.
 - Ranges: positions and depths within 10^9 of 0, angles within 10^6, zoom 0.001 to 1000, field of
-  view 0.1 to 179, frames 0 to 999,999, screen sides 1 to 100,000, and border 0 to 100,000.
+  view 0.1 to 179, frames 0 to 999,999, screen sides 1 to 100,000, border 0 to 100,000, and brush
+  1 to 1000.
 - An unknown field is refused. Layer names have to differ by more than case, be 1 to 200 bytes long,
   and have no slash, backslash, control character or leading dot.
 - Guides are saved one by one. Each replaces its old file whole, and a run stops at the first that it

@@ -37,6 +37,28 @@ pub fn pixels_in(area: Region) -> Set<(Int, Int)> {
   pixels
 }
 
+// Whether some upright square, `side` pixels wide, holds this pixel and none that's taken.
+pub fn has_clear_square(x: Int, y: Int, side: Int, is_taken: fn(Int, Int) -> Bool) -> Bool {
+  steps = List.filled_by(side, step => step)
+  steps.any(left => steps.any(up => {
+    steps.all(across => steps.all(down => not is_taken(x - left + across, y - up + down)))
+  }))
+}
+
+// Returns the pixels that are in no clear square, by trying each square around each pixel.
+pub fn gaps_in(taken: Set<(Int, Int)>, side: Int) -> Set<(Int, Int)> {
+  var gaps = Set<(Int, Int)>()
+  for x in -9..26 {
+    for y in -9..21 {
+      if not has_clear_square(x, y, side, (at_x, at_y) => taken.has((at_x, at_y))) {
+        gaps.add((x, y))
+      }
+    }
+  }
+
+  gaps.difference(taken)
+}
+
 // Returns the pixels that an SVG path of M, h, v and z steps fills, by the even-odd rule.
 pub fn pixels_in_path(path: Str) -> Set<(Int, Int)> {
   var crossings = Map<Int, List<Int>>()

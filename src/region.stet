@@ -29,6 +29,13 @@ pub fn Region.blank_over(rect: Rect) -> Region {
   Region { top: rect.top, rows: List.filled(rect.height(), Row.empty()) }
 }
 
+// Returns all of the rectangle's pixels.
+fn Region.filling(rect: Rect) -> Region {
+  var line = Row.empty()
+  line.add(Span { start: rect.left, end: rect.right })
+  Region { top: rect.top, rows: List.filled(rect.height(), line) }
+}
+
 pub fn Region.bottom(self) -> Int { @top + @rows.size }
 
 pub fn Region.row(self, y: Int) -> Row {
@@ -110,13 +117,19 @@ pub spec fn is_near(x: Int, y: Int, other_x: Int, other_y: Int, margin: Int) -> 
 
 // Whether the region has a pixel within `margin` of this one, both across and down.
 pub spec fn Region.has_near(self, x: Int, y: Int, margin: Int) -> Bool {
+  @spreads_to(x, y, margin, margin)
+}
+
+// Whether this pixel is at most `before` ahead of one of the region's and at most `after` past it,
+// both across and down.
+pub spec fn Region.spreads_to(self, x: Int, y: Int, before: Int, after: Int) -> Bool {
   any own_y in @top..@top + @rows.size {
-    own_y - margin <= y <= own_y + margin and @has_near_in_row(x, own_y, margin)
+    own_y - before <= y <= own_y + after and @spreads_in_row(x, own_y, before, after)
   }
 }
 
-pub spec fn Region.has_near_in_row(self, x: Int, y: Int, margin: Int) -> Bool {
-  any own_x: Int { @has(own_x, y) and own_x - margin <= x <= own_x + margin }
+pub spec fn Region.spreads_in_row(self, x: Int, y: Int, before: Int, after: Int) -> Bool {
+  any own_x: Int { @has(own_x, y) and own_x - before <= x <= own_x + after }
 }
 
 // Adds `margin` pixels on every side, with square corners.
@@ -129,22 +142,48 @@ pub fn Region.grown(self, margin: Size) -> Region {
     if result.has(x, y) { @has_near(x, y, margin) }
   }
 
-  prove every x: Int, y: Int {
-    if @has_beside(x, y, margin) { @has_near_in_row(x, y, margin) }
-  } by {
-    nearest_in_run(self, x, y, margin)
-  }
-
-  @widened(margin).moved_up(margin).dragged_down(2 * margin)
+  @spread(margin, margin)
 }
 
-proof fn nearest_in_run(pixels: Region, x: Int, y: Int, margin: Size) {
-  require pixels.has_beside(x, y, margin)
+// Returns the pixels that lie in no clear square, `side` pixels wide, and aren't in the region.
+pub fn Region.gaps_narrower_than(self, side: Size) -> Region {
+  require side >= 1
 
-  claim pixels.has_near_in_row(x, y, margin)
+  // A pixel outside the bounds always has a clear square, which reaches further out.
+  rect = @bounds() else return self
+  reach = side - 1
+  clear_top_lefts = Region.filling(rect.grown(reach)).without(@spread(reach, 0))
+  Region.filling(rect).without(clear_top_lefts.spread(0, reach)).without(self)
+}
+
+// Adds `before` pixels to the left and above, and `after` to the right and below.
+fn Region.spread(self, before: Size, after: Size) -> Region {
+  claim every x: Int, y: Int, to_x: Int, to_y: Int {
+    if @has(x, y) and x - before <= to_x <= x + after and y - before <= to_y <= y + after {
+      result.has(to_x, to_y)
+    }
+  }
+
+  claim every x: Int, y: Int {
+    if result.has(x, y) { @spreads_to(x, y, before, after) }
+  }
+
+  prove every x: Int, y: Int {
+    if @has_beside(x, y, before, after) { @spreads_in_row(x, y, before, after) }
+  } by {
+    nearest_in_run(self, x, y, before, after)
+  }
+
+  @widened(before, after).moved_up(before).dragged_down(before + after)
+}
+
+proof fn nearest_in_run(pixels: Region, x: Int, y: Int, before: Size, after: Size) {
+  require pixels.has_beside(x, y, before, after)
+
+  claim pixels.spreads_in_row(x, y, before, after)
 
   spans = pixels.rows[y - pixels.top].spans
-  if spans.first_where(span => span.start - margin <= x < span.end + margin) is some(span) {
+  if spans.first_where(span => span.start - before <= x < span.end + after) is some(span) {
     prove pixels.has(max(span.start, min(x, span.end - 1)), y)
   }
 }
@@ -157,15 +196,15 @@ fn Region.moved_up(self, distance: Size) -> Region {
   Region { top: @top - distance, rows: @rows }
 }
 
-spec fn Region.has_beside(self, x: Int, y: Int, margin: Int) -> Bool {
-  @top <= y < @top + @rows.size and @rows[y - @top].has_beside(x, margin)
+spec fn Region.has_beside(self, x: Int, y: Int, before: Int, after: Int) -> Bool {
+  @top <= y < @top + @rows.size and @rows[y - @top].has_beside(x, before, after)
 }
 
-fn Region.widened(self, margin: Size) -> Region {
-  claim every x: Int, y: Int { result.has(x, y) == @has_beside(x, y, margin) }
+fn Region.widened(self, before: Size, after: Size) -> Region {
+  claim every x: Int, y: Int { result.has(x, y) == @has_beside(x, y, before, after) }
   claim result.top == @top and result.rows.size == @rows.size
 
-  Region { top: @top, rows: @rows.map(line => line.widened(margin)) }
+  Region { top: @top, rows: @rows.map(line => line.widened(before, after)) }
 }
 
 // Returns every pixel that the region passes over as it moves down by `distance`.

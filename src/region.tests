@@ -1,5 +1,5 @@
 // These compare regions with plain sets of pixels.
-import ./pixel_sets { Stroke, drawn, pixels_in, pixels_of }
+import ./pixel_sets { Stroke, drawn, gaps_in, pixels_in, pixels_of }
 
 test "a region holds just the pixels that were added" (strokes: List<Stroke>) {
   expect pixels_in(drawn(strokes)) == pixels_of(strokes)
@@ -15,4 +15,20 @@ test "the bounds touch the pixels on all four sides" (strokes: List<Stroke>) {
   } else {
     expect strokes.is_empty()
   }
+}
+
+type Side = Int where 1 <= it <= 14
+
+test "the gaps are the pixels that no clear square holds" (strokes: List<Stroke>, side: Side) {
+  expect pixels_in(drawn(strokes).gaps_narrower_than(side)) == gaps_in(pixels_of(strokes), side)
+}
+
+test "a gap as wide as the square is clear, across or down" {
+  (width, is_across) = (each(1..10), each(true, false))
+  ends = drawn([0, width + 1].map(at => {
+    Stroke { x: if is_across { at } else { 0 }, y: if is_across { 0 } else { at }, extra_length: 0 }
+  }))
+
+  expect ends.gaps_narrower_than(width).area() == 0
+  expect ends.gaps_narrower_than(width + 1).area() == width
 }

@@ -66,17 +66,17 @@ pub fn Row.without(self, other: Row) -> Row {
   rest
 }
 
-pub spec fn Row.has_beside(self, x: Int, margin: Int) -> Bool {
-  any span in @spans { span.start - margin <= x < span.end + margin }
+pub spec fn Row.has_beside(self, x: Int, before: Int, after: Int) -> Bool {
+  any span in @spans { span.start - before <= x < span.end + after }
 }
 
-// Adds `margin` pixels to both ends of each run.
-pub fn Row.widened(self, margin: Size) -> Row {
-  claim every x: Int { result.has(x) == @has_beside(x, margin) }
+// Adds `before` pixels to the start of each run, and `after` to its end.
+pub fn Row.widened(self, before: Size, after: Size) -> Row {
+  claim every x: Int { result.has(x) == @has_beside(x, before, after) }
 
   var wide = Row {}
   for span in @spans {
-    wide.add(Span { start: span.start - margin, end: span.end + margin })
+    wide.add(Span { start: span.start - before, end: span.end + after })
   }
 
   wide

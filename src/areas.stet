@@ -1,5 +1,6 @@
 // Sorts a layer's pixels into those to paint, the safety border and those to skip.
-import ./region { Rect, Region, is_near }
+import ./region { Rect, Region, is_in_square, is_near }
+import ./shot { Brush }
 
 pub type Areas {
   pub readonly paint: Region,
@@ -10,15 +11,37 @@ pub type Areas {
 
 pub spec fn Areas.is_painted(self, x: Int, y: Int) -> Bool { @paint.has(x, y) or @border.has(x, y) }
 
+// Whether the pixel would be painted with any brush: it's paint, or border within the margin of it.
+pub spec fn Areas.is_needed(self, x: Int, y: Int, margin: Int) -> Bool {
+  @is_painted(x, y) and @paint.has_near(x, y, margin)
+}
+
+// Whether every brush-sized square that holds this pixel also holds one that's needed.
+pub spec fn Areas.is_in_gap(self, x: Int, y: Int, margin: Int, brush: Int) -> Bool {
+  every left: Int, top: Int {
+    if is_in_square(x, y, left, top, brush) {
+      any at_x: Int, at_y: Int {
+        is_in_square(at_x, at_y, left, top, brush) and @is_needed(at_x, at_y, margin)
+      }
+    }
+  }
+}
+
 pub spec fn is_air(artwork: Region?, x: Int, y: Int) -> Bool {
   artwork is some(pixels) and not pixels.has(x, y)
 }
 
 // Returns none if nothing is seen. `artwork` is none for an ordinary layer, which has no air.
-pub fn Areas.of(seen: Region, in_frame: Region, artwork: Region?, margin: Size) -> Areas? {
-  // Only artwork counts as in frame.
+pub fn Areas.of(
+  seen: Region,
+  in_frame: Region,
+  artwork: Region?,
+  margin: Size,
+  brush: Brush,
+) -> Areas? {
+  // Only artwork counts as seen or in frame.
   proved require every x: Int, y: Int {
-    if in_frame.has(x, y) { not is_air(artwork, x, y) }
+    if seen.has(x, y) or in_frame.has(x, y) { not is_air(artwork, x, y) }
   }
 
   // The area to paint is exactly what's seen.
@@ -38,11 +61,14 @@ pub fn Areas.of(seen: Region, in_frame: Region, artwork: Region?, margin: Size) 
     }
   }
 
-  // The border is no wider than that, lies outside the paint, and takes no air.
+  // The border is no wider than that, except in a gap that's too narrow for the brush. It lies
+  // outside the paint, and takes no air.
   claim if result is some(areas) {
     every x: Int, y: Int {
       if areas.border.has(x, y) {
-        seen.has_near(x, y, margin) and not seen.has(x, y) and not is_air(artwork, x, y)
+        (seen.has_near(x, y, margin) or areas.is_in_gap(x, y, margin, brush))
+          and not seen.has(x, y)
+          and not is_air(artwork, x, y)
       }
     }
   }
@@ -73,7 +99,14 @@ pub fn Areas.of(seen: Region, in_frame: Region, artwork: Region?, margin: Size) 
 
   safe = seen.grown(margin)
   canvas = try safe.bounds()
-  var border = safe.without(seen)
-  if artwork is some(pixels) { border = border.intersection(pixels) }
-  Areas { paint: seen, border, skip: in_frame.without(safe), canvas }
+  var painted = without_air(safe, artwork)
+  if brush > 1 {
+    painted = without_air(painted.with_gaps_filled(brush), artwork)
+  }
+
+  Areas { paint: seen, border: painted.without(seen), skip: in_frame.without(painted), canvas }
+}
+
+fn without_air(take pixels: Region, artwork: Region?) -> Region {
+  if artwork is some(kept) { pixels.intersection(kept) } else { pixels }
 }

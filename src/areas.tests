@@ -1,15 +1,17 @@
-import ./pixel_sets { Stroke, drawn, pixels_in, pixels_of }
+import ./pixel_sets { Stroke, drawn, gaps_in, pixels_in, pixels_of }
 
 type Margin = Int where 0 <= it <= 7
+type SmallBrush = Int where 1 <= it <= 9
 
 test "the areas match a model that takes each pixel in turn" (
   seen: List<Stroke>,
   hidden: List<Stroke>,
   out_of_frame: List<Stroke>?,  // This is none for an ordinary layer.
   margin: Margin,
+  brush: SmallBrush,
 ) {
   artwork = out_of_frame.map(strokes => drawn(seen + hidden + strokes))
-  found = Areas.of(drawn(seen), drawn(seen + hidden), artwork, margin)
+  found = Areas.of(drawn(seen), drawn(seen + hidden), artwork, margin, brush)
   expect (found is none) == seen.is_empty()
   areas = found else return
 
@@ -22,8 +24,10 @@ test "the areas match a model that takes each pixel in turn" (
 
   expect pixels_in(areas.paint) == pixels_of(seen)
   safe = if artwork is some(pixels) { near.intersection(pixels_in(pixels)) } else { near }
-  expect pixels_in(areas.border) == safe.difference(pixels_of(seen))
-  expect pixels_in(areas.skip) == pixels_of(hidden).difference(near)
+  gaps = gaps_in(safe, brush)
+  filled = if artwork is some(pixels) { gaps.intersection(pixels_in(pixels)) } else { gaps }
+  expect pixels_in(areas.border) == safe.union(filled).difference(pixels_of(seen))
+  expect pixels_in(areas.skip) == pixels_of(hidden).difference(near).difference(filled)
 
   xs = near.map(((x, _)) => x)
   ys = near.map(((_, y)) => y)

@@ -453,14 +453,18 @@ test "a trunk is dark blue even among its leaves, which are light blue" with sce
   })
 }
 
-test "a fence has a border where it runs behind a pillar, and is skipped beyond" with scenarios {
-  source = staged(
+// Returns a shot whose fence is made of these solids, behind the porch's pillar.
+fn fence(solids: [Text]) -> Text {
+  staged(
     still,
     `{"name": "fence", "depth": 1000, "cutout": true}, {"name": "porch", "depth": 500, "cutout": true}`,
-    [board(500, -100, -400, 100, 400), board(1000, -600, 100, 2000, 300)],
+    [board(500, -100, -400, 100, 400)] + solids,
   )
+}
+
+test "a fence has a border where it runs behind a pillar, and is skipped beyond" with scenarios {
   with_tool(() => {
-    expect run_shot(source) == CommandResult {
+    expect run_shot(fence([board(1000, -600, 100, 2000, 300)])) == CommandResult {
       stdout: """
         layer  depth    canvas  closest frame  pixels to paint  pixels to skip
         fence   1000  164 x 24              1            2,520             720
@@ -540,5 +544,124 @@ test "the ordinary layers keep their cross when the cut-outs are too far apart" 
     for layer in ["lamp", "sign"] {
       expect read_file("guides/{layer}.svg")?.lower_ascii().contains("shared") == false
     }
+  })
+}
+
+fn with_brush(source: Str, brush: Int) -> Text {
+  source.replace(`"border": 2`, "\"border\": 2, \"brush\": {brush}")
+}
+
+const porch_layers = `{"name": "garden", "depth": 1000}, {"name": "porch", "depth": 500}`
+
+// The table for a still of the porch, when all of the garden is to be painted.
+const filled_summary = """
+  layer   depth     canvas  closest frame  pixels to paint  pixels to skip
+  garden   1000  204 x 104              1           21,216               0
+  porch     500  204 x 104              1           21,216               0
+
+  """
+
+test "a gap of 36 pixels is left by a brush of 36, and filled by one of 37" with scenarios {
+  with_tool(() => {
+    expect run_shot(with_brush(porch, 36)) == CommandResult { stdout: porch_summary }
+    expect run_shot(with_brush(porch, each(37, 1000))) == CommandResult { stdout: filled_summary }
+    expect saved_guide("garden").letters((80, -1), (124, 105))
+      == [".".repeat(44)]
+        + List.filled(2, "b".repeat(44))
+        + List.filled(100, "pp{"b".repeat(40)}pp")
+        + List.filled(2, "b".repeat(44))
+        + [".".repeat(44)]
+  })
+}
+
+test "the gap behind a post is filled, and the one behind a pillar isn't" with scenarios {
+  source = staged(`{"frame": 1}, {"frame": 3, "x": 40}`, porch_layers, [
+    board(500, -300, -400, -220, 400),
+    board(500, 100, -400, 300, 400),
+  ])
+  with_tool(() => {
+    expect run_shot(with_brush(source, 20)) == CommandResult {
+      stdout: """
+        layer   depth     canvas  closest frame  pixels to paint  pixels to skip
+        garden   1000  208 x 104              1           18,304           3,200
+        porch     500  212 x 104              1           22,048               0
+
+        """,
+    }
+  })
+}
+
+test "a tapering gap is filled only where it's too narrow" with scenarios {
+  spire = `{"depth": 500, "outline": [[2, -203], [163, 400], [-157, 400]]}`
+  source = staged(still, porch_layers, [spire])
+  with_tool(() => {
+    expect run_shot(source).exit_code == 0
+    before = saved_guide("garden").letters((0, 0), (204, 102))
+    expect run_shot(with_brush(source, 12)) == CommandResult {
+      stdout: """
+        layer   depth     canvas  closest frame  pixels to paint  pixels to skip
+        garden   1000  204 x 104              1           19,626           1,505
+        porch     500  204 x 104              1           21,216               0
+
+        """,
+    }
+
+    expect saved_guide("garden").letters((0, 0), (204, 102))
+      == before.map(row => if row.count("/") < 12 { row.replace("/", "b") } else { row })
+  })
+}
+
+test "a gap that's long but low is filled" with scenarios {
+  source = staged(still, porch_layers, [board(500, -300, -100, 300, -50)])
+  with_tool(() => {
+    expect run_shot(with_brush(source, 10)) == CommandResult { stdout: filled_summary }
+  })
+}
+
+test "a thin strip at the frame's edge stays hatched" with scenarios {
+  source = staged(still, porch_layers, [board(500, 450, -400, 600, 400)])
+  with_tool(() => {
+    expect run_shot(with_brush(source, 30)) == CommandResult {
+      stdout: """
+        layer   depth     canvas  closest frame  pixels to paint  pixels to skip
+        garden   1000  194 x 104              1           20,176             800
+        porch     500  204 x 104              1           21,216               0
+
+        """,
+    }
+
+    expect saved_guide("garden").letters((191, 2), (203, 102)) == List.filled(100, "pbb////////.")
+  })
+}
+
+test "a fence is painted through behind a pillar" with scenarios {
+  with_tool(() => {
+    expect run_shot(with_brush(fence([board(1000, -600, 100, 2000, 300)]), 40)) == CommandResult {
+      stdout: """
+        layer  depth    canvas  closest frame  pixels to paint  pixels to skip
+        fence   1000  164 x 24              1            3,240               0
+        porch    500  44 x 104              1            4,160               0
+
+        """,
+    }
+  })
+}
+
+test "the air between a fence's rails stays clear, however narrow it is" with scenarios {
+  rails = [board(1000, -600, 100, 2000, 110), board(1000, -600, 160, 2000, 170)]
+  with_tool(() => {
+    expect run_shot(with_brush(fence(rails), 40)).exit_code == 0
+    rail: List<Text> = ["OO{"b".repeat(40)}OO"]
+    expect saved_guide("fence").letters((40, 2), (84, 9))
+      == rail + List.filled(5, ".".repeat(44)) + rail
+  })
+}
+
+test "a brush of 0 is refused, and nothing is saved" with scenarios {
+  with_tool(() => {
+    expect run_shot(with_brush(porch, 0))
+      == CommandResult { exit_code: 1, stderr: "field-guides: \"brush\": must be 1 to 1000\n" }
+
+    expect scenarios.main_host().edit_disk(disk => not disk.is_folder("guides"))
   })
 }

@@ -45,9 +45,9 @@ pub spec fn Painting.is_air(self, x: Int, y: Int) -> Bool {
   @cutout is some(cutout) and not cutout.artwork.has(x, y)
 }
 
-// Whether the border is just `width` wide all around the paint, except in the air, and is on the
-// canvas and never skipped.
-pub spec fn Painting.has_border(self, width: Int) -> Bool {
+// Whether the border is `width` wide all around the paint, except in the air, and is on the canvas
+// and never skipped. It only goes further in a gap that's too narrow for the brush.
+pub spec fn Painting.has_border(self, width: Int, brush: Int) -> Bool {
   (every x: Int, y: Int, near_x: Int, near_y: Int {
     if @areas.paint.has(x, y) and is_near(x, y, near_x, near_y, width) {
       (@areas.is_painted(near_x, near_y) or @is_air(near_x, near_y))
@@ -56,7 +56,9 @@ pub spec fn Painting.has_border(self, width: Int) -> Bool {
     }
   })
     and every x: Int, y: Int {
-      if @areas.border.has(x, y) { @areas.paint.has_near(x, y, width) }
+      if @areas.border.has(x, y) {
+        @areas.paint.has_near(x, y, width) or @areas.is_in_gap(x, y, width, brush)
+      }
     }
 }
 
@@ -70,7 +72,7 @@ pub fn for_layers(scene: Shot, views: [View]) -> List<Plan> {
   // Each painting has the border that the shot asks for.
   claim if succeeds {
     every job in result {
-      if job.painting is some(painting) { painting.has_border(scene.border) }
+      if job.painting is some(painting) { painting.has_border(scene.border, scene.brush) }
     }
   }
 
@@ -85,11 +87,12 @@ pub fn for_layers(scene: Shot, views: [View]) -> List<Plan> {
 }
 
 fn painting_for(scene: Shot, views: [View], layer: Layer) -> Painting? {
-  claim if succeeds and result is some(painting) { painting.has_border(scene.border) }
+  claim if succeeds and result is some(painting) { painting.has_border(scene.border, scene.brush) }
   claim if succeeds and result is some(painting) { (painting.cutout is not none) == layer.cutout }
 
   found = try sight.look(views, scene.solids, layer, scene.border)
-  sorted = try Areas.of(found.seen, found.in_frame, found.cutout?.artwork, scene.border)
+  sorted =
+    try Areas.of(found.seen, found.in_frame, found.cutout?.artwork, scene.border, scene.brush)
   Painting {
     grid: found.grid,
     closest_frame: found.closest_frame,

@@ -145,15 +145,19 @@ pub fn Region.grown(self, margin: Size) -> Region {
   @spread(margin, margin)
 }
 
-// Returns the pixels that lie in no clear square, `side` pixels wide, and aren't in the region.
-pub fn Region.gaps_narrower_than(self, side: Size) -> Region {
+pub spec fn is_in_square(x: Int, y: Int, left: Int, top: Int, side: Int) -> Bool {
+  left <= x < left + side and top <= y < top + side
+}
+
+// Adds each pixel that lies in no clear square, `side` pixels wide.
+pub fn Region.with_gaps_filled(self, side: Size) -> Region {
   require side >= 1
 
   // A pixel outside the bounds always has a clear square, which reaches further out.
   rect = @bounds() else return self
   reach = side - 1
   clear_top_lefts = Region.filling(rect.grown(reach)).without(@spread(reach, 0))
-  Region.filling(rect).without(clear_top_lefts.spread(0, reach)).without(self)
+  Region.filling(rect).without(clear_top_lefts.spread(0, reach))
 }
 
 // Adds `before` pixels to the left and above, and `after` to the right and below.

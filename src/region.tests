@@ -20,7 +20,8 @@ test "the bounds touch the pixels on all four sides" (strokes: List<Stroke>) {
 type Side = Int where 1 <= it <= 14
 
 test "the gaps are the pixels that no clear square holds" (strokes: List<Stroke>, side: Side) {
-  expect pixels_in(drawn(strokes).gaps_narrower_than(side)) == gaps_in(pixels_of(strokes), side)
+  taken = pixels_of(strokes)
+  expect pixels_in(drawn(strokes).with_gaps_filled(side)) == taken.union(gaps_in(taken, side))
 }
 
 test "a gap as wide as the square is clear, across or down" {
@@ -29,6 +30,6 @@ test "a gap as wide as the square is clear, across or down" {
     Stroke { x: if is_across { at } else { 0 }, y: if is_across { 0 } else { at }, extra_length: 0 }
   }))
 
-  expect ends.gaps_narrower_than(width).area() == 0
-  expect ends.gaps_narrower_than(width + 1).area() == width
+  expect ends.with_gaps_filled(width).area() == 2
+  expect ends.with_gaps_filled(width + 1).area() == 2 + width
 }

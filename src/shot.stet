@@ -13,6 +13,7 @@ pub type FieldOfView = F64 where 0.1 <= it <= 179.0, "must be 0.1 to 179 degrees
 pub type FrameNumber = Int where 0 <= it <= 999_999
 pub type ScreenSide = Int where 1 <= it <= 100_000
 pub type Border = Int where 0 <= it <= 100_000
+pub type Brush = Int where 1 <= it <= 1000
 
 pub type Title = Text where is_printable(it), "must be printable text on one line"
 pub type LayerName = Text where is_file_name(it), "must be usable as the name of a file"
@@ -24,6 +25,7 @@ pub data Shot {
   layers: Layers,
   solids: List<Solid> = [],
   border: Border = 32,  // This is in the pixels of each canvas.
+  brush: Brush = 1,     // So is this. A gap that's narrower is painted through.
 }
 
 // The field of view is measured across the width of the screen, at a zoom of 1.

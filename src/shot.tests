@@ -79,3 +79,14 @@ test "a cut-out needs a solid at exactly its depth, and the first without one is
   both = missed.replace(`"depth": 100}`, `"depth": 100, "cutout": true}`)
   expect parse(both) fails EmptyCutout { layer: "sky" }
 }
+
+test "the brush is a whole number from 1 to 1000, and is 1 if it's left out" {
+  expect parse(valid).brush == 1
+  for brush in [1, 37, 1000] {
+    expect parse(valid.replace(`"keys"`, "\"brush\": {brush}, \"keys\"")).brush == brush
+  }
+
+  for brush in ["0", "-1", "1001", "2.5", "1e30", "99999999999999999999"] {
+    expect refusal(`"keys"`, "\"brush\": {brush}, \"keys\"").starts_with(`"brush": `)
+  }
+}

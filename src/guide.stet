@@ -138,9 +138,13 @@ fn canvas_edge(page: Sheet) -> Html {
 fn header(page: Sheet, title: Str, scene: Shot, depth: F64, painting: Painting) -> (Html, Point) {
   canvas = painting.areas.canvas
   span = "{scene.keys[0].frame} to {scene.keys[scene.keys.size - 1].frame}"
+  brush = if scene.brush > 1 { " and a {scene.brush} px brush" } else { "" }
   var lines: List<(F64, Text)> = [
     (3.2, title),
-    (2.2, "Canvas {canvas.width()} × {canvas.height()} px, with a {scene.border} px safety border"),
+    (
+      2.2,
+      "Canvas {canvas.width()} × {canvas.height()} px, with a {scene.border} px safety border{brush}",
+    ),
     (1.4, "Depth {depth}. Frames {span}, closest in frame {painting.closest_frame}."),
     (1.4, placement(page.grid)),
   ]

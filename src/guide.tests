@@ -209,3 +209,10 @@ test "only a cut-out's guide says when it's seen, and to leave the white clear" 
   expect garden.heading.size == 4
   expect garden.parts("legend", "text").all(words => words.text != "Leave clear")
 }
+
+test "the heading names a brush that's over 1" {
+  (brush, ending) = each((1, ""), (2, " and a 2 px brush"), (37, " and a 37 px brush"))
+  scene = Shot { ..samples.with_keys(`{"frame": 1}`), border: 2, brush }
+  expect Guide.of(guide_for(scene))?.heading[1]
+    == "Canvas 204 × 104 px, with a 2 px safety border{ending}"
+}

@@ -43,7 +43,8 @@ fn extreme_shot(seed: u64) -> Text {
     \{"name": "", "border": {rng.below(3)}, "keys": [{keys.join(", ")}],
      "camera": \{"width": {1 + rng.below(4)}, "height": {1 + rng.below(4)},
                 "field_of_view": {pick(edit rng, [0.1, 50.0, 179.0])}},
-     "layers": [\{"name": "wall", "depth": {place(edit rng)}}], "solids": [{solids.join(", ")}]}
+     "layers": [\{"name": "wall", "depth": {place(edit rng)}}], "solids": [{solids.join(", ")}],
+     "brush": {pick(edit rng, [1.0, 1.0, 2.0, 1000.0])}}
     """
 }
 

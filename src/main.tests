@@ -161,6 +161,7 @@ test "no kind of refusal changes a guide, makes a folder or prints a table" with
     (`"frame": 1}, {"frame": 11, "x": 100`, `"frame": 1, "x": 1e9, "z": 199.9999`, "too far from"),
     (`[500, 99], [-500, 99]]`, `[500, 99]], "holes": [[[0, 0], [1, 1]]]`, "three points"),
     (`"depth": 200`, `"depth": 200, "cutout": true`, "is a cut-out"),
+    (`"border": 5`, `"brush": 1001`, "brush"),
   )
   with_tool(() => {
     for file in old_files { write_file(file, "old") }

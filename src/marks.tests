@@ -3,6 +3,7 @@
 import random { Rng }
 import vectors { vec2 }
 import ./painter { Guide, Mark }
+import ./pixel_sets { has_clear_square }
 import ./plane { Bounds, Point }
 import ./random_shots { random_shot }
 import ./samples { guides_for }
@@ -44,6 +45,16 @@ fn share_artwork(scene: Shot, layer: Layer, square: Square) -> F64 {
 
 fn is_seen_at(guide: Guide, x: Int, y: Int) -> Bool { guide.mark_at(x, y) is :paint | :opaque }
 
+fn is_near_paint(guide: Guide, x: Int, y: Int, border: Int) -> Bool {
+  steps = List.filled_by(2 * border + 1, index => index - border)
+  steps.any(across => steps.any(down => is_seen_at(guide, x + across, y + down)))
+}
+
+// Whether the pixel would be paint or border with no brush.
+fn is_needed(guide: Guide, x: Int, y: Int, border: Int) -> Bool {
+  is_seen_at(guide, x, y) or (guide.mark_at(x, y) is :border and is_near_paint(guide, x, y, border))
+}
+
 // Returns pixels from some rows: those on both sides of each change of color, and a few others.
 fn pixels_to_check(guide: Guide, edit rng: Rng) -> Set<(Int, Int)> {
   var pixels = Set<(Int, Int)>()
@@ -74,16 +85,27 @@ fn check_pixel(scene: Shot, layer: Layer, eyes: [Eye], guide: Guide, x: Int, y: 
   }
 
   expect eyes.all(eye => eye.share_seen(inner.low, inner.high, layer, scene.solids) < sliver)
-  steps = List.filled_by(2 * scene.border + 1, index => index - scene.border)
-  is_near_paint = steps.any(across => steps.any(down => is_seen_at(guide, x + across, y + down)))
+  is_due = is_near_paint(guide, x, y, scene.border)
+    or not has_clear_square(
+      x,
+      y,
+      scene.brush,
+      (at_x, at_y) => is_needed(guide, at_x, at_y, scene.border),
+    )
   if mark is :border {
-    expect is_near_paint and share_artwork(scene, layer, outer) > noise
+    expect is_due and share_artwork(scene, layer, outer) > noise
   } else {
-    expect not is_near_paint or share_artwork(scene, layer, inner) < sliver
+    expect not is_due or share_artwork(scene, layer, inner) < sliver
   }
 
   if mark is :skip {
     expect eyes.any(eye => eye.share_in_frame(outer.low, outer.high, layer, scene.solids) > 0.0)
+    expect has_clear_square(
+      x,
+      y,
+      scene.brush,
+      (at_x, at_y) => guide.mark_at(at_x, at_y) is not :skip | :blank,
+    )
   }
 
   if mark is :blank {
@@ -126,8 +148,10 @@ test "the canvas just fits what's to be painted, and the heading gives its size"
     expect canvas == painted or scene.layers[index].cutout
     expect canvas.intersection(painted) == painted and canvas.low == Point.zero()
     expect canvas == box_around(guide, [:paint, :opaque]).grown(F64(scene.border))
+    brush = if scene.brush == 1 { "" } else { " and a {scene.brush} px brush" }
     expect guide.heading[1]
       == "Canvas {canvas.high.x} × {canvas.high.y} px, with a {scene.border} px safety border"
+        + brush
   }
 }
 
@@ -205,4 +229,26 @@ test "a cut-out with no air in sight has the same areas as an ordinary layer" (s
   }) else panic("there are two guides")
 
   expect filled == ordinary
+}
+
+test "no brush changes the blues, or the canvas's size, scale or place" (
+  seed: u64,
+  brush: shot.Brush,
+) {
+  scene = random_shot(seed)
+  plain_guides = guides_for(Shot { ..scene, brush: 1 })
+  for index, svg in guides_for(Shot { ..scene, brush }) {
+    plain = plain_guides[index]
+    guide = Guide.of(svg) else {
+      expect svg == plain
+      continue
+    }
+
+    for id in ["paint", "solid", "canvas"] {
+      expect samples.path_in(svg, id) == samples.path_in(plain, id)
+    }
+
+    before = Guide.of(plain) else panic("the layer is seen with any brush")
+    expect guide.heading[2..] == before.heading[2..]
+  }
 }

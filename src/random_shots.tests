@@ -34,6 +34,7 @@ pub fn random_shot(seed: u64) -> Shot {
 
   for _ in 0..rng.below(7) { scene.solids.push(random_solid(edit rng, scene.layers)) }
   for name in ["arch", "lamp"].first_items(rng.below(3)) { add_cutout(edit rng, edit scene, name) }
+  if rng.chance(0.5) { scene.brush = rng.between(2, 9) }
   scene
 }
 

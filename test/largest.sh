@@ -39,3 +39,11 @@ sed 's/"depth": 100}\]/"depth": 100, "cutout": true}], "solids": [{"depth": 100,
 grep -q ' 3800 x 9 ' printed
 grep -q 'first seen in frame 100000 and last in frame 899999' passing/wall.svg
 [ "$(wc -c < passing/wall.svg)" -lt 100000 ]
+
+# The widest brush leaves the largest canvases as they were.
+for name in largest cutout; do
+  sed 's/"border": 100000/&, "brush": 1000/' "$name.json" > brushed.json
+  "$PROGRAM" brushed.json --out brushed > printed
+  grep -q ' 1199999 x 1199999 ' printed
+  grep -q 'safety border and a 1000 px brush' brushed/wall.svg
+done

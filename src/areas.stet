@@ -27,6 +27,15 @@ pub spec fn Areas.is_in_gap(self, x: Int, y: Int, margin: Int, brush: Int) -> Bo
   }
 }
 
+// Whether the pixel lies in some brush-sized square with nothing to paint in it.
+pub spec fn Areas.has_room(self, x: Int, y: Int, brush: Int) -> Bool {
+  any left: Int, top: Int {
+    is_in_square(x, y, left, top, brush)
+      and @paint.misses_square(left, top, brush)
+      and @border.misses_square(left, top, brush)
+  }
+}
+
 pub spec fn is_air(artwork: Region?, x: Int, y: Int) -> Bool {
   artwork is some(pixels) and not pixels.has(x, y)
 }
@@ -73,6 +82,20 @@ pub fn Areas.of(
     }
   }
 
+  // No gap is left that's too narrow for the brush, whether it's hatched or white, unless it's air.
+  claim if result is some(areas) {
+    every x: Int, y: Int {
+      areas.is_painted(x, y) or is_air(artwork, x, y) or areas.has_room(x, y, brush)
+    }
+  }
+
+  // Nothing is painted off the canvas.
+  claim if result is some(areas) {
+    every x: Int, y: Int {
+      if areas.is_painted(x, y) { areas.canvas.has(x, y) }
+    }
+  }
+
   // The canvas is no larger than it has to be, since each side is within the margin of the paint.
   claim if result is some(areas) {
     (any y: Int { seen.has_near(areas.canvas.left, y, margin) })
@@ -100,13 +123,95 @@ pub fn Areas.of(
   safe = seen.grown(margin)
   canvas = try safe.bounds()
   var painted = without_air(safe, artwork)
-  if brush > 1 {
-    painted = without_air(painted.with_gaps_filled(brush), artwork)
+  spec needed = painted
+  prove needed.is_within(canvas)
+  painted = brushed(painted, artwork, brush)
+  prove painted.is_within(canvas)
+  areas = Areas {
+    paint: seen,
+    border: painted.without(seen),
+    skip: in_frame.without(painted),
+    canvas,
   }
 
-  Areas { paint: seen, border: painted.without(seen), skip: in_frame.without(painted), canvas }
+  prove every x: Int, y: Int {
+    if seen.has(x, y) { needed.has(x, y) }
+  }
+
+  prove every x: Int, y: Int { areas.is_painted(x, y) == painted.has(x, y) }
+  prove every x: Int, y: Int {
+    if needed.has(x, y) { areas.is_needed(x, y, margin) }
+  }
+
+  prove every x: Int, y: Int {
+    if painted.has(x, y) { areas.is_in_gap(x, y, margin, brush) }
+  } by {
+    in_gap(areas, needed, x, y, margin, brush)
+  }
+
+  prove every x: Int, y: Int {
+    if needed.has_clear_square(x, y, brush) { areas.has_room(x, y, brush) }
+  } by {
+    room_is_kept(areas, needed, x, y, brush)
+  }
+
+  areas
+}
+
+proof fn in_gap(areas: Areas, needed: Region, x: Int, y: Int, margin: Size, brush: Brush) {
+  require not needed.has_clear_square(x, y, brush)
+  require every at_x: Int, at_y: Int {
+    if needed.has(at_x, at_y) { areas.is_needed(at_x, at_y, margin) }
+  }
+
+  claim areas.is_in_gap(x, y, margin, brush)
+}
+
+// Filling the gaps puts nothing in a square that was clear, since none of its pixels is in a gap.
+proof fn room_is_kept(areas: Areas, needed: Region, x: Int, y: Int, brush: Brush) {
+  require needed.has_clear_square(x, y, brush)
+  require every at_x: Int, at_y: Int {
+    if areas.is_painted(at_x, at_y) { not needed.has_clear_square(at_x, at_y, brush) }
+  }
+
+  claim areas.has_room(x, y, brush)
+}
+
+// Adds the gaps that are too narrow for the brush, apart from any air in them.
+fn brushed(take needed: Region, artwork: Region?, brush: Brush) -> Region {
+  proved require every x: Int, y: Int {
+    if needed.has(x, y) { not is_air(artwork, x, y) }
+  }
+
+  claim every x: Int, y: Int {
+    result.has(x, y) == not (needed.has_clear_square(x, y, brush) or is_air(artwork, x, y))
+  }
+
+  claim every x: Int, y: Int {
+    if needed.has(x, y) { result.has(x, y) }
+  }
+
+  claim every rect: Rect {
+    if needed.is_within(rect) { result.is_within(rect) }
+  }
+
+  if brush == 1 {
+    prove every x: Int, y: Int {
+      if not needed.has(x, y) { needed.has_clear_square(x, y, brush) }
+    } by {
+      region.clear_square_at(needed, x, y, x, y, brush)
+    }
+
+    return needed
+  }
+
+  without_air(needed.with_gaps_filled(brush), artwork)
 }
 
 fn without_air(take pixels: Region, artwork: Region?) -> Region {
+  claim every x: Int, y: Int {
+    result.has(x, y) == (pixels.has(x, y) and not is_air(artwork, x, y))
+  }
+
   if artwork is some(kept) { pixels.intersection(kept) } else { pixels }
 }

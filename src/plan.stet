@@ -62,6 +62,16 @@ pub spec fn Painting.has_border(self, width: Int, brush: Int) -> Bool {
     }
 }
 
+// Whether each pixel to skip, and each white one that isn't air, lies in a brush-sized square with
+// nothing to paint in it.
+pub spec fn Painting.suits_brush(self, brush: Int) -> Bool {
+  every x: Int, y: Int {
+    if @areas.skip.has(x, y) or not (@areas.is_painted(x, y) or @is_air(x, y)) {
+      @areas.has_room(x, y, brush)
+    }
+  }
+}
+
 pub fn for_layers(scene: Shot, views: [View]) -> List<Plan> {
   // Each layer gets one plan, in the shot's order.
   claim if succeeds {
@@ -73,6 +83,13 @@ pub fn for_layers(scene: Shot, views: [View]) -> List<Plan> {
   claim if succeeds {
     every job in result {
       if job.painting is some(painting) { painting.has_border(scene.border, scene.brush) }
+    }
+  }
+
+  // Nobody has to stop at a gap that's too narrow for the shot's brush.
+  claim if succeeds {
+    every job in result {
+      if job.painting is some(painting) { painting.suits_brush(scene.brush) }
     }
   }
 
@@ -88,6 +105,7 @@ pub fn for_layers(scene: Shot, views: [View]) -> List<Plan> {
 
 fn painting_for(scene: Shot, views: [View], layer: Layer) -> Painting? {
   claim if succeeds and result is some(painting) { painting.has_border(scene.border, scene.brush) }
+  claim if succeeds and result is some(painting) { painting.suits_brush(scene.brush) }
   claim if succeeds and result is some(painting) { (painting.cutout is not none) == layer.cutout }
 
   found = try sight.look(views, scene.solids, layer, scene.border)

@@ -31,6 +31,8 @@ pub fn Region.blank_over(rect: Rect) -> Region {
 
 // Returns all of the rectangle's pixels.
 fn Region.filling(rect: Rect) -> Region {
+  claim every x: Int, y: Int { result.has(x, y) == rect.has(x, y) }
+
   var line = Row.empty()
   line.add(Span { start: rect.left, end: rect.right })
   Region { top: rect.top, rows: List.filled(rect.height(), line) }
@@ -66,6 +68,12 @@ pub spec fn Region.reaches_sides_of(self, rect: Rect) -> Bool {
     and (any y: Int { @has(rect.right - 1, y) })
     and (any x: Int { @has(x, rect.top) })
     and (any x: Int { @has(x, rect.bottom - 1) })
+}
+
+pub spec fn Region.is_within(self, rect: Rect) -> Bool {
+  every x: Int, y: Int {
+    if @has(x, y) { rect.has(x, y) }
+  }
 }
 
 // Returns the smallest rectangle around the pixels, or none if there aren't any.
@@ -149,15 +157,107 @@ pub spec fn is_in_square(x: Int, y: Int, left: Int, top: Int, side: Int) -> Bool
   left <= x < left + side and top <= y < top + side
 }
 
+pub spec fn Region.misses_square(self, left: Int, top: Int, side: Int) -> Bool {
+  every x: Int, y: Int {
+    if is_in_square(x, y, left, top, side) { not @has(x, y) }
+  }
+}
+
+// Whether the pixel lies in some square, `side` pixels wide, that holds none of the region's.
+pub spec fn Region.has_clear_square(self, x: Int, y: Int, side: Int) -> Bool {
+  any left: Int, top: Int {
+    is_in_square(x, y, left, top, side) and @misses_square(left, top, side)
+  }
+}
+
 // Adds each pixel that lies in no clear square, `side` pixels wide.
 pub fn Region.with_gaps_filled(self, side: Size) -> Region {
   require side >= 1
 
-  // A pixel outside the bounds always has a clear square, which reaches further out.
-  rect = @bounds() else return self
-  reach = side - 1
-  clear_top_lefts = Region.filling(rect.grown(reach)).without(@spread(reach, 0))
-  Region.filling(rect).without(clear_top_lefts.spread(0, reach))
+  claim every x: Int, y: Int { result.has(x, y) == not @has_clear_square(x, y, side) }
+
+  // Any rectangle that holds the region also holds its gaps.
+  claim every frame: Rect {
+    if @is_within(frame) { result.is_within(frame) }
+  }
+
+  rect = @bounds() else {
+    prove every x: Int, y: Int { @has_clear_square(x, y, side) } by {
+      clear_square_at(self, x, y, x, y, side)
+    }
+
+    return self
+  }
+
+  // These hold the top left pixel of each square that's blocked, and of each that's clear.
+  blocked = @spread(side - 1, 0)
+  clear = Region.filling(rect.grown(side)).without(blocked)
+  open = clear.spread(0, side - 1)
+  prove every left: Int, top: Int {
+    if top < rect.bottom and @misses_square(left, top, side) { not blocked.has(left, top) }
+  } by {
+    miss_is_not_blocked(self, left, top, side)
+  }
+
+  prove every left: Int, top: Int {
+    if clear.has(left, top) { @misses_square(left, top, side) }
+  }
+
+  prove every x: Int, y: Int {
+    if open.has(x, y) { @has_clear_square(x, y, side) }
+  } by {
+    open_is_clear(self, clear, x, y, side)
+  }
+
+  prove every x: Int, y: Int, left: Int, top: Int {
+    if rect.has(x, y) and is_in_square(x, y, left, top, side) and @misses_square(left, top, side) {
+      open.has(x, y)
+    }
+  } by {
+    prove clear.has(left, top)
+  }
+
+  prove every x: Int, y: Int {
+    if not rect.has(x, y) { @has_clear_square(x, y, side) }
+  } by {
+    clear_outside(self, rect, x, y, side)
+  }
+
+  Region.filling(rect).without(open)
+}
+
+proof fn miss_is_not_blocked(pixels: Region, left: Int, top: Int, side: Size) {
+  require pixels.misses_square(left, top, side), top + side <= Int.max_value()
+
+  claim not pixels.spreads_to(left, top, side - 1, 0)
+}
+
+proof fn open_is_clear(pixels: Region, clear: Region, x: Int, y: Int, side: Size) {
+  require clear.spreads_to(x, y, 0, side - 1)
+  require every left: Int, top: Int {
+    if clear.has(left, top) { pixels.misses_square(left, top, side) }
+  }
+
+  claim pixels.has_clear_square(x, y, side)
+}
+
+pub proof fn clear_square_at(pixels: Region, x: Int, y: Int, left: Int, top: Int, side: Int) {
+  require is_in_square(x, y, left, top, side), pixels.misses_square(left, top, side)
+
+  claim pixels.has_clear_square(x, y, side)
+}
+
+// A pixel outside the region's bounds lies in a clear square that reaches further out.
+proof fn clear_outside(pixels: Region, rect: Rect, x: Int, y: Int, side: Size) {
+  require side >= 1, not rect.has(x, y)
+  require rect.left - side >= Int.min_value(), rect.top - side >= Int.min_value()
+  require pixels.is_within(rect)
+
+  claim pixels.has_clear_square(x, y, side)
+
+  left = if x < rect.left { min(x, rect.left - side) } else { x }
+  top = if y < rect.top { min(y, rect.top - side) } else { y }
+  clear_square_at(pixels, x, y, left, top, side)
 }
 
 // Adds `before` pixels to the left and above, and `after` to the right and below.

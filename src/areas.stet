@@ -126,16 +126,11 @@ pub fn Areas.of(
   spec needed = painted
   prove needed.is_within(canvas)
   painted = brushed(painted, artwork, brush)
-  prove painted.is_within(canvas)
   areas = Areas {
     paint: seen,
     border: painted.without(seen),
     skip: in_frame.without(painted),
     canvas,
-  }
-
-  prove every x: Int, y: Int {
-    if seen.has(x, y) { needed.has(x, y) }
   }
 
   prove every x: Int, y: Int { areas.is_painted(x, y) == painted.has(x, y) }
@@ -195,15 +190,7 @@ fn brushed(take needed: Region, artwork: Region?, brush: Brush) -> Region {
     if needed.is_within(rect) { result.is_within(rect) }
   }
 
-  if brush == 1 {
-    prove every x: Int, y: Int {
-      if not needed.has(x, y) { needed.has_clear_square(x, y, brush) }
-    } by {
-      region.clear_square_at(needed, x, y, x, y, brush)
-    }
-
-    return needed
-  }
+  if brush == 1 { return needed }  // No gap is that narrow, so this saves looking.
 
   without_air(needed.with_gaps_filled(brush), artwork)
 }

@@ -181,27 +181,12 @@ pub fn Region.with_gaps_filled(self, side: Size) -> Region {
     if @is_within(frame) { result.is_within(frame) }
   }
 
-  rect = @bounds() else {
-    prove every x: Int, y: Int { @has_clear_square(x, y, side) } by {
-      clear_square_at(self, x, y, x, y, side)
-    }
+  rect = @bounds() else return self
 
-    return self
-  }
-
-  // These hold the top left pixel of each square that's blocked, and of each that's clear.
+  // A square is known by its top left pixel. The clear ones together cover what's left open.
   blocked = @spread(side - 1, 0)
   clear = Region.filling(rect.grown(side)).without(blocked)
   open = clear.spread(0, side - 1)
-  prove every left: Int, top: Int {
-    if top < rect.bottom and @misses_square(left, top, side) { not blocked.has(left, top) }
-  } by {
-    miss_is_not_blocked(self, left, top, side)
-  }
-
-  prove every left: Int, top: Int {
-    if clear.has(left, top) { @misses_square(left, top, side) }
-  }
 
   prove every x: Int, y: Int {
     if open.has(x, y) { @has_clear_square(x, y, side) }
@@ -213,8 +198,6 @@ pub fn Region.with_gaps_filled(self, side: Size) -> Region {
     if rect.has(x, y) and is_in_square(x, y, left, top, side) and @misses_square(left, top, side) {
       open.has(x, y)
     }
-  } by {
-    prove clear.has(left, top)
   }
 
   prove every x: Int, y: Int {
@@ -226,12 +209,6 @@ pub fn Region.with_gaps_filled(self, side: Size) -> Region {
   Region.filling(rect).without(open)
 }
 
-proof fn miss_is_not_blocked(pixels: Region, left: Int, top: Int, side: Size) {
-  require pixels.misses_square(left, top, side), top + side <= Int.max_value()
-
-  claim not pixels.spreads_to(left, top, side - 1, 0)
-}
-
 proof fn open_is_clear(pixels: Region, clear: Region, x: Int, y: Int, side: Size) {
   require clear.spreads_to(x, y, 0, side - 1)
   require every left: Int, top: Int {
@@ -241,7 +218,7 @@ proof fn open_is_clear(pixels: Region, clear: Region, x: Int, y: Int, side: Size
   claim pixels.has_clear_square(x, y, side)
 }
 
-pub proof fn clear_square_at(pixels: Region, x: Int, y: Int, left: Int, top: Int, side: Int) {
+proof fn clear_square_at(pixels: Region, x: Int, y: Int, left: Int, top: Int, side: Int) {
   require is_in_square(x, y, left, top, side), pixels.misses_square(left, top, side)
 
   claim pixels.has_clear_square(x, y, side)

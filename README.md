@@ -23,7 +23,7 @@ One unit of the SVG is one canvas pixel, so it opens in a paint program at the r
 |-|-|
 | Light blue | Seen in some frame. Paint it, leaving it clear only where deeper layers should show through. |
 | Dark blue | A solid shape on this layer, unless it's sheer. Paint it opaque, because the deeper guides count on it. |
-| Yellow | The safety border. Paint it too. |
+| Yellow | The safety border, and any gap that's too narrow for the brush. Paint it too. |
 | Hatched | In frame, but hidden behind a solid every time. Skip it. |
 | White | Never in frame, or a cut-out's air. Leave the air clear. |
 | Black rectangle | The canvas. Its size and its place on the stage are in the heading. |
@@ -67,6 +67,8 @@ in any one unit. Each layer is a flat plane at z = `depth`. Angles are in degree
   `sheer`. If a layer has the same depth, the solid is marked on that layer's guide.
 - **border** is the safety border, in canvas pixels. It's 32 if it's left out. Only whole frames count
   toward the area to paint, so motion blur can need a wider border.
+- **brush** is the width of the painter's brush, in canvas pixels. It's a whole number from 1 to 1000,
+  and is 1 if it's left out, which fills nothing. See "Gaps too narrow for the brush" below.
 
 A solid whose depth is exactly that of no layer, or of more than one, gets a warning on standard
 error. It may be meant, as for a prop that's made elsewhere, so the shot is accepted and the exit code
@@ -93,13 +95,32 @@ including any hole that no other solid fills. The example's ruin is one.
 **`"sheer": true`** on a solid is for leaves, glass or smoke. It's artwork, and is marked light blue. It
 hides nothing and makes no pixel opaque, on any kind of layer, and is warned of like any solid.
 
+## Gaps too narrow for the brush
+Stopping at the edges of a thin strip takes longer than painting across it. So once the paint and the
+border are worked out, a hatched or white pixel stays as it is only if it lies in some upright square,
+`brush` pixels on a side, that holds no paint and no border. Any other becomes safety border.
+- A gap of 36 pixels is left by a brush of 36, and filled by one of 37. A tapering gap is filled only
+  where it's too narrow.
+- The square may reach beyond the canvas, so a thin strip outside the canvas stays hatched.
+- Filled pixels are yellow, and count as pixels to paint and not to skip. They get no border of their own.
+- A cut-out's air is never filled, however narrow it is, since paint there could show on screen.
+- The light and dark blue don't change, and nor does the canvas's size, scale or place.
+
+A brush over 1 is named in the heading:
+
+    Canvas 204 × 104 px, with a 2 px safety border and a 37 px brush
+
 ## What's proved, and what's tested
 **Proved about a layer's areas,** given the pixels that were found to be seen, to be in frame and,
 on a cut-out, to hold artwork:
 - The area to paint is exactly the seen pixels, and none of them is marked skippable.
 - Every pixel within the shot's `border` of a seen one is on the canvas, isn't skippable, and is in the
   paint or the border unless it's air.
-- The border holds no other pixel, and no side of the canvas is further than `border` from the paint.
+- The border holds no other pixel, except in a gap that's too narrow for the shot's `brush`.
+- Every pixel to skip, and every white one that isn't air, lies in a brush-sized square with nothing to
+  paint in it.
+- Whatever the brush, all of the border is on the canvas, and no side of the canvas is further than
+  `border` from the paint.
 - The skippable area is exactly what's in frame and in neither the paint nor the border.
 - Only pixels in the area to paint are marked opaque.
 - On every cut-out, no pixel of air is in the paint, the border or the skippable area. Finding which
@@ -127,11 +148,13 @@ Those proofs start after the geometry, and stop before the SVG is drawn.
 
 **Only tested.** A separate ray tracer checks random shots with up to three ordinary layers, two
 cut-outs, four keys and 13 frames. They have holds, eases, every kind of move, and up to ten solids that
-may be sheer, be dented, cross themselves or have holes. The tests read each finished SVG as a painter
-does, by the color that shows in a pixel and what the legend says of it. They check that:
+may be sheer, be dented, cross themselves or have holes. Half have a brush, of up to 9 pixels. The tests
+read each finished SVG as a painter does, by the color that shows in a pixel and what the legend says of
+it. They check that:
 - Whatever artwork a ray reaches is marked for painting, and sampled pixels have the right mark: paint,
   opaque, border, skip or none.
 - A sheer solid changes nothing that's painted or skipped on a deeper layer.
+- No brush, up to 1000, changes the light or dark blue, or the canvas's size, scale or place.
 - Stacked as marked, the paintings leave no gap, and are only marked opaque in pixels that a solid
   touches.
 - No painting is enlarged on screen, and its scale is at most 0.1% more than its closest frame needs.

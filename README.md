@@ -111,8 +111,8 @@ A brush over 1 is named in the heading:
     Canvas 204 × 104 px, with a 2 px safety border and a 37 px brush
 
 ## What's proved, and what's tested
-**Proved about a layer's areas,** given the pixels that were found to be seen, to be in frame and,
-on a cut-out, to hold artwork:
+**Proved about a layer's areas.** The program first finds which pixels are seen, which are in frame and
+which are air. Then it sorts them into paint, border and skip, and only that sorting is proved:
 - The area to paint is exactly the seen pixels, and none of them is marked skippable.
 - Every pixel within the shot's `border` of a seen one is on the canvas, isn't skippable, and is in the
   paint or the border unless it's air.
@@ -122,35 +122,35 @@ on a cut-out, to hold artwork:
 - Whatever the brush, all of the border is on the canvas, and no side of the canvas is further than
   `border` from the paint.
 - The skippable area is exactly what's in frame and in neither the paint nor the border.
-- Only pixels in the area to paint are marked opaque.
-- On every cut-out, no pixel of air is in the paint, the border or the skippable area. Finding which
-  pixels are air is only tested.
+- Only pixels in the area to paint are marked opaque. Which of them are opaque is only tested.
+- On a cut-out, no pixel of air is in the paint, the border or the skippable area.
 
-Those proofs start after the geometry, and stop before the SVG is drawn.
+Finding the pixels, choosing the scale, drawing the guide and adding up the table are only tested. So
+it isn't proved that a guide marks all that the camera sees, or that a painting is never enlarged.
 
-**Proved about the steps around them:**
-- Unless the shot is refused, each frame number from the first key to the last gets one view, and each
-  layer gets one plan. What a view sees, and which shots are refused, is only tested, except that no
-  shot is accepted with a cut-out that has no solid.
-- Adding a run of pixels to an area adds just those, and drawing one frame's pixels loses none that
-  another frame saw. Rounding an edge outward to whole pixels loses at most two millionths of one.
-  That a frame adds the pixels that it sees is only tested.
+**Proved about the rest of a run:**
+- Unless the shot is refused, the camera is worked out once for each frame from the first key to the
+  last, and each layer is worked out once. Where the camera is in each frame is only tested.
+- Adding a frame's pixels to a layer loses none that were already there. That every frame's pixels are
+  added is only tested.
+- Rounding an edge outward to whole pixels loses at most two millionths of a pixel.
+- A shot is refused if a cut-out has no solid. Which other shots are refused or accepted is only tested.
 - No guide is saved until every layer has been worked out. A refused shot, or a run without `--out`,
   saves nothing and makes no folder.
-- A run with `--out` succeeds only after one save for each layer, with none failing, and no guide is
-  saved in place of another. What a guide holds, and its file's name, are only tested.
+- A run with `--out` succeeds only after it has saved as many guides as there are layers, with no save
+  failing. That each layer gets a file of its own, with the right guide in it, is only tested.
 - Every solid that isn't on exactly one layer gets one warning, in the shot's order, and no other solid
   gets any. A run that succeeds prints a line for each, and a run that fails prints none. What the lines
   say is only tested.
-- If a position is chosen for the shared cross, it's never off the canvas of a seen layer that shares
-  it. Where a canvas lies on the stage, that a position is chosen whenever there's a common area, which
-  position that is, whether the cut-outs share it, and how it's drawn are only tested.
+- The shared cross's position is never off the canvas of a layer that shares it. All else about that
+  cross is only tested, including that there is one when there should be, and where each canvas lies
+  on the stage.
 
 **Only tested.** A separate ray tracer checks random shots with up to three ordinary layers, two
 cut-outs, four keys and 13 frames. They have holds, eases, every kind of move, and up to ten solids that
 may be sheer, be dented, cross themselves or have holes. Half have a brush, of up to 9 pixels. The tests
-read each finished SVG as a painter does, by the color that shows in a pixel and what the legend says of
-it. They check that:
+read each finished SVG by a pixel's fill color and what the legend says of it. They look through the
+lines, crosses and labels on top, so they don't show that an area can be seen under those. They check that:
 - Whatever artwork a ray reaches is marked for painting, and sampled pixels have the right mark: paint,
   opaque, border, skip or none.
 - A sheer solid changes nothing that's painted or skipped on a deeper layer.

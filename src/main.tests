@@ -2,6 +2,7 @@
 import json
 import server/scenarios { CommandResult, check_concurrent, read_file, run_command, write_file }
 import ./painter { Mark }
+import ./plane { Point }
 import ./random_shots { random_shot }
 import ./samples { guides_for }
 import ./viewer { whole }
@@ -664,5 +665,30 @@ test "a brush of 0 is refused, and nothing is saved" with scenarios {
       == CommandResult { exit_code: 1, stderr: "field-guides: \"brush\": must be 1 to 1000\n" }
 
     expect scenarios.main_host().edit_disk(disk => not disk.is_folder("guides"))
+  })
+}
+
+fn saved_path(layer: Str) -> List<List<Point>> {
+  saved_guide(layer).parts("camera-path", "path")[0].lines()
+}
+
+test "no line joins the places where the camera goes through a wall and backs out" with scenarios {
+  source = staged(
+    `{"frame": 1}, {"frame": 3, "z": 1200}, {"frame": 5, "x": 3000}, {"frame": 7, "z": 0}`,
+    `{"name": "sky", "depth": 5000}, {"name": "wall", "depth": 1000}`,
+    [],
+  )
+  with_tool(() => {
+    expect run_shot(source) == CommandResult {
+      stdout: """
+        layer  depth      canvas  closest frame  pixels to paint  pixels to skip
+        sky     5000   347 x 136              3           47,192               0
+        wall    1000  1254 x 254              2          256,032               0
+
+        """,
+    }
+
+    expect saved_path("wall").map(piece => piece.map(point => point.x)) == [[252.0], [1002.0]]
+    expect saved_path("sky").size == 1
   })
 }

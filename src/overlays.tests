@@ -138,20 +138,19 @@ test "however many keys there are, each layer that's seen has a numbered frame" 
   }
 }
 
-// An ordinary layer's path is in one piece, and a cut-out's joins only consecutive frames.
+// A path joins only consecutive frames.
 fn path_pieces(scene: Shot, layer: Layer) -> List<List<Eye>> {
   eyes = eyes_on(scene, layer)
   var pieces = List<List<Eye>>()
   for index, eye in eyes {
-    if index == 0 or (layer.cutout and eyes[index - 1].frame != eye.frame - 1) { pieces.push([]) }
+    if index == 0 or eyes[index - 1].frame != eye.frame - 1 { pieces.push([]) }
     pieces[pieces.size - 1].push(eye)
   }
 
   pieces
 }
 
-test "the camera's path follows the center of the screen across each layer" (seed: u64) {
-  scene = random_shot(seed)
+fn check_path(scene: Shot) {
   for index, svg in guides_for(scene) {
     guide = Guide.of(svg) else continue
     layer = scene.layers[index]
@@ -169,6 +168,20 @@ test "the camera's path follows the center of the screen across each layer" (see
       )
     }
   }
+}
+
+test "the camera's path follows the center of the screen across each layer" (seed: u64) {
+  check_path(random_shot(seed))
+}
+
+test "the path breaks each time the camera reaches a layer, but not where it's hidden" (seed: u64) {
+  var rng = random.new(seed), scene = samples.with_keys(`{"frame": 0}`, samples.pillar(50, 0, 999))
+  for frame in 1..12 {
+    z = [0.0, 20.0, 100.0, 150.0][rng.below(4)]
+    scene.keys.push(Key { ..scene.keys[0], frame, x: F64(rng.between(-300, 300)), z })
+  }
+
+  check_path(scene)
 }
 
 fn position_in(label: Element) -> Point {

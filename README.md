@@ -37,6 +37,9 @@ their canvases. A camera that looks well to one side may leave none. Then place 
 position in its heading. If only the ordinary layers have an area in common, they share a cross
 and the cut-outs have none, as the cross's entry in the legend says.
 
+The dashed line is the path of the screen's center. It breaks wherever the camera has reached or passed
+the layer. On an ordinary layer, it carries on where the layer is merely hidden.
+
 A cut-out's guide shows only frames that see it, and adds the first, the last and the closest of them.
 The camera's path breaks where the cut-out is out of sight, and the heading says when it's first and
 last seen.

@@ -70,22 +70,21 @@ pub data Track { fields: List<Field>, path: List<List<Point>> }
 pub fn Track.of(views: [View], chosen: [Field], painting: Painting, depth: F64) -> Track {
   cutout = painting.cutout else return Track {
     fields: chosen.filter(field => field.view.faces(depth)),
-    path: [centers_of(views.filter(view => view.faces(depth)), depth)],
+    path: path_where(views, depth, view => view.faces(depth)),
   }
 
   var wanted = Set.of(chosen.map(field => field.view.frame))
   wanted.extend([cutout.first_frame(), cutout.last_frame(), painting.closest_frame])
-  stretches = views
-    .chunks_by(view => cutout.is_seen_in(view.frame))
-    .filter(stretch => cutout.is_seen_in(stretch[0].frame))
   Track {
     fields: fields_where(views, frame => wanted.has(frame) and cutout.is_seen_in(frame)),
-    path: stretches.map(stretch => centers_of(stretch, depth)),
+    path: path_where(views, depth, view => cutout.is_seen_in(view.frame)),
   }
 }
 
-fn centers_of(views: [View], depth: F64) -> List<Point> {
-  views.map(view => view.project(view.center, depth))
+// The path breaks at each view that isn't shown.
+fn path_where(views: [View], depth: F64, is_shown: fn(View) -> Bool) -> List<List<Point>> {
+  stretches = views.chunks_by(is_shown).filter(stretch => is_shown(stretch[0]))
+  stretches.map(stretch => stretch.map(view => view.project(view.center, depth)))
 }
 
 // Returns the corners of the fields and of the path, on the stage.

@@ -216,3 +216,10 @@ test "the heading names a brush that's over 1" {
   expect Guide.of(guide_for(scene))?.heading[1]
     == "Canvas 204 × 104 px, with a 2 px safety border{ending}"
 }
+
+// A width or a height in the style overrides the attribute, and an importer has no window to go by.
+test "an importer finds the sheet's size in pixels" {
+  root = viewer.elements_of(guide_for(samples.with_keys(`{"frame": 1}`)))[0]
+  expect root.point("width", "height") == vec2(292.0, 241.0)
+  expect root.get("style").split(';').all(rule => rule.cut(':').0 is not "width" | "height")
+}

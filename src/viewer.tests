@@ -59,12 +59,18 @@ fn attributes_in(source: Str) -> Map<Text, Text> {
     [before, value] = pair else continue
     name = before.trim().trim_suffix("=")
     if not known_attributes.words().has(name) { panic("the viewer doesn't know {name}") }
-    if name == "style" { expect value == "max-width:100%;height:auto" }
+    if name == "style" { check_style(value) }
     expect not attributes.has(name)
     attributes[name] = value
   }
 
   attributes
+}
+
+// A style may only shrink the picture to a browser's window, which has to hold it both ways. Any
+// other rule could override an attribute, such as the size that an importer goes by.
+fn check_style(style: Str) {
+  expect style.split(';').list().sorted() == ["max-height:100%", "max-width:100%"]
 }
 
 // Returns the points of each piece of a path. A closed piece ends with its first point again.

@@ -17,7 +17,8 @@ That saves tmp/guides/sky.svg and so on. Without `--out`, it only prints the tab
 Guides are saved one by one, so after exit code 3 old and new ones may be mixed. Run it again.
 
 ## Reading a guide
-One unit of the SVG is one canvas pixel, so it opens in a paint program at the right scale.
+One unit of the SVG is one canvas pixel, and the file gives its size in pixels, so it opens in a paint
+program at the right scale. A browser shrinks it to fit its window.
 
 | Mark | Meaning |
 |-|-|

@@ -83,12 +83,12 @@ fn blank_guide(title: Str) -> Text {
 }
 
 // The file's size is its size in canvas pixels, so it opens in a paint program at the right scale.
-// Its style only shrinks it to fit in a browser.
+// Its style only shrinks it to fit in a browser. A width or a height there would hide that size.
 fn document(title: Str, paper: Bounds, parts: [Html]) -> Text {
   width = number(paper.size().x)
   height = number(paper.size().y)
   svg: Html = """
-    <svg xmlns='http://www.w3.org/2000/svg' width='{width}' height='{height}' viewBox='{number(paper.low.x)} {number(paper.low.y)} {width} {height}' style='max-width:100%;height:auto' font-family='sans-serif' fill='{ink}'>
+    <svg xmlns='http://www.w3.org/2000/svg' width='{width}' height='{height}' viewBox='{number(paper.low.x)} {number(paper.low.y)} {width} {height}' style='max-width:100%;max-height:100%' font-family='sans-serif' fill='{ink}'>
     <title>{title}</title>
     <path id='paper' fill='#fff' d='{rectangle(paper)}'/>
     {parts}</svg>

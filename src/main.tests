@@ -692,3 +692,31 @@ test "no line joins the places where the camera goes through a wall and backs ou
     expect saved_path("sky").size == 1
   })
 }
+
+test "two long holds on grass take no longer than their frames do" with scenarios {
+  blades = List.filled_by(24, blade => {
+    x = 41 * blade - 490
+    tip = "[{x + blade * 37 % 161 - 80}, {-(blade * 53 % 200)}]"
+    "\{\"depth\": 500, \"outline\": [[{x}, 260], [{x + 23}, 260], {tip}]}"
+  })
+
+  source = staged(
+    `{"frame": 1}, {"frame": 20000}, {"frame": 20002, "x": 7, "z": 50}, {"frame": 40000}`,
+    `{"name": "field", "depth": 1000}, {"name": "grass", "depth": 500, "cutout": true}`,
+    blades,
+  )
+  with_tool(() => {
+    expect run_shot(source) == CommandResult {
+      stdout: """
+        layer  depth     canvas  closest frame  pixels to paint  pixels to skip
+        field   1000  215 x 110          20002           23,646               0
+        grass    500  221 x 104          20002            6,559               0
+
+        """,
+    }
+
+    expect ["field", "grass"].all(layer => saved_numbers(layer) == ["1–20000", "20002–40000"])
+    expect saved_guide("grass").heading[4]
+      == "Cut-out, first seen in frame 1 and last in frame 40000."
+  })
+}

@@ -252,3 +252,27 @@ test "no brush changes the blues, or the canvas's size, scale or place" (
     expect guide.heading[2..] == before.heading[2..]
   }
 }
+
+// Returns the shot with the camera held for `extra` more frames at one of its keys.
+fn with_hold(scene: Shot, at: Int, extra: Int) -> Shot {
+  later = scene.keys[at..].map(key => shot.Key { ..key, frame: key.frame + extra })
+  Shot { ..scene, keys: scene.keys[..at + 1] + later }
+}
+
+// This runs out of time if any step works through a hold frame by frame.
+test "a hold of any length, at any key, changes no area and takes no time" (seed: u64) {
+  scene = random_shot(seed)
+  var rng = random.new(seed)
+  plain_guides = guides_for(scene)
+  for index, svg in guides_for(with_hold(scene, rng.below(scene.keys.size), 999_000), 1) {
+    plain = Guide.of(plain_guides[index]) else {
+      expect svg == plain_guides[index]
+      continue
+    }
+
+    expect svg.contains(plain.heading[1]) and svg.contains(plain.heading[3])
+    for id in ["paint", "solid", "border", "skip"] {
+      expect samples.path_in(svg, id) == samples.path_in(plain_guides[index], id)
+    }
+  }
+}

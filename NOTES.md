@@ -61,7 +61,7 @@ On a cut-out, rules 1 to 5 are about its artwork. Its air isn't something to see
 - A layer that's never seen gets a guide that says there's nothing to paint.
 - Of more than twelve keys, an even spread of twelve is drawn. If that misses the furthest back that
   the camera goes, a key from there is added, so every layer that's seen has a numbered frame.
-- A hold is drawn once, as in "96–120".
+- A hold takes about as long to work out as one of its frames. It's drawn once, as in "96–120".
 - Green and red are for the start and the end of the shot, so all of a cut-out's frames may be purple.
 - A cut-out with no solid at its depth is refused as the shot is read, before the camera is worked out.
   The first such layer is named. A sheer solid is enough.

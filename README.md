@@ -133,8 +133,9 @@ Finding the pixels, choosing the scale, drawing the guide and adding up the tabl
 it isn't proved that a guide marks all that the camera sees, or that a painting is never enlarged.
 
 **Proved about the rest of a run:**
-- Unless the shot is refused, the camera is worked out once for each frame from the first key to the
-  last, and each layer is worked out once. Where the camera is in each frame is only tested.
+- Unless the shot is refused, each frame from the first key to the last belongs to exactly one of the
+  camera's views, and each layer is worked out once. Where the camera is in each view, and that a view
+  of several frames is a hold, are only tested.
 - Adding a frame's pixels to a layer loses none that were already there. That every frame's pixels are
   added is only tested.
 - Rounding an edge outward to whole pixels loses at most two millionths of a pixel.

@@ -20,12 +20,14 @@ pub fn SeesHorizon.message(self) -> Text {
   "in frame {@frame} the camera turns so far that it sees to the horizon, which no canvas can cover"
 }
 
-// What the camera looks at in one frame. Every layer is parallel to the "window", an imaginary
-// plane at `focal_length` from the camera, so each one sees the same shape at a different scale.
-// Points on the window are relative to the camera, and its units are about a screen pixel.
+// What the camera looks at in one frame of a move, or in a whole hold. Every layer is parallel to
+// the "window", an imaginary plane at `focal_length` from the camera, so each one sees the same
+// shape at a different scale. Points on the window are relative to the camera, and its units are
+// about a screen pixel.
 pub data View {
   frame: Int,
-  is_key: Bool,
+  last_frame: Int,
+  key_count: Int,  // This many of its frames are keys.
   position: Vec3<F64>,
   focal_length: F64,
   corners: [Point; 4],  // These run clockwise from the screen's top left.
@@ -33,37 +35,64 @@ pub data View {
   sharpness: F64,  // This is the magnification of a layer at a distance of 1.
 }
 
-// Returns the view in each frame, from the first key to the last.
+// Whether the views follow one another from frame `first` to frame `last`, with no gap or overlap.
+spec fn spans(views: [View], first: Int, last: Int) -> Bool {
+  views.size > 0
+    and views[0].frame == first
+    and views[views.size - 1].last_frame == last
+    and (every view in views { view.frame <= view.last_frame })
+    and every index in 1..views.size { views[index].frame == views[index - 1].last_frame + 1 }
+}
+
+// Returns the views from the first key to the last. A hold is one view, however long it lasts.
 pub fn views(shot: Shot) -> List<View> {
   // No frame is left out, and none is repeated.
   claim if succeeds {
-    result.size == shot.keys[shot.keys.size - 1].frame - shot.keys[0].frame + 1
-      and every index, view in result { view.frame == shot.keys[0].frame + index }
+    spans(result, shot.keys[0].frame, shot.keys[shot.keys.size - 1].frame)
   }
 
   first = shot.keys[0]
   var pose = Pose {}.with_key(first)
-  var frames: List<View> = [pose.view(shot.camera, first.frame, is_key: true)]
+  var found: List<View> = [pose.view(shot.camera, first.frame, first.frame, key_count: 1)]
   for index in 1..shot.keys.size {
-    invariant frames.size == shot.keys[index - 1].frame - first.frame + 1
-    invariant every at, view in frames { view.frame == first.frame + at }
+    invariant spans(found, first.frame, shot.keys[index - 1].frame)
 
     start = shot.keys[index - 1].frame
     key = shot.keys[index]
     target = pose.with_key(key)
-    for frame in start + 1..key.frame {
-      invariant frames.size == frame - first.frame
-      invariant every at, view in frames { view.frame == first.frame + at }
+    arrival = if target == pose { start + 1 } else { key.frame }
+    for frame in start + 1..arrival {
+      invariant spans(found, first.frame, frame - 1)
 
       progress = eased(key.ease, F64(frame - start) / F64(key.frame - start))
-      frames.push((pose + (target - pose) * progress).view(shot.camera, frame, is_key: false))
+      between = pose + (target - pose) * progress
+      add(edit found, between.view(shot.camera, frame, frame, key_count: 0))
     }
 
-    frames.push(target.view(shot.camera, key.frame, is_key: true))
+    add(edit found, target.view(shot.camera, arrival, key.frame, key_count: 1))
     pose = target
   }
 
-  frames
+  found
+}
+
+// Adds the next view, or lengthens the last one if the camera hasn't moved.
+fn add(edit views: List<View>, next: View) {
+  require views.size > 0
+  claim every first: Int {
+    if spans(old views, first, next.frame - 1) and next.frame <= next.last_frame {
+      spans(views, first, next.last_frame)
+    }
+  }
+
+  last = views[views.size - 1]
+  key_count = last.key_count + next.key_count
+  held = View { ..next, frame: last.frame, key_count }
+  if held == View { ..last, last_frame: next.last_frame, key_count } {
+    views[views.size - 1] = held
+  } else {
+    views.push(next)
+  }
 }
 
 // Whether the plane at `depth` is in front of the camera. It's out of sight once it's been reached.
@@ -130,7 +159,7 @@ fn rotated(point: Point, degrees: F64) -> Point {
   point.rotate(vec2(angle.cos(), angle.sin()))
 }
 
-fn Pose.view(self, camera: Camera, frame: Int, is_key: Bool) -> View {
+fn Pose.view(self, camera: Camera, frame: Int, last_frame: Int, key_count: Int) -> View {
   half_width = F64(camera.width) / 2.0
   focal_length = @zoom * half_width / (camera.field_of_view / 2.0).to_radians().tan()
   axes = Axes {
@@ -151,7 +180,8 @@ fn Pose.view(self, camera: Camera, frame: Int, is_key: Bool) -> View {
 
   View {
     frame,
-    is_key,
+    last_frame,
+    key_count,
     position: vec3(@x, @y, @z),
     focal_length,
     corners,

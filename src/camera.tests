@@ -26,7 +26,7 @@ test "frames between keys move steadily or with ease, and keep what a key leaves
     """))
   expect frames.map(view => view.position.x) == [0.0, 8.0, 16.0, 24.0, 32.0, 37.0, 48.0, 59.0, 64.0]
   expect frames.all(view => view.position.y == 7.0)
-  expect frames.filter(view => view.is_key).map(view => view.frame) == [11, 15, 19]
+  expect frames.filter(view => view.key_count == 1).map(view => view.frame) == [11, 15, 19]
 }
 
 test "the first frame that sees to the horizon is refused" {
@@ -40,4 +40,12 @@ test "the first frame that sees to the horizon is refused" {
 test "a layer that the camera has reached is out of sight" {
   expect view_of(`"z": 99.9`).faces(100.0)
   expect not view_of(each(`"z": 99.99999999999999`, `"z": 100`, `"z": 101`)).faces(100.0)
+}
+
+test "a hold is one view, however many keys it has" {
+  found = views(samples.with_keys("""
+    \{"frame": 1}, \{"frame": 5}, \{"frame": 6, "x": 0}, \{"frame": 8, "x": 2}, \{"frame": 99}
+    """))
+  expect found.map(view => (view.frame, view.last_frame, view.key_count))
+    == [(1, 6, 3), (7, 7, 0), (8, 99, 2)]
 }

@@ -21,29 +21,28 @@ table Role | color: Str {
   end      | "#cc2936"
 }
 
-// A run of frames in which the camera holds still, or a single frame of a move.
-pub data Field { view: View, last_frame: Int, role: Role }
+// A view that's drawn.
+pub data Field { view: View, role: Role }
 
 fn Field.name(self) -> Text {
-  if @last_frame == @view.frame { "{@view.frame}" } else { "{@view.frame}–{@last_frame}" }
+  (first, last) = (@view.frame, @view.last_frame)
+  if first == last { "{first}" } else { "{first}–{last}" }
 }
 
 // Returns the fields to draw: the keys, and each frame whose number is a multiple of `interval`.
 pub fn choose(views: [View], interval: Interval?) -> List<Field> {
-  keys = thinned(views.filter(view => view.is_key)).map(view => view.frame)
-  fields_where(views, frame => keys.has(frame) or (interval is some(step) and frame % step == 0))
+  all_keys = views.flat_map(view => List.filled(view.key_count, view))
+  keys = thinned(all_keys).map(view => view.frame)
+  fields_where(views, view => {
+    keys.has(view.frame) or (interval is some(step) and view.last_frame / step * step >= view.frame)
+  })
 }
 
-// Returns a field for each hold, or frame of a move, that has a wanted frame.
-fn fields_where(views: [View], is_wanted: fn(Int) -> Bool) -> List<Field> {
-  // A zoom leaves the corners where they are on the window, and only changes the focal length.
-  holds = views.chunks_by(view => (view.position, view.focal_length, view.corners)).list()
+fn fields_where(views: [View], is_wanted: fn(View) -> Bool) -> List<Field> {
   var fields = List<Field>()
-  for index, hold in holds {
-    role: Role = if index == 0 { :start } else if index == holds.size - 1 { :end } else { :between }
-    if hold.any(view => is_wanted(view.frame)) {
-      fields.push(Field { view: hold[0], last_frame: hold[hold.size - 1].frame, role })
-    }
+  for index, view in views {
+    role: Role = if index == 0 { :start } else if index == views.size - 1 { :end } else { :between }
+    if is_wanted(view) { fields.push(Field { view, role }) }
   }
 
   fields
@@ -74,10 +73,14 @@ pub fn Track.of(views: [View], chosen: [Field], painting: Painting, depth: F64) 
   }
 
   var wanted = Set.of(chosen.map(field => field.view.frame))
-  wanted.extend([cutout.first_frame(), cutout.last_frame(), painting.closest_frame])
+  wanted.extend([
+    cutout.first_frame(),
+    cutout.frames[cutout.frames.size - 1],
+    painting.closest_frame,
+  ])
   Track {
-    fields: fields_where(views, frame => wanted.has(frame) and cutout.is_seen_in(frame)),
-    path: path_where(views, depth, view => cutout.is_seen_in(view.frame)),
+    fields: fields_where(views, view => wanted.has(view.frame) and cutout.is_seen_in(view)),
+    path: path_where(views, depth, view => cutout.is_seen_in(view)),
   }
 }
 

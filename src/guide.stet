@@ -150,7 +150,7 @@ fn header(page: Sheet, title: Str, scene: Shot, depth: F64, painting: Painting) 
   ]
   var rise = 16.5
   if painting.cutout is some(cutout) {
-    (first, last) = (cutout.first_frame(), cutout.last_frame())
+    (first, last) = (cutout.first_frame(), cutout.last_frame)
     lines.push((1.4, "Cut-out, first seen in frame {first} and last in frame {last}."))
     rise += 1.4 + line_gap
   }

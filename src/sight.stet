@@ -48,14 +48,14 @@ pub data Sight {
 // What a cut-out has that an ordinary layer doesn't.
 pub data Cutout {
   artwork: Region,    // These hold some artwork. They go as far as the border could reach.
-  frames: List<Int>,  // Some artwork reaches the screen in each of these. They're in order.
+  frames: List<Int>,  // These start the views in which some artwork is seen. They're in order.
+  last_frame: Int,    // This ends the last of those views.
 }
 
 pub fn Cutout.first_frame(self) -> Int { @frames[0] }
-pub fn Cutout.last_frame(self) -> Int { @frames[@frames.size - 1] }
 
-pub fn Cutout.is_seen_in(self, frame: Int) -> Bool {
-  @frames.get(@frames.partition_point(other => other < frame)) == frame
+pub fn Cutout.is_seen_in(self, view: View) -> Bool {
+  @frames.get(@frames.partition_point(frame => frame < view.frame)) == view.frame
 }
 
 // Returns what the views see of the layer's artwork, or none if they never see any of it.
@@ -78,12 +78,16 @@ pub fn look(views: [View], solids: [Solid], layer: Layer, border: Border) -> Sig
   own = solids.filter(solid => solid.depth == layer.depth)
   closest = try closest_view(facing, solids, own, layer)
   (grid, extent) = grid_for(facing, closest, layer)
-  var in_frame = Region.blank_over(extent), seen = Region.blank_over(extent), frames = List<Int>()
+  var in_frame = Region.blank_over(extent), seen = Region.blank_over(extent)
+  var frames = List<Int>(), last_frame = closest.last_frame
   for view in facing {
     draw(edit in_frame, visible_parts(view, [], own, layer), view, layer.depth, grid)
     parts = visible_parts(view, solids, own, layer)
     draw(edit seen, parts, view, layer.depth, grid)
-    if not parts.is_empty() { frames.push(view.frame) }
+    if not parts.is_empty() {
+      frames.push(view.frame)
+      last_frame = view.last_frame
+    }
   }
 
   own_shapes = shapes_on(grid, own)
@@ -95,7 +99,7 @@ pub fn look(views: [View], solids: [Solid], layer: Layer, border: Border) -> Sig
     // Far from the origin, rounding can take a frame's view of an edge into the air beside it.
     in_frame = in_frame.intersection(artwork)
     seen = seen.intersection(artwork)
-    cutout = Cutout { artwork, frames }
+    cutout = Cutout { artwork, frames, last_frame }
   }
 
   opaque = touched_part(seen, shapes_on(grid, own.filter(solid => not solid.sheer)))

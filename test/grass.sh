@@ -20,3 +20,10 @@ grep -q ' 2000 x 1080 ' printed
 sed 's/"depth": 960}/"depth": 480, "cutout": true}/' grass.json > cutout.json
 timeout 60 "$PROGRAM" cutout.json --out guides > printed
 grep -q 'first seen in frame 1 and last in frame 12' guides/field.svg
+
+# A camera that's locked off for the longest shot takes as long as one frame, and sees the same.
+sed 's/, {"frame": 12, "x": 80}//' grass.json > still.json
+sed 's/{"frame": 12, "x": 80}/{"frame": 999999}/' grass.json > hold.json
+timeout 60 "$PROGRAM" still.json > expected
+timeout 60 "$PROGRAM" hold.json --out guides --every 1 > printed
+diff expected printed

@@ -1,6 +1,7 @@
 // These tests run the real main on a simulated machine.
 import json
 import server/scenarios { CommandResult, check_concurrent, read_file, run_command, write_file }
+import ./numbers { check_numbers }
 import ./painter { Mark }
 import ./plane { Point }
 import ./random_shots { random_shot }
@@ -718,5 +719,51 @@ test "two long holds on grass take no longer than their frames do" with scenario
     expect ["field", "grass"].all(layer => saved_numbers(layer) == ["1–20000", "20002–40000"])
     expect saved_guide("grass").heading[4]
       == "Cut-out, first seen in frame 1 and last in frame 40000."
+  })
+}
+
+// Returns a shot of a sky, with a full-size camera.
+fn sky_shot(keys: Str) -> Text {
+  """
+    \{"name": "Sky", "camera": \{"width": 1920, "height": 1080, "field_of_view": 50},
+     "keys": [{keys}], "layers": [\{"name": "sky", "depth": 1000}]}
+    """
+}
+
+fn sky_summary(canvas: Str, pixels: Str) -> CommandResult {
+  CommandResult {
+    stdout: """
+      layer  depth       canvas  closest frame  pixels to paint  pixels to skip
+      sky     1000  {canvas}              1        {pixels}               0
+
+      """,
+  }
+}
+
+test "in a sideways move, no number sits on another frame's corner" with scenarios {
+  source = sky_shot("""
+    \{"frame": 1}, \{"frame": 12, "x": 10}, \{"frame": 24, "x": 88}, \{"frame": 36, "x": 166},
+    \{"frame": 48, "x": 400}
+    """)
+  with_tool(() => {
+    expect run_shot(source) == sky_summary("2808 x 1144", "3,212,352")
+    expect check_numbers(saved_guide("sky")) == ["1", "12", "24", "36", "48"]
+  })
+}
+
+test "each frame of an eased move has its number" with scenarios {
+  source = sky_shot(`{"frame": 1}, {"frame": 48, "x": 300, "ease": "smooth"}`)
+  with_tool(() => {
+    expect run_shot(source, "--out guides --every 4") == sky_summary("2602 x 1144", "2,976,688")
+    expect check_numbers(saved_guide("sky")).join(" ") == "1 4 8 12 16 20 24 28 32 36 40 44 48"
+  })
+}
+
+test "in a creep, numbers are left out, but not the first or the last" with scenarios {
+  source = sky_shot(`{"frame": 1}, {"frame": 120, "x": 10}`)
+  with_tool(() => {
+    expect run_shot(source, "--out guides --every 1") == sky_summary("2005 x 1144", "2,293,720")
+    names = check_numbers(saved_guide("sky"))
+    expect names.has("1") and names.has("120") and names.size < 120
   })
 }

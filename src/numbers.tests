@@ -1,6 +1,10 @@
 // Reads the frames' numbers on finished guides, as a painter does.
+import random { Rng }
 import ./painter { Guide, box_of }
 import ./plane { Bounds, Point }
+import ./random_shots { random_shot }
+import ./samples { guides_for }
+import ./shot { Key, Layer, Shot }
 
 // A guide rounds its positions by less than this many pixels.
 const slack = 0.02
@@ -43,4 +47,105 @@ pub fn check_numbers(guide: Guide) -> List<Text> {
     note => note == "{missing.with_noun("frame number")} left out, for lack of room."
   )
   names
+}
+
+// Whether two lines of two points each cross, away from their ends.
+fn do_cross(a: [Point], b: [Point]) -> Bool {
+  [(a, b), (b, a)].all(((line, other)) => {
+    way = (line[1] - line[0]).normalize_or_zero()
+    sides = other.map(end => way.cross(end - line[0]))
+    sides[0] * sides[1] < 0.0 and sides.all(side => side.abs() > 2.0 * slack)
+  })
+}
+
+// A line can be followed if it's long enough to see, slants away from its frame's edges, and
+// passes under no number and across no other line.
+fn check_leaders(guide: Guide) {
+  badges = guide.parts("numbers", "path").map(badge => box_of(badge))
+  drawn = guide.parts("leaders", "path").filter(leader => leader.get("stroke") != "#fff")
+  leaders = drawn.map(leader => leader.lines()[0])
+  outlines = guide.elements.filter(element => element.get("id").starts_with("frame-"))
+  expect drawn.all(leader => leader.number("stroke-width") > 0.0)
+  for leader in leaders {
+    [start, end] = leader else panic("a leader is straight")
+    expect (end - start).length() > badges[0].size().y / 2.0
+    expect leaders.all(other => not do_cross(leader, other))
+    for step in 0..20 {
+      expect not badges.any(box => box.has(start.mix(end, F64(step) / 20.0)))
+    }
+
+    way = (end - start).normalize_or_zero()
+    expect outlines.map(outline => outline.lines()[0]).any(corners => {
+      edges = [corners[1], corners[3]].map(corner => (corner - corners[0]).normalize_or_zero())
+      is_near(corners[0], start) and edges.all(edge => edge.cross(way).abs() > 0.2)
+    })
+  }
+}
+
+// A number leaves its corner, or is left out, only if some other mark is near that corner.
+fn check_uncrowded(guide: Guide) {
+  corners = corners_on(guide).map(corner => corner.1)
+  badges = guide.parts("numbers", "path").map(badge => box_of(badge))
+  widest = badges.map(box => box.size().x).max_by(width => width) else panic("there's a number")
+  leaders = guide.parts("leaders", "path").map(leader => box_of(leader))
+  crosses = guide.parts("shared-cross", "path").map(arms => box_of(arms))
+  for corner in corners {
+    around = Bounds { low: corner, high: corner }.grown(3.0 * widest)
+    expect badges.any(box => is_near(box.center(), corner))
+      or corners.count(other => around.has(other)) > 1
+      or around.meets_any(crosses + badges.filter(box => box.has(corner)))
+      or leaders.count(box => box.meets(around)) > 2
+  }
+}
+
+fn check_guides(scene: Shot, interval: Interval?) {
+  for svg in guides_for(scene, interval) {
+    guide = Guide.of(svg) else continue
+    names = check_numbers(guide)
+    expect names.size >= min(corners_on(guide).size, 3)
+    check_leaders(guide)
+    check_uncrowded(guide)
+  }
+}
+
+type Interval = Int where 1 <= it <= 4
+
+fn nudge(edit rng: Rng, reach: F64) -> F64 {
+  if rng.chance(0.5) { 0.0 } else { (rng.float() * 2.0 - 1.0) * reach }
+}
+
+// The camera stays within a few numbers' widths of where it starts, which may put its corner on
+// the shared cross. It may hold, or come back to the same place.
+pub fn crowded_shot(seed: u64) -> Shot {
+  var rng = random.new(seed), keys = List<Key>(), frame = [1, 100_000][rng.below(2)]
+  var scene = samples.with_keys(`{"frame": 1}`)
+  reach = [0.1, 3.0, 30.0][rng.below(3)]
+  (x, y) = [(0.0, 0.0), (100.0, 50.0)][rng.below(2)]
+  for _ in 0..rng.between(2, 12) {
+    keys.push(Key {
+      ..scene.keys[0],
+      frame,
+      x: x + nudge(edit rng, reach),
+      y: y + nudge(edit rng, reach),
+      z: nudge(edit rng, reach),
+      roll: nudge(edit rng, reach),
+    })
+
+    frame += rng.between(1, 8)
+  }
+
+  scene.keys = keys
+  scene.layers.push(Layer { name: "sky", depth: 101.0 })
+  scene
+}
+
+test "I can tell which frame each number names" (seed: u64, interval: Interval?) {
+  check_guides(random_shot(seed), interval)
+}
+
+test "I can tell which frame each number names, however crowded they are" (
+  seed: u64,
+  interval: Interval?,
+) {
+  check_guides(crowded_shot(seed), interval)
 }

@@ -19,6 +19,7 @@
 11. A sheer solid never changes what's to be painted or skipped on a deeper layer.
 12. The brush never changes the light or dark blue, or my canvas's size, scale or place.
 13. Every pixel that I'm told to skip lies in a brush-sized square with nothing to paint in it.
+14. I can tell which frame each number on my guide names.
 
 On a cut-out, rules 1 to 5 are about its artwork. Its air isn't something to see, paint or enlarge.
 
@@ -51,8 +52,11 @@ On a cut-out, rules 1 to 5 are about its artwork. Its air isn't something to see
   canvases that only touch share no cross. If there's no such area, the same rule is tried on the
   ordinary layers' canvases alone.
 - A layer's own cross is left out if it or its label would overlap the shared cross or its label.
-- A frame's number never covers the shared cross or its label. It moves along its frame, or if there's
-  no room there, to just above the cross.
+- A frame's number covers no other frame's top left corner, even from its own, so frames that nearly
+  share a corner all get lines. Nor does it cover another number, or the shared cross or its label.
+- A number's line crosses no other, and passes under no number and over no other corner, or else the
+  number is left out. Only one that can't be left out may break this, if it has no clear way at all.
+  Keys get room before other frames.
 - Where an outline crosses itself, inside and outside alternate.
 - The safety border has square corners. It runs around hidden areas too, and takes the place of
   skippable pixels. "Pixels to paint" includes it, and the gaps that the brush fills are part of it.

@@ -33,6 +33,11 @@ program at the right scale. A browser shrinks it to fit its window.
 | Magenta cross with two rings | The shared cross. It's at the same stage position on every guide, with the same label, so pin the paintings together by it. It's at "0, 0" if that's inside every canvas, and otherwise at a round position that is. |
 | Plain crosses | The center of each numbered frame. In that frame, they line up on screen across all layers. |
 
+A frame's number is on the corner that's at the top left of the screen. If it would cover another
+frame's corner, another number or the shared cross there, it stands nearby, and a slanting line joins it
+to its own corner. Where there's no room, numbers are left out and the heading says how many. A guide's
+first and last are never left out.
+
 There's a shared cross only if two or more layers are seen, and some area of the stage lies on all of
 their canvases. A camera that looks well to one side may leave none. Then place each painting by the
 position in its heading. If only the ordinary layers have an area in common, they share a cross

@@ -2,6 +2,7 @@
 // with the same label are directly behind one another on every layer.
 import markup
 import vectors { vec2 }
+import ./layout { Layout }
 import ./plane { Bounds }
 import ./sheet { Sheet, cross, ink, number }
 
@@ -13,7 +14,7 @@ const label_size = 1.05
 
 // Returns the crosses, and the width of the widest label. A cross is left out if it or its label
 // would overlap one of the `reserved` boxes.
-pub fn draw(page: Sheet, reserved: [Bounds]) -> (Html, F64) {
+pub fn draw(page: Sheet, reserved: [Bounds], edit labeled: Layout) -> (Html, F64) {
   low = page.grid.to_stage(page.canvas.low)
   high = page.grid.to_stage(page.canvas.high)
   unit = page.unit / page.grid.scale
@@ -26,6 +27,7 @@ pub fn draw(page: Sheet, reserved: [Bounds]) -> (Html, F64) {
       room = [page.cross_room(at, arm), page.label_room(baseline, label_size, words)]
       if room.any(box => box.meets_any(reserved)) { continue }
 
+      labeled.add_landmarks(room)
       marks.push(
         "<path d='{cross(at, arm * page.unit)}'/><circle cx='{number(at.x)}' cy='{number(at.y)}' r='{page.units(0.55)}'/>\n"
       )

@@ -1,6 +1,5 @@
-// Draws the numbered camera frames, and the path that the center of the screen follows.
+// Draws the camera's frames, and the path that the center of the screen follows.
 import markup
-import vectors { vec2 }
 import ./camera { View }
 import ./plan { Painting }
 import ./plane { Bounds, Point }
@@ -9,22 +8,19 @@ import ./sheet { Sheet, cross, line_through, rectangle }
 // A shot that's exported from a camera curve has a key in every frame, which would bury the guide.
 const max_drawn_keys = 12
 
-const badge_text_size = 1.7
-const badge_places_per_side = 12
-
 pub type Interval = Int where it >= 1
 
 // As on a layout drawing, a move starts green and ends red.
-table Role | color: Str {
-  start    | "#12803c"
-  between  | "#5b4bb0"
-  end      | "#cc2936"
+pub table Role | color: Str {
+  start        | "#12803c"
+  between      | "#5b4bb0"
+  end          | "#cc2936"
 }
 
 // A view that's drawn.
 pub data Field { view: View, role: Role }
 
-fn Field.name(self) -> Text {
+pub fn Field.name(self) -> Text {
   (first, last) = (@view.frame, @view.last_frame)
   if first == last { "{first}" } else { "{first}–{last}" }
 }
@@ -123,56 +119,10 @@ pub fn draw_outlines(page: Sheet, fields: [Field], depth: F64) -> Html {
   "<g id='frames' fill='none'>\n{outlines}</g>\n"
 }
 
-// Returns the numbers, and the width of the widest. No number covers a `reserved` box.
-pub fn draw_numbers(page: Sheet, fields: [Field], depth: F64, reserved: [Bounds]) -> (Html, F64) {
-  var badges = List<Html>(), taken = List<Bounds>(), widest = 0.0
-  for field in fields {
-    size = vec2(page.label_width(badge_text_size, field.name()) + page.unit, 2.4 * page.unit)
-    box = place_badge(edit taken, reserved, corners_on(page, field.view, depth), size)
-    badges.push(badge(page, field, box))
-    widest = max(widest, size.x)
-  }
-
-  ("<g id='numbers' fill='#fff' font-weight='bold' text-anchor='middle'>\n{badges}</g>\n", widest)
-}
-
-fn corners_on(page: Sheet, view: View, depth: F64) -> List<Point> {
+pub fn corners_on(page: Sheet, view: View, depth: F64) -> List<Point> {
   view.field(depth).map(corner => page.grid.to_pixels(corner))
 }
 
 fn center_on(page: Sheet, view: View, depth: F64) -> Point {
   page.grid.to_pixels(view.project(view.center, depth))
-}
-
-// Returns the first free place on the frame's outline, clockwise from the screen's top left. If the
-// outline is crowded all the way around, the badge goes on that corner anyway, or else just above
-// what's reserved there.
-fn place_badge(
-  edit taken: List<Bounds>,
-  reserved: [Bounds],
-  corners: [Point],
-  size: Point,
-) -> Bounds {
-  for side, corner in corners {
-    for place in 0..badge_places_per_side {
-      share = F64(place) / F64(badge_places_per_side)
-      box = Bounds.centered(corner.mix(corners[(side + 1) % corners.size], share), size)
-      if not box.meets_any(taken) and not box.meets_any(reserved) {
-        taken.push(box)
-        return box
-      }
-    }
-  }
-
-  on_corner = Bounds.centered(corners[0], size)
-  if not on_corner.meets_any(reserved) { return on_corner }
-
-  top = Bounds.around(reserved.map(box => box.low)).low.y
-  Bounds.centered(vec2(corners[0].x, top - 0.6 * size.y), size)
-}
-
-fn badge(page: Sheet, field: Field, box: Bounds) -> Html {
-  baseline = box.center() + vec2(0.0, 0.36 * badge_text_size * page.unit)
-  label = page.label(baseline, badge_text_size, field.name())
-  "<path fill='{field.role.color}' d='{rectangle(box)}'/>{label}"
 }

@@ -32,16 +32,3 @@ test "a dozen keys are all drawn, and of thirteen, the first and the last still 
   names = chosen(keys)
   expect names.size == 12 and names[0] == "0" and names[11] == "{count - 1}"
 }
-
-test "a number moves along its frame to keep clear of another" {
-  corners = [vec2(0.0, 0.0), vec2(120.0, 0.0), vec2(120.0, 60.0), vec2(0.0, 60.0)]
-  var taken = List<Bounds>()
-  expect place_badge(edit taken, [], corners, vec2(14.0, 8.0)).center() == vec2(0.0, 0.0)
-  expect place_badge(edit taken, [], corners, vec2(14.0, 8.0)).center() == vec2(20.0, 0.0)
-}
-
-test "a number stays on its frame when there's no clear place" {
-  corners = [vec2(10.0, 20.0), vec2(120.0, 20.0), vec2(120.0, 60.0), vec2(10.0, 60.0)]
-  var taken: List<Bounds> = [Bounds.around(corners)]
-  expect place_badge(edit taken, [], corners, vec2(14.0, 8.0)).center() == corners[0]
-}

@@ -1,9 +1,11 @@
 // Draws one layer's field guide, as an SVG file.
 import markup
 import vectors { vec2 }
+import ./badges { Corners }
 import ./camera { View }
 import ./crosses
 import ./frames { Field, Track }
+import ./layout { Layout }
 import ./outline
 import ./plan { Painting, Plan }
 import ./plane { Bounds, Point }
@@ -46,23 +48,35 @@ pub fn draw(scene: Shot, views: [View], fields: [Field], common: SharedCross?, j
     Sheet.of(painting)
   }
 
-  (heading, heading_size) = header(page, title, scene, depth, painting)
   shared = if common?.is_on(job.layer) == true { common } else { none }
-  (key, key_width) = legend(page, shared?.scope, is_cutout: job.layer.cutout)
+  corners = Corners.of(page, track.fields, depth)
+  var room = Layout.new(page, corners.clusters)
   pin = shared_cross.draw(page, shared?.position)
-  (marks, mark_width) = crosses.draw(page, pin.room)
-  (numbers, number_width) = frames.draw_numbers(page, track.fields, depth, pin.room)
-  label_width = max(pin.label_width, max(mark_width, number_width))
-  paper = paper_for(page, heading_size.y, max(heading_size.x, key_width), label_width)
+  for box in pin.room { room.reserve(box) }
+  (marks, mark_width) = crosses.draw(page, pin.room, edit room)
+  numbers = badges.draw(page, track.fields, corners, edit room)
+
+  // The heading and the legend make way for the labels that have moved.
+  whole = Sheet {
+    ..page,
+    drawing: Bounds.around(room.outliers() + [page.drawing.low, page.drawing.high]),
+  }
+
+  notes = notes_on(painting, numbers.left_out)
+  (heading, heading_size) = header(whole, title, scene, depth, painting, notes)
+  (key, key_width) = legend(whole, shared?.scope, is_cutout: job.layer.cutout)
+  label_width = max(pin.label_width, max(mark_width, numbers.widest))
+  paper = paper_for(whole, heading_size.y, max(heading_size.x, key_width), label_width)
   document(title, paper, [
     hatching(page),
     zones(painting),
     canvas_edge(page),
     frames.draw_path(page, track.path),
     frames.draw_outlines(page, track.fields, depth),
+    numbers.leaders,
     marks,
     pin.svg,
-    numbers,
+    numbers.svg,
     heading,
     key,
   ])
@@ -135,7 +149,14 @@ fn canvas_edge(page: Sheet) -> Html {
 }
 
 // Returns the heading and its size, which includes the margins above and below it.
-fn header(page: Sheet, title: Str, scene: Shot, depth: F64, painting: Painting) -> (Html, Point) {
+fn header(
+  page: Sheet,
+  title: Str,
+  scene: Shot,
+  depth: F64,
+  painting: Painting,
+  notes: [Text],
+) -> (Html, Point) {
   canvas = painting.areas.canvas
   span = "{scene.keys[0].frame} to {scene.keys[scene.keys.size - 1].frame}"
   brush = if scene.brush > 1 { " and a {scene.brush} px brush" } else { "" }
@@ -149,9 +170,8 @@ fn header(page: Sheet, title: Str, scene: Shot, depth: F64, painting: Painting) 
     (1.4, placement(page.grid)),
   ]
   var rise = 16.5
-  if painting.cutout is some(cutout) {
-    (first, last) = (cutout.first_frame(), cutout.last_frame)
-    lines.push((1.4, "Cut-out, first seen in frame {first} and last in frame {last}."))
+  for note in notes {
+    lines.push((1.4, note))
     rise += 1.4 + line_gap
   }
 
@@ -163,6 +183,21 @@ fn header(page: Sheet, title: Str, scene: Shot, depth: F64, painting: Painting) 
   }
 
   ("<g id='heading'>\n{labels}</g>\n", vec2(width, (rise + 2.5) * page.unit))
+}
+
+// Returns the heading's lines that only some guides have.
+fn notes_on(painting: Painting, numbers_left_out: Int) -> List<Text> {
+  var notes = List<Text>()
+  if painting.cutout is some(cutout) {
+    (first, last) = (cutout.first_frame(), cutout.last_frame)
+    notes.push("Cut-out, first seen in frame {first} and last in frame {last}.")
+  }
+
+  if numbers_left_out > 0 {
+    notes.push("{numbers_left_out.with_noun("frame number")} left out, for lack of room.")
+  }
+
+  notes
 }
 
 // Says where the canvas goes on the stage, precisely enough to place every pixel of the largest.

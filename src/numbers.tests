@@ -64,12 +64,22 @@ fn check_leaders(guide: Guide) {
   badges = guide.parts("numbers", "path").map(badge => box_of(badge))
   drawn = guide.parts("leaders", "path").filter(leader => leader.get("stroke") != "#fff")
   leaders = drawn.map(leader => leader.lines()[0])
+
+  // Lines from corners that are closer than the lines are wide can't help but overlap there.
+  trunks = drawn.map(leader => {
+    ends = leader.lines()[0]
+    [
+      ends[0] + (ends[1] - ends[0]).normalize_or_zero() * 1.5 * leader.number("stroke-width"),
+      ends[1],
+    ]
+  })
+
+  expect trunks.all(trunk => trunks.all(other => not do_cross(trunk, other)))
   outlines = guide.elements.filter(element => element.get("id").starts_with("frame-"))
   expect drawn.all(leader => leader.number("stroke-width") > 0.0)
   for leader in leaders {
     [start, end] = leader else panic("a leader is straight")
     expect (end - start).length() > badges[0].size().y / 2.0
-    expect leaders.all(other => not do_cross(leader, other))
     for step in 0..20 {
       expect not badges.any(box => box.has(start.mix(end, F64(step) / 20.0)))
     }
@@ -148,4 +158,17 @@ test "I can tell which frame each number names, however crowded they are" (
   interval: Interval?,
 ) {
   check_guides(crowded_shot(seed), interval)
+}
+
+test "frames whose corners are a hair apart don't shut one another's numbers in" {
+  check_guides(crowded_shot(11), none)
+}
+
+test "a last number that's hemmed in has no line under the first, or across its line" {
+  check_guides(crowded_shot(7634618157198640738), 1)
+  check_guides(crowded_shot(7087534964610435450), none)
+}
+
+test "a corner between two others isn't shut in by their numbers" {
+  check_guides(random_shot(6847257570003604410), 2)
 }

@@ -3,6 +3,7 @@
 import random
 import vectors { vec2 }
 import ./camera
+import ./numbers { check_numbers, crowded_shot }
 import ./painter { Guide, box_of }
 import ./plane { Bounds, Point }
 import ./random_shots { random_shot }
@@ -89,8 +90,9 @@ fn check_frames(scene: Shot, interval: Interval?) {
     outlines = guide.elements.filter(element => element.get("id").starts_with("frame-"))
     badges = guide.parts("numbers", "path")
     numbers = guide.parts("numbers", "text")
-    expect numbers.map(number => number.text) == expected.map(frame => frame.name)
-    expect outlines.size == expected.size and badges.size == expected.size
+    names = check_numbers(guide)
+    expect names == expected.map(frame => frame.name).filter(name => names.has(name))
+    expect outlines.size == expected.size and badges.size == names.size
 
     for index, frame in expected {
       lines = outlines[index].lines()
@@ -100,15 +102,15 @@ fn check_frames(scene: Shot, interval: Interval?) {
       expect is_near(center_of(lines[1..]), guide.to_pixels(frame.eye.cast(Point.zero(), depth)))
       expect is_stroked(outlines[index]) and outlines[index].get("stroke") == frame.color
 
-      // The number is in white, on a snug badge of the frame's color that sits on its outline.
-      badge = box_of(badges[index])
-      baseline = numbers[index].point("x", "y")
-      expect distance(badge.center(), lines[0]) <= slack
-      expect badges[index].get("fill") == frame.color and numbers[index].get("fill") == "#fff"
-      expect numbers[index].get("text-anchor") == "middle"
+      // The number is in white, on a snug badge of the frame's color.
+      nth = names.find(frame.name) else continue
+      badge = box_of(badges[nth])
+      baseline = numbers[nth].point("x", "y")
+      expect badges[nth].get("fill") == frame.color and numbers[nth].get("fill") == "#fff"
+      expect numbers[nth].get("text-anchor") == "middle"
       expect (baseline.x - badge.center().x).abs() <= slack
       expect badge.center().y < baseline.y < badge.high.y
-      expect 1.0 < badge.size().y / numbers[index].number("font-size") < 2.0
+      expect 1.0 < badge.size().y / numbers[nth].number("font-size") < 2.0
     }
   }
 }
@@ -218,7 +220,8 @@ test "each heading is about its own layer" (seed: u64) {
     expect guide.heading[2]
       == "Depth {layer.depth}. Frames {eyes[0].frame} to {eyes[eyes.size - 1].frame}, "
         + "closest in frame {closest_frame(scene, layer)}."
-    expect guide.heading.size == if layer.cutout { 5 } else { 4 }
+    expect guide.heading.count(line => not line.contains("left out"))
+      == if layer.cutout { 5 } else { 4 }
     if layer.cutout {
       seeing = eyes_on(scene, layer)
       (first, last) = (seeing[0].frame, seeing[seeing.size - 1].frame)
@@ -258,7 +261,7 @@ fn check_layout(guide: Guide) {
 }
 
 test "nothing runs off the paper, or is hidden" (seed: u64, interval: Interval?) {
-  for svg in guides_for(random_shot(seed), interval) {
+  for svg in guides_for(random_shot(seed), interval) + guides_for(crowded_shot(seed), interval) {
     if Guide.of(svg) is some(guide) { check_layout(guide) }
   }
 }
@@ -415,7 +418,7 @@ fn check_uncovered(guide: Guide) {
 }
 
 test "no frame's number covers the shared cross or its label" (seed: u64, interval: Interval?) {
-  for svg in guides_for(random_shot(seed), interval) {
+  for svg in guides_for(random_shot(seed), interval) + guides_for(crowded_shot(seed), interval) {
     if Guide.of(svg) is some(guide) { check_uncovered(guide) }
   }
 }

@@ -55,4 +55,36 @@ pub fn Bounds.meets(self, other: Bounds) -> Bool {
 
 pub fn Bounds.meets_any(self, others: [Bounds]) -> Bool { others.any(other => @meets(other)) }
 
+// Returns how far along the line from `from` to `to` it enters and leaves the box, from 0 to 1.
+fn Bounds.overlap(self, from: Point, to: Point) -> (F64, F64)? {
+  var enters = 0.0, leaves = 1.0
+  for axis in 0..2 {
+    (start, step) = (from.component(axis), (to - from).component(axis))
+    (low, high) = (@low.component(axis) - start, @high.component(axis) - start)
+    if step != 0.0 {
+      enters = max(enters, min(low / step, high / step))
+      leaves = min(leaves, max(low / step, high / step))
+    } else if low > 0.0 or high < 0.0 {
+      return none
+    }
+  }
+
+  if enters <= leaves { (enters, leaves) } else { none }
+}
+
+// A straight line is a list of its two ends, or is empty if there's no line.
+pub fn Bounds.meets_line(self, line: [Point]) -> Bool {
+  line is [from, to] and @overlap(from, to) is not none
+}
+
+// Lines that only touch don't cross.
+pub fn do_cross(line: [Point], other: [Point]) -> Bool {
+  straddles(line, other) and straddles(other, line)
+}
+
+fn straddles(line: [Point], other: [Point]) -> Bool {
+  ([a, b], [from, to]) = (line, other) else return false
+  (to - from).cross(a - from) * (to - from).cross(b - from) < 0.0
+}
+
 expect Bounds.around([vec2(1.0, 5.0), vec2(3.0, -2.0)]).size() == vec2(2.0, 7.0)

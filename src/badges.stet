@@ -1,0 +1,115 @@
+// Draws the frames' numbers. Each is on its frame's top left corner, or is joined to it by a line.
+import markup
+import vectors { vec2 }
+import ./crosses { whole }
+import ./frames { Field }
+import ./layout { Callout, Layout, Place }
+import ./plane { Bounds, Point }
+import ./sheet { Sheet, line_through, rectangle }
+
+// These are in the sheet's units.
+const text_size = 1.7
+const height = 2.4
+const cluster_size = 0.5
+
+// Once this many numbers from a square of the sheet have found no room, the rest aren't tried.
+const most_misses = 4
+
+// The fields' top left corners. There can be a million, so those in one small square of the sheet
+// are taken together, as a cluster.
+pub data Corners {
+  points: List<Point>,
+  cluster_of: List<Int>,
+  clusters: List<Bounds>,
+  counts: List<Int>,
+}
+
+pub fn Corners.of(page: Sheet, fields: [Field], depth: F64) -> Corners {
+  points = fields.map(field => frames.corners_on(page, field.view, depth)[0])
+  var squares = Map<(Int, Int), Int>(), cluster_of = List<Int>(), clusters = List<Bounds>()
+  for point in points {
+    cluster = squares.get_or_insert(square_at(point, cluster_size * page.unit), clusters.size)
+    if cluster == clusters.size { clusters.push(Bounds.around([point])) }
+    clusters[cluster] = Bounds.around([clusters[cluster].low, clusters[cluster].high, point])
+    cluster_of.push(cluster)
+  }
+
+  var counts = List.filled(clusters.size, 0)
+  for cluster in cluster_of { counts[cluster] += 1 }
+  Corners { points, cluster_of, clusters, counts }
+}
+
+fn square_at(point: Point, side: F64) -> (Int, Int) {
+  (whole((point.x / side).floor()), whole((point.y / side).floor()))
+}
+
+// Whether a box around this field's corner holds no other.
+fn Corners.is_alone_in(self, index: Int, box: Bounds) -> Bool {
+  @counts[@cluster_of[index]] == 1 and @clusters.count(cluster => box.meets(cluster)) == 1
+}
+
+// `leaders` go under the crosses and their labels, and `svg` goes over them.
+pub data Drawn { svg: Html, leaders: Html, left_out: Int, widest: F64 }
+
+pub fn draw(page: Sheet, fields: [Field], corners: Corners, edit room: Layout) -> Drawn {
+  var badges = List<Html>(), casings = List<Html>(), leaders = List<Html>(), widest = 0.0
+  for index, found in arrange(page, fields, corners, edit room) {
+    place = found else continue
+    color = fields[index].role.color
+    baseline = place.box.center() + vec2(0.0, 0.36 * text_size * page.unit)
+    label = page.label(baseline, text_size, fields[index].name())
+    badges.push("<path fill='{color}' d='{rectangle(place.box)}'/>{label}")
+    widest = max(widest, place.box.size().x)
+    if not place.leader.is_empty() {
+      // The white casing lets the eye follow it across frames of its own color.
+      steps = line_through(place.leader)
+      casings.push("<path stroke='#fff' stroke-width='{page.units(0.4)}' d='{steps}'/>\n")
+      leaders.push("<path stroke='{color}' stroke-width='{page.units(0.18)}' d='{steps}'/>\n")
+    }
+  }
+
+  Drawn {
+    svg: "<g id='numbers' fill='#fff' font-weight='bold' text-anchor='middle'>\n{badges}</g>\n",
+    leaders: "<g id='leaders' fill='none'>\n{casings}{leaders}</g>\n",
+    left_out: fields.size - badges.size,
+    widest,
+  }
+}
+
+// Returns the place of each field's number, or none if it's left out.
+fn arrange(page: Sheet, fields: [Field], corners: Corners, edit room: Layout) -> List<Place?> {
+  var places = List<Place?>.filled(fields.size, none)
+
+  // Keys come before other frames, and halving the gaps spreads the numbers over the whole move.
+  var order = List.filled_by(fields.size, index => index)
+  last = fields.size - 1
+  order.sort_by(
+    index => (0 < index < last, fields[index].view.key_count == 0, -index.trailing_zeros())
+  )
+  for index in order {
+    callout = callout_for(page, fields[index], corners.points[index])
+    box = Bounds.centered(callout.anchor, callout.size)
+    if corners.is_alone_in(index, layout.with_way_out(page, box)) { places[index] = room.put(box) }
+    if places[index] is none and not 0 < index < last { places[index] = room.put_anywhere(callout) }
+  }
+
+  var misses = Map<(Int, Int), Int>()
+  for index in order {
+    edit missed = misses.get_or_insert(square_at(corners.points[index], height * page.unit), 0)
+    if places[index] is not none or missed == most_misses { continue }
+
+    places[index] = room.put_near(callout_for(page, fields[index], corners.points[index]))
+    if places[index] is none { missed += 1 }
+  }
+
+  places
+}
+
+fn callout_for(page: Sheet, field: Field, corner: Point) -> Callout {
+  window = field.view.corners
+  Callout {
+    anchor: corner,
+    size: vec2(page.label_width(text_size, field.name()) + page.unit, height * page.unit),
+    edges: [window[1] - window[0], window[3] - window[0]],
+  }
+}

@@ -66,6 +66,8 @@ On a cut-out, rules 1 to 5 are about its artwork. Its air isn't something to see
 - Of more than twelve keys, an even spread of twelve is drawn. If that misses the furthest back that
   the camera goes, a key from there is added, so every layer that's seen has a numbered frame.
 - A hold takes about as long to work out as one of its frames. It's drawn once, as in "96–120".
+- How far a frame reaches beyond a cut-out's canvas is measured straight out from each of its sides. In
+  the heading's counts of frames left off and numbers left out, a hold is one.
 - Green and red are for the start and the end of the shot, so all of a cut-out's frames may be purple.
 - A cut-out with no solid at its depth is refused as the shot is read, before the camera is worked out.
   The first such layer is named. A sheer solid is enough.

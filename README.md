@@ -48,7 +48,9 @@ the layer. On an ordinary layer, it carries on where the layer is merely hidden.
 
 A cut-out's guide shows only frames that see it, and adds the first, the last and the closest of them.
 The camera's path breaks where the cut-out is out of sight, and the heading says when it's first and
-last seen.
+last seen. A frame that reaches more than two screen widths beyond the canvas, in canvas pixels, is left
+off with its part of the path, unless it's the closest. If it would have been numbered, the heading says
+so. It still counts toward the area, and toward "first seen" and "last".
 
 ## Writing a shot
 A shot is a JSON file. On the stage, x runs right, y runs **down**, and z runs away from the camera,

@@ -3,10 +3,14 @@ import markup
 import ./camera { View }
 import ./plan { Painting }
 import ./plane { Bounds, Point }
+import ./trapezoid
 import ./sheet { Sheet, cross, line_through, rectangle }
 
 // A shot that's exported from a camera curve has a key in every frame, which would bury the guide.
 const max_drawn_keys = 12
+
+// A frame that reaches more screen widths than this beyond a cut-out's canvas would dwarf it.
+const max_screens_beyond = 2
 
 pub type Interval = Int where it >= 1
 
@@ -60,9 +64,16 @@ fn thinned(keys: [View]) -> List<View> {
 }
 
 // What one layer's guide shows of the camera. The path is on the stage, and may be in pieces.
-pub data Track { fields: List<Field>, path: List<List<Point>> }
+// `left_off` counts the fields that would have been drawn if they didn't reach so far.
+pub data Track { fields: List<Field>, path: List<List<Point>>, left_off: Int = 0 }
 
-pub fn Track.of(views: [View], chosen: [Field], painting: Painting, depth: F64) -> Track {
+pub fn Track.of(
+  views: [View],
+  chosen: [Field],
+  painting: Painting,
+  depth: F64,
+  screen_width: Int,
+) -> Track {
   cutout = painting.cutout else return Track {
     fields: chosen.filter(field => field.view.faces(depth)),
     path: path_where(views, depth, view => view.faces(depth)),
@@ -74,10 +85,22 @@ pub fn Track.of(views: [View], chosen: [Field], painting: Painting, depth: F64) 
     cutout.frames[cutout.frames.size - 1],
     painting.closest_frame,
   ])
-  Track {
-    fields: fields_where(views, view => wanted.has(view.frame) and cutout.is_seen_in(view)),
-    path: path_where(views, depth, view => cutout.is_seen_in(view)),
-  }
+  seeing = fields_where(views, view => wanted.has(view.frame) and cutout.is_seen_in(view))
+  fields = seeing.filter(field => is_near(field.view, painting, depth, screen_width))
+  path = path_where(
+    views,
+    depth,
+    view => cutout.is_seen_in(view) and is_near(view, painting, depth, screen_width),
+  )
+  Track { left_off: seeing.size - fields.size, fields, path }
+}
+
+// Whether a frame is near enough to a cut-out's canvas to be drawn. The closest always is.
+fn is_near(view: View, painting: Painting, depth: F64, screen_width: Int) -> Bool {
+  reach = F64(max_screens_beyond * screen_width) + trapezoid.hairline
+  allowed = painting.canvas_on_stage().grown(reach / painting.grid.scale)
+  view.frame == painting.closest_frame
+    or view.corners.all(corner => allowed.has(view.project(corner, depth)))
 }
 
 // The path breaks at each view that isn't shown.

@@ -39,7 +39,7 @@ pub fn draw(scene: Shot, views: [View], fields: [Field], common: SharedCross?, j
   title = "{scene.name}: {job.layer.name}"
   painting = job.painting else return blank_guide(title)
   depth = job.layer.depth
-  track = Track.of(views, fields, painting, depth)
+  track = Track.of(views, fields, painting, depth, scene.camera.width)
 
   // An ordinary layer's canvas and hatching already cover all of its frames.
   page = if job.layer.cutout {
@@ -62,7 +62,7 @@ pub fn draw(scene: Shot, views: [View], fields: [Field], common: SharedCross?, j
     drawing: Bounds.around(room.outliers() + [page.drawing.low, page.drawing.high]),
   }
 
-  notes = notes_on(painting, numbers.left_out)
+  notes = notes_on(painting, track.left_off, numbers.left_out)
   (heading, heading_size) = header(whole, title, scene, depth, painting, notes)
   (key, key_width) = legend(whole, shared?.scope, is_cutout: job.layer.cutout)
   label_width = max(pin.label_width, max(mark_width, numbers.widest))
@@ -186,11 +186,16 @@ fn header(
 }
 
 // Returns the heading's lines that only some guides have.
-fn notes_on(painting: Painting, numbers_left_out: Int) -> List<Text> {
+fn notes_on(painting: Painting, frames_left_off: Int, numbers_left_out: Int) -> List<Text> {
   var notes = List<Text>()
   if painting.cutout is some(cutout) {
     (first, last) = (cutout.first_frame(), cutout.last_frame)
     notes.push("Cut-out, first seen in frame {first} and last in frame {last}.")
+  }
+
+  if frames_left_off > 0 {
+    count = frames_left_off.with_noun("frame")
+    notes.push("{count} left off, for reaching more than two screen widths beyond the canvas.")
   }
 
   if numbers_left_out > 0 {

@@ -223,3 +223,23 @@ test "an importer finds the sheet's size in pixels" {
   expect root.point("width", "height") == vec2(292.0, 241.0)
   expect root.get("style").split(';').all(rule => rule.cut(':').0 is not "width" | "height")
 }
+
+// The post is 20 pixels wide, and as tall as the frames. From z -310, they reach 400 beyond it.
+test "a frame may reach two screen widths beyond a cut-out's canvas, and no more" {
+  (z, note) = each(
+    (-310.0, none),
+    (-311.0, some("1 frame left off, for reaching more than two screen widths beyond the canvas.")),
+  )
+  keys = "\{\"frame\": 1}, \{\"frame\": 2, \"z\": {z}}"
+  svg = guide_for(Shot { ..samples.cutout_with_keys(keys, pillar(100, -10, 10)), border: 0 })
+  post = Guide.of(svg) else panic("the post is seen")
+  expect post.heading[4] == "Cut-out, first seen in frame 1 and last in frame 2."
+  expect post.heading.get(5) == note and svg.contains("frame-2") == (note is none)
+}
+
+test "a cut-out's closest frame is drawn, however far it reaches" {
+  speck = `{"depth": 100, "outline": [[0, 0], [9, 0], [0, 9]]}`
+  svg = guide_for(samples.cutout_with_keys(`{"frame": 1, "pan": 42}`, speck))
+  expect svg.contains("frame-1") and not svg.contains("left off")
+  expect Guide.of(svg) is some(drawn) and drawn.paper.size().x > 1000.0
+}

@@ -767,3 +767,30 @@ test "in a creep, numbers are left out, but not the first or the last" with scen
     expect names.has("1") and names.has("120") and names.size < 120
   })
 }
+
+const bird = """
+  \{"name": "Bird", "camera": \{"width": 1920, "height": 1080, "field_of_view": 50},
+   "keys": [\{"frame": 1}, \{"frame": 48, "z": -9000}],
+   "layers": [\{"name": "sky", "depth": 5000}, \{"name": "bird", "depth": 500, "cutout": true}],
+   "solids": [\{"depth": 500, "outline": [[-100, -60], [-90, -55], [-80, -60], [-90, -50]]}]}
+  """
+
+test "a bird's guide leaves off the frame that would dwarf it" with scenarios {
+  with_tool(() => {
+    expect run_shot(bird) == CommandResult {
+      stdout: """
+        layer  depth       canvas  closest frame  pixels to paint  pixels to skip
+        sky     5000  5440 x 3088              1       16,798,720               0
+        bird     500    147 x 107              1              986               0
+
+        """,
+    }
+
+    expect saved_numbers("bird") == ["1"] and saved_numbers("sky") == ["1", "48"]
+    expect saved_guide("bird").paper.size().x < 4000.0
+    expect saved_guide("bird").heading[4..] == [
+      "Cut-out, first seen in frame 1 and last in frame 48.",
+      "1 frame left off, for reaching more than two screen widths beyond the canvas.",
+    ]
+  })
+}

@@ -56,6 +56,22 @@ fn closest_frame(scene: Shot, layer: Layer) -> Int {
   found?.closest_frame else panic("the layer is seen")
 }
 
+// Whether a cut-out's guide leaves this frame off, for reaching too far beyond its canvas.
+fn is_left_off(scene: Shot, layer: Layer, guide: Guide, eye: Eye) -> Bool {
+  beyond = eye.corners(layer.depth).map(corner => {
+    at = guide.to_pixels(corner)
+    (at - at.max(Point.zero()).min(guide.canvas().high)).max_abs_component()
+  })
+
+  layer.cutout
+    and beyond.any(pixels => pixels > F64(2 * scene.camera.width) + 1e-4)
+    and Eye { ..eye, frame: 0 } != Eye { ..closest_eye(scene, layer), frame: 0 }
+}
+
+fn closest_eye(scene: Shot, layer: Layer) -> Eye {
+  tracer.eyes(scene)[closest_frame(scene, layer) - scene.keys[0].frame]
+}
+
 data Numbered { eye: Eye, name: Text, color: Text }
 
 // Returns the frames that the README says are drawn. These shots have too few keys to be thinned.
@@ -85,8 +101,15 @@ fn frames_to_draw(scene: Shot, layer: Layer, interval: Interval?) -> List<Number
 fn check_frames(scene: Shot, interval: Interval?) {
   for layer_index, svg in guides_for(scene, interval) {
     guide = Guide.of(svg) else continue
-    depth = scene.layers[layer_index].depth
-    expected = frames_to_draw(scene, scene.layers[layer_index], interval)
+    layer = scene.layers[layer_index]
+    depth = layer.depth
+    wanted = frames_to_draw(scene, layer, interval)
+    expected = wanted.filter(frame => not is_left_off(scene, layer, guide, frame.eye))
+    left_off = wanted.size - expected.size
+    notes = guide.heading.filter(line => line.contains("left off"))
+    expect notes.size == min(left_off, 1)
+    expect notes.all(note => note.starts_with("{left_off.with_noun("frame")} left off, "))
+
     outlines = guide.elements.filter(element => element.get("id").starts_with("frame-"))
     badges = guide.parts("numbers", "path")
     numbers = guide.parts("numbers", "text")
@@ -141,8 +164,8 @@ test "however many keys there are, each layer that's seen has a numbered frame" 
 }
 
 // A path joins only consecutive frames.
-fn path_pieces(scene: Shot, layer: Layer) -> List<List<Eye>> {
-  eyes = eyes_on(scene, layer)
+fn path_pieces(scene: Shot, layer: Layer, guide: Guide) -> List<List<Eye>> {
+  eyes = eyes_on(scene, layer).filter(eye => not is_left_off(scene, layer, guide, eye))
   var pieces = List<List<Eye>>()
   for index, eye in eyes {
     if index == 0 or eyes[index - 1].frame != eye.frame - 1 { pieces.push([]) }
@@ -157,7 +180,7 @@ fn check_path(scene: Shot) {
     guide = Guide.of(svg) else continue
     layer = scene.layers[index]
     [path] = guide.parts("camera-path", "path") else panic("there's one path")
-    pieces = path_pieces(scene, layer)
+    pieces = path_pieces(scene, layer, guide)
     expect path.lines().size == pieces.size
     for at, line in path.lines() {
       centers = pieces[at].map(eye => guide.to_pixels(eye.cast(Point.zero(), layer.depth)))
@@ -183,6 +206,23 @@ test "the path breaks each time the camera reaches a layer, but not where it's h
     scene.keys.push(Key { ..scene.keys[0], frame, x: F64(rng.between(-300, 300)), z })
   }
 
+  check_path(scene)
+}
+
+test "a cut-out's guide leaves off the frames that reach far, and their part of the path" (
+  seed: u64,
+  interval: Interval?,
+) {
+  var rng = random.new(seed), scene = random_shot(seed)
+  for edit key in scene.keys {
+    if rng.chance(0.5) { key.zoom = 0.7 }
+    key.z = if rng.chance(0.5) { -100.0 - 500.0 * rng.float() } else { -40.0 }
+    (key.pan, key.tilt) = (none, none)
+  }
+
+  scene.layers = [Layer { name: "kite", depth: 0.0, cutout: true }]
+  scene.solids = [shot.Solid { depth: 0.0, outline: [(-30.0, 0.0), (30.0, 5.0), (0.0, 20.0)] }]
+  check_frames(scene, interval)
   check_path(scene)
 }
 
@@ -220,8 +260,9 @@ test "each heading is about its own layer" (seed: u64) {
     expect guide.heading[2]
       == "Depth {layer.depth}. Frames {eyes[0].frame} to {eyes[eyes.size - 1].frame}, "
         + "closest in frame {closest_frame(scene, layer)}."
-    expect guide.heading.count(line => not line.contains("left out"))
-      == if layer.cutout { 5 } else { 4 }
+    expect guide.heading.count(
+      line => not line.contains("left out") and not line.contains("left off")
+    ) == if layer.cutout { 5 } else { 4 }
     if layer.cutout {
       seeing = eyes_on(scene, layer)
       (first, last) = (seeing[0].frame, seeing[seeing.size - 1].frame)

@@ -1,6 +1,7 @@
 // These tests run the real main on a simulated machine.
 import json
 import server/scenarios { CommandResult, check_concurrent, read_file, run_command, write_file }
+import ./cover { share_showing }
 import ./numbers { check_numbers }
 import ./painter { Mark }
 import ./plane { Point }
@@ -792,5 +793,36 @@ test "a bird's guide leaves off the frame that would dwarf it" with scenarios {
       "Cut-out, first seen in frame 1 and last in frame 48.",
       "1 frame left off, for reaching more than two screen widths beyond the canvas.",
     ]
+  })
+}
+
+test "most of a small bird shows between the marks" with scenarios {
+  with_tool(() => {
+    expect run_shot(bird).exit_code == 0
+    expect share_showing(saved_guide("bird")) >= 0.75
+  })
+}
+
+test "most of a garden that's seen through a keyhole shows between the marks" with scenarios {
+  door = """
+    \{"depth": 900, "outline": [[-20000, -20000], [20000, -20000], [20000, 20000], [-20000, 20000]],
+     "holes": [[[-88, -88], [88, -88], [88, 88], [-88, 88]]]}
+    """
+  source = staged(
+    `{"frame": 1}, {"frame": 6, "z": -9000}`,
+    `{"name": "garden", "depth": 1000}, {"name": "door", "depth": 900}`,
+    [door],
+  )
+  with_tool(() => {
+    expect run_shot(source) == CommandResult {
+      stdout: """
+        layer   depth       canvas  closest frame  pixels to paint  pixels to skip
+        garden   1000      24 x 24              1              576       1,999,424
+        door      900  2204 x 1104              1        2,433,216               0
+
+        """,
+    }
+
+    expect share_showing(saved_guide("garden")) >= 0.75
   })
 }

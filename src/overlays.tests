@@ -4,7 +4,7 @@ import random
 import vectors { vec2 }
 import ./camera
 import ./numbers { check_numbers, crowded_shot }
-import ./painter { Guide, box_of }
+import ./painter { Guide, box_of, distance, room_for }
 import ./plane { Bounds, Point }
 import ./random_shots { random_shot }
 import ./samples { guides_for }
@@ -24,20 +24,6 @@ const red = "#cc2936"
 type Interval = Int where 1 <= it <= 4
 
 fn is_near(a: Point, b: Point) -> Bool { (a - b).length() <= slack }
-
-// Returns how far a point is from a line of one or more points.
-fn distance(point: Point, line: [Point]) -> F64 {
-  var least = (point - line[0]).length()
-  for index in 1..line.size {
-    side = line[index] - line[index - 1]
-    if side == Point.zero() { continue }
-
-    share = ((point - line[index - 1]).dot(side) / side.dot(side)).clamp(0.0, 1.0)
-    least = min(least, (point - line[index - 1] - side * share).length())
-  }
-
-  least
-}
 
 // Returns the point where the two arms of a cross meet.
 fn center_of(arms: [List<Point>]) -> Point {
@@ -269,14 +255,6 @@ test "each heading is about its own layer" (seed: u64) {
       expect guide.heading[4] == "Cut-out, first seen in frame {first} and last in frame {last}."
     }
   }
-}
-
-// Returns the room that some words take, in a typical font.
-fn room_for(words: Element) -> Bounds {
-  size = words.number("font-size")
-  width = 0.6 * size * F64(words.text.char_count())
-  left = words.number("x") - if words.get("text-anchor") == "middle" { width / 2.0 } else { 0.0 }
-  Bounds { low: vec2(left, words.number("y") - size), high: vec2(left + width, words.number("y")) }
 }
 
 fn check_layout(guide: Guide) {

@@ -85,6 +85,28 @@ fn legend_in(elements: [Element]) -> Map<Text, Mark> {
 
 pub fn box_of(path: Element) -> Bounds { Bounds.around(path.lines().flat_map(line => line)) }
 
+// Returns how far a point is from a line of one or more points.
+pub fn distance(point: Point, line: [Point]) -> F64 {
+  var least = (point - line[0]).length()
+  for index in 1..line.size {
+    side = line[index] - line[index - 1]
+    if side == Point.zero() { continue }
+
+    share = ((point - line[index - 1]).dot(side) / side.dot(side)).clamp(0.0, 1.0)
+    least = min(least, (point - line[index - 1] - side * share).length())
+  }
+
+  least
+}
+
+// Returns the room that some words take, in a typical font.
+pub fn room_for(words: Element) -> Bounds {
+  size = words.number("font-size")
+  width = 0.6 * size * F64(words.text.char_count())
+  left = words.number("x") - if words.get("text-anchor") == "middle" { width / 2.0 } else { 0.0 }
+  Bounds { low: vec2(left, words.number("y") - size), high: vec2(left + width, words.number("y")) }
+}
+
 pub fn Guide.canvas(self) -> Bounds { box_of(@parts("canvas", "path")[0]) }
 
 pub fn Guide.to_pixels(self, point: Point) -> Point { (point - @origin) * @scale }

@@ -20,6 +20,7 @@
 12. The brush never changes the light or dark blue, or my canvas's size, scale or place.
 13. Every pixel that I'm told to skip lies in a brush-sized square with nothing to paint in it.
 14. I can tell which frame each number on my guide names.
+15. My guide's marks never bury my area to paint because my canvas is small.
 
 On a cut-out, rules 1 to 5 are about its artwork. Its air isn't something to see, paint or enlarge.
 
@@ -51,12 +52,16 @@ On a cut-out, rules 1 to 5 are about its artwork. Its air isn't something to see
   gives exactly. The area's very edge, to a millionth of the finest canvas's pixel, isn't inside it, so
   canvases that only touch share no cross. If there's no such area, the same rule is tried on the
   ordinary layers' canvases alone.
-- A layer's own cross is left out if it or its label would overlap the shared cross or its label.
+- A layer's own cross is left out if it or its label would overlap the shared cross or its label, at
+  their usual size and place.
 - A frame's number covers no other frame's top left corner, even from its own, so frames that nearly
   share a corner all get lines. Nor does it cover another number, or the shared cross or its label.
 - A number's line crosses no other, and passes under no number and over no other corner, or else the
   number is left out. Only one that can't be left out may break this, if it has no clear way at all.
   Keys get room before other frames.
+- A canvas is small if the box around its blue is under a quarter of the drawing, or under a 25th of the
+  square on the drawing's longer side. The less blue it has, and the more lines cross it, the finer they
+  are, and labels and numbers may cover 8% of that blue. Away from it, lines have their usual weight.
 - Where an outline crosses itself, inside and outside alternate.
 - The safety border has square corners. It runs around hidden areas too, and takes the place of
   skippable pixels. "Pixels to paint" includes it, and the gaps that the brush fills are part of it.

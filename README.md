@@ -38,6 +38,10 @@ frame's corner, another number or the shared cross there, it stands nearby, and 
 to its own corner. Where there's no room, numbers are left out and the heading says how many. A guide's
 first and last are never left out.
 
+If a canvas is small beside its frames or hatching, the lines and crosses on it are drawn finer, so that
+its blue shows. Zoom in to see them. Labels and numbers keep their size, and stand beside the canvas if
+they'd cover too much of it, each with a line to its cross or corner.
+
 There's a shared cross only if two or more layers are seen, and some area of the stage lies on all of
 their canvases. A camera that looks well to one side may leave none. Then place each painting by the
 position in its heading. If only the ordinary layers have an area in common, they share a cross

@@ -48,11 +48,10 @@ fn Corners.is_alone_in(self, index: Int, box: Bounds) -> Bool {
   @counts[@cluster_of[index]] == 1 and @clusters.count(cluster => box.meets(cluster)) == 1
 }
 
-// `leaders` go under the crosses and their labels, and `svg` goes over them.
-pub data Drawn { svg: Html, leaders: Html, left_out: Int, widest: F64 }
+pub data Drawn { svg: Html, left_out: Int, widest: F64 }
 
 pub fn draw(page: Sheet, fields: [Field], corners: Corners, edit room: Layout) -> Drawn {
-  var badges = List<Html>(), casings = List<Html>(), leaders = List<Html>(), widest = 0.0
+  var badges = List<Html>(), widest = 0.0
   for index, found in arrange(page, fields, corners, edit room) {
     place = found else continue
     color = fields[index].role.color
@@ -60,17 +59,10 @@ pub fn draw(page: Sheet, fields: [Field], corners: Corners, edit room: Layout) -
     label = page.label(baseline, text_size, fields[index].name())
     badges.push("<path fill='{color}' d='{rectangle(place.box)}'/>{label}")
     widest = max(widest, place.box.size().x)
-    if not place.leader.is_empty() {
-      // The white casing lets the eye follow it across frames of its own color.
-      steps = line_through(place.leader)
-      casings.push("<path stroke='#fff' stroke-width='{page.units(0.4)}' d='{steps}'/>\n")
-      leaders.push("<path stroke='{color}' stroke-width='{page.units(0.18)}' d='{steps}'/>\n")
-    }
   }
 
   Drawn {
     svg: "<g id='numbers' fill='#fff' font-weight='bold' text-anchor='middle'>\n{badges}</g>\n",
-    leaders: "<g id='leaders' fill='none'>\n{casings}{leaders}</g>\n",
     left_out: fields.size - badges.size,
     widest,
   }
@@ -111,5 +103,6 @@ fn callout_for(page: Sheet, field: Field, corner: Point) -> Callout {
     anchor: corner,
     size: vec2(page.label_width(text_size, field.name()) + page.unit, height * page.unit),
     edges: [window[1] - window[0], window[3] - window[0]],
+    color: field.role.color,
   }
 }

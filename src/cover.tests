@@ -10,6 +10,8 @@ import ./viewer { Element, whole }
 // Returns those of the points that the element leaves showing. A dashed line counts as a solid one,
 // and lettering as a block.
 fn left_showing(element: Element, points: [Point]) -> List<Point> {
+  if element.tag == "g" { return points }
+
   reach = if element.get("stroke") == "none" { 0.0 } else { element.number("stroke-width") / 2.0 }
   if element.tag == "text" {
     block = room_for(element).grown(reach)
@@ -20,8 +22,6 @@ fn left_showing(element: Element, points: [Point]) -> List<Point> {
     (center, radius) = (element.point("cx", "cy"), element.number("r"))
     return points.filter(point => ((point - center).length() - radius).abs() > reach)
   }
-
-  if element.tag != "path" or element.get("d") == "" { return points }
 
   if element.get("fill") != "none" {
     badge = box_of(element)

@@ -2,48 +2,89 @@
 // with the same label are directly behind one another on every layer.
 import markup
 import vectors { vec2 }
-import ./layout { Layout }
-import ./plane { Bounds }
-import ./sheet { Sheet, cross, ink, number }
+import ./layout { Callout, Layout }
+import ./plane { Bounds, Point }
+import ./sheet { Sheet, cross, ink, line_width, lines_through, number }
 
-// These are in the sheet's units.
+// These are in the sheet's units, as are the lengths in the table.
 const widest_spacing = 36.0
 const narrowest_spacing = 8.0
-const arm = 1.1
-const label_size = 1.05
 
-// Returns the crosses, and the width of the widest label. A cross is left out if it or its label
-// would overlap one of the `reserved` boxes.
-pub fn draw(page: Sheet, reserved: [Bounds], edit labeled: Layout) -> (Html, F64) {
+pub table Kind | arm: F64 | label_size: F64 | label_drop: F64 | color: Str {
+  own          | 1.1      | 1.05            | 2.2             | ink
+  shared       | 1.4      | 1.15            | 2.6             | "#c2188f"
+}
+
+pub data Cross { kind: Kind, at: Point, words: Text }
+
+// Returns the boxes that the cross and its label take up, at their usual size and place.
+fn Cross.room(self, page: Sheet) -> [Bounds; 2] {
+  label = page.label_room(@baseline(page), @kind.label_size, @words)
+  [Bounds.square(@at, @kind.arm * page.unit), label]
+}
+
+fn Cross.baseline(self, page: Sheet) -> Point { @at + vec2(0.0, @kind.label_drop * page.unit) }
+
+// Returns the boxes that stay put. On a small canvas, the label may not.
+pub fn Cross.fixed_room(self, page: Sheet) -> List<Bounds> {
+  if page.core is none { return @room(page) }
+
+  [Bounds.square(@at, @kind.arm * page.unit_at(@at))]
+}
+
+pub fn Cross.label_width(self, page: Sheet) -> F64 { page.label_width(@kind.label_size, @words) }
+
+// The label goes just below its cross, unless it would cover too much of a small canvas, or the
+// cross is so small that it needs a line to point it out.
+pub fn Cross.draw_label(self, page: Sheet, edit room: Layout) -> Html {
+  var baseline = @baseline(page)
+  home = @room(page)[1]
+  if page.core is not none and (page.unit_at(@at) < page.unit or room.put(home) is none) {
+    arms: List<Point> = [vec2(1.0, 0.0), vec2(0.0, 1.0)]
+    callout = Callout { anchor: @at, size: home.size(), edges: arms, color: @kind.color }
+    baseline += room.put_anywhere(callout).box.center() - home.center()
+  }
+
+  page.label(baseline, @kind.label_size, @words)
+}
+
+// Returns the layer's own crosses. One is left out if it or its label would overlap the shared
+// cross or its label.
+pub fn choose(page: Sheet, shared: Cross?) -> List<Cross> {
   low = page.grid.to_stage(page.canvas.low)
   high = page.grid.to_stage(page.canvas.high)
   unit = page.unit / page.grid.scale
-  var marks = List<Html>(), labels = List<Html>(), widest = 0.0
+  var found = List<Cross>()
   for row in stops(low.y, high.y, unit) {
     for column in stops(low.x, high.x, unit) {
       at = page.grid.to_pixels(vec2(column.position, row.position))
-      baseline = at + vec2(0.0, 2.2 * page.unit)
-      words = "{column.name}, {row.name}"
-      room = [page.cross_room(at, arm), page.label_room(baseline, label_size, words)]
-      if room.any(box => box.meets_any(reserved)) { continue }
-
-      labeled.add_landmarks(room)
-      marks.push(
-        "<path d='{cross(at, arm * page.unit)}'/><circle cx='{number(at.x)}' cy='{number(at.y)}' r='{page.units(0.55)}'/>\n"
-      )
-      labels.push(page.label(baseline, label_size, words))
-      widest = max(widest, page.label_width(label_size, words))
+      own = Cross { kind: :own, at, words: "{column.name}, {row.name}" }
+      is_in_way = shared is some(pin) and own.room(page).any(box => box.meets_any(pin.room(page)))
+      if not is_in_way { found.push(own) }
     }
   }
 
-  groups: Html = """
-    <g id='crosses' fill='none' stroke='{ink}' stroke-width='{page.units(0.08)}'>
+  found
+}
+
+pub fn draw(page: Sheet, own: [Cross], edit room: Layout) -> Html {
+  var marks = List<Html>(), labels = List<Html>()
+  for mark in own {
+    (at, unit) = (mark.at, page.unit_at(mark.at))
+    arms = lines_through(cross(at, mark.kind.arm * unit))
+    marks.push(
+      "<g stroke-width='{line_width(0.08 * unit)}'><path d='{arms}'/><circle cx='{number(at.x)}' cy='{number(at.y)}' r='{number(0.55 * unit)}'/></g>\n"
+    )
+    labels.push(mark.draw_label(page, edit room))
+  }
+
+  """
+    <g id='crosses' fill='none' stroke='{Kind.own.color}'>
     {marks}</g>
     <g id='cross-labels' text-anchor='middle' stroke='#fff' stroke-width='{page.units(0.25)}' stroke-linejoin='round' paint-order='stroke'>
     {labels}</g>
 
     """
-  (groups, widest)
 }
 
 data Stop { position: F64, name: Text }

@@ -4,7 +4,7 @@ import ./camera { View }
 import ./plan { Painting }
 import ./plane { Bounds, Point }
 import ./trapezoid
-import ./sheet { Sheet, cross, line_through, rectangle }
+import ./sheet { Sheet, cross, line_through, line_width, lines_through }
 
 // A shot that's exported from a camera curve has a key in every frame, which would bury the guide.
 const max_drawn_keys = 12
@@ -12,13 +12,15 @@ const max_drawn_keys = 12
 // A frame that reaches more screen widths than this beyond a cut-out's canvas would dwarf it.
 const max_screens_beyond = 2
 
+const path_weight = 0.14  // Like a role's weight, this is a line's width in the sheet's units.
+
 pub type Interval = Int where it >= 1
 
 // As on a layout drawing, a move starts green and ends red.
-pub table Role | color: Str {
-  start        | "#12803c"
-  between      | "#5b4bb0"
-  end          | "#cc2936"
+pub table Role | color: Str | weight: F64 {
+  start        | "#12803c"  | 0.22
+  between      | "#5b4bb0"  | 0.13
+  end          | "#cc2936"  | 0.22
 }
 
 // A view that's drawn.
@@ -115,31 +117,51 @@ pub fn Track.corners(self, depth: F64) -> List<Point> {
 }
 
 pub fn draw_path(page: Sheet, path: [List<Point>]) -> Html {
-  var steps = ""
-  for piece in path {
+  lines = path.map(piece => {
     var centers = piece.map(center => page.grid.to_pixels(center))
 
     // Finer steps wouldn't show.
-    centers.dedup_by(center => (center * (10.0 / page.unit)).map(x => x.round()))
-    steps.add(line_through(centers))
-  }
+    centers.dedup_by(center => {
+      unit = page.unit_at(center)
+      (unit, (center * (10.0 / unit)).map(x => x.round()))
+    })
 
-  dashes = "{page.units(0.5)} {page.units(0.35)}"
-  "<path id='camera-path' fill='none' stroke='{Role.between.color}' stroke-width='{page.units(0.14)}' stroke-dasharray='{dashes}' d='{steps}'/>\n"
+    centers
+  })
+
+  (color, unit) = (Role.between.color, page.line_unit(lines, path_weight))
+  """
+    <g id='bold-path' fill='none' stroke-dasharray='{page.units(0.5)} {page.units(0.35)}'>
+    <path id='camera-path' stroke='{color}' stroke-width='{line_width(path_weight * unit)}' d='{lines_through(lines)}'/>
+    {page.bold_copy(lines, color, path_weight, unit)}</g>
+
+    """
 }
 
 pub fn draw_outlines(page: Sheet, fields: [Field], depth: F64) -> Html {
+  unit =
+    page.line_unit(fields.flat_map(field => lines_of(page, field.view, depth)), Role.start.weight)
   var outlines = List<Html>()
   for field in fields {
-    corners = line_through(corners_on(page, field.view, depth))
-    center = cross(center_on(page, field.view, depth), 0.9 * page.unit)
-    width = page.units(if field.role is :between { 0.13 } else { 0.22 })
+    lines = lines_of(page, field.view, depth)
+    (color, weight) = (field.role.color, field.role.weight)
+    steps = "{line_through(lines[0][..4])}z{lines_through(lines[1..])}"
     outlines.push(
-      "<path id='frame-{field.view.frame}' stroke='{field.role.color}' stroke-width='{width}' d='{corners}z{center}'/>\n"
+      "<path id='frame-{field.view.frame}' stroke='{color}' stroke-width='{line_width(weight * unit)}' d='{steps}'/>\n"
+    )
+    is_full_size = page.unit_at(center_on(page, field.view, depth)) == page.unit
+    outlines.push(
+      page.bold_copy(if is_full_size { lines } else { lines[..1] }, color, weight, unit)
     )
   }
 
   "<g id='frames' fill='none'>\n{outlines}</g>\n"
+}
+
+// Returns the frame's outline, and then the two arms of the cross at its center.
+fn lines_of(page: Sheet, view: View, depth: F64) -> List<List<Point>> {
+  (corners, center) = (corners_on(page, view, depth), center_on(page, view, depth))
+  [corners + [corners[0]]] + cross(center, 0.9 * page.unit_at(center))
 }
 
 pub fn corners_on(page: Sheet, view: View, depth: F64) -> List<Point> {

@@ -11,7 +11,7 @@ import ./plan { Painting, Plan }
 import ./plane { Bounds, Point }
 import ./region { Region }
 import ./shared_cross { Scope, SharedCross }
-import ./sheet { Sheet, ink, number, rectangle }
+import ./sheet { Sheet, ink, line_width, number, rectangle }
 import ./shot { Shot }
 import ./sight { Grid }
 
@@ -49,11 +49,13 @@ pub fn draw(scene: Shot, views: [View], fields: [Field], common: SharedCross?, j
   }
 
   shared = if common?.is_on(job.layer) == true { common } else { none }
+  pin = shared?.on(page)
+  own = crosses.choose(page, pin)
   corners = Corners.of(page, track.fields, depth)
-  var room = Layout.new(page, corners.clusters)
-  pin = shared_cross.draw(page, shared?.position)
-  for box in pin.room { room.reserve(box) }
-  (marks, mark_width) = crosses.draw(page, pin.room, edit room)
+  landmarks = corners.clusters + own.flat_map(mark => mark.fixed_room(page))
+  var room = Layout.new(page, landmarks, reserved: pin?.fixed_room(page) else [])
+  pin_svg = shared_cross.draw(page, pin, edit room)
+  own_svg = crosses.draw(page, own, edit room)
   numbers = badges.draw(page, track.fields, corners, edit room)
 
   // The heading and the legend make way for the labels that have moved.
@@ -65,7 +67,8 @@ pub fn draw(scene: Shot, views: [View], fields: [Field], common: SharedCross?, j
   notes = notes_on(painting, track.left_off, numbers.left_out)
   (heading, heading_size) = header(whole, title, scene, depth, painting, notes)
   (key, key_width) = legend(whole, shared?.scope, is_cutout: job.layer.cutout)
-  label_width = max(pin.label_width, max(mark_width, numbers.widest))
+  var label_width = max(numbers.widest, pin?.label_width(page) else 0.0)
+  for mark in own { label_width = max(label_width, mark.label_width(page)) }
   paper = paper_for(whole, heading_size.y, max(heading_size.x, key_width), label_width)
   document(title, paper, [
     hatching(page),
@@ -73,9 +76,9 @@ pub fn draw(scene: Shot, views: [View], fields: [Field], common: SharedCross?, j
     canvas_edge(page),
     frames.draw_path(page, track.path),
     frames.draw_outlines(page, track.fields, depth),
-    numbers.leaders,
-    marks,
-    pin.svg,
+    room.draw_leaders(page),
+    own_svg,
+    pin_svg,
     numbers.svg,
     heading,
     key,
@@ -145,7 +148,8 @@ fn zones(painting: Painting) -> Html {
 }
 
 fn canvas_edge(page: Sheet) -> Html {
-  "<path id='canvas' fill='none' stroke='{ink}' stroke-width='{page.units(0.12)}' d='{rectangle(page.canvas)}'/>\n"
+  width = line_width(0.12 * page.unit_at(page.canvas.low))
+  "<path id='canvas' fill='none' stroke='{ink}' stroke-width='{width}' d='{rectangle(page.canvas)}'/>\n"
 }
 
 // Returns the heading and its size, which includes the margins above and below it.
@@ -236,7 +240,7 @@ fn legend(page: Sheet, shared_by: Scope?, is_cutout: Bool) -> (Html, F64) {
   // This has a second line to itself, which is shorter than the first.
   if shared_by is some(scope) {
     start = vec2(page.drawing.low.x, at.y + 2.6 * page.unit)
-    entries.push(shared_cross.symbol(page, start + vec2(1.5, 1.1) * page.unit))
+    entries.push(shared_cross.symbol(start + vec2(1.5, 1.1) * page.unit, page.unit))
     meaning = "Shared cross: the same stage position on {scope.guides}"
     entries.push(page.label(start + vec2(3.8, 1.5) * page.unit, 1.2, meaning))
   }

@@ -1,7 +1,8 @@
 // Finds room on a guide for labels, so that none covers another and it's plain what each names.
+import markup
 import vectors { vec2 }
 import ./plane { Bounds, Point, do_cross }
-import ./sheet { Sheet }
+import ./sheet { Sheet, line_through, line_width }
 
 // These are in the sheet's units.
 const shortest_leader = 3.0
@@ -11,6 +12,11 @@ const label_gap = 0.1     // This is kept between labels.
 const leader_gap = 0.25   // A leader passes no nearer than this to a label or a landmark.
 const landmark_gap = 1.0  // A label that has moved keeps this far from what it might seem to name.
 const crowd_reach = 8.0   // A leader heads away from the landmarks that are this near.
+const leader_weight = 0.18
+const casing_weight = 0.4
+
+// Labels may cover this share of a small canvas's blue. The rest go beside the canvas.
+const label_share = 0.08
 
 const direction_count = 24
 
@@ -18,22 +24,21 @@ const direction_count = 24
 const least_slant = 14.0
 
 // A label's place. If it had to move, `leader` runs from what it names to the edge of its box.
-pub data Place { box: Bounds, leader: List<Point> = [] }
+pub data Place { box: Bounds, leader: List<Point> = [], color: Text = "" }
 
 pub type Layout {
   unit: F64,
   landmarks: List<Bounds>,  // These are things that a label could name, such as frames' corners.
   reserved: List<Bounds>,   // No label may cover these.
   places: List<Place>,
+  core: Bounds?,  // Labels may only cover `spare` more square pixels of this.
+  spare: F64,
 }
 
-pub fn Layout.new(page: Sheet, landmarks: [Bounds]) -> Layout {
-  Layout { unit: page.unit, landmarks, reserved: [], places: [] }
+pub fn Layout.new(page: Sheet, landmarks: [Bounds], reserved: [Bounds]) -> Layout {
+  spare = label_share * (page.core?.blue_area else 0.0)
+  Layout { unit: page.unit, landmarks, reserved, places: [], core: page.core?.box, spare }
 }
-
-pub fn Layout.add_landmarks(edit self, boxes: [Bounds]) { @landmarks.extend(boxes) }
-
-pub fn Layout.reserve(edit self, box: Bounds) { @reserved.push(box) }
 
 // Puts a label where it belongs, unless something is there already.
 pub fn Layout.put(edit self, box: Bounds) -> Place? {
@@ -48,7 +53,7 @@ pub fn with_way_out(page: Sheet, box: Bounds) -> Bounds {
 }
 
 // A label that has to move. `edges` are the directions of the lines that meet at `anchor`.
-pub data Callout { anchor: Point, size: Point, edges: List<Point> }
+pub data Callout { anchor: Point, size: Point, edges: List<Point>, color: Text }
 
 // Puts a label as near as it can go with a clear leader, if there's such a place.
 pub fn Layout.put_near(edit self, callout: Callout) -> Place? {
@@ -83,6 +88,28 @@ pub fn Layout.put_anywhere(edit self, callout: Callout) -> Place {
   @add(best else panic("some place is free"))
 }
 
+// A white casing lets the eye follow each leader across lines of its own color.
+pub fn Layout.draw_leaders(self, page: Sheet) -> Html {
+  moved = @places.filter(place => not place.leader.is_empty())
+  unit = page.line_unit(moved.map(place => place.leader), casing_weight)
+  var fine = List<Html>(), bold = List<Html>()
+  for is_casing in [true, false] {
+    for place in moved {
+      (color, weight) = if is_casing {
+        ("#fff", casing_weight)
+      } else {
+        (place.color, leader_weight)
+      }
+
+      steps = line_through(place.leader)
+      fine.push("<path stroke='{color}' stroke-width='{line_width(weight * unit)}' d='{steps}'/>\n")
+      bold.push(page.bold_copy([place.leader], color, weight, unit))
+    }
+  }
+
+  "<g id='leaders' fill='none'>\n{fine}</g>\n<g id='bold-leaders' fill='none'>\n{bold}</g>\n"
+}
+
 // Returns the corners of the labels that have moved.
 pub fn Layout.outliers(self) -> List<Point> {
   moved = @places.filter(place => not place.leader.is_empty())
@@ -90,6 +117,7 @@ pub fn Layout.outliers(self) -> List<Point> {
 }
 
 fn Layout.add(edit self, place: Place) -> Place {
+  @spare -= @core_under(place.box)
   @places.push(place)
   place
 }
@@ -97,7 +125,7 @@ fn Layout.add(edit self, place: Place) -> Place {
 // Returns the directions that a leader may take, best first. Leaders that head away from their
 // neighbors fan out, and so keep their labels in order and leave room for more.
 fn Layout.ways_from(self, callout: Callout) -> List<Point> {
-  around = Bounds.around([callout.anchor]).grown(crowd_reach * @unit)
+  around = Bounds.square(callout.anchor, crowd_reach * @unit)
   var crowd = Point.zero()
   for box in @landmarks {
     if box.meets(around) { crowd += (box.center() - callout.anchor).normalize_or_zero() }
@@ -118,11 +146,16 @@ fn Layout.ways_from(self, callout: Callout) -> List<Point> {
 fn Callout.place(self, way: Point, length: F64) -> Place {
   tip = @anchor + way * length
   center = tip + @size.times(way) / (2.0 * way.max_abs_component())
-  Place { box: Bounds.centered(center, @size), leader: [@anchor, tip] }
+  Place { box: Bounds.centered(center, @size), leader: [@anchor, tip], color: @color }
+}
+
+fn Layout.core_under(self, box: Bounds) -> F64 {
+  core = @core else return 0.0
+  core.intersection(box.grown(leader_gap * @unit)).area()
 }
 
 fn Layout.is_free(self, box: Bounds) -> Bool {
-  not box.meets_any(@reserved) and not @places.any(other => {
+  @core_under(box) <= @spare and not box.meets_any(@reserved) and not @places.any(other => {
     box.grown(label_gap * @unit).meets(other.box)
       or box.grown(leader_gap * @unit).meets_line(other.leader)
   })

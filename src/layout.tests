@@ -1,8 +1,13 @@
 fn layout_with(landmarks: [Bounds]) -> Layout {
-  Layout { unit: 1.0, landmarks, reserved: [], places: [] }
+  Layout { unit: 1.0, landmarks, reserved: [], places: [], core: none, spare: 0.0 }
 }
 
-const at_origin = Callout { anchor: vec2(0.0, 0.0), size: vec2(4.0, 2.0), edges: [vec2(1.0, 0.0)] }
+const at_origin = Callout {
+  anchor: vec2(0.0, 0.0),
+  size: vec2(4.0, 2.0),
+  edges: [vec2(1.0, 0.0)],
+  color: "#000",
+}
 
 test "a label goes where it belongs, and the next one has to move" {
   var room = layout_with([])

@@ -1,5 +1,6 @@
 // Reads the frames' numbers on finished guides, as a painter does.
 import random { Rng }
+import ./cover { speck_shot }
 import ./painter { Guide, box_of }
 import ./plane { Bounds, Point }
 import ./random_shots { random_shot }
@@ -62,16 +63,14 @@ fn do_cross(a: [Point], b: [Point]) -> Bool {
 // passes under no number and across no other line.
 fn check_leaders(guide: Guide) {
   badges = guide.parts("numbers", "path").map(badge => box_of(badge))
-  drawn = guide.parts("leaders", "path").filter(leader => leader.get("stroke") != "#fff")
+  colors = guide.parts("numbers", "path").map(badge => badge.get("fill"))
+  drawn = guide.parts("leaders", "path").filter(leader => colors.has(leader.get("stroke")))
   leaders = drawn.map(leader => leader.lines()[0])
 
-  // Lines from corners that are closer than the lines are wide can't help but overlap there.
+  // Lines from corners that are about a line's usual width apart can't help but overlap there.
   trunks = drawn.map(leader => {
     ends = leader.lines()[0]
-    [
-      ends[0] + (ends[1] - ends[0]).normalize_or_zero() * 1.5 * leader.number("stroke-width"),
-      ends[1],
-    ]
+    [ends[0] + (ends[1] - ends[0]).normalize_or_zero() * 0.27 * guide.unit(), ends[1]]
   })
 
   expect trunks.all(trunk => trunks.all(other => not do_cross(trunk, other)))
@@ -92,7 +91,7 @@ fn check_leaders(guide: Guide) {
   }
 }
 
-// A number leaves its corner, or is left out, only if some other mark is near that corner.
+// A number leaves its corner, or is left out, only if some other mark or a small canvas is near it.
 fn check_uncrowded(guide: Guide) {
   corners = corners_on(guide).map(corner => corner.1)
   badges = guide.parts("numbers", "path").map(badge => box_of(badge))
@@ -104,6 +103,7 @@ fn check_uncrowded(guide: Guide) {
     expect badges.any(box => is_near(box.center(), corner))
       or corners.count(other => around.has(other)) > 1
       or around.meets_any(crosses + badges.filter(box => box.has(corner)))
+      or (guide.is_small() and around.meets(guide.canvas()))
       or leaders.count(box => box.meets(around)) > 2
   }
 }
@@ -171,4 +171,15 @@ test "a last number that's hemmed in has no line under the first, or across its 
 
 test "a corner between two others isn't shut in by their numbers" {
   check_guides(random_shot(6847257570003604410), 2)
+}
+
+test "I can tell which frame each number names, however small the canvas" (
+  seed: u64,
+  interval: Interval?,
+) {
+  for svg in guides_for(speck_shot(seed), interval) {
+    guide = Guide.of(svg) else panic("the layer is seen")
+    _ = check_numbers(guide)
+    check_leaders(guide)
+  }
 }

@@ -3,8 +3,10 @@
 import random
 import vectors { vec2 }
 import ./camera
+import ./cover { speck_shot }
 import ./numbers { check_numbers, crowded_shot }
 import ./painter { Guide, box_of, distance, room_for }
+import ./plan
 import ./plane { Bounds, Point }
 import ./random_shots { random_shot }
 import ./samples { guides_for }
@@ -42,20 +44,21 @@ fn closest_frame(scene: Shot, layer: Layer) -> Int {
   found?.closest_frame else panic("the layer is seen")
 }
 
-// Whether a cut-out's guide leaves this frame off, for reaching too far beyond its canvas.
-fn is_left_off(scene: Shot, layer: Layer, guide: Guide, eye: Eye) -> Bool {
-  beyond = eye.corners(layer.depth).map(corner => {
-    at = guide.to_pixels(corner)
-    (at - at.max(Point.zero()).min(guide.canvas().high)).max_abs_component()
+// Whether a cut-out's guide leaves this frame off, for reaching too far beyond its canvas. A frame
+// often reaches just the limit, so this can't go by the heading, which rounds the canvas's place.
+fn is_left_off(scene: Shot, layer: Layer, eye: Eye) -> Bool {
+  if not layer.cutout { return false }
+
+  painting = plan.for_layers(Shot { ..scene, layers: [layer] }, camera.views(scene))[0].painting
+    else panic("the layer is seen")
+  canvas = painting.canvas_on_stage()
+  reaches_far = eye.corners(layer.depth).any(corner => {
+    beyond = (corner - corner.max(canvas.low).min(canvas.high)).max_abs_component()
+    beyond * painting.grid.scale > F64(2 * scene.camera.width) + 1e-6
   })
 
-  layer.cutout
-    and beyond.any(pixels => pixels > F64(2 * scene.camera.width) + 1e-4)
-    and Eye { ..eye, frame: 0 } != Eye { ..closest_eye(scene, layer), frame: 0 }
-}
-
-fn closest_eye(scene: Shot, layer: Layer) -> Eye {
-  tracer.eyes(scene)[closest_frame(scene, layer) - scene.keys[0].frame]
+  closest = tracer.eyes(scene)[painting.closest_frame - scene.keys[0].frame]
+  reaches_far and Eye { ..eye, frame: 0 } != Eye { ..closest, frame: 0 }
 }
 
 data Numbered { eye: Eye, name: Text, color: Text }
@@ -90,7 +93,7 @@ fn check_frames(scene: Shot, interval: Interval?) {
     layer = scene.layers[layer_index]
     depth = layer.depth
     wanted = frames_to_draw(scene, layer, interval)
-    expected = wanted.filter(frame => not is_left_off(scene, layer, guide, frame.eye))
+    expected = wanted.filter(frame => not is_left_off(scene, layer, frame.eye))
     left_off = wanted.size - expected.size
     notes = guide.heading.filter(line => line.contains("left off"))
     expect notes.size == min(left_off, 1)
@@ -150,8 +153,8 @@ test "however many keys there are, each layer that's seen has a numbered frame" 
 }
 
 // A path joins only consecutive frames.
-fn path_pieces(scene: Shot, layer: Layer, guide: Guide) -> List<List<Eye>> {
-  eyes = eyes_on(scene, layer).filter(eye => not is_left_off(scene, layer, guide, eye))
+fn path_pieces(scene: Shot, layer: Layer) -> List<List<Eye>> {
+  eyes = eyes_on(scene, layer).filter(eye => not is_left_off(scene, layer, eye))
   var pieces = List<List<Eye>>()
   for index, eye in eyes {
     if index == 0 or eyes[index - 1].frame != eye.frame - 1 { pieces.push([]) }
@@ -166,7 +169,7 @@ fn check_path(scene: Shot) {
     guide = Guide.of(svg) else continue
     layer = scene.layers[index]
     [path] = guide.parts("camera-path", "path") else panic("there's one path")
-    pieces = path_pieces(scene, layer, guide)
+    pieces = path_pieces(scene, layer)
     expect path.lines().size == pieces.size
     for at, line in path.lines() {
       centers = pieces[at].map(eye => guide.to_pixels(eye.cast(Point.zero(), layer.depth)))
@@ -217,8 +220,22 @@ fn position_in(label: Element) -> Point {
   vec2(to_number(x), to_number(y))
 }
 
+// A cross's label is just below it. On a small canvas, it may be joined to it by a line instead,
+// and then nothing covers it.
+fn check_label(guide: Guide, label: Element, at: Point) {
+  size = label.number("font-size")
+  offset = label.point("x", "y") - at
+  if offset.x.abs() <= slack and 0.0 < offset.y < 3.0 * size { return }
+
+  around = room_for(label).grown(0.1 * room_for(label).size().x + size / 2.0 + slack)
+  leaders = guide.parts("leaders", "path").filter(is_stroked).map(leader => leader.lines()[0])
+  expect guide.is_small() and leaders.any(ends => is_near(ends[0], at) and around.has(ends[1]))
+  others = guide.elements.filter(words => words.tag == "text" and words != label)
+  expect not room_for_digits(label).meets_any(others.map(words => room_for_digits(words)))
+}
+
 test "each cross is on the canvas, at the stage position in its label" (seed: u64) {
-  for svg in guides_for(random_shot(seed)) {
+  for svg in guides_for(random_shot(seed)) + guides_for(speck_shot(seed)) {
     guide = Guide.of(svg) else continue
     crosses = guide.parts("crosses", "path")
     rings = guide.parts("crosses", "circle")
@@ -230,8 +247,7 @@ test "each cross is on the canvas, at the stage position in its label" (seed: u6
       expect is_near(at, at.max(Point.zero()).min(guide.canvas().high))
       expect is_near(center_of(crosses[index].lines()), at) and is_stroked(crosses[index])
       expect is_near(rings[index].point("cx", "cy"), at) and is_stroked(rings[index])
-      offset = label.point("x", "y") - at
-      expect offset.x.abs() <= slack and 0.0 < offset.y < 3.0 * label.number("font-size")
+      check_label(guide, label, at)
     }
   }
 }
@@ -279,8 +295,14 @@ fn check_layout(guide: Guide) {
   }
 }
 
+fn varied_guides(seed: u64, interval: Interval?) -> List<Text> {
+  [random_shot(seed), crowded_shot(seed), speck_shot(seed)].flat_map(
+    scene => guides_for(scene, interval)
+  )
+}
+
 test "nothing runs off the paper, or is hidden" (seed: u64, interval: Interval?) {
-  for svg in guides_for(random_shot(seed), interval) + guides_for(crowded_shot(seed), interval) {
+  for svg in varied_guides(seed, interval) {
     if Guide.of(svg) is some(guide) { check_layout(guide) }
   }
 }
@@ -307,14 +329,17 @@ fn shared_label(guide: Guide) -> Element? {
   expect is_near(center_of(arms.lines()), at) and is_stroked(arms)
   expect rings.size == 2 and rings.all(ring => is_near(ring.point("cx", "cy"), at))
   expect rings.all(is_stroked) and arms.get("stroke") != ink
-  offset = label.point("x", "y") - at
-  expect offset.x.abs() <= slack and 0.0 < offset.y < 3.0 * label.number("font-size")
+  check_label(guide, label, at)
 
   // The legend shows the same symbol, just to the left of its name.
   [name] = entries else panic("the legend names it once")
   samples = guide.parts("legend", "circle")
-  expect samples.map(ring => (ring.get("r"), ring.get("stroke")))
-    == rings.map(ring => (ring.get("r"), ring.get("stroke")))
+  expect samples.map(ring => ring.get("stroke")) == rings.map(ring => ring.get("stroke"))
+  for index, ring in rings {
+    (radius, usual) = (ring.number("r"), samples[index].number("r"))
+    expect radius == usual or (guide.is_small() and 0.0 < radius < usual)
+  }
+
   gap = name.point("x", "y") - samples[0].point("cx", "cy")
   expect 0.0 < gap.x < 3.0 * name.number("font-size") and gap.y.abs() < name.number("font-size")
   label
@@ -385,6 +410,18 @@ fn rooms_of(guide: Guide, id: Str, label_id: Str) -> List<List<Bounds>> {
   List.filled_by(arms.size, index => [box_of(arms[index]), room_for_digits(labels[index])])
 }
 
+// Returns the same as they'd be on a canvas that isn't small. `arm` and `drop` are in units.
+fn usual_rooms(guide: Guide, id: Str, label_id: Str, arm: F64, drop: F64) -> List<List<Bounds>> {
+  rooms = rooms_of(guide, id, label_id)
+  if not guide.is_small() { return rooms }
+
+  rooms.map(room => {
+    (at, size) = (room[0].center(), room[1].size())
+    middle = at + vec2(0.0, drop * guide.unit() - size.y / 2.0)
+    [Bounds.square(at, arm * guide.unit()), Bounds.centered(middle, size)]
+  })
+}
+
 fn overlaps(some_boxes: [Bounds], others: [Bounds], margin: F64) -> Bool {
   some_boxes.any(box => others.any(other => box.grown(margin).meets(other)))
 }
@@ -393,17 +430,18 @@ test "a layer's own crosses stay, unless they'd overlap the shared one or its la
   scene = random_shot(seed)
   for index, svg in guides_for(scene) {
     guide = Guide.of(svg) else continue
-    [shared] = rooms_of(guide, "shared-cross", "shared-cross-label") else continue
+    [shared] = usual_rooms(guide, "shared-cross", "shared-cross-label", 1.4, 2.6) else continue
     alone = Guide.of(samples.guide_for(Shot { ..scene, layers: [scene.layers[index]] }))
       else panic("the layer is seen")
     kept = guide.parts("cross-labels", "text")
     labels = alone.parts("cross-labels", "text")
-    expect kept.all(label => labels.has(label))
+    expect kept.all(label => labels.any(other => other.text == label.text))
+    expect kept.all(label => labels.has(label)) or guide.is_small()
 
     // The program and this test each estimate the room for lettering, within half its size.
-    for at, room in rooms_of(alone, "crosses", "cross-labels") {
+    for at, room in usual_rooms(alone, "crosses", "cross-labels", 1.1, 2.2) {
       doubt = labels[at].number("font-size") / 2.0
-      if kept.has(labels[at]) {
+      if kept.any(label => label.text == labels[at].text) {
         expect not overlaps(room, shared, -slack)
       } else {
         expect overlaps(room, shared, doubt)
@@ -437,7 +475,7 @@ fn check_uncovered(guide: Guide) {
 }
 
 test "no frame's number covers the shared cross or its label" (seed: u64, interval: Interval?) {
-  for svg in guides_for(random_shot(seed), interval) + guides_for(crowded_shot(seed), interval) {
+  for svg in varied_guides(seed, interval) {
     if Guide.of(svg) is some(guide) { check_uncovered(guide) }
   }
 }

@@ -109,6 +109,14 @@ pub fn room_for(words: Element) -> Bounds {
 
 pub fn Guide.canvas(self) -> Bounds { box_of(@parts("canvas", "path")[0]) }
 
+// Marks are usually sized by this, which is a third of the legend's swatch.
+pub fn Guide.unit(self) -> F64 { box_of(@parts("legend", "path")[0]).size().x / 3.0 }
+
+// Whether its marks may have to make way for its area to paint. The unit is only known roughly.
+pub fn Guide.is_small(self) -> Bool {
+  box_of(@parts("paint", "path")[0]).area() < (41.0 * @unit()).powi(2)
+}
+
 pub fn Guide.to_pixels(self, point: Point) -> Point { (point - @origin) * @scale }
 pub fn Guide.to_stage(self, pixel: Point) -> Point { pixel / @scale + @origin }
 

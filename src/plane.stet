@@ -21,8 +21,15 @@ pub fn Bounds.centered(center: Point, size: Point) -> Bounds {
   Bounds { low: center - size / 2.0, high: center + size / 2.0 }
 }
 
+pub fn Bounds.square(center: Point, reach: F64) -> Bounds {
+  Bounds { low: center, high: center }.grown(reach)
+}
+
 pub fn Bounds.center(self) -> Point { (@low + @high) / 2.0 }
 pub fn Bounds.size(self) -> Point { @high - @low }
+
+// A box that's inside out has none.
+pub fn Bounds.area(self) -> F64 { max(@size().x, 0.0) * max(@size().y, 0.0) }
 
 pub fn Bounds.has(self, point: Point) -> Bool {
   @low.x <= point.x <= @high.x and @low.y <= point.y <= @high.y
@@ -72,6 +79,33 @@ fn Bounds.overlap(self, from: Point, to: Point) -> (F64, F64)? {
   if enters <= leaves { (enters, leaves) } else { none }
 }
 
+// Returns how much of the length of a line through these points is in the box.
+pub fn Bounds.length_within(self, line: [Point]) -> F64 {
+  var length = 0.0
+  for index in 1..line.size {
+    (enters, leaves) = @overlap(line[index - 1], line[index]) else continue
+    length += (line[index] - line[index - 1]).length() * (leaves - enters)
+  }
+
+  length
+}
+
+// Returns the pieces of a line through these points that are outside the box.
+pub fn Bounds.pieces_outside(self, line: [Point]) -> List<List<Point>> {
+  var pieces: List<List<Point>> = [line.first_items(1)]
+  for index in 1..line.size {
+    (from, to) = (line[index - 1], line[index])
+    if @overlap(from, to) is some((enters, leaves)) {
+      if enters > 0.0 { pieces[pieces.size - 1].push(from.mix(to, enters)) }
+      pieces.push(if leaves < 1.0 { [from.mix(to, leaves)] } else { [] })
+    }
+
+    pieces[pieces.size - 1].push(to)
+  }
+
+  pieces.filter(piece => piece.size > 1)
+}
+
 // A straight line is a list of its two ends, or is empty if there's no line.
 pub fn Bounds.meets_line(self, line: [Point]) -> Bool {
   line is [from, to] and @overlap(from, to) is not none
@@ -88,3 +122,11 @@ fn straddles(line: [Point], other: [Point]) -> Bool {
 }
 
 expect Bounds.around([vec2(1.0, 5.0), vec2(3.0, -2.0)]).size() == vec2(2.0, 7.0)
+
+test "a line is cut where it meets a box" {
+  box = Bounds { low: vec2(1.0, -1.0), high: vec2(3.0, 1.0) }
+  line = [vec2(0.0, 0.0), vec2(2.0, 0.0), vec2(2.5, 0.0), vec2(2.5, 2.0), vec2(0.0, 2.0)]
+  expect box.length_within(line) == 2.5
+  expect box.pieces_outside(line)
+    == [[vec2(0.0, 0.0), vec2(1.0, 0.0)], [vec2(2.5, 1.0), vec2(2.5, 2.0), vec2(0.0, 2.0)]]
+}

@@ -1,21 +1,15 @@
 // The one cross that's on every guide, by which the paintings are pinned together.
 import markup
 import vectors { vec2 }
-import ./crosses
+import ./crosses { Cross, Kind }
+import ./layout { Layout }
 import ./plan { Plan }
 import ./plane { Bounds, Point }
-import ./sheet { Sheet, cross, number }
+import ./sheet { Sheet, cross, line_width, lines_through, number }
 import ./shot { Layer }
 
 // An overlap of less than this many pixels is rounding error, as between canvases that only touch.
 const hairline = 1e-6
-
-const color = "#c2188f"
-
-// These are in the sheet's units.
-const arm = 1.4
-const label_size = 1.15
-const label_drop = 2.6
 
 // The claims use this in place of `not box.has(point)`, since no type says that an edge isn't NaN.
 spec fn is_off(box: Bounds, point: Point) -> Bool {
@@ -124,30 +118,28 @@ fn round_between(low: F64, high: F64) -> F64 {
   if low <= round <= high { round } else { low }
 }
 
-// The cross as it's drawn on one guide. `room` is the boxes that it and its label take up.
-pub data Drawn { svg: Html = "", room: List<Bounds> = [], label_width: F64 = 0.0 }
+pub fn SharedCross.on(self, page: Sheet) -> Cross {
+  words = "{@position.x.without_exponent()}, {@position.y.without_exponent()}"
+  Cross { kind: :shared, at: page.grid.to_pixels(@position), words }
+}
 
-pub fn draw(page: Sheet, on_stage: Point?) -> Drawn {
-  point = on_stage else return Drawn {}
-  at = page.grid.to_pixels(point)
-  baseline = at + vec2(0.0, label_drop * page.unit)
-  words = "{point.x.without_exponent()}, {point.y.without_exponent()}"
-  svg: Html = """
-    <g id='shared-cross'>{symbol(page, at)}</g>
+pub fn draw(page: Sheet, shared: Cross?, edit room: Layout) -> Html {
+  pin = shared else return ""
+  label = pin.draw_label(page, edit room)
+  """
+    <g id='shared-cross'>{symbol(pin.at, page.unit_at(pin.at))}</g>
     <g id='shared-cross-label' font-weight='bold' text-anchor='middle' stroke='#fff' stroke-width='{page.units(0.25)}' stroke-linejoin='round' paint-order='stroke'>
-    {page.label(baseline, label_size, words)}</g>
+    {label}</g>
 
     """
-  room = [page.cross_room(at, arm), page.label_room(baseline, label_size, words)]
-  Drawn { svg, room, label_width: page.label_width(label_size, words) }
 }
 
 // It has two rings, so that it stands out on a print without color too.
-pub fn symbol(page: Sheet, at: Point) -> Html {
-  var parts: List<Html> = ["<path d='{cross(at, arm * page.unit)}'/>"]
+pub fn symbol(at: Point, unit: F64) -> Html {
+  var parts: List<Html> = ["<path d='{lines_through(cross(at, Kind.shared.arm * unit))}'/>"]
   for radius in [0.55, 1.0] {
-    parts.push("<circle cx='{number(at.x)}' cy='{number(at.y)}' r='{page.units(radius)}'/>")
+    parts.push("<circle cx='{number(at.x)}' cy='{number(at.y)}' r='{number(radius * unit)}'/>")
   }
 
-  "<g fill='none' stroke='{color}' stroke-width='{page.units(0.14)}'>{parts}</g>"
+  "<g fill='none' stroke='{Kind.shared.color}' stroke-width='{line_width(0.14 * unit)}'>{parts}</g>"
 }

@@ -5,7 +5,7 @@ import ./crosses { whole }
 import ./frames { Field }
 import ./layout { Callout, Layout, Place }
 import ./plane { Bounds, Point }
-import ./sheet { Sheet, line_through, rectangle }
+import ./sheet { Sheet, rectangle }
 
 // These are in the sheet's units.
 const text_size = 1.7

@@ -16,7 +16,7 @@ const leader_weight = 0.18
 const casing_weight = 0.4
 
 // Labels may cover this share of a small canvas's blue. The rest go beside the canvas.
-const label_share = 0.08
+const label_share = 0.125
 
 const direction_count = 24
 
@@ -151,7 +151,7 @@ fn Callout.place(self, way: Point, length: F64) -> Place {
 
 fn Layout.core_under(self, box: Bounds) -> F64 {
   core = @core else return 0.0
-  core.intersection(box.grown(leader_gap * @unit)).area()
+  core.intersection(box.grown(label_gap * @unit)).area()
 }
 
 fn Layout.is_free(self, box: Bounds) -> Bool {

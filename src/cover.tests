@@ -104,6 +104,12 @@ test "however small the canvas, most of the blue shows and the lettering stays a
   }
 }
 
+test "a number keeps off a canvas on which the lines already take their share" {
+  for svg in guides_for(speck_shot(6)) {
+    expect share_showing(Guide.of(svg) else panic("the layer is seen")) >= 0.75
+  }
+}
+
 test "most of a canvas shows, however long and thin it is" {
   keys = "\{\"frame\": 0}, \{\"frame\": 5000, \"{each("x", "y")}\": {each(5000, 40_000)}}"
   long = Guide.of(samples.guide_for(samples.with_keys(keys))) else panic("the wall is seen")

@@ -15,8 +15,10 @@ const crowd_reach = 8.0   // A leader heads away from the landmarks that are thi
 const leader_weight = 0.18
 const casing_weight = 0.4
 
-// Labels may cover this share of a small canvas's blue. The rest go beside the canvas.
+// Labels may cover this share of a small canvas's blue, not counting some square units of it that
+// the lines and crosses need. The rest go beside the canvas.
 const label_share = 0.125
+const kept_for_lines = 120.0
 
 const direction_count = 24
 
@@ -36,7 +38,8 @@ pub type Layout {
 }
 
 pub fn Layout.new(page: Sheet, landmarks: [Bounds], reserved: [Bounds]) -> Layout {
-  spare = label_share * (page.core?.blue_area else 0.0)
+  blue = page.core?.blue_area else 0.0
+  spare = label_share * max(blue - kept_for_lines * page.unit * page.unit, 0.0)
   Layout { unit: page.unit, landmarks, reserved, places: [], core: page.core?.box, spare }
 }
 
@@ -161,8 +164,11 @@ fn Layout.is_free(self, box: Bounds) -> Bool {
   })
 }
 
+// A label that has to move anyway goes right off a small canvas.
 fn Layout.has_room(self, box: Bounds) -> Bool {
-  @is_free(box) and not box.grown(landmark_gap * @unit).meets_any(@landmarks)
+  @core_under(box) == 0.0
+    and @is_free(box)
+    and not box.grown(landmark_gap * @unit).meets_any(@landmarks)
 }
 
 // Whether the leader crosses no other, and runs into nothing but what it starts on.

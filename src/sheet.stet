@@ -18,7 +18,7 @@ const widest_margin = 4.0
 const longest_arm = 1.5
 
 // The lines of one kind may cover this share of the box around a small canvas's blue.
-const line_share = 0.05
+const line_share = 0.04
 
 // The part of a small canvas where marks have to suit its size.
 pub data Core {

@@ -175,7 +175,7 @@ fn Layout.has_room(self, box: Bounds) -> Bool {
 fn Layout.is_clear(self, leader: [Point]) -> Bool {
   @labels_over(leader) == 0
     and @leaders_across(leader) == 0
-    and not @reserved.any(box => runs_into(leader, box))
+    and not @reserved.any(box => runs_into(leader, box.grown(leader_gap * @unit)))
     and not @landmarks.any(box => runs_into(leader, box.grown(leader_gap * @unit)))
 }
 

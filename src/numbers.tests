@@ -183,3 +183,7 @@ test "I can tell which frame each number names, however small the canvas" (
     check_leaders(guide)
   }
 }
+
+test "a corner between the shared cross and its label has its number" {
+  check_guides(crowded_shot(4098), 4)
+}

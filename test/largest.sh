@@ -47,3 +47,22 @@ for name in largest cutout; do
   grep -q ' 1199999 x 1199999 ' printed
   grep -q 'safety border and a 1000 px brush' brushed/wall.svg
 done
+
+# Of 100,001 numbers on a few hundred pixels of edge, the first and the last are among those shown.
+sed 's/"x": 5000/"x": 300/' longest.json > crowded.json
+"$PROGRAM" crowded.json --out crowded --every 10 > printed
+grep -q '>0</text>' crowded/wall.svg
+grep -q '>999999</text>' crowded/wall.svg
+grep -q 'frame numbers left out' crowded/wall.svg
+
+# The smallest canvas, on the largest sheet, still has lines that are finer than it is.
+cat > pinhole.json <<'END'
+{"name": "Pinhole", "camera": {"width": 100000, "height": 100000, "field_of_view": 90},
+ "border": 0, "keys": [{"frame": 1}, {"frame": 2, "z": -449000}],
+ "layers": [{"name": "sky", "depth": 50000.01}, {"name": "card", "depth": 50000}],
+ "solids": [{"depth": 50000, "outline": [[-1e7, -1e7], [1e7, -1e7], [0, 1e7]],
+             "holes": [[[0.4, 0.4], [0.6, 0.4], [0.5, 0.6]]]}]}
+END
+"$PROGRAM" pinhole.json --out pinhole > printed
+grep -q ' 1 x 1 ' printed
+grep -q "id='canvas' .* stroke-width='0.017'" pinhole/sky.svg

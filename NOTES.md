@@ -1,9 +1,7 @@
 # Notes
 
 ## Open questions about the spec
-- Should the brush fill a narrow gap of air in a cut-out, as between the pales of a fence? Its ticket
-  fills any narrow gap, "hatched or white", but rule 10 says that air is never painted, and paint there
-  would show on screen. So rule 10 is kept: on a cut-out, the brush fills only pixels that hold artwork.
+None.
 
 ## Rules that must always hold
 1. Everything that the camera sees, in any frame, is inside the area I'm told to paint.
@@ -61,7 +59,7 @@ On a cut-out, rules 1 to 5 are about its artwork. Its air isn't something to see
   Keys get room before other frames.
 - A canvas is small if the box around its blue is under a quarter of the drawing, or under a 25th of the
   square on the drawing's longer side. The less blue it has, and the more lines cross it, the finer they
-  are, and labels and numbers may cover an eighth of it. Away from it, lines have their usual weight.
+  are, and labels and numbers cover at most an eighth of it. Away from it, lines have their usual weight.
 - Where an outline crosses itself, inside and outside alternate.
 - The safety border has square corners. It runs around hidden areas too, and takes the place of
   skippable pixels. "Pixels to paint" includes it, and the gaps that the brush fills are part of it.

@@ -125,6 +125,14 @@ A brush over 1 is named in the heading:
 
     Canvas 204 × 104 px, with a 2 px safety border and a 37 px brush
 
+## Limits
+- Only about twelve keys are drawn, spread evenly over the shot, so one that matters may not be. Use
+  `--every N` to draw more frames. All frames count toward the area either way.
+- The guide of a layer that's been renamed or removed stays in the folder. Delete it, so that nobody
+  paints from it.
+- An importer may refuse a very large guide, such as one that's tens of thousands of pixels wide or over
+  10 MB.
+
 ## What's proved, and what's tested
 **Proved about a layer's areas.** The program first finds which pixels are seen, which are in frame and
 which are air. Then it sorts them into paint, border and skip, and only that sorting is proved:
@@ -165,8 +173,7 @@ it isn't proved that a guide marks all that the camera sees, or that a painting 
 **Only tested.** A separate ray tracer checks random shots with up to three ordinary layers, two
 cut-outs, four keys and 13 frames. They have holds, eases, every kind of move, and up to ten solids that
 may be sheer, be dented, cross themselves or have holes. Half have a brush, of up to 9 pixels. The tests
-read each finished SVG by a pixel's fill color and what the legend says of it. They look through the
-lines, crosses and labels on top, so they don't show that an area can be seen under those. They check that:
+read each finished SVG by a pixel's fill color and what the legend says of it. They check that:
 - Whatever artwork a ray reaches is marked for painting, and sampled pixels have the right mark: paint,
   opaque, border, skip or none.
 - A sheer solid changes nothing that's painted or skipped on a deeper layer.
@@ -180,6 +187,15 @@ lines, crosses and labels on top, so they don't show that an area can be seen un
   entry in its legend. If only the ordinary layers' canvases do, just their guides have it. No number
   covers it, and only the crosses that would overlap it are left out.
 - Each layer's file holds its own guide, and the printed table agrees with it.
+- A hold of nearly a million frames, at any key, changes no area and is worked out in moments.
+
+Other random shots are made to be crowded, to have tiny canvases, to pull far back or to fly through a
+layer. They check that:
+- Each number is on its own frame's corner or joined to it by a line, and covers no other corner or
+  number. The first and the last are there, and the heading counts any that are left out.
+- At least three quarters of a small canvas's blue shows between the marks, at 300 sample points, and
+  the lettering keeps its size. They don't measure how much of the yellow shows.
+- The path breaks where it should, and a cut-out's guide leaves off just the frames that reach too far.
 
 Longer shots, more solids, wide borders, exact ties and reading the shot are tested by examples.
 Crowded scenery, the scale for any lens and angle, a numbered frame on each guide of many keys, and
@@ -187,7 +203,8 @@ extreme numbers are tested at random.
 
 On a simulated disk that fails or loses power, each guide is the old one or the whole new one. The
 tests use a small SVG reader of their own and estimate the width of lettering, so they don't show how
-a paint program draws a guide.
+a paint program draws a guide. That librsvg finds a guide's size, and that Chromium shrinks it to fit,
+were only tried by hand.
 
 **Checked at run time:** the range of every number in the shot, that each layer can be covered by a
 canvas, and that no guide would replace the shot's file. NOTES.md lists the limits.

@@ -3,8 +3,8 @@ import markup
 import ./camera { View }
 import ./plan { Painting }
 import ./plane { Bounds, Point }
-import ./trapezoid
 import ./sheet { Sheet, cross, line_through, line_width, lines_through }
+import ./trapezoid
 
 // A shot that's exported from a camera curve has a key in every frame, which would bury the guide.
 const max_drawn_keys = 12
@@ -119,11 +119,9 @@ pub fn Track.corners(self, depth: F64) -> List<Point> {
 pub fn draw_path(page: Sheet, path: [List<Point>]) -> Html {
   lines = path.map(piece => {
     var centers = piece.map(center => page.grid.to_pixels(center))
-
-    // Finer steps wouldn't show.
     centers.dedup_by(center => {
-      unit = page.unit_at(center)
-      (unit, (center * (10.0 / unit)).map(x => x.round()))
+      step = page.finest_step_at(center)
+      (step, (center / step).map(x => x.round()))
     })
 
     centers

@@ -50,10 +50,13 @@ pub fn Sheet.of(painting: Painting, outliers: [Point] = []) -> Sheet {
   }
 
   drawing = Bounds.around(extremes)
-  span = drawing.size()
-  unit = max((span.x * span.y).sqrt() / 80.0, span.max_abs_component() / 200.0)
+  unit = unit_for(drawing)
   edge = Bounds { low: Point.zero(), high: size }
   Sheet { grid, canvas: edge, drawing, unit, core: core_of(painting, edge, unit) }
+}
+
+fn unit_for(drawing: Bounds) -> F64 {
+  max(drawing.area().sqrt() / 80.0, drawing.size().max_abs_component() / 200.0)
 }
 
 // Returns none unless the canvas is small for a sheet with this unit.
@@ -76,6 +79,11 @@ pub fn Sheet.unit_at(self, point: Point) -> F64 {
   } else {
     @unit
   }
+}
+
+// Finer steps in a line wouldn't show here, with the whole sheet or a whole small canvas in view.
+pub fn Sheet.finest_step_at(self, point: Point) -> F64 {
+  if @core is some(core) and core.box.has(point) { unit_for(core.box) / 10.0 } else { @unit / 10.0 }
 }
 
 // Returns the unit for lines that are `weight` units wide. The more of them there are over a small

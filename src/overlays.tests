@@ -435,8 +435,11 @@ test "a layer's own crosses stay, unless they'd overlap the shared one or its la
       else panic("the layer is seen")
     kept = guide.parts("cross-labels", "text")
     labels = alone.parts("cross-labels", "text")
-    expect kept.all(label => labels.any(other => other.text == label.text))
-    expect kept.all(label => labels.has(label)) or guide.is_small()
+    for label in kept {
+      twin = labels.first_where(other => other.text == label.text) else panic("no cross is added")
+      expect twin.number("font-size") == label.number("font-size")
+      expect twin.point("x", "y") == label.point("x", "y") or guide.is_small()
+    }
 
     // The program and this test each estimate the room for lettering, within half its size.
     for at, room in usual_rooms(alone, "crosses", "cross-labels", 1.1, 2.2) {

@@ -28,7 +28,7 @@ pub spec fn Areas.is_in_gap(self, x: Int, y: Int, margin: Int, brush: Int) -> Bo
 }
 
 // Whether the pixel lies in some brush-sized square with nothing to paint in it.
-pub spec fn Areas.has_room(self, x: Int, y: Int, brush: Int) -> Bool {
+pub spec fn Areas.fits_brush(self, x: Int, y: Int, brush: Int) -> Bool {
   any left: Int, top: Int {
     is_in_square(x, y, left, top, brush)
       and @paint.misses_square(left, top, brush)
@@ -85,7 +85,7 @@ pub fn Areas.of(
   // No gap is left that's too narrow for the brush, whether it's hatched or white, unless it's air.
   claim if result is some(areas) {
     every x: Int, y: Int {
-      areas.is_painted(x, y) or is_air(artwork, x, y) or areas.has_room(x, y, brush)
+      areas.is_painted(x, y) or is_air(artwork, x, y) or areas.fits_brush(x, y, brush)
     }
   }
 
@@ -145,9 +145,9 @@ pub fn Areas.of(
   }
 
   prove every x: Int, y: Int {
-    if needed.has_clear_square(x, y, brush) { areas.has_room(x, y, brush) }
+    if needed.has_clear_square(x, y, brush) { areas.fits_brush(x, y, brush) }
   } by {
-    room_is_kept(areas, needed, x, y, brush)
+    square_stays_clear(areas, needed, x, y, brush)
   }
 
   areas
@@ -163,13 +163,13 @@ proof fn in_gap(areas: Areas, needed: Region, x: Int, y: Int, margin: Size, brus
 }
 
 // Filling the gaps puts nothing in a square that was clear, since none of its pixels is in a gap.
-proof fn room_is_kept(areas: Areas, needed: Region, x: Int, y: Int, brush: Brush) {
+proof fn square_stays_clear(areas: Areas, needed: Region, x: Int, y: Int, brush: Brush) {
   require needed.has_clear_square(x, y, brush)
   require every at_x: Int, at_y: Int {
     if areas.is_painted(at_x, at_y) { not needed.has_clear_square(at_x, at_y, brush) }
   }
 
-  claim areas.has_room(x, y, brush)
+  claim areas.fits_brush(x, y, brush)
 }
 
 // Adds the gaps that are too narrow for the brush, apart from any air in them.

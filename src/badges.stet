@@ -1,10 +1,10 @@
 // Draws the frames' numbers. Each is on its frame's top left corner, or is joined to it by a line.
 import markup
 import vectors { vec2 }
-import ./crosses { whole }
 import ./frames { Field }
 import ./layout { Callout, Layout, Place }
 import ./plane { Bounds, Point }
+import ./rounding { as_int }
 import ./sheet { Sheet, rectangle }
 
 // These are in the sheet's units.
@@ -40,7 +40,7 @@ pub fn Corners.of(page: Sheet, fields: [Field], depth: F64) -> Corners {
 }
 
 fn square_at(point: Point, side: F64) -> (Int, Int) {
-  (whole((point.x / side).floor()), whole((point.y / side).floor()))
+  (as_int((point.x / side).floor()), as_int((point.y / side).floor()))
 }
 
 // Whether a box around this field's corner holds no other.
@@ -50,9 +50,9 @@ fn Corners.is_alone_in(self, index: Int, box: Bounds) -> Bool {
 
 pub data Drawn { svg: Html, left_out: Int, widest: F64 }
 
-pub fn draw(page: Sheet, fields: [Field], corners: Corners, edit room: Layout) -> Drawn {
+pub fn draw(page: Sheet, fields: [Field], corners: Corners, edit layout: Layout) -> Drawn {
   var badges = List<Html>(), widest = 0.0
-  for index, found in arrange(page, fields, corners, edit room) {
+  for index, found in arrange(page, fields, corners, edit layout) {
     place = found else continue
     color = fields[index].role.color
     baseline = place.box.center() + vec2(0.0, 0.36 * text_size * page.unit)
@@ -69,7 +69,7 @@ pub fn draw(page: Sheet, fields: [Field], corners: Corners, edit room: Layout) -
 }
 
 // Returns the place of each field's number, or none if it's left out.
-fn arrange(page: Sheet, fields: [Field], corners: Corners, edit room: Layout) -> List<Place?> {
+fn arrange(page: Sheet, fields: [Field], corners: Corners, edit layout: Layout) -> List<Place?> {
   var places = List<Place?>.filled(fields.size, none)
 
   // Keys come before other frames, and halving the gaps spreads the numbers over the whole move.
@@ -81,8 +81,10 @@ fn arrange(page: Sheet, fields: [Field], corners: Corners, edit room: Layout) ->
   for index in order {
     callout = callout_for(page, fields[index], corners.points[index])
     box = Bounds.centered(callout.anchor, callout.size)
-    if corners.is_alone_in(index, layout.with_way_out(page, box)) { places[index] = room.put(box) }
-    if places[index] is none and not 0 < index < last { places[index] = room.put_anywhere(callout) }
+    if corners.is_alone_in(index, layout.with_way_out(box)) { places[index] = layout.put(box) }
+    if places[index] is none and not 0 < index < last {
+      places[index] = layout.put_anywhere(callout)
+    }
   }
 
   var misses = Map<(Int, Int), Int>()
@@ -90,7 +92,7 @@ fn arrange(page: Sheet, fields: [Field], corners: Corners, edit room: Layout) ->
     edit missed = misses.get_or_insert(square_at(corners.points[index], height * page.unit), 0)
     if places[index] is not none or missed == most_misses { continue }
 
-    places[index] = room.put_near(callout_for(page, fields[index], corners.points[index]))
+    places[index] = layout.put_near(callout_for(page, fields[index], corners.points[index]))
     if places[index] is none { missed += 1 }
   }
 

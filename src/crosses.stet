@@ -4,6 +4,7 @@ import markup
 import vectors { vec2 }
 import ./layout { Callout, Layout }
 import ./plane { Bounds, Point }
+import ./rounding { as_int, round_spacing }
 import ./sheet { Sheet, cross, ink, line_width, lines_through, number }
 
 // These are in the sheet's units, as are the lengths in the table.
@@ -18,16 +19,16 @@ pub table Kind | arm: F64 | label_size: F64 | label_drop: F64 | color: Str {
 pub data Cross { kind: Kind, at: Point, words: Text }
 
 // Returns the boxes that the cross and its label take up, at their usual size and place.
-fn Cross.room(self, page: Sheet) -> [Bounds; 2] {
-  label = page.label_room(@baseline(page), @kind.label_size, @words)
+fn Cross.usual_boxes(self, page: Sheet) -> [Bounds; 2] {
+  label = page.label_box(@baseline(page), @kind.label_size, @words)
   [Bounds.square(@at, @kind.arm * page.unit), label]
 }
 
 fn Cross.baseline(self, page: Sheet) -> Point { @at + vec2(0.0, @kind.label_drop * page.unit) }
 
 // Returns the boxes that stay put. On a small canvas, the label may not.
-pub fn Cross.fixed_room(self, page: Sheet) -> List<Bounds> {
-  if page.core is none { return @room(page) }
+pub fn Cross.fixed_boxes(self, page: Sheet) -> List<Bounds> {
+  if page.core is none { return @usual_boxes(page) }
 
   [Bounds.square(@at, @kind.arm * page.unit_at(@at))]
 }
@@ -36,13 +37,13 @@ pub fn Cross.label_width(self, page: Sheet) -> F64 { page.label_width(@kind.labe
 
 // The label goes just below its cross, unless it would cover too much of a small canvas, or the
 // cross is so small that it needs a line to point it out.
-pub fn Cross.draw_label(self, page: Sheet, edit room: Layout) -> Html {
+pub fn Cross.draw_label(self, page: Sheet, edit layout: Layout) -> Html {
   var baseline = @baseline(page)
-  home = @room(page)[1]
-  if page.core is not none and (page.unit_at(@at) < page.unit or room.put(home) is none) {
+  home = @usual_boxes(page)[1]
+  if page.core is not none and (page.unit_at(@at) < page.unit or layout.put(home) is none) {
     arms: List<Point> = [vec2(1.0, 0.0), vec2(0.0, 1.0)]
     callout = Callout { anchor: @at, size: home.size(), edges: arms, color: @kind.color }
-    baseline += room.put_anywhere(callout).box.center() - home.center()
+    baseline += layout.put_anywhere(callout).box.center() - home.center()
   }
 
   page.label(baseline, @kind.label_size, @words)
@@ -59,7 +60,8 @@ pub fn choose(page: Sheet, shared: Cross?) -> List<Cross> {
     for column in stops(low.x, high.x, unit) {
       at = page.grid.to_pixels(vec2(column.position, row.position))
       own = Cross { kind: :own, at, words: "{column.name}, {row.name}" }
-      is_in_way = shared is some(pin) and own.room(page).any(box => box.meets_any(pin.room(page)))
+      is_in_way = shared is some(pin)
+        and own.usual_boxes(page).any(box => box.meets_any(pin.usual_boxes(page)))
       if not is_in_way { found.push(own) }
     }
   }
@@ -67,7 +69,7 @@ pub fn choose(page: Sheet, shared: Cross?) -> List<Cross> {
   found
 }
 
-pub fn draw(page: Sheet, own: [Cross], edit room: Layout) -> Html {
+pub fn draw(page: Sheet, own: [Cross], edit layout: Layout) -> Html {
   var marks = List<Html>(), labels = List<Html>()
   for mark in own {
     (at, unit) = (mark.at, page.unit_at(mark.at))
@@ -75,7 +77,7 @@ pub fn draw(page: Sheet, own: [Cross], edit room: Layout) -> Html {
     marks.push(
       "<g stroke-width='{line_width(0.08 * unit)}'><path d='{arms}'/><circle cx='{number(at.x)}' cy='{number(at.y)}' r='{number(0.55 * unit)}'/></g>\n"
     )
-    labels.push(mark.draw_label(page, edit room))
+    labels.push(mark.draw_label(page, edit layout))
   }
 
   """
@@ -94,7 +96,7 @@ data Stop { position: F64, name: Text }
 fn stops(low: F64, high: F64, unit: F64) -> List<Stop> {
   (spacing, places) = round_spacing(min((high - low) / 2.0, widest_spacing * unit))
   var found = List<Stop>()
-  for step in whole((low / spacing).ceil())..=whole((high / spacing).floor()) {
+  for step in as_int((low / spacing).ceil())..=as_int((high / spacing).floor()) {
     position = F64(step) * spacing
     is_crowded = found.last() is some(last) and position - last.position < narrowest_spacing * unit
     if not is_crowded {
@@ -103,16 +105,4 @@ fn stops(low: F64, high: F64, unit: F64) -> List<Stop> {
   }
 
   found
-}
-
-// Returns the largest of …, 0.5, 1, 2, 5, 10, … that fits in `limit`, and its decimal places.
-pub fn round_spacing(limit: F64) -> (F64, Int) {
-  exponent = whole(limit.log10().floor())
-  power = F64.from_decimal(1, exponent)
-  digit = if limit >= 5.0 * power { 5.0 } else if limit >= 2.0 * power { 2.0 } else { 1.0 }
-  (digit * power, max(-exponent, 0))
-}
-
-pub fn whole(value: F64) -> Int {
-  value.to_int() else panic("the canvas is near enough to the origin")
 }

@@ -3,8 +3,8 @@ import markup
 import ./camera { View }
 import ./plan { Painting }
 import ./plane { Bounds, Point }
+import ./rounding { hairline }
 import ./sheet { Sheet, cross, line_through, line_width, lines_through }
-import ./trapezoid
 
 // A shot that's exported from a camera curve has a key in every frame, which would bury the guide.
 const max_drawn_keys = 12
@@ -88,18 +88,18 @@ pub fn Track.of(
     painting.closest_frame,
   ])
   seeing = fields_where(views, view => wanted.has(view.frame) and cutout.is_seen_in(view))
-  fields = seeing.filter(field => is_near(field.view, painting, depth, screen_width))
+  fields = seeing.filter(field => is_near_canvas(field.view, painting, depth, screen_width))
   path = path_where(
     views,
     depth,
-    view => cutout.is_seen_in(view) and is_near(view, painting, depth, screen_width),
+    view => cutout.is_seen_in(view) and is_near_canvas(view, painting, depth, screen_width),
   )
   Track { left_off: seeing.size - fields.size, fields, path }
 }
 
 // Whether a frame is near enough to a cut-out's canvas to be drawn. The closest always is.
-fn is_near(view: View, painting: Painting, depth: F64, screen_width: Int) -> Bool {
-  reach = F64(max_screens_beyond * screen_width) + trapezoid.hairline
+fn is_near_canvas(view: View, painting: Painting, depth: F64, screen_width: Int) -> Bool {
+  reach = F64(max_screens_beyond * screen_width) + hairline
   allowed = painting.canvas_on_stage().grown(reach / painting.grid.scale)
   view.frame == painting.closest_frame
     or view.corners.all(corner => allowed.has(view.project(corner, depth)))

@@ -17,18 +17,18 @@ import ./sight { Grid }
 
 const line_gap = 0.9  // This is between the heading's lines, in the sheet's units.
 
-// These are drawn in this order. The solid zone lies on top of the paint, and no others overlap.
-table Zone | fill: Str     | meaning: Str {
-  paint    | "#bfe0f2"     | "Paint"
-  solid    | "#84b9dc"     | "Paint opaque: solid shape"
-  border   | "#ffd477"     | "Safety border: paint too"
-  skip     | "url(#hatch)" | "Skip: hidden in every frame"
+// These are drawn in this order. The opaque zone lies on top of the paint, and no others overlap.
+table Zone | id: Str  | fill: Str     | meaning: Str {
+  paint    | "paint"  | "#bfe0f2"     | "Paint"
+  opaque   | "solid"  | "#84b9dc"     | "Paint opaque: solid shape"
+  border   | "border" | "#ffd477"     | "Safety border: paint too"
+  skip     | "skip"   | "url(#hatch)" | "Skip: hidden in every frame"
 }
 
 fn pixels_of(zone: Zone, painting: Painting) -> read Region {
   match zone {
     :paint => painting.areas.paint
-    :solid => painting.opaque
+    :opaque => painting.opaque
     :border => painting.areas.border
     :skip => painting.areas.skip
   }
@@ -52,16 +52,16 @@ pub fn draw(scene: Shot, views: [View], fields: [Field], common: SharedCross?, j
   pin = shared?.on(page)
   own = crosses.choose(page, pin)
   corners = Corners.of(page, track.fields, depth)
-  landmarks = corners.clusters + own.flat_map(mark => mark.fixed_room(page))
-  var room = Layout.new(page, landmarks, reserved: pin?.fixed_room(page) else [])
-  pin_svg = shared_cross.draw(page, pin, edit room)
-  own_svg = crosses.draw(page, own, edit room)
-  numbers = badges.draw(page, track.fields, corners, edit room)
+  landmarks = corners.clusters + own.flat_map(mark => mark.fixed_boxes(page))
+  var layout = Layout.new(page, landmarks, reserved: pin?.fixed_boxes(page) else [])
+  pin_svg = shared_cross.draw(page, pin, edit layout)
+  own_svg = crosses.draw(page, own, edit layout)
+  numbers = badges.draw(page, track.fields, corners, edit layout)
 
   // The heading and the legend make way for the labels that have moved.
   whole = Sheet {
     ..page,
-    drawing: Bounds.around(room.outliers() + [page.drawing.low, page.drawing.high]),
+    drawing: Bounds.around(layout.outliers() + [page.drawing.low, page.drawing.high]),
   }
 
   notes = notes_on(painting, track.left_off, numbers.left_out)
@@ -76,7 +76,7 @@ pub fn draw(scene: Shot, views: [View], fields: [Field], common: SharedCross?, j
     canvas_edge(page),
     frames.draw_path(page, track.path),
     frames.draw_outlines(page, track.fields, depth),
-    room.draw_leaders(page),
+    layout.draw_leaders(page),
     own_svg,
     pin_svg,
     numbers.svg,
@@ -141,7 +141,7 @@ fn zones(painting: Painting) -> Html {
   var paths = List<Html>()
   for zone in Zone.all {
     steps = outline.path(pixels_of(zone, painting), canvas.left, canvas.top)
-    paths.push("<path id='{zone.name}' fill='{zone.fill}' fill-rule='evenodd' d='{steps}'/>\n")
+    paths.push("<path id='{zone.id}' fill='{zone.fill}' fill-rule='evenodd' d='{steps}'/>\n")
   }
 
   Html.join(paths)

@@ -49,8 +49,8 @@ pub fn Layout.put(edit self, box: Bounds) -> Place? {
 }
 
 // Returns a label's box with enough of a margin that a leader from beyond it can slant past.
-pub fn with_way_out(page: Sheet, box: Bounds) -> Bounds {
-  size = box.grown(leader_gap * page.unit).size()
+pub fn Layout.with_way_out(self, box: Bounds) -> Bounds {
+  size = box.grown(leader_gap * @unit).size()
   slope = (360.0 / F64(direction_count)).to_radians().tan()
   Bounds.centered(box.center(), size + vec2(size.y, size.x) * slope)
 }
@@ -65,7 +65,7 @@ pub fn Layout.put_near(edit self, callout: Callout) -> Place? {
   while length <= longest_leader {
     for way in ways {
       place = callout.place(way, length * @unit)
-      if @has_room(place.box) and @is_clear(place.leader) { return @add(place) }
+      if @can_move_to(place.box) and @is_clear(place.leader) { return @add(place) }
     }
 
     length += leader_step
@@ -83,7 +83,7 @@ pub fn Layout.put_anywhere(edit self, callout: Callout) -> Place {
   var length = shortest_leader, free = List<Place>()
   while length <= longest_leader or free.is_empty() {
     places = ways.map(way => callout.place(way, length * @unit))
-    free.append(places.filter(place => @has_room(place.box)))
+    free.append(places.filter(place => @can_move_to(place.box)))
     length += leader_step
   }
 
@@ -165,7 +165,7 @@ fn Layout.is_free(self, box: Bounds) -> Bool {
 }
 
 // A label that has to move anyway goes right off a small canvas.
-fn Layout.has_room(self, box: Bounds) -> Bool {
+fn Layout.can_move_to(self, box: Bounds) -> Bool {
   @core_under(box) == 0.0
     and @is_free(box)
     and not box.grown(landmark_gap * @unit).meets_any(@landmarks)

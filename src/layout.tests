@@ -10,19 +10,19 @@ const at_origin = Callout {
 }
 
 test "a label goes where it belongs, and the next one has to move" {
-  var room = layout_with([])
+  var layout = layout_with([])
   home = Bounds.centered(Point.zero(), at_origin.size)
-  expect room.put(home) == Place { box: home } and room.put(home) is none
-  moved = room.put_near(at_origin) else panic("there's room")
+  expect layout.put(home) == Place { box: home } and layout.put(home) is none
+  moved = layout.put_near(at_origin) else panic("there's room")
   expect (moved.box.center() - vec2(0.0, -4.0)).length() < 1e-9
-  expect room.outliers() == [moved.box.low, moved.box.high]
+  expect layout.outliers() == [moved.box.low, moved.box.high]
 }
 
 test "a label that can't be left out goes as far as it has to" {
   crowd = Bounds.centered(Point.zero(), vec2(300.0, 300.0))
-  var room = layout_with([crowd])
-  expect room.put_near(at_origin) is none
-  (first, second) = (room.put_anywhere(at_origin), room.put_anywhere(at_origin))
+  var layout = layout_with([crowd])
+  expect layout.put_near(at_origin) is none
+  (first, second) = (layout.put_anywhere(at_origin), layout.put_anywhere(at_origin))
   expect not first.box.meets(crowd) and not second.box.meets_any([crowd, first.box])
   expect first.leader[0] == Point.zero() and second.leader[0] == Point.zero()
 }

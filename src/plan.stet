@@ -67,7 +67,7 @@ pub spec fn Painting.has_border(self, width: Int, brush: Int) -> Bool {
 pub spec fn Painting.suits_brush(self, brush: Int) -> Bool {
   every x: Int, y: Int {
     if @areas.skip.has(x, y) or not (@areas.is_painted(x, y) or @is_air(x, y)) {
-      @areas.has_room(x, y, brush)
+      @areas.fits_brush(x, y, brush)
     }
   }
 }

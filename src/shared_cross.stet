@@ -1,15 +1,14 @@
-// The one cross that's on every guide, by which the paintings are pinned together.
+// The cross by which the paintings are pinned together. All the seen layers share it if their
+// canvases have an area in common. Failing that, the ordinary layers may, or there may be none.
 import markup
 import vectors { vec2 }
 import ./crosses { Cross, Kind }
 import ./layout { Layout }
 import ./plan { Plan }
 import ./plane { Bounds, Point }
+import ./rounding { as_int, hairline, round_spacing }
 import ./sheet { Sheet, cross, line_width, lines_through, number }
 import ./shot { Layer }
-
-// An overlap of less than this many pixels is rounding error, as between canvases that only touch.
-const hairline = 1e-6
 
 // The claims use this in place of `not box.has(point)`, since no type says that an edge isn't NaN.
 spec fn is_off(box: Bounds, point: Point) -> Bool {
@@ -74,6 +73,7 @@ fn position(plans: [Plan], scope: Scope) -> Point? {
 
   if canvases.size < 2 { return none }
 
+  // Canvases that only touch may overlap by rounding error.
   round_point_in(common_area(canvases).shrunk(hairline / finest))
 }
 
@@ -108,8 +108,8 @@ fn round_point_in(area: Bounds) -> Point? {
 fn round_between(low: F64, high: F64) -> F64 {
   claim if low <= high { low <= result <= high }
 
-  (spacing, places) = crosses.round_spacing((high - low) / 2.0)
-  step = crosses.whole(((low + high) / 2.0 / spacing).round())
+  (spacing, places) = round_spacing((high - low) / 2.0)
+  step = as_int(((low + high) / 2.0 / spacing).round())
 
   // Going by way of the digits makes three steps of 0.1 come to 0.3, and not 0.30000000000000004.
   round = (F64(step) * spacing).to_fixed(places).to_float() else panic("it's a number")
@@ -123,9 +123,9 @@ pub fn SharedCross.on(self, page: Sheet) -> Cross {
   Cross { kind: :shared, at: page.grid.to_pixels(@position), words }
 }
 
-pub fn draw(page: Sheet, shared: Cross?, edit room: Layout) -> Html {
+pub fn draw(page: Sheet, shared: Cross?, edit layout: Layout) -> Html {
   pin = shared else return ""
-  label = pin.draw_label(page, edit room)
+  label = pin.draw_label(page, edit layout)
   """
     <g id='shared-cross'>{symbol(pin.at, page.unit_at(pin.at))}</g>
     <g id='shared-cross-label' font-weight='bold' text-anchor='middle' stroke='#fff' stroke-width='{page.units(0.25)}' stroke-linejoin='round' paint-order='stroke'>

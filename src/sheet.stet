@@ -119,13 +119,13 @@ pub fn Sheet.label(self, at: Point, size: F64, words: Str) -> Html {
   "<text x='{number(at.x)}' y='{number(at.y)}' font-size='{@units(size)}'>{words}</text>\n"
 }
 
-// Returns generous room for a label, since the viewer chooses the font.
+// Returns a generous width for a label, since the viewer chooses the font.
 pub fn Sheet.label_width(self, size: F64, words: Str) -> F64 {
   F64(unicode.display_width(words)) * 0.66 * size * @unit
 }
 
 // Returns the box that a label takes up, if it's centered on `at`.
-pub fn Sheet.label_room(self, at: Point, size: F64, words: Str) -> Bounds {
+pub fn Sheet.label_box(self, at: Point, size: F64, words: Str) -> Bounds {
   height = size * @unit
   Bounds.centered(at - vec2(0.0, 0.3 * height), vec2(@label_width(size, words), height))
 }

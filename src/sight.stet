@@ -3,6 +3,7 @@ import vectors { vec2 }
 import ./camera { View }
 import ./plane { Bounds, Point }
 import ./region { Rect, Region }
+import ./rounding { hairline }
 import ./shot { Border, Layer, Solid, points_of }
 import ./sweep { Shape }
 import ./trapezoid { Trapezoid }
@@ -16,7 +17,7 @@ const max_reach = 1e12
 
 // Magnifications that differ by less than this share are tied, since a roll changes them by
 // rounding alone. Across the widest span, it comes to a hairline.
-const tie = trapezoid.hairline / max_span
+const tie = hairline / max_span
 
 pub data Unpaintable { layer: Text, frame: Int, reason: Reason }
 

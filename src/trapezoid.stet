@@ -2,11 +2,8 @@
 import vectors { vec2 }
 import ./plane { Point }
 import ./region { Region }
+import ./rounding { hairline }
 import ./row { Span }
-
-// Anything thinner than this many pixels is rounding error. Without it, a frame that's exactly 1920
-// pixels wide could need 1921, and two solids that share an edge could leak along it.
-pub const hairline = 1e-6
 
 // A line that runs down the plane.
 pub data Edge { top: Point, bottom: Point }

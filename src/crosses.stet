@@ -3,15 +3,17 @@
 import markup
 import vectors { vec2 }
 import ./layout { Callout, Layout }
+import ./pens { Pen }
 import ./plane { Bounds, Point }
 import ./rounding { as_int, round_spacing }
-import ./sheet { Sheet, cross, ink, line_width, lines_through, number }
+import ./sheet { Sheet, ink, lines_through, number }
+import ./small_canvas { Arm }
 
 // These are in the sheet's units, as are the lengths in the table.
 const widest_spacing = 36.0
 const narrowest_spacing = 8.0
 
-pub table Kind | arm: F64 | label_size: F64 | label_drop: F64 | color: Str {
+pub table Kind | arm: Arm | label_size: F64 | label_drop: F64 | color: Str {
   own          | 1.1      | 1.05            | 2.2             | ink
   shared       | 1.4      | 1.15            | 2.6             | "#c2188f"
 }
@@ -26,21 +28,36 @@ fn Cross.usual_boxes(self, page: Sheet) -> [Bounds; 2] {
 
 fn Cross.baseline(self, page: Sheet) -> Point { @at + vec2(0.0, @kind.label_drop * page.unit) }
 
-// Returns the boxes that stay put. On a small canvas, the label may not.
-pub fn Cross.fixed_boxes(self, page: Sheet) -> List<Bounds> {
-  if page.core is none { return @usual_boxes(page) }
+// Where a cross's label goes.
+type Labeling =
+  | below
+  | below_if_free  // It may have to make way, for a small canvas or for another label.
+  | aside          // The cross is so fine that it needs a leader to point it out.
 
-  [Bounds.square(@at, @kind.arm * page.unit_at(@at))]
+fn Cross.labeling(self, page: Sheet) -> Labeling {
+  if Pen.at(page, @at).is_fine { return :aside }
+  if page.has_small_canvas() { :below_if_free } else { :below }
+}
+
+// Returns the boxes that are taken up before any label is placed.
+pub fn Cross.fixed_boxes(self, page: Sheet) -> List<Bounds> {
+  if @labeling(page) is :below { return @usual_boxes(page) }
+
+  [Bounds.square(@at, @kind.arm * Pen.at(page, @at).size)]
 }
 
 pub fn Cross.label_width(self, page: Sheet) -> F64 { page.label_width(@kind.label_size, @words) }
 
-// The label goes just below its cross, unless it would cover too much of a small canvas, or the
-// cross is so small that it needs a line to point it out.
 pub fn Cross.draw_label(self, page: Sheet, edit layout: Layout) -> Html {
   var baseline = @baseline(page)
   home = @usual_boxes(page)[1]
-  if page.core is not none and (page.unit_at(@at) < page.unit or layout.put(home) is none) {
+  has_to_move = match @labeling(page) {
+    :below => false
+    :below_if_free => layout.put(home) is none
+    :aside => true
+  }
+
+  if has_to_move {
     arms: List<Point> = [vec2(1.0, 0.0), vec2(0.0, 1.0)]
     callout = Callout { anchor: @at, size: home.size(), edges: arms, color: @kind.color }
     baseline += layout.put_anywhere(callout).box.center() - home.center()
@@ -72,10 +89,10 @@ pub fn choose(page: Sheet, shared: Cross?) -> List<Cross> {
 pub fn draw(page: Sheet, own: [Cross], edit layout: Layout) -> Html {
   var marks = List<Html>(), labels = List<Html>()
   for mark in own {
-    (at, unit) = (mark.at, page.unit_at(mark.at))
-    arms = lines_through(cross(at, mark.kind.arm * unit))
+    (at, pen) = (mark.at, Pen.at(page, mark.at))
+    arms = lines_through(pen.cross(at, mark.kind.arm))
     marks.push(
-      "<g stroke-width='{line_width(0.08 * unit)}'><path d='{arms}'/><circle cx='{number(at.x)}' cy='{number(at.y)}' r='{number(0.55 * unit)}'/></g>\n"
+      "<g stroke-width='{pen.width(0.08)}'><path d='{arms}'/><circle cx='{number(at.x)}' cy='{number(at.y)}' r='{number(0.55 * pen.size)}'/></g>\n"
     )
     labels.push(mark.draw_label(page, edit layout))
   }

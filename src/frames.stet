@@ -1,10 +1,12 @@
 // Draws the camera's frames, and the path that the center of the screen follows.
 import markup
 import ./camera { View }
+import ./pens { Figure, Stroke }
 import ./plan { Painting }
 import ./plane { Bounds, Point }
 import ./rounding { hairline }
-import ./sheet { Sheet, cross, line_through, line_width, lines_through }
+import ./sheet { Sheet }
+import ./small_canvas { Arm }
 
 // A shot that's exported from a camera curve has a key in every frame, which would bury the guide.
 const max_drawn_keys = 12
@@ -12,7 +14,8 @@ const max_drawn_keys = 12
 // A frame that reaches more screen widths than this beyond a cut-out's canvas would dwarf it.
 const max_screens_beyond = 2
 
-const path_weight = 0.14  // Like a role's weight, this is a line's width in the sheet's units.
+const path_weight = 0.14     // Like a role's weight, this is a line's width in the sheet's units.
+const center_arm: Arm = 0.9  // This is for the cross at a frame's center.
 
 pub type Interval = Int where it >= 1
 
@@ -117,49 +120,30 @@ pub fn Track.corners(self, depth: F64) -> List<Point> {
 }
 
 pub fn draw_path(page: Sheet, path: [List<Point>]) -> Html {
-  lines = path.map(piece => {
-    var centers = piece.map(center => page.grid.to_pixels(center))
-    centers.dedup_by(center => {
-      step = page.finest_step_at(center)
-      (step, (center / step).map(x => x.round()))
-    })
-
-    centers
+  figures = path.map(piece => {
+    Figure.line(page.simplified(piece.map(center => page.grid.to_pixels(center))))
   })
 
-  (color, unit) = (Role.between.color, page.line_unit(lines, path_weight))
+  stroke = Stroke { id: "camera-path", color: Role.between.color, weight: path_weight, figures }
   """
     <g id='bold-path' fill='none' stroke-dasharray='{page.units(0.5)} {page.units(0.35)}'>
-    <path id='camera-path' stroke='{color}' stroke-width='{line_width(path_weight * unit)}' d='{lines_through(lines)}'/>
-    {page.bold_copy(lines, color, path_weight, unit)}</g>
+    {pens.draw(page, [stroke], heaviest: path_weight)}</g>
 
     """
 }
 
 pub fn draw_outlines(page: Sheet, fields: [Field], depth: F64) -> Html {
-  unit =
-    page.line_unit(fields.flat_map(field => lines_of(page, field.view, depth)), Role.start.weight)
-  var outlines = List<Html>()
-  for field in fields {
-    lines = lines_of(page, field.view, depth)
-    (color, weight) = (field.role.color, field.role.weight)
-    steps = "{line_through(lines[0][..4])}z{lines_through(lines[1..])}"
-    outlines.push(
-      "<path id='frame-{field.view.frame}' stroke='{color}' stroke-width='{line_width(weight * unit)}' d='{steps}'/>\n"
-    )
-    is_full_size = page.unit_at(center_on(page, field.view, depth)) == page.unit
-    outlines.push(
-      page.bold_copy(if is_full_size { lines } else { lines[..1] }, color, weight, unit)
-    )
-  }
+  strokes = fields.map(field => Stroke {
+    id: "frame-{field.view.frame}",
+    color: field.role.color,
+    weight: field.role.weight,
+    figures: [
+      :polygon(corners_on(page, field.view, depth)),
+      :cross(center_on(page, field.view, depth), center_arm),
+    ],
+  })
 
-  "<g id='frames' fill='none'>\n{outlines}</g>\n"
-}
-
-// Returns the frame's outline, and then the two arms of the cross at its center.
-fn lines_of(page: Sheet, view: View, depth: F64) -> List<List<Point>> {
-  (corners, center) = (corners_on(page, view, depth), center_on(page, view, depth))
-  [corners + [corners[0]]] + cross(center, 0.9 * page.unit_at(center))
+  "<g id='frames' fill='none'>\n{pens.draw(page, strokes, heaviest: Role.start.weight)}</g>\n"
 }
 
 pub fn corners_on(page: Sheet, view: View, depth: F64) -> List<Point> {

@@ -7,11 +7,12 @@ import ./crosses
 import ./frames { Field, Track }
 import ./layout { Layout }
 import ./outline
+import ./pens { Pen }
 import ./plan { Painting, Plan }
 import ./plane { Bounds, Point }
 import ./region { Region }
 import ./shared_cross { Scope, SharedCross }
-import ./sheet { Sheet, ink, line_width, number, rectangle }
+import ./sheet { Sheet, ink, number, rectangle }
 import ./shot { Shot }
 import ./sight { Grid }
 
@@ -148,7 +149,7 @@ fn zones(painting: Painting) -> Html {
 }
 
 fn canvas_edge(page: Sheet) -> Html {
-  width = line_width(0.12 * page.unit_at(page.canvas.low))
+  width = Pen.at(page, page.canvas.low).width(0.12)
   "<path id='canvas' fill='none' stroke='{ink}' stroke-width='{width}' d='{rectangle(page.canvas)}'/>\n"
 }
 
@@ -240,7 +241,7 @@ fn legend(page: Sheet, shared_by: Scope?, is_cutout: Bool) -> (Html, F64) {
   // This has a second line to itself, which is shorter than the first.
   if shared_by is some(scope) {
     start = vec2(page.drawing.low.x, at.y + 2.6 * page.unit)
-    entries.push(shared_cross.symbol(start + vec2(1.5, 1.1) * page.unit, page.unit))
+    entries.push(shared_cross.symbol(start + vec2(1.5, 1.1) * page.unit, Pen.usual(page)))
     meaning = "Shared cross: the same stage position on {scope.guides}"
     entries.push(page.label(start + vec2(3.8, 1.5) * page.unit, 1.2, meaning))
   }

@@ -1,8 +1,9 @@
 // Finds room on a guide for labels, so that none covers another and it's plain what each names.
 import markup
 import vectors { vec2 }
+import ./pens { Stroke }
 import ./plane { Bounds, Point, do_cross }
-import ./sheet { Sheet, line_through, line_width }
+import ./sheet { Sheet }
 
 // These are in the sheet's units.
 const shortest_leader = 3.0
@@ -14,11 +15,6 @@ const landmark_gap = 1.0  // A label that has moved keeps this far from what it 
 const crowd_reach = 8.0   // A leader heads away from the landmarks that are this near.
 const leader_weight = 0.18
 const casing_weight = 0.4
-
-// Labels may cover this share of a small canvas's blue, not counting some square units of it that
-// the lines and crosses need. The rest go beside the canvas.
-const label_share = 0.125
-const kept_for_lines = 120.0
 
 const direction_count = 24
 
@@ -33,14 +29,19 @@ pub type Layout {
   landmarks: List<Bounds>,  // These are things that a label could name, such as frames' corners.
   reserved: List<Bounds>,   // No label may cover these.
   places: List<Place>,
-  core: Bounds?,  // Labels may only cover `spare` more square pixels of this.
+  small_canvas: Bounds?,  // Labels may only cover `spare` more square pixels of this.
   spare: F64,
 }
 
 pub fn Layout.new(page: Sheet, landmarks: [Bounds], reserved: [Bounds]) -> Layout {
-  blue = page.core?.blue_area else 0.0
-  spare = label_share * max(blue - kept_for_lines * page.unit * page.unit, 0.0)
-  Layout { unit: page.unit, landmarks, reserved, places: [], core: page.core?.box, spare }
+  Layout {
+    unit: page.unit,
+    landmarks,
+    reserved,
+    places: [],
+    small_canvas: page.small_canvas?.box,
+    spare: page.small_canvas?.area_for_labels() else 0.0,
+  }
 }
 
 // Puts a label where it belongs, unless something is there already.
@@ -91,26 +92,13 @@ pub fn Layout.put_anywhere(edit self, callout: Callout) -> Place {
   @add(best else panic("some place is free"))
 }
 
-// A white casing lets the eye follow each leader across lines of its own color.
 pub fn Layout.draw_leaders(self, page: Sheet) -> Html {
   moved = @places.filter(place => not place.leader.is_empty())
-  unit = page.line_unit(moved.map(place => place.leader), casing_weight)
-  var fine = List<Html>(), bold = List<Html>()
-  for is_casing in [true, false] {
-    for place in moved {
-      (color, weight) = if is_casing {
-        ("#fff", casing_weight)
-      } else {
-        (place.color, leader_weight)
-      }
+  lines = moved.map(place => {
+    Stroke { color: place.color, weight: leader_weight, figures: [:line(place.leader)] }
+  })
 
-      steps = line_through(place.leader)
-      fine.push("<path stroke='{color}' stroke-width='{line_width(weight * unit)}' d='{steps}'/>\n")
-      bold.push(page.bold_copy([place.leader], color, weight, unit))
-    }
-  }
-
-  "<g id='leaders' fill='none'>\n{fine}</g>\n<g id='bold-leaders' fill='none'>\n{bold}</g>\n"
+  pens.draw_cased(page, "leaders", lines, casing_weight)
 }
 
 // Returns the corners of the labels that have moved.
@@ -120,7 +108,7 @@ pub fn Layout.outliers(self) -> List<Point> {
 }
 
 fn Layout.add(edit self, place: Place) -> Place {
-  @spare -= @core_under(place.box)
+  @spare -= @canvas_under(place.box)
   @places.push(place)
   place
 }
@@ -152,13 +140,13 @@ fn Callout.place(self, way: Point, length: F64) -> Place {
   Place { box: Bounds.centered(center, @size), leader: [@anchor, tip], color: @color }
 }
 
-fn Layout.core_under(self, box: Bounds) -> F64 {
-  core = @core else return 0.0
-  core.intersection(box.grown(label_gap * @unit)).area()
+fn Layout.canvas_under(self, box: Bounds) -> F64 {
+  canvas = @small_canvas else return 0.0
+  canvas.intersection(box.grown(label_gap * @unit)).area()
 }
 
 fn Layout.is_free(self, box: Bounds) -> Bool {
-  @core_under(box) <= @spare and not box.meets_any(@reserved) and not @places.any(other => {
+  @canvas_under(box) <= @spare and not box.meets_any(@reserved) and not @places.any(other => {
     box.grown(label_gap * @unit).meets(other.box)
       or box.grown(leader_gap * @unit).meets_line(other.leader)
   })
@@ -166,7 +154,7 @@ fn Layout.is_free(self, box: Bounds) -> Bool {
 
 // A label that has to move anyway goes right off a small canvas.
 fn Layout.can_move_to(self, box: Bounds) -> Bool {
-  @core_under(box) == 0.0
+  @canvas_under(box) == 0.0
     and @is_free(box)
     and not box.grown(landmark_gap * @unit).meets_any(@landmarks)
 }

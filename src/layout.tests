@@ -1,5 +1,5 @@
 fn layout_with(landmarks: [Bounds]) -> Layout {
-  Layout { unit: 1.0, landmarks, reserved: [], places: [], core: none, spare: 0.0 }
+  Layout { unit: 1.0, landmarks, reserved: [], places: [], small_canvas: none, spare: 0.0 }
 }
 
 const at_origin = Callout {

@@ -4,10 +4,11 @@ import markup
 import vectors { vec2 }
 import ./crosses { Cross, Kind }
 import ./layout { Layout }
+import ./pens { Pen }
 import ./plan { Plan }
 import ./plane { Bounds, Point }
 import ./rounding { as_int, hairline, round_spacing }
-import ./sheet { Sheet, cross, line_width, lines_through, number }
+import ./sheet { Sheet, lines_through, number }
 import ./shot { Layer }
 
 // The claims use this in place of `not box.has(point)`, since no type says that an edge isn't NaN.
@@ -127,7 +128,7 @@ pub fn draw(page: Sheet, shared: Cross?, edit layout: Layout) -> Html {
   pin = shared else return ""
   label = pin.draw_label(page, edit layout)
   """
-    <g id='shared-cross'>{symbol(pin.at, page.unit_at(pin.at))}</g>
+    <g id='shared-cross'>{symbol(pin.at, Pen.at(page, pin.at))}</g>
     <g id='shared-cross-label' font-weight='bold' text-anchor='middle' stroke='#fff' stroke-width='{page.units(0.25)}' stroke-linejoin='round' paint-order='stroke'>
     {label}</g>
 
@@ -135,11 +136,11 @@ pub fn draw(page: Sheet, shared: Cross?, edit layout: Layout) -> Html {
 }
 
 // It has two rings, so that it stands out on a print without color too.
-pub fn symbol(at: Point, unit: F64) -> Html {
-  var parts: List<Html> = ["<path d='{lines_through(cross(at, Kind.shared.arm * unit))}'/>"]
+pub fn symbol(at: Point, pen: Pen) -> Html {
+  var parts: List<Html> = ["<path d='{lines_through(pen.cross(at, Kind.shared.arm))}'/>"]
   for radius in [0.55, 1.0] {
-    parts.push("<circle cx='{number(at.x)}' cy='{number(at.y)}' r='{number(radius * unit)}'/>")
+    parts.push("<circle cx='{number(at.x)}' cy='{number(at.y)}' r='{number(radius * pen.size)}'/>")
   }
 
-  "<g fill='none' stroke='{Kind.shared.color}' stroke-width='{line_width(0.14 * unit)}'>{parts}</g>"
+  "<g fill='none' stroke='{Kind.shared.color}' stroke-width='{pen.width(0.14)}'>{parts}</g>"
 }

@@ -2,7 +2,7 @@
 import markup
 import vectors { vec2 }
 import ./frames { Field }
-import ./layout { Callout, Layout, Place }
+import ./layout { Callout, Layout }
 import ./plane { Bounds, Point }
 import ./rounding { as_int }
 import ./sheet { Sheet, rectangle }
@@ -53,12 +53,12 @@ pub data Drawn { svg: Html, left_out: Int, widest: F64 }
 pub fn draw(page: Sheet, fields: [Field], corners: Corners, edit layout: Layout) -> Drawn {
   var badges = List<Html>(), widest = 0.0
   for index, found in arrange(page, fields, corners, edit layout) {
-    place = found else continue
+    box = found else continue
     color = fields[index].role.color
-    baseline = place.box.center() + vec2(0.0, 0.36 * text_size * page.unit)
+    baseline = box.center() + vec2(0.0, 0.36 * text_size * page.unit)
     label = page.label(baseline, text_size, fields[index].name())
-    badges.push("<path fill='{color}' d='{rectangle(place.box)}'/>{label}")
-    widest = max(widest, place.box.size().x)
+    badges.push("<path fill='{color}' d='{rectangle(box)}'/>{label}")
+    widest = max(widest, box.size().x)
   }
 
   Drawn {
@@ -69,8 +69,8 @@ pub fn draw(page: Sheet, fields: [Field], corners: Corners, edit layout: Layout)
 }
 
 // Returns the place of each field's number, or none if it's left out.
-fn arrange(page: Sheet, fields: [Field], corners: Corners, edit layout: Layout) -> List<Place?> {
-  var places = List<Place?>.filled(fields.size, none)
+fn arrange(page: Sheet, fields: [Field], corners: Corners, edit layout: Layout) -> List<Bounds?> {
+  var places = List<Bounds?>.filled(fields.size, none)
 
   // Keys come before other frames, and halving the gaps spreads the numbers over the whole move.
   var order = List.filled_by(fields.size, index => index)

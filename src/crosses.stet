@@ -60,7 +60,7 @@ pub fn Cross.draw_label(self, page: Sheet, edit layout: Layout) -> Html {
   if has_to_move {
     arms: List<Point> = [vec2(1.0, 0.0), vec2(0.0, 1.0)]
     callout = Callout { anchor: @at, size: home.size(), edges: arms, color: @kind.color }
-    baseline += layout.put_anywhere(callout).box.center() - home.center()
+    baseline += layout.put_anywhere(callout).center() - home.center()
   }
 
   page.label(baseline, @kind.label_size, @words)

@@ -2,7 +2,7 @@
 import markup
 import vectors { vec2 }
 import ./pens { Stroke }
-import ./plane { Bounds, Point, do_cross }
+import ./plane { Bounds, Point, Segment }
 import ./sheet { Sheet }
 
 // These are in the sheet's units.
@@ -21,14 +21,15 @@ const direction_count = 24
 // A leader is at least this many degrees away from a line that it could be taken for.
 const least_slant = 14.0
 
-// A label's place. If it had to move, `leader` runs from what it names to the edge of its box.
-pub data Place { box: Bounds, leader: List<Point> = [], color: Text = "" }
+// Joins a label that has moved to what it names. The line ends at the edge of the label's box.
+data Leader { line: Segment, color: Text, label: Bounds }
 
 pub type Layout {
   unit: F64,
   landmarks: List<Bounds>,  // These are things that a label could name, such as frames' corners.
   reserved: List<Bounds>,   // No label may cover these.
-  places: List<Place>,
+  labels: List<Bounds>,
+  leaders: List<Leader>,
   small_canvas: Bounds?,  // Labels may only cover `spare` more square pixels of this.
   spare: F64,
 }
@@ -38,15 +39,20 @@ pub fn Layout.new(page: Sheet, landmarks: [Bounds], reserved: [Bounds]) -> Layou
     unit: page.unit,
     landmarks,
     reserved,
-    places: [],
+    labels: [],
+    leaders: [],
     small_canvas: page.small_canvas?.box,
     spare: page.small_canvas?.area_for_labels() else 0.0,
   }
 }
 
-// Puts a label where it belongs, unless something is there already.
-pub fn Layout.put(edit self, box: Bounds) -> Place? {
-  if @is_free(box) { @add(Place { box }) } else { none }
+// Puts a label where it belongs, unless something is there already. Like the other ways to put one,
+// it returns the box that the label was given.
+pub fn Layout.put(edit self, box: Bounds) -> Bounds? {
+  if not @is_free(box) { return none }
+
+  @add_label(box)
+  box
 }
 
 // Returns a label's box with enough of a margin that a leader from beyond it can slant past.
@@ -60,13 +66,13 @@ pub fn Layout.with_way_out(self, box: Bounds) -> Bounds {
 pub data Callout { anchor: Point, size: Point, edges: List<Point>, color: Text }
 
 // Puts a label as near as it can go with a clear leader, if there's such a place.
-pub fn Layout.put_near(edit self, callout: Callout) -> Place? {
+pub fn Layout.put_near(edit self, callout: Callout) -> Bounds? {
   ways = @ways_from(callout)
   var length = shortest_leader
   while length <= longest_leader {
     for way in ways {
-      place = callout.place(way, length * @unit)
-      if @can_move_to(place.box) and @is_clear(place.leader) { return @add(place) }
+      leader = callout.leader(way, length * @unit)
+      if @can_move_to(leader.label) and @is_clear(leader.line) { return @add_leader(leader) }
     }
 
     length += leader_step
@@ -77,40 +83,46 @@ pub fn Layout.put_near(edit self, callout: Callout) -> Place? {
 
 // Puts a label that can't be left out. If no leader is clear, it takes the one that's easiest to
 // follow. It looks further only if it has to, and there's always room beyond the drawing.
-pub fn Layout.put_anywhere(edit self, callout: Callout) -> Place {
-  if @put_near(callout) is some(place) { return place }
+pub fn Layout.put_anywhere(edit self, callout: Callout) -> Bounds {
+  if @put_near(callout) is some(box) { return box }
 
   ways = @ways_from(callout)
-  var length = shortest_leader, free = List<Place>()
+  var length = shortest_leader, free = List<Leader>()
   while length <= longest_leader or free.is_empty() {
-    places = ways.map(way => callout.place(way, length * @unit))
-    free.append(places.filter(place => @can_move_to(place.box)))
+    leaders = ways.map(way => callout.leader(way, length * @unit))
+    free.append(leaders.filter(leader => @can_move_to(leader.label)))
     length += leader_step
   }
 
-  best = free.min_by(place => (@labels_over(place.leader), @leaders_across(place.leader)))
-  @add(best else panic("some place is free"))
+  best = free.min_by(leader => (@labels_over(leader.line), @leaders_across(leader.line)))
+  @add_leader(best else panic("some place is free"))
 }
 
 pub fn Layout.draw_leaders(self, page: Sheet) -> Html {
-  moved = @places.filter(place => not place.leader.is_empty())
-  lines = moved.map(place => {
-    Stroke { color: place.color, weight: leader_weight, figures: [:line(place.leader)] }
+  strokes = @leaders.map(leader => Stroke {
+    color: leader.color,
+    weight: leader_weight,
+    figures: [:line([leader.line.from, leader.line.to])],
   })
 
-  pens.draw_cased(page, "leaders", lines, casing_weight)
+  pens.draw_cased(page, "leaders", strokes, casing_weight)
 }
 
 // Returns the corners of the labels that have moved.
 pub fn Layout.outliers(self) -> List<Point> {
-  moved = @places.filter(place => not place.leader.is_empty())
-  moved.flat_map(place => [place.box.low, place.box.high])
+  @leaders.flat_map(leader => [leader.label.low, leader.label.high])
 }
 
-fn Layout.add(edit self, place: Place) -> Place {
-  @spare -= @canvas_under(place.box)
-  @places.push(place)
-  place
+fn Layout.add_label(edit self, box: Bounds) {
+  @spare -= @canvas_under(box)
+  @labels.push(box)
+}
+
+// Adds a leader with its label, and returns the label's box.
+fn Layout.add_leader(edit self, leader: Leader) -> Bounds {
+  @add_label(leader.label)
+  @leaders.push(leader)
+  leader.label
 }
 
 // Returns the directions that a leader may take, best first. Leaders that head away from their
@@ -134,10 +146,11 @@ fn Layout.ways_from(self, callout: Callout) -> List<Point> {
   ways.filter(way => edges.all(edge => edge.dot(way).abs() < along)).sorted_by(way => way.dot(pull))
 }
 
-fn Callout.place(self, way: Point, length: F64) -> Place {
+fn Callout.leader(self, way: Point, length: F64) -> Leader {
   tip = @anchor + way * length
   center = tip + @size.times(way) / (2.0 * way.max_abs_component())
-  Place { box: Bounds.centered(center, @size), leader: [@anchor, tip], color: @color }
+  line = Segment { from: @anchor, to: tip }
+  Leader { line, color: @color, label: Bounds.centered(center, @size) }
 }
 
 fn Layout.canvas_under(self, box: Bounds) -> F64 {
@@ -146,10 +159,10 @@ fn Layout.canvas_under(self, box: Bounds) -> F64 {
 }
 
 fn Layout.is_free(self, box: Bounds) -> Bool {
-  @canvas_under(box) <= @spare and not box.meets_any(@reserved) and not @places.any(other => {
-    box.grown(label_gap * @unit).meets(other.box)
-      or box.grown(leader_gap * @unit).meets_line(other.leader)
-  })
+  @canvas_under(box) <= @spare
+    and not box.meets_any(@reserved)
+    and not box.grown(label_gap * @unit).meets_any(@labels)
+    and not @leaders.any(leader => leader.line.meets(box.grown(leader_gap * @unit)))
 }
 
 // A label that has to move anyway goes right off a small canvas.
@@ -159,26 +172,23 @@ fn Layout.can_move_to(self, box: Bounds) -> Bool {
     and not box.grown(landmark_gap * @unit).meets_any(@landmarks)
 }
 
-// Whether the leader crosses no other, and runs into nothing but what it starts on.
-fn Layout.is_clear(self, leader: [Point]) -> Bool {
-  @labels_over(leader) == 0
-    and @leaders_across(leader) == 0
-    and not @reserved.any(box => runs_into(leader, box.grown(leader_gap * @unit)))
-    and not @landmarks.any(box => runs_into(leader, box.grown(leader_gap * @unit)))
+// Whether a leader's line crosses no other, and runs into nothing but what it starts on.
+fn Layout.is_clear(self, line: Segment) -> Bool {
+  @labels_over(line) == 0
+    and @leaders_across(line) == 0
+    and not @reserved.any(box => runs_into(line, box.grown(leader_gap * @unit)))
+    and not @landmarks.any(box => runs_into(line, box.grown(leader_gap * @unit)))
 }
 
 // Leaders from almost the same point overlap at first whichever way they go, so that doesn't count.
-fn Layout.leaders_across(self, leader: [Point]) -> Int {
-  start = leader[0] + (leader[1] - leader[0]).normalize_or_zero() * (leader_gap * @unit)
-  @places.count(other => do_cross([start, leader[1]], other.leader))
+fn Layout.leaders_across(self, line: Segment) -> Int {
+  start = line.from + (line.to - line.from).normalize_or_zero() * (leader_gap * @unit)
+  trunk = Segment { from: start, to: line.to }
+  @leaders.count(other => trunk.crosses(other.line))
 }
 
-fn Layout.labels_over(self, leader: [Point]) -> Int {
-  @places.count(other => {
-    runs_into(leader, other.box) or runs_into(leader, other.box.grown(leader_gap * @unit))
-  })
+fn Layout.labels_over(self, line: Segment) -> Int {
+  @labels.count(box => runs_into(line, box) or runs_into(line, box.grown(leader_gap * @unit)))
 }
 
-fn runs_into(leader: [Point], box: Bounds) -> Bool {
-  not box.has(leader[0]) and box.meets_line(leader)
-}
+fn runs_into(line: Segment, box: Bounds) -> Bool { not box.has(line.from) and line.meets(box) }

@@ -1,5 +1,13 @@
 fn layout_with(landmarks: [Bounds]) -> Layout {
-  Layout { unit: 1.0, landmarks, reserved: [], places: [], small_canvas: none, spare: 0.0 }
+  Layout {
+    unit: 1.0,
+    landmarks,
+    reserved: [],
+    labels: [],
+    leaders: [],
+    small_canvas: none,
+    spare: 0.0,
+  }
 }
 
 const at_origin = Callout {
@@ -12,10 +20,10 @@ const at_origin = Callout {
 test "a label goes where it belongs, and the next one has to move" {
   var layout = layout_with([])
   home = Bounds.centered(Point.zero(), at_origin.size)
-  expect layout.put(home) == Place { box: home } and layout.put(home) is none
+  expect layout.put(home) == home and layout.put(home) is none
   moved = layout.put_near(at_origin) else panic("there's room")
-  expect (moved.box.center() - vec2(0.0, -4.0)).length() < 1e-9
-  expect layout.outliers() == [moved.box.low, moved.box.high]
+  expect (moved.center() - vec2(0.0, -4.0)).length() < 1e-9
+  expect layout.outliers() == [moved.low, moved.high]
 }
 
 test "a label that can't be left out goes as far as it has to" {
@@ -23,6 +31,7 @@ test "a label that can't be left out goes as far as it has to" {
   var layout = layout_with([crowd])
   expect layout.put_near(at_origin) is none
   (first, second) = (layout.put_anywhere(at_origin), layout.put_anywhere(at_origin))
-  expect not first.box.meets(crowd) and not second.box.meets_any([crowd, first.box])
-  expect first.leader[0] == Point.zero() and second.leader[0] == Point.zero()
+  expect not first.meets(crowd) and not second.meets_any([crowd, first])
+  expect layout.leaders.map(leader => (leader.line.from, leader.label))
+    == [(Point.zero(), first), (Point.zero(), second)]
 }

@@ -106,19 +106,17 @@ pub fn Bounds.pieces_outside(self, line: [Point]) -> List<List<Point>> {
   pieces.filter(piece => piece.size > 1)
 }
 
-// A straight line is a list of its two ends, or is empty if there's no line.
-pub fn Bounds.meets_line(self, line: [Point]) -> Bool {
-  line is [from, to] and @overlap(from, to) is not none
-}
+// A straight line.
+pub data Segment { from: Point, to: Point }
+
+pub fn Segment.meets(self, box: Bounds) -> Bool { box.overlap(@from, @to) is not none }
 
 // Lines that only touch don't cross.
-pub fn do_cross(line: [Point], other: [Point]) -> Bool {
-  straddles(line, other) and straddles(other, line)
-}
+pub fn Segment.crosses(self, other: Segment) -> Bool { @straddles(other) and other.straddles(self) }
 
-fn straddles(line: [Point], other: [Point]) -> Bool {
-  ([a, b], [from, to]) = (line, other) else return false
-  (to - from).cross(a - from) * (to - from).cross(b - from) < 0.0
+fn Segment.straddles(self, other: Segment) -> Bool {
+  way = other.to - other.from
+  way.cross(@from - other.from) * way.cross(@to - other.from) < 0.0
 }
 
 expect Bounds.around([vec2(1.0, 5.0), vec2(3.0, -2.0)]).size() == vec2(2.0, 7.0)

@@ -17,35 +17,40 @@ const most_misses = 4
 
 // The fields' top left corners. There can be a million, so those in one small square of the sheet
 // are taken together, as a cluster.
-pub data Corners {
-  points: List<Point>,
-  cluster_of: List<Int>,
-  clusters: List<Bounds>,
-  counts: List<Int>,
+pub type Corners {
+  points: List<Point>,  // There's one for each field.
+  clusters: Map<Square, Cluster>,
+  side: F64,  // This is the side of each cluster's square.
+}
+
+data Cluster { box: Bounds, count: Int }
+
+data Square { column: Int, row: Int }
+
+fn Square.at(point: Point, side: F64) -> Square {
+  Square { column: as_int((point.x / side).floor()), row: as_int((point.y / side).floor()) }
 }
 
 pub fn Corners.of(page: Sheet, fields: [Field], depth: F64) -> Corners {
   points = fields.map(field => frames.corners_on(page, field.view, depth)[0])
-  var squares = Map<(Int, Int), Int>(), cluster_of = List<Int>(), clusters = List<Bounds>()
+  side = cluster_size * page.unit
+  var clusters = Map<Square, Cluster>()
   for point in points {
-    cluster = squares.get_or_insert(square_at(point, cluster_size * page.unit), clusters.size)
-    if cluster == clusters.size { clusters.push(Bounds.around([point])) }
-    clusters[cluster] = Bounds.around([clusters[cluster].low, clusters[cluster].high, point])
-    cluster_of.push(cluster)
+    empty = Cluster { box: Bounds.around([point]), count: 0 }
+    edit cluster = clusters.get_or_insert(Square.at(point, side), empty)
+    cluster.box = Bounds.around([cluster.box.low, cluster.box.high, point])
+    cluster.count += 1
   }
 
-  var counts = List.filled(clusters.size, 0)
-  for cluster in cluster_of { counts[cluster] += 1 }
-  Corners { points, cluster_of, clusters, counts }
+  Corners { points, clusters, side }
 }
 
-fn square_at(point: Point, side: F64) -> (Int, Int) {
-  (as_int((point.x / side).floor()), as_int((point.y / side).floor()))
-}
+pub fn Corners.boxes(self) -> List<Bounds> { @clusters.map((_, cluster) => cluster.box) }
 
-// Whether a box around this field's corner holds no other.
-fn Corners.is_alone_in(self, index: Int, box: Bounds) -> Bool {
-  @counts[@cluster_of[index]] == 1 and @clusters.count(cluster => box.meets(cluster)) == 1
+// Whether a box around this corner holds no other.
+fn Corners.is_alone_in(self, corner: Point, box: Bounds) -> Bool {
+  own = @clusters.get(Square.at(corner, @side)) else panic("each corner is in a cluster")
+  own.count == 1 and @clusters.count((_, cluster) => box.meets(cluster.box)) == 1
 }
 
 pub data Drawn { svg: Html, left_out: Int, widest: F64 }
@@ -68,35 +73,76 @@ pub fn draw(page: Sheet, fields: [Field], corners: Corners, edit layout: Layout)
   }
 }
 
-// Returns the place of each field's number, or none if it's left out.
+// Returns the box of each field's number, or none if it's left out.
 fn arrange(page: Sheet, fields: [Field], corners: Corners, edit layout: Layout) -> List<Bounds?> {
-  var places = List<Bounds?>.filled(fields.size, none)
-
-  // Keys come before other frames, and halving the gaps spreads the numbers over the whole move.
   var order = List.filled_by(fields.size, index => index)
-  last = fields.size - 1
-  order.sort_by(
-    index => (0 < index < last, fields[index].view.key_count == 0, -index.trailing_zeros())
-  )
+  order.sort_by(index => Rank.of(fields, index))
+
+  var boxes = put_on_corners(page, fields, corners, order, edit layout)
+  put_rest_nearby(page, fields, corners, order, edit layout, edit boxes)
+  boxes
+}
+
+// Numbers get room in the order of their ranks: the two ends, then the keys, and then the rest.
+data Rank { may_be_left_out: Bool, is_between_keys: Bool, round: Int }
+
+Rank is Ordered
+
+fn Rank.of(fields: [Field], index: Int) -> Rank {
+  Rank {
+    may_be_left_out: may_be_left_out(fields, index),
+    is_between_keys: fields[index].view.key_count == 0,
+    round: round_of(index),
+  }
+}
+
+// Each round halves the gaps: every eighth field comes before every fourth, and so on. That spreads
+// the numbers over the whole move, however soon the room runs out.
+fn round_of(index: Int) -> Int { -index.trailing_zeros() }
+
+expect [1, 2, 3, 4, 5, 6, 7, 8].sorted_by(round_of) == [8, 4, 2, 6, 1, 3, 5, 7]
+
+fn may_be_left_out(fields: [Field], index: Int) -> Bool { 0 < index < fields.size - 1 }
+
+// Puts each number on its own corner, if that's free. One that can't be left out goes elsewhere at
+// once if it isn't, before the others take the room.
+fn put_on_corners(
+  page: Sheet,
+  fields: [Field],
+  corners: Corners,
+  order: [Int],
+  edit layout: Layout,
+) -> List<Bounds?> {
+  var boxes = List<Bounds?>.filled(fields.size, none)
   for index in order {
     callout = callout_for(page, fields[index], corners.points[index])
-    box = Bounds.centered(callout.anchor, callout.size)
-    if corners.is_alone_in(index, layout.with_way_out(box)) { places[index] = layout.put(box) }
-    if places[index] is none and not 0 < index < last {
-      places[index] = layout.put_anywhere(callout)
-    }
+    home = Bounds.centered(callout.anchor, callout.size)
+    edit box = boxes[index]
+    if corners.is_alone_in(callout.anchor, layout.with_way_out(home)) { box = layout.put(home) }
+    if box is none and not may_be_left_out(fields, index) { box = layout.put_anywhere(callout) }
   }
 
-  var misses = Map<(Int, Int), Int>()
+  boxes
+}
+
+// Puts each number that has no box yet near its corner, if there's a clear way for its leader.
+fn put_rest_nearby(
+  page: Sheet,
+  fields: [Field],
+  corners: Corners,
+  order: [Int],
+  edit layout: Layout,
+  edit boxes: [Bounds?],
+) {
+  var misses = Map<Square, Int>()
   for index in order {
-    edit missed = misses.get_or_insert(square_at(corners.points[index], height * page.unit), 0)
-    if places[index] is not none or missed == most_misses { continue }
+    corner = corners.points[index]
+    edit missed = misses.get_or_insert(Square.at(corner, height * page.unit), 0)
+    if boxes[index] is not none or missed == most_misses { continue }
 
-    places[index] = layout.put_near(callout_for(page, fields[index], corners.points[index]))
-    if places[index] is none { missed += 1 }
+    boxes[index] = layout.put_near(callout_for(page, fields[index], corner))
+    if boxes[index] is none { missed += 1 }
   }
-
-  places
 }
 
 fn callout_for(page: Sheet, field: Field, corner: Point) -> Callout {

@@ -53,7 +53,7 @@ pub fn draw(scene: Shot, views: [View], fields: [Field], common: SharedCross?, j
   pin = shared?.on(page)
   own = crosses.choose(page, pin)
   corners = Corners.of(page, track.fields, depth)
-  landmarks = corners.clusters + own.flat_map(mark => mark.fixed_boxes(page))
+  landmarks = corners.boxes() + own.flat_map(mark => mark.fixed_boxes(page))
   var layout = Layout.new(page, landmarks, reserved: pin?.fixed_boxes(page) else [])
   pin_svg = shared_cross.draw(page, pin, edit layout)
   own_svg = crosses.draw(page, own, edit layout)

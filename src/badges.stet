@@ -1,4 +1,4 @@
-// Draws the frames' numbers. Each is on its frame's top left corner, or is joined to it by a line.
+// The frames' numbers. Each is on its frame's top left corner, or is joined to it by a line.
 import markup
 import vectors { vec2 }
 import ./frames { Field }
@@ -53,34 +53,23 @@ fn Corners.is_alone_in(self, corner: Point, box: Bounds) -> Bool {
   own.count == 1 and @clusters.count((_, cluster) => box.meets(cluster.box)) == 1
 }
 
-pub data Drawn { svg: Html, left_out: Int, widest: F64 }
+// A field's number, and the box that it was given.
+pub data Badge { field: Field, box: Bounds }
 
-pub fn draw(page: Sheet, fields: [Field], corners: Corners, edit layout: Layout) -> Drawn {
-  var badges = List<Html>(), widest = 0.0
-  for index, found in arrange(page, fields, corners, edit layout) {
-    box = found else continue
-    color = fields[index].role.color
-    baseline = box.center() + vec2(0.0, 0.36 * text_size * page.unit)
-    label = page.label(baseline, text_size, fields[index].name())
-    badges.push("<path fill='{color}' d='{rectangle(box)}'/>{label}")
-    widest = max(widest, box.size().x)
-  }
-
-  Drawn {
-    svg: "<g id='numbers' fill='#fff' font-weight='bold' text-anchor='middle'>\n{badges}</g>\n",
-    left_out: fields.size - badges.size,
-    widest,
-  }
-}
-
-// Returns the box of each field's number, or none if it's left out.
-fn arrange(page: Sheet, fields: [Field], corners: Corners, edit layout: Layout) -> List<Bounds?> {
+// Returns the numbers that there's room for, in the order of their fields.
+pub fn place(page: Sheet, fields: [Field], corners: Corners, edit layout: Layout) -> List<Badge> {
   var order = List.filled_by(fields.size, index => index)
   order.sort_by(index => Rank.of(fields, index))
 
   var boxes = put_on_corners(page, fields, corners, order, edit layout)
   put_rest_nearby(page, fields, corners, order, edit layout, edit boxes)
-  boxes
+
+  var badges = List<Badge>()
+  for index, field in fields {
+    if boxes[index] is some(box) { badges.push(Badge { field, box }) }
+  }
+
+  badges
 }
 
 // Numbers get room in the order of their ranks: the two ends, then the keys, and then the rest.
@@ -153,4 +142,15 @@ fn callout_for(page: Sheet, field: Field, corner: Point) -> Callout {
     edges: [window[1] - window[0], window[3] - window[0]],
     color: field.role.color,
   }
+}
+
+pub fn draw(page: Sheet, badges: [Badge]) -> Html {
+  var parts = List<Html>()
+  for badge in badges {
+    baseline = badge.box.center() + vec2(0.0, 0.36 * text_size * page.unit)
+    label = page.label(baseline, text_size, badge.field.name())
+    parts.push("<path fill='{badge.field.role.color}' d='{rectangle(badge.box)}'/>{label}")
+  }
+
+  "<g id='numbers' fill='#fff' font-weight='bold' text-anchor='middle'>\n{parts}</g>\n"
 }

@@ -1,5 +1,5 @@
-// Draws the alignment crosses. Each is at a round stage position and is labeled with it, so crosses
-// with the same label are directly behind one another on every layer.
+// The alignment crosses. Each is at a round stage position and is labeled with it, so crosses with
+// the same label are directly behind one another on every layer.
 import markup
 import vectors { vec2 }
 import ./layout { Callout, Layout }
@@ -13,20 +13,21 @@ import ./small_canvas { Arm }
 const widest_spacing = 36.0
 const narrowest_spacing = 8.0
 
-pub table Kind | arm: Arm | label_size: F64 | label_drop: F64 | color: Str {
-  own          | 1.1      | 1.05            | 2.2             | ink
-  shared       | 1.4      | 1.15            | 2.6             | "#c2188f"
+// The shared cross has two rings, so that it stands out on a print without color too.
+pub table Kind | arm: Arm | radii: [F64] | weight: F64 | label_size: F64 | drop: F64 | color: Str {
+  own          | 1.1      | [0.55]       | 0.08        | 1.05            | 2.2       | ink
+  shared       | 1.4      | [0.55, 1.0]  | 0.14        | 1.15            | 2.6       | "#c2188f"
 }
 
 pub data Cross { kind: Kind, at: Point, words: Text }
 
 // Returns the boxes that the cross and its label take up, at their usual size and place.
 fn Cross.usual_boxes(self, page: Sheet) -> [Bounds; 2] {
-  label = page.label_box(@baseline(page), @kind.label_size, @words)
+  label = page.label_box(@usual_baseline(page), @kind.label_size, @words)
   [Bounds.square(@at, @kind.arm * page.unit), label]
 }
 
-fn Cross.baseline(self, page: Sheet) -> Point { @at + vec2(0.0, @kind.label_drop * page.unit) }
+fn Cross.usual_baseline(self, page: Sheet) -> Point { @at + vec2(0.0, @kind.drop * page.unit) }
 
 // Where a cross's label goes.
 type Labeling =
@@ -48,8 +49,11 @@ pub fn Cross.fixed_boxes(self, page: Sheet) -> List<Bounds> {
 
 pub fn Cross.label_width(self, page: Sheet) -> F64 { page.label_width(@kind.label_size, @words) }
 
-pub fn Cross.draw_label(self, page: Sheet, edit layout: Layout) -> Html {
-  var baseline = @baseline(page)
+// A cross whose label has been placed. `baseline` is the middle of that label's foot.
+pub data Labeled { cross: Cross, baseline: Point }
+
+pub fn Cross.place_label(self, page: Sheet, edit layout: Layout) -> Labeled {
+  var baseline = @usual_baseline(page)
   home = @usual_boxes(page)[1]
   has_to_move = match @labeling(page) {
     :below => false
@@ -63,7 +67,7 @@ pub fn Cross.draw_label(self, page: Sheet, edit layout: Layout) -> Html {
     baseline += layout.put_anywhere(callout).center() - home.center()
   }
 
-  page.label(baseline, @kind.label_size, @words)
+  Labeled { cross: self, baseline }
 }
 
 // Returns the layer's own crosses. One is left out if it or its label would overlap the shared
@@ -86,26 +90,6 @@ pub fn choose(page: Sheet, shared: Cross?) -> List<Cross> {
   found
 }
 
-pub fn draw(page: Sheet, own: [Cross], edit layout: Layout) -> Html {
-  var marks = List<Html>(), labels = List<Html>()
-  for mark in own {
-    (at, pen) = (mark.at, Pen.at(page, mark.at))
-    arms = lines_through(pen.cross(at, mark.kind.arm))
-    marks.push(
-      "<g stroke-width='{pen.width(0.08)}'><path d='{arms}'/><circle cx='{number(at.x)}' cy='{number(at.y)}' r='{number(0.55 * pen.size)}'/></g>\n"
-    )
-    labels.push(mark.draw_label(page, edit layout))
-  }
-
-  """
-    <g id='crosses' fill='none' stroke='{Kind.own.color}'>
-    {marks}</g>
-    <g id='cross-labels' text-anchor='middle' stroke='#fff' stroke-width='{page.units(0.25)}' stroke-linejoin='round' paint-order='stroke'>
-    {labels}</g>
-
-    """
-}
-
 data Stop { position: F64, name: Text }
 
 // Returns round positions from `low` to `high`. There are at least two if there's room for their
@@ -122,4 +106,42 @@ fn stops(low: F64, high: F64, unit: F64) -> List<Stop> {
   }
 
   found
+}
+
+pub fn draw_own(page: Sheet, own: [Labeled]) -> Html {
+  symbols = own.map(labeled => labeled.cross.draw(page))
+  labels = draw_labels(page, :own, own)
+  "<g id='crosses' fill='none' stroke='{Kind.own.color}'>\n{symbols}</g>\n{labels}"
+}
+
+pub fn draw_shared(page: Sheet, shared: Labeled?) -> Html {
+  labeled = shared else return ""
+  "<g id='shared-cross'>{labeled.cross.draw(page)}</g>\n{draw_labels(page, :shared, [labeled])}"
+}
+
+fn Cross.draw(self, page: Sheet) -> Html { @kind.symbol(@at, Pen.at(page, @at)) }
+
+// A layer's own crosses take their color from their group. The shared one brings its own, since
+// the legend shows it too.
+pub fn Kind.symbol(self, at: Point, pen: Pen) -> Html {
+  var parts: List<Html> = ["<path d='{lines_through(pen.cross(at, @arm))}'/>"]
+  for radius in @radii {
+    parts.push("<circle cx='{number(at.x)}' cy='{number(at.y)}' r='{number(radius * pen.size)}'/>")
+  }
+
+  match self {
+    :own => "<g stroke-width='{pen.width(@weight)}'>{parts}</g>\n"
+    :shared => "<g fill='none' stroke='{@color}' stroke-width='{pen.width(@weight)}'>{parts}</g>"
+  }
+}
+
+// A white halo keeps a label readable over lines and hatching.
+fn draw_labels(page: Sheet, kind: Kind, crosses: [Labeled]) -> Html {
+  labels =
+    crosses.map(labeled => page.label(labeled.baseline, kind.label_size, labeled.cross.words))
+  halo = page.units(0.25)
+  match kind {
+    :own => "<g id='cross-labels' text-anchor='middle' stroke='#fff' stroke-width='{halo}' stroke-linejoin='round' paint-order='stroke'>\n{labels}</g>\n"
+    :shared => "<g id='shared-cross-label' font-weight='bold' text-anchor='middle' stroke='#fff' stroke-width='{halo}' stroke-linejoin='round' paint-order='stroke'>\n{labels}</g>\n"
+  }
 }

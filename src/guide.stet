@@ -1,11 +1,10 @@
 // Draws one layer's field guide, as an SVG file.
 import markup
 import vectors { vec2 }
-import ./badges { Corners }
 import ./camera { View }
 import ./crosses
 import ./frames { Field, Track }
-import ./layout { Layout }
+import ./labels { Labels }
 import ./outline
 import ./pens { Pen }
 import ./plan { Painting, Plan }
@@ -50,37 +49,22 @@ pub fn draw(scene: Shot, views: [View], fields: [Field], common: SharedCross?, j
   }
 
   shared = if common?.is_on(job.layer) == true { common } else { none }
-  pin = shared?.on(page)
-  own = crosses.choose(page, pin)
-  corners = Corners.of(page, track.fields, depth)
-  landmarks = corners.boxes() + own.flat_map(mark => mark.fixed_boxes(page))
-  var layout = Layout.new(page, landmarks, reserved: pin?.fixed_boxes(page) else [])
-  pin_svg = shared_cross.draw(page, pin, edit layout)
-  own_svg = crosses.draw(page, own, edit layout)
-  numbers = badges.draw(page, track.fields, corners, edit layout)
+  labels = Labels.place(page, track.fields, depth, shared?.on(page))
 
   // The heading and the legend make way for the labels that have moved.
-  whole = Sheet {
-    ..page,
-    drawing: Bounds.around(layout.outliers() + [page.drawing.low, page.drawing.high]),
-  }
-
-  notes = notes_on(painting, track.left_off, numbers.left_out)
+  whole = Sheet { ..page, drawing: labels.extent(page) }
+  notes = notes_on(painting, track.left_off, labels.numbers_left_out)
   (heading, heading_size) = header(whole, title, scene, depth, painting, notes)
   (key, key_width) = legend(whole, shared?.scope, is_cutout: job.layer.cutout)
-  var label_width = max(numbers.widest, pin?.label_width(page) else 0.0)
-  for mark in own { label_width = max(label_width, mark.label_width(page)) }
-  paper = paper_for(whole, heading_size.y, max(heading_size.x, key_width), label_width)
+  paper =
+    paper_for(whole, heading_size.y, max(heading_size.x, key_width), labels.greatest_width(page))
   document(title, paper, [
     hatching(page),
     zones(painting),
     canvas_edge(page),
     frames.draw_path(page, track.path),
     frames.draw_outlines(page, track.fields, depth),
-    layout.draw_leaders(page),
-    own_svg,
-    pin_svg,
-    numbers.svg,
+    labels.draw(page),
     heading,
     key,
   ])
@@ -241,7 +225,7 @@ fn legend(page: Sheet, shared_by: Scope?, is_cutout: Bool) -> (Html, F64) {
   // This has a second line to itself, which is shorter than the first.
   if shared_by is some(scope) {
     start = vec2(page.drawing.low.x, at.y + 2.6 * page.unit)
-    entries.push(shared_cross.symbol(start + vec2(1.5, 1.1) * page.unit, Pen.usual(page)))
+    entries.push(crosses.Kind.shared.symbol(start + vec2(1.5, 1.1) * page.unit, Pen.usual(page)))
     meaning = "Shared cross: the same stage position on {scope.guides}"
     entries.push(page.label(start + vec2(3.8, 1.5) * page.unit, 1.2, meaning))
   }

@@ -1,14 +1,11 @@
 // The cross by which the paintings are pinned together. All the seen layers share it if their
 // canvases have an area in common. Failing that, the ordinary layers may, or there may be none.
-import markup
 import vectors { vec2 }
-import ./crosses { Cross, Kind }
-import ./layout { Layout }
-import ./pens { Pen }
+import ./crosses { Cross }
 import ./plan { Plan }
 import ./plane { Bounds, Point }
 import ./rounding { as_int, hairline, round_spacing }
-import ./sheet { Sheet, lines_through, number }
+import ./sheet { Sheet }
 import ./shot { Layer }
 
 // The claims use this in place of `not box.has(point)`, since no type says that an edge isn't NaN.
@@ -122,25 +119,4 @@ fn round_between(low: F64, high: F64) -> F64 {
 pub fn SharedCross.on(self, page: Sheet) -> Cross {
   words = "{@position.x.without_exponent()}, {@position.y.without_exponent()}"
   Cross { kind: :shared, at: page.grid.to_pixels(@position), words }
-}
-
-pub fn draw(page: Sheet, shared: Cross?, edit layout: Layout) -> Html {
-  pin = shared else return ""
-  label = pin.draw_label(page, edit layout)
-  """
-    <g id='shared-cross'>{symbol(pin.at, Pen.at(page, pin.at))}</g>
-    <g id='shared-cross-label' font-weight='bold' text-anchor='middle' stroke='#fff' stroke-width='{page.units(0.25)}' stroke-linejoin='round' paint-order='stroke'>
-    {label}</g>
-
-    """
-}
-
-// It has two rings, so that it stands out on a print without color too.
-pub fn symbol(at: Point, pen: Pen) -> Html {
-  var parts: List<Html> = ["<path d='{lines_through(pen.cross(at, Kind.shared.arm))}'/>"]
-  for radius in [0.55, 1.0] {
-    parts.push("<circle cx='{number(at.x)}' cy='{number(at.y)}' r='{number(radius * pen.size)}'/>")
-  }
-
-  "<g fill='none' stroke='{Kind.shared.color}' stroke-width='{pen.width(0.14)}'>{parts}</g>"
 }

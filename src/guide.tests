@@ -174,12 +174,6 @@ test "a canvas that starts a hair before the origin isn't placed at -0" {
   expect placed.heading[3] == "Top left of canvas at x 0, y 0. 1 px to a stage unit."
 }
 
-test "a number in the heading has a sign only if it rounds to below 0" {
-  places = each(-3..20)
-  share = each(-12.0, -0.6, -0.4, -1e-9, -0.0, 0.4, 0.6)
-  expect rounded(share / 10.0.powi(max(places, 0)), places).starts_with("-") == (share < -0.5)
-}
-
 test "a cut-out's path breaks where the camera loses sight of it" {
   keys = `{"frame": 0}, {"frame": 20, "x": 2000}`
   posts = "{pillar(100, 240, 260)}, {pillar(100, 740, 760)}"

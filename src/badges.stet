@@ -135,7 +135,7 @@ fn put_rest_nearby(
 }
 
 fn callout_for(page: Sheet, field: Field, corner: Point) -> Callout {
-  window = field.view.corners
+  window = field.view.aim.corners
   Callout {
     anchor: corner,
     size: vec2(page.label_width(text_size, field.name()) + page.unit, height * page.unit),

@@ -20,14 +20,20 @@ pub fn SeesHorizon.message(self) -> Text {
   "in frame {@frame} the camera turns so far that it sees to the horizon, which no canvas can cover"
 }
 
-// What the camera looks at in one frame of a move, or in a whole hold. Every layer is parallel to
-// the "window", an imaginary plane at `focal_length` from the camera, so each one sees the same
-// shape at a different scale. Points on the window are relative to the camera, and its units are
-// about a screen pixel.
-pub data View {
-  frame: Int,
-  last_frame: Int,
-  key_count: Int,  // This many of its frames are keys.
+// The frames from `first` to `last`, including both.
+pub data Frames { first: Int, last: Int }
+
+fn Frames.only(frame: Int) -> Frames { Frames { first: frame, last: frame } }
+
+pub fn Frames.has(self, frame: Int) -> Bool { @first <= frame <= @last }
+
+// A hold may have a million frames, so this tries only the last multiple that isn't beyond them.
+pub fn Frames.has_multiple_of(self, step: Int) -> Bool { @has(@last - @last % step) }
+
+// What the camera looks at. Every layer is parallel to the "window", an imaginary plane at
+// `focal_length` from the camera, so each one sees the same shape at a different scale. Points on
+// the window are relative to the camera, and its units are about a screen pixel.
+pub data Aim {
   position: Vec3<F64>,
   focal_length: F64,
   corners: [Point; 4],  // These run clockwise from the screen's top left.
@@ -35,13 +41,20 @@ pub data View {
   sharpness: F64,  // This is the magnification of a layer at a distance of 1.
 }
 
+// One frame of a move, or a whole hold.
+pub data View {
+  frames: Frames,
+  key_count: Int,  // This many of its frames are keys.
+  aim: Aim,
+}
+
 // Whether the views follow one another from frame `first` to frame `last`, with no gap or overlap.
 spec fn spans(views: [View], first: Int, last: Int) -> Bool {
   views.size > 0
-    and views[0].frame == first
-    and views[views.size - 1].last_frame == last
-    and (every view in views { view.frame <= view.last_frame })
-    and every index in 1..views.size { views[index].frame == views[index - 1].last_frame + 1 }
+    and views[0].frames.first == first
+    and views[views.size - 1].frames.last == last
+    and (every view in views { view.frames.first <= view.frames.last })
+    and every at in 1..views.size { views[at].frames.first == views[at - 1].frames.last + 1 }
 }
 
 // Returns the views from the first key to the last. A hold is one view, however long it lasts.
@@ -53,23 +66,27 @@ pub fn views(shot: Shot) -> List<View> {
 
   first = shot.keys[0]
   var pose = Pose {}.with_key(first)
-  var found: List<View> = [pose.view(shot.camera, first.frame, first.frame, key_count: 1)]
+  var found: List<View> = [pose.view(shot.camera, Frames.only(first.frame), key_count: 1)]
   for index in 1..shot.keys.size {
     invariant spans(found, first.frame, shot.keys[index - 1].frame)
 
     start = shot.keys[index - 1].frame
     key = shot.keys[index]
     target = pose.with_key(key)
+
+    // In a hold, the camera is at the target from the very next frame. So the key's view takes in
+    // all the frames up to it, and none of them has to be worked out by itself.
     arrival = if target == pose { start + 1 } else { key.frame }
     for frame in start + 1..arrival {
       invariant spans(found, first.frame, frame - 1)
 
       progress = eased(key.ease, F64(frame - start) / F64(key.frame - start))
       between = pose + (target - pose) * progress
-      add(edit found, between.view(shot.camera, frame, frame, key_count: 0))
+      add(edit found, between.view(shot.camera, Frames.only(frame), key_count: 0))
     }
 
-    add(edit found, target.view(shot.camera, arrival, key.frame, key_count: 1))
+    at_target = Frames { first: arrival, last: key.frame }
+    add(edit found, target.view(shot.camera, at_target, key_count: 1))
     pose = target
   }
 
@@ -80,41 +97,40 @@ pub fn views(shot: Shot) -> List<View> {
 fn add(edit views: List<View>, next: View) {
   require views.size > 0
   claim every first: Int {
-    if spans(old views, first, next.frame - 1) and next.frame <= next.last_frame {
-      spans(views, first, next.last_frame)
+    if spans(old views, first, next.frames.first - 1) and next.frames.first <= next.frames.last {
+      spans(views, first, next.frames.last)
     }
   }
 
   last = views[views.size - 1]
-  key_count = last.key_count + next.key_count
-  held = View { ..next, frame: last.frame, key_count }
-  if held == View { ..last, last_frame: next.last_frame, key_count } {
-    views[views.size - 1] = held
+  if next.aim == last.aim {
+    frames = Frames { first: last.frames.first, last: next.frames.last }
+    views[views.size - 1] = View { ..next, frames, key_count: last.key_count + next.key_count }
   } else {
     views.push(next)
   }
 }
 
 // Whether the plane at `depth` is in front of the camera. It's out of sight once it's been reached.
-pub fn View.faces(self, depth: F64) -> Bool { depth - @position.z > touching }
+pub fn View.faces(self, depth: F64) -> Bool { depth - @aim.position.z > touching }
 
 // Returns where a point on the window lands on the plane at `depth`.
 pub fn View.project(self, point: Point, depth: F64) -> Point {
-  @position.xy() + point * ((depth - @position.z) / @focal_length)
+  @aim.position.xy() + point * ((depth - @aim.position.z) / @aim.focal_length)
 }
 
 // Returns where a point at `depth` appears on the window.
 pub fn View.to_window(self, point: Point, depth: F64) -> Point {
-  (point - @position.xy()) * (@focal_length / (depth - @position.z))
+  (point - @aim.position.xy()) * (@aim.focal_length / (depth - @aim.position.z))
 }
 
 // Returns the outline of the screen on the plane at `depth`.
 pub fn View.field(self, depth: F64) -> List<Point> {
-  @corners.map(corner => @project(corner, depth))
+  @aim.corners.map(corner => @project(corner, depth))
 }
 
 // Returns the most screen pixels that one stage unit at `depth` covers, anywhere in the frame.
-pub fn View.magnification(self, depth: F64) -> F64 { @sharpness / (depth - @position.z) }
+pub fn View.magnification(self, depth: F64) -> F64 { @aim.sharpness / (depth - @aim.position.z) }
 
 data Pose {
   x: F64 = 0.0,
@@ -159,7 +175,7 @@ fn rotated(point: Point, degrees: F64) -> Point {
   point.rotate(vec2(angle.cos(), angle.sin()))
 }
 
-fn Pose.view(self, camera: Camera, frame: Int, last_frame: Int, key_count: Int) -> View {
+fn Pose.view(self, camera: Camera, frames: Frames, key_count: Int) -> View {
   half_width = F64(camera.width) / 2.0
   focal_length = @zoom * half_width / (camera.field_of_view / 2.0).to_radians().tan()
   axes = Axes {
@@ -173,21 +189,20 @@ fn Pose.view(self, camera: Camera, frame: Int, last_frame: Int, key_count: Int) 
   for index, (across, along) in [(-1.0, -1.0), (1.0, -1.0), (1.0, 1.0), (-1.0, 1.0)] {
     screen[index] = half_screen.times(vec2(across, along))
     ray = axes.ray_through(screen[index])
-    if ray.z <= grazing * ray.length() { fail SeesHorizon { frame } }
+    if ray.z <= grazing * ray.length() { fail SeesHorizon { frame: frames.first } }
 
     corners[index] = ray.xy() * (focal_length / ray.z)
   }
 
-  View {
-    frame,
-    last_frame,
-    key_count,
+  aim = Aim {
     position: vec3(@x, @y, @z),
     focal_length,
     corners,
     center: axes.forward.xy() * (focal_length / axes.forward.z),
     sharpness: focal_length * axes.greatest_magnification(screen),
   }
+
+  View { frames, key_count, aim }
 }
 
 // The camera's own directions on the stage. A spot on its screen is in focal lengths from the

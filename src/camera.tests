@@ -14,9 +14,9 @@ test "the field grows with distance, and shrinks with zoom" {
 
 test "a pan looks right, a tilt looks up, and a roll turns the frame clockwise" {
   pan = view_of(`"pan": 45, "zoom": 2`)
-  expect rounded(pan.project(pan.center, 100.0)) == (100.0, 0.0)
+  expect rounded(pan.project(pan.aim.center, 100.0)) == (100.0, 0.0)
   tilt = view_of(`"tilt": 45`)
-  expect rounded(tilt.project(tilt.center, 100.0)) == (0.0, -100.0)
+  expect rounded(tilt.project(tilt.aim.center, 100.0)) == (0.0, -100.0)
   expect rounded(view_of(`"roll": 90`).field(100.0)[0]) == (50.0, -100.0)
 }
 
@@ -24,9 +24,10 @@ test "frames between keys move steadily or with ease, and keep what a key leaves
   frames = views(samples.with_keys("""
     \{"frame": 11, "y": 7}, \{"frame": 15, "x": 32}, \{"frame": 19, "x": 64, "ease": "smooth"}
     """))
-  expect frames.map(view => view.position.x) == [0.0, 8.0, 16.0, 24.0, 32.0, 37.0, 48.0, 59.0, 64.0]
-  expect frames.all(view => view.position.y == 7.0)
-  expect frames.filter(view => view.key_count == 1).map(view => view.frame) == [11, 15, 19]
+  expect frames.map(view => view.aim.position.x)
+    == [0.0, 8.0, 16.0, 24.0, 32.0, 37.0, 48.0, 59.0, 64.0]
+  expect frames.all(view => view.aim.position.y == 7.0)
+  expect frames.filter(view => view.key_count == 1).map(view => view.frames.first) == [11, 15, 19]
 }
 
 test "the first frame that sees to the horizon is refused" {
@@ -46,6 +47,6 @@ test "a hold is one view, however many keys it has" {
   found = views(samples.with_keys("""
     \{"frame": 1}, \{"frame": 5}, \{"frame": 6, "x": 0}, \{"frame": 8, "x": 2}, \{"frame": 99}
     """))
-  expect found.map(view => (view.frame, view.last_frame, view.key_count))
+  expect found.map(view => (view.frames.first, view.frames.last, view.key_count))
     == [(1, 6, 3), (7, 7, 0), (8, 99, 2)]
 }

@@ -30,16 +30,17 @@ pub table Role | color: Str | weight: F64 {
 pub data Field { view: View, role: Role }
 
 pub fn Field.name(self) -> Text {
-  (first, last) = (@view.frame, @view.last_frame)
+  (first, last) = (@view.frames.first, @view.frames.last)
   if first == last { "{first}" } else { "{first}–{last}" }
 }
 
 // Returns the fields to draw: the keys, and each frame whose number is a multiple of `interval`.
 pub fn choose(views: [View], interval: Interval?) -> List<Field> {
+  // The spread is over the keys as the shot gives them, so a hold counts once for each of its keys.
   all_keys = views.flat_map(view => List.filled(view.key_count, view))
-  keys = thinned(all_keys).map(view => view.frame)
+  keys = thinned(all_keys).map(view => view.frames)
   fields_where(views, view => {
-    keys.has(view.frame) or (interval is some(step) and view.last_frame / step * step >= view.frame)
+    keys.has(view.frames) or (interval is some(step) and view.frames.has_multiple_of(step))
   })
 }
 
@@ -60,8 +61,8 @@ fn thinned(keys: [View]) -> List<View> {
 
   spread =
     List.filled_by(max_drawn_keys, index => keys[index * (keys.size - 1) / (max_drawn_keys - 1)])
-  rearmost = keys.min_by(key => key.position.z) else panic("there are keys")
-  if spread.any(key => key.position.z == rearmost.position.z) {
+  rearmost = keys.min_by(key => key.aim.position.z) else panic("there are keys")
+  if spread.any(key => key.aim.position.z == rearmost.aim.position.z) {
     spread
   } else {
     spread + [rearmost]
@@ -84,13 +85,13 @@ pub fn Track.of(
     path: path_where(views, depth, view => view.faces(depth)),
   }
 
-  var wanted = Set.of(chosen.map(field => field.view.frame))
-  wanted.extend([
-    cutout.first_frame(),
-    cutout.frames[cutout.frames.size - 1],
-    painting.closest_frame,
-  ])
-  seeing = fields_where(views, view => wanted.has(view.frame) and cutout.is_seen_in(view))
+  asked_for = Set.of(chosen.map(field => field.view.frames.first))
+  added = [cutout.first_frame(), cutout.last_frame(), painting.closest_frame]
+  seeing = fields_where(views, view => {
+    is_wanted = asked_for.has(view.frames.first) or added.any(frame => view.frames.has(frame))
+    is_wanted and cutout.is_seen_in(view)
+  })
+
   fields = seeing.filter(field => is_near_canvas(field.view, painting, depth, screen_width))
   path = path_where(
     views,
@@ -104,14 +105,14 @@ pub fn Track.of(
 fn is_near_canvas(view: View, painting: Painting, depth: F64, screen_width: Int) -> Bool {
   reach = F64(max_screens_beyond * screen_width) + hairline
   allowed = painting.canvas_on_stage().grown(reach / painting.grid.scale)
-  view.frame == painting.closest_frame
-    or view.corners.all(corner => allowed.has(view.project(corner, depth)))
+  view.frames.has(painting.closest_frame)
+    or view.aim.corners.all(corner => allowed.has(view.project(corner, depth)))
 }
 
 // The path breaks at each view that isn't shown.
 fn path_where(views: [View], depth: F64, is_shown: fn(View) -> Bool) -> List<List<Point>> {
   stretches = views.chunks_by(is_shown).filter(stretch => is_shown(stretch[0]))
-  stretches.map(stretch => stretch.map(view => view.project(view.center, depth)))
+  stretches.map(stretch => stretch.map(view => view.project(view.aim.center, depth)))
 }
 
 // Returns the corners of the fields and of the path, on the stage.
@@ -134,7 +135,7 @@ pub fn draw_path(page: Sheet, path: [List<Point>]) -> Html {
 
 pub fn draw_outlines(page: Sheet, fields: [Field], depth: F64) -> Html {
   strokes = fields.map(field => Stroke {
-    id: "frame-{field.view.frame}",
+    id: "frame-{field.view.frames.first}",
     color: field.role.color,
     weight: field.role.weight,
     figures: [
@@ -151,5 +152,5 @@ pub fn corners_on(page: Sheet, view: View, depth: F64) -> List<Point> {
 }
 
 fn center_on(page: Sheet, view: View, depth: F64) -> Point {
-  page.grid.to_pixels(view.project(view.center, depth))
+  page.grid.to_pixels(view.project(view.aim.center, depth))
 }

@@ -21,7 +21,7 @@ pub fn about(scene: Shot, layer: Layer, painting: Painting, grid: Grid) -> List<
     Line { words: placement(grid) },
   ]
   if painting.cutout is some(cutout) {
-    (first, last) = (cutout.first_frame(), cutout.last_frame)
+    (first, last) = (cutout.first_frame(), cutout.last_frame())
     lines.push(Line { words: "Cut-out, first seen in frame {first} and last in frame {last}." })
   }
 

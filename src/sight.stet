@@ -1,6 +1,6 @@
 // Projects every frame onto one layer, and combines the pixels that they see.
 import vectors { vec2 }
-import ./camera { View }
+import ./camera { Frames, View }
 import ./plane { Bounds, Point }
 import ./region { Rect, Region }
 import ./rounding { hairline }
@@ -48,15 +48,15 @@ pub data Sight {
 
 // What a cut-out has that an ordinary layer doesn't.
 pub data Cutout {
-  artwork: Region,    // These hold some artwork. They go as far as the border could reach.
-  frames: List<Int>,  // These start the views in which some artwork is seen. They're in order.
-  last_frame: Int,    // This ends the last of those views.
+  artwork: Region,        // These hold some artwork. They go as far as the border could reach.
+  seen_in: List<Frames>,  // These are the frames of each view that sees some artwork, in order.
 }
 
-pub fn Cutout.first_frame(self) -> Int { @frames[0] }
+pub fn Cutout.first_frame(self) -> Int { @seen_in[0].first }
+pub fn Cutout.last_frame(self) -> Int { @seen_in[@seen_in.size - 1].last }
 
 pub fn Cutout.is_seen_in(self, view: View) -> Bool {
-  @frames.get(@frames.partition_point(frame => frame < view.frame)) == view.frame
+  @seen_in.get(@seen_in.partition_point(frames => frames.first < view.frames.first)) == view.frames
 }
 
 // Returns what the views see of the layer's artwork, or none if they never see any of it.
@@ -80,15 +80,12 @@ pub fn look(views: [View], solids: [Solid], layer: Layer, border: Border) -> Sig
   closest = try closest_view(facing, solids, own, layer)
   (grid, extent) = grid_for(facing, closest, layer)
   var in_frame = Region.blank_over(extent), seen = Region.blank_over(extent)
-  var frames = List<Int>(), last_frame = closest.last_frame
+  var seen_in = List<Frames>()
   for view in facing {
     draw(edit in_frame, visible_parts(view, [], own, layer), view, layer.depth, grid)
     parts = visible_parts(view, solids, own, layer)
     draw(edit seen, parts, view, layer.depth, grid)
-    if not parts.is_empty() {
-      frames.push(view.frame)
-      last_frame = view.last_frame
-    }
+    if layer.cutout and not parts.is_empty() { seen_in.push(view.frames) }
   }
 
   own_shapes = shapes_on(grid, own)
@@ -100,11 +97,11 @@ pub fn look(views: [View], solids: [Solid], layer: Layer, border: Border) -> Sig
     // Far from the origin, rounding can take a frame's view of an edge into the air beside it.
     in_frame = in_frame.intersection(artwork)
     seen = seen.intersection(artwork)
-    cutout = Cutout { artwork, frames, last_frame }
+    cutout = Cutout { artwork, seen_in }
   }
 
   opaque = touched_part(seen, shapes_on(grid, own.filter(solid => not solid.sheer)))
-  Sight { grid, closest_frame: closest.frame, in_frame, seen, opaque, cutout }
+  Sight { grid, closest_frame: closest.frames.first, in_frame, seen, opaque, cutout }
 }
 
 // Returns the view that magnifies the layer most. A frame that sees none of its artwork doesn't
@@ -114,6 +111,8 @@ fn closest_view(views: [View], solids: [Solid], own: [Solid], layer: Layer) -> V
   closest = try first_to_see(by_scale, solids, own, layer)
   if not layer.cutout { return closest }
 
+  // A cut-out's guide draws its closest frame, so rounding mustn't choose which one that is. An
+  // ordinary layer's guide only names it, and any of the tied frames will do for that.
   least = closest.magnification(layer.depth) * (1.0 - tie)
   first_to_see(views.filter(view => view.magnification(layer.depth) >= least), solids, own, layer)
 }
@@ -156,12 +155,12 @@ fn visible_parts(view: View, solids: [Solid], own: [Solid], layer: Layer) -> Lis
   }
 
   check_reach(shapes, layer, view)
-  if not layer.cutout { return sweep.uncovered(view.corners, shapes) }
+  if not layer.cutout { return sweep.uncovered(view.aim.corners, shapes) }
 
   // The artwork's reach is only checked at the canvas's scale, so a frame that sees just air may be
   // as close as it likes.
   artwork = own.map(solid => shape_of(solid, point => view.to_window(point, layer.depth)))
-  sweep.exposed(view.corners, shapes, artwork)
+  sweep.exposed(view.aim.corners, shapes, artwork)
 }
 
 // Returns the pixels that the shapes touch, however little, since deeper layers count on all of a
@@ -194,7 +193,7 @@ fn check_reach(shapes: [Shape], layer: Layer, view: View) {
 }
 
 fn refusal(layer: Layer, view: View, reason: Reason) -> Unpaintable {
-  Unpaintable { layer: layer.name, frame: view.frame, reason }
+  Unpaintable { layer: layer.name, frame: view.frames.first, reason }
 }
 
 fn shape_of(solid: Solid, place: fn(Point) -> Point) -> Shape {

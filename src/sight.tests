@@ -147,7 +147,8 @@ fn cutout(keys: Str, solids: Str) -> Sight {
 
 test "a cut-out's pixels start from the top left of all the frames, seeing it or not" {
   sight = cutout(`{"frame": 1, "x": -300.5}, {"frame": 2, "x": 0}`, pillar(100, 0, 10))
-  expect sight.top_runs() == [(400, 411)] and sight.cutout?.frames == [2]
+  expect sight.top_runs() == [(400, 411)]
+    and sight.cutout?.seen_in == [Frames { first: 2, last: 2 }]
 }
 
 test "a frame that sees only air doesn't count, however close it is" {
@@ -159,7 +160,7 @@ test "a frame that sees only air doesn't count, however close it is" {
 test "artwork is in frame even in a frame that doesn't see the cut-out" {
   solids = "{pillar(100, 0, 10)}, {pillar(100, 300, 305)}, {pillar(50, 290, 310)}"
   sight = cutout(`{"frame": 1}, {"frame": 2, "x": 300}`, solids)
-  expect sight.cutout?.frames == [1]
+  expect sight.cutout?.seen_in == [Frames { first: 1, last: 1 }]
   expect sight.seen.area() == 10 * 100 and sight.in_frame.area() == 15 * 100
 }
 

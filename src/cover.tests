@@ -1,10 +1,9 @@
 // Measures how much of a finished guide's area to paint shows between the marks on top of it.
-import random
 import vectors { vec2 }
-import ./painter { Guide, box_of, distance, room_for }
+import ./painter { Guide, box_of, box_of_words, distance }
 import ./plane { Point }
+import ./random_shots { SmallInterval, speck_shot }
 import ./samples { guides_for }
-import ./shot { Key, Layer, Polygon, Shot, Solid }
 import ./viewer { Element, whole }
 
 // Returns those of the points that the element leaves showing. A dashed line counts as a solid one,
@@ -14,7 +13,7 @@ fn left_showing(element: Element, points: [Point]) -> List<Point> {
 
   reach = if element.get("stroke") == "none" { 0.0 } else { element.number("stroke-width") / 2.0 }
   if element.tag == "text" {
-    block = room_for(element).grown(reach)
+    block = box_of_words(element).grown(reach)
     return points.filter(point => not block.has(point))
   }
 
@@ -50,52 +49,12 @@ pub fn share_showing(guide: Guide) -> F64 {
   F64(showing.size) / F64(blue.size)
 }
 
-// A speck of a cut-out, in front of a garden that's seen through a hole of the same shape. Each is
-// from a pixel to a screen across. The camera may pull back and wander, far from the origin.
-pub fn speck_shot(seed: u64) -> Shot {
-  var rng = random.new(seed), scene = samples.with_keys(`{"frame": 1}`)
-  origin = [0.0, -1_234_500.0][rng.below(2)]
-  (width, height) = (200.0.pow(rng.float()), 100.0.pow(rng.float()))
-  (left, top) = (origin - 100.0 + rng.float() * (200.0 - width), -50.0 * rng.float())
-  (right, bottom) = (left + width, top + height)
-  shape: Polygon = if rng.chance(0.5) {
-    [(left, top), (right, top), (right, bottom), (left, bottom)]
-  } else {
-    [(left, top), (right, top), (left, bottom)]
-  }
-
-  wall: Polygon = [(-1e7, -1e7), (1e7, -1e7), (0.0, 1e7)]
-  scene.solids = [
-    Solid { depth: 100.0, outline: wall, holes: [shape] },
-    Solid { depth: 99.0, outline: shape, sheer: true },
-  ]
-  scene.layers = [
-    Layer { name: "garden", depth: 100.1 },
-    Layer { name: "speck", depth: 99.0, cutout: true },
-  ]
-  scene.border = [0, 2, 32, 500][rng.below(4)]
-  scene.keys = [Key { ..scene.keys[0], x: origin }]
-  for index in 1..=rng.below(4) {
-    scene.keys.push(Key {
-      ..scene.keys[0],
-      frame: 12 * index,
-      x: origin + 300.0 * (rng.float() - 0.5),
-      y: 150.0 * (rng.float() - 0.5),
-      z: if rng.chance(0.5) { 0.0 } else { -(3000.0.pow(rng.float())) },
-    })
-  }
-
-  scene
-}
-
-type Interval = Int where 1 <= it <= 4
-
 test "however small the canvas, most of the blue shows and the lettering stays as large" (
   seed: u64,
-  interval: Interval?,
+  interval: SmallInterval?,
 ) {
   for svg in guides_for(speck_shot(seed), interval) {
-    guide = Guide.of(svg) else panic("the layer is seen")
+    guide = Guide.of_seen(svg)
     expect share_showing(guide) >= 0.75
     legend_size = guide.parts("legend", "text")[0].number("font-size")
     for words in guide.elements.filter(element => element.tag == "text") {
@@ -105,13 +64,11 @@ test "however small the canvas, most of the blue shows and the lettering stays a
 }
 
 test "a number keeps off a canvas on which the lines already take their share" {
-  for svg in guides_for(speck_shot(6)) {
-    expect share_showing(Guide.of(svg) else panic("the layer is seen")) >= 0.75
-  }
+  for svg in guides_for(speck_shot(6)) { expect share_showing(Guide.of_seen(svg)) >= 0.75 }
 }
 
 test "most of a canvas shows, however long and thin it is" {
   keys = "\{\"frame\": 0}, \{\"frame\": 5000, \"{each("x", "y")}\": {each(5000, 40_000)}}"
-  long = Guide.of(samples.guide_for(samples.with_keys(keys))) else panic("the wall is seen")
+  long = Guide.of_seen(samples.guide_for(samples.with_keys(keys)))
   expect share_showing(long) >= 0.75
 }

@@ -54,9 +54,7 @@ const house = """
                 "holes": [[[1, -1], [4, -1], [4, 1], [1, 1]]]}]}
   """
 
-fn house_guide(layer: Int) -> Guide {
-  Guide.of(guides_for(shot.parse(house))[layer]) else panic("the layer is seen")
-}
+fn house_guide(layer: Int) -> Guide { Guide.of_seen(guides_for(shot.parse(house))[layer]) }
 
 test "a window is left clear on its own layer" {
   expect house_guide(1).letters((-1, 0), (15, 10)) == [
@@ -92,8 +90,8 @@ test "what's behind a window is painted, and what's behind its wall is skipped" 
 test "the very edge of a wall is marked opaque, since the garden behind it is skipped" {
   moving = house.replace(`{"frame": 1}`, `{"frame": 1}, {"frame": 2, "x": 1}`)
   scene = shot.parse(moving.replace("[-3,", "[2.9,").replace("[9,", "[-9,"))
-  [some(garden), some(near)] = guides_for(Shot { ..scene, border: 0 }).map(svg => Guide.of(svg))
-    else panic("both layers are seen")
+  [garden, near] = guides_for(Shot { ..scene, border: 0 }).map(svg => Guide.of_seen(svg))
+    else panic("there are two layers")
   expect garden.letters((-6, 0), (7, 1)) == ["////////ppppp"]
   expect near.letters((0, 0), (13, 1)) == ["OOOOOOOOOpppp"]
 }
@@ -138,7 +136,7 @@ test "a move is drawn half as long on a layer that's twice as far" {
   expect path_in(garden, "frame-1").starts_with("M3 1L15 1L15 9L3 9z")
   expect path_in(near, "frame-1").starts_with("M5 1L17 1L17 9L5 9z")
   for (svg, columns) in [(garden, [3.0, 1.0]), (near, [5.0, 1.0])] {
-    numbers = Guide.of(svg)?.parts("numbers", "text") else panic("the layer is seen")
+    numbers = Guide.of_seen(svg).parts("numbers", "text")
     expect numbers.map(number => number.number("x")) == columns
   }
 }
@@ -147,14 +145,13 @@ test "the heading places even the far end of a very long canvas" {
   zoom = each(0.00123456789, 1.00000049, 987.654321)
   far = 999_000.0 / zoom
   keys = "\{\"frame\": 1, \"zoom\": {zoom}}, \{\"frame\": 2, \"x\": {far}}"
-  long = Guide.of(guide_for(samples.with_keys(keys))) else panic("the wall is seen")
+  long = Guide.of_seen(guide_for(samples.with_keys(keys)))
   expect (long.to_pixels(vec2(far, 0.0)) - vec2(999_132.0, 82.0)).length() < 0.1
 }
 
 test "a wide border is drawn at its full width" {
   border = each(33, 1000, 100_000)
-  wide = Guide.of(guide_for(Shot { ..samples.with_keys(`{"frame": 1}`), border }))
-    else panic("the wall is seen")
+  wide = Guide.of_seen(guide_for(Shot { ..samples.with_keys(`{"frame": 1}`), border }))
   expect wide.canvas().size() == vec2(F64(200 + 2 * border), F64(100 + 2 * border))
   expect wide.letters((border - 1, border - 1), (border + 1, border + 1)) == ["bb", "bp"]
   expect wide.letters((-1, -1), (1, 1)) == ["..", ".b"]
@@ -170,7 +167,7 @@ test "a layer that's only seen between the twelve drawn keys still gets a number
 
 test "a canvas that starts a hair before the origin isn't placed at -0" {
   scene = Shot { ..samples.with_keys(`{"frame": 1, "x": 99.9999, "y": 50}`), border: 0 }
-  placed = Guide.of(guide_for(scene)) else panic("the wall is seen")
+  placed = Guide.of_seen(guide_for(scene))
   expect placed.heading[3] == "Top left of canvas at x 0, y 0. 1 px to a stage unit."
 }
 
@@ -186,7 +183,7 @@ test "a lamp post's sheet is the same size, however far the pan goes on" {
   papers = [10, 1000].map(last => {
     keys = "\{\"frame\": 0}, \{\"frame\": {last}, \"x\": {100 * last}}"
     svg = guide_for(samples.cutout_with_keys(keys, pillar(100, 240, 260)))
-    Guide.of(svg)?.paper else panic("the post is seen")
+    Guide.of_seen(svg).paper
   })
 
   // The two frames that see it span 300 pixels.
@@ -195,8 +192,8 @@ test "a lamp post's sheet is the same size, however far the pan goes on" {
 
 test "only a cut-out's guide says when it's seen, and to leave the white clear" {
   source = house.replace(`"depth": 6}`, `"depth": 6, "cutout": true}`)
-  [some(garden), some(near)] =
-    guides_for(shot.parse(source)).map(svg => Guide.of(svg)) else panic("both layers are seen")
+  [garden, near] =
+    guides_for(shot.parse(source)).map(svg => Guide.of_seen(svg)) else panic("there are two layers")
   expect near.heading[4..] == ["Cut-out, first seen in frame 1 and last in frame 1."]
   expect near.parts("legend", "text")[4].text == "Leave clear"
   expect near.parts("legend", "path")[4].get("fill") == "#fff"
@@ -207,7 +204,7 @@ test "only a cut-out's guide says when it's seen, and to leave the white clear" 
 test "the heading names a brush that's over 1" {
   (brush, ending) = each((1, ""), (2, " and a 2 px brush"), (37, " and a 37 px brush"))
   scene = Shot { ..samples.with_keys(`{"frame": 1}`), border: 2, brush }
-  expect Guide.of(guide_for(scene))?.heading[1]
+  expect Guide.of_seen(guide_for(scene)).heading[1]
     == "Canvas 204 × 104 px, with a 2 px safety border{ending}"
 }
 
@@ -226,7 +223,7 @@ test "a frame may reach two screen widths beyond a cut-out's canvas, and no more
   )
   keys = "\{\"frame\": 1}, \{\"frame\": 2, \"z\": {z}}"
   svg = guide_for(Shot { ..samples.cutout_with_keys(keys, pillar(100, -10, 10)), border: 0 })
-  post = Guide.of(svg) else panic("the post is seen")
+  post = Guide.of_seen(svg)
   expect post.heading[4] == "Cut-out, first seen in frame 1 and last in frame 2."
   expect post.heading.get(5) == note and svg.contains("frame-2") == (note is none)
 }
@@ -235,5 +232,5 @@ test "a cut-out's closest frame is drawn, however far it reaches" {
   speck = `{"depth": 100, "outline": [[0, 0], [9, 0], [0, 9]]}`
   svg = guide_for(samples.cutout_with_keys(`{"frame": 1, "pan": 42}`, speck))
   expect svg.contains("frame-1") and not svg.contains("left off")
-  expect Guide.of(svg) is some(drawn) and drawn.paper.size().x > 1000.0
+  expect Guide.of_seen(svg).paper.size().x > 1000.0
 }

@@ -327,7 +327,7 @@ test "canvases with no area in common get no shared cross, and no warning" with 
 
 fn saved_guide(layer: Str) -> painter.Guide {
   svg = read_file("guides/{layer}.svg") else panic("the guide was saved")
-  painter.Guide.of(svg) else panic("the layer is seen")
+  painter.Guide.of_seen(svg)
 }
 
 fn saved_numbers(layer: Str) -> List<Text> {

@@ -2,7 +2,7 @@
 // ray tracer.
 import random { Rng }
 import vectors { vec2 }
-import ./painter { Guide, Mark }
+import ./painter { Guide, Mark, heading_slack }
 import ./pixel_sets { has_clear_square }
 import ./plane { Bounds, Point }
 import ./random_shots { random_shot }
@@ -10,9 +10,6 @@ import ./samples { guides_for }
 import ./shot { Layer, Shot }
 import ./tracer { Eye, eyes_facing, is_solid_at, share_clear }
 import ./viewer { whole }
-
-// A guide prints its place on the stage to within this many pixels.
-const slack = 0.01
 
 // Less than this share of a pixel could be a hairline, which the program may ignore.
 const sliver = 1e-3
@@ -71,8 +68,8 @@ fn pixels_to_check(guide: Guide, edit rng: Rng) -> Set<(Int, Int)> {
 
 fn check_pixel(scene: Shot, layer: Layer, eyes: [Eye], guide: Guide, x: Int, y: Int) {
   mark = guide.mark_at(x, y)
-  inner = square_of(guide, x, y, -slack)
-  outer = square_of(guide, x, y, slack)
+  inner = square_of(guide, x, y, -heading_slack)
+  outer = square_of(guide, x, y, heading_slack)
   if mark is :paint | :opaque {
     expect eyes.any(eye => eye.share_seen(outer.low, outer.high, layer, scene.solids) > 0.0)
     if mark is :opaque {
@@ -158,9 +155,12 @@ test "the canvas just fits what's to be painted, and the heading gives its size"
 // Returns the pixels within the slack of a stage point.
 fn pixels_near(guide: Guide, point: Point) -> List<(Int, Int)> {
   pixel = guide.to_pixels(point)
-  [(-slack, -slack), (slack, -slack), (-slack, slack), (slack, slack)].map(
-    ((across, down)) => (whole(pixel.x + across), whole(pixel.y + down))
-  )
+  [
+    (-heading_slack, -heading_slack),
+    (heading_slack, -heading_slack),
+    (-heading_slack, heading_slack),
+    (heading_slack, heading_slack),
+  ].map(((across, down)) => (whole(pixel.x + across), whole(pixel.y + down)))
 }
 
 // This is the harm that the guides could do together, though each looked right on its own.
@@ -194,7 +194,7 @@ test "stacked as marked, the paintings leave no gap and cover only the pixels th
             mark = guide.mark_at(x, y)
             mark is :paint
               or (mark is :opaque
-                and share_solid(scene, layer.depth, square_of(guide, x, y, slack)) > noise)
+                and share_solid(scene, layer.depth, square_of(guide, x, y, heading_slack)) > noise)
           })
         }
       }
@@ -248,7 +248,7 @@ test "no brush changes the blues, or the canvas's size, scale or place" (
       expect samples.path_in(svg, id) == samples.path_in(plain, id)
     }
 
-    before = Guide.of(plain) else panic("the layer is seen with any brush")
+    before = Guide.of_seen(plain)
     expect guide.heading[2..] == before.heading[2..]
   }
 }

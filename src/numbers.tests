@@ -1,16 +1,9 @@
 // Reads the frames' numbers on finished guides, as a painter does.
-import random { Rng }
-import ./cover { speck_shot }
-import ./painter { Guide, box_of }
+import ./painter { Guide, box_of, drawing_slack, is_near }
 import ./plane { Bounds, Point }
-import ./random_shots { random_shot }
+import ./random_shots { SmallInterval, crowded_shot, random_shot, speck_shot }
 import ./samples { guides_for }
-import ./shot { Key, Layer, Shot }
-
-// A guide rounds its positions by less than this many pixels.
-const slack = 0.02
-
-fn is_near(a: Point, b: Point) -> Bool { (a - b).length() <= slack }
+import ./shot { Shot }
 
 // Returns each drawn frame's id and its top left corner.
 fn corners_on(guide: Guide) -> List<(Text, Point)> {
@@ -32,10 +25,10 @@ pub fn check_numbers(guide: Guide) -> List<Text> {
     expect badges[..index].all(other => not box_of(other).meets(box))
     leaders = guide.parts("leaders", "path").filter(leader => {
       ends = leader.lines()[0]
-      is_near(ends[0], own) and box.grown(slack).has(ends[1])
+      is_near(ends[0], own, drawing_slack) and box.grown(drawing_slack).has(ends[1])
     })
 
-    expect is_near(box.center(), own)
+    expect is_near(box.center(), own, drawing_slack)
       or leaders.any(leader => leader.get("stroke") == badges[index].get("fill"))
   }
 
@@ -55,7 +48,7 @@ fn do_cross(a: [Point], b: [Point]) -> Bool {
   [(a, b), (b, a)].all(((line, other)) => {
     way = (line[1] - line[0]).normalize_or_zero()
     sides = other.map(end => way.cross(end - line[0]))
-    sides[0] * sides[1] < 0.0 and sides.all(side => side.abs() > 2.0 * slack)
+    sides[0] * sides[1] < 0.0 and sides.all(side => side.abs() > 2.0 * drawing_slack)
   })
 }
 
@@ -86,7 +79,7 @@ fn check_leaders(guide: Guide) {
     way = (end - start).normalize_or_zero()
     expect outlines.map(outline => outline.lines()[0]).any(corners => {
       edges = [corners[1], corners[3]].map(corner => (corner - corners[0]).normalize_or_zero())
-      is_near(corners[0], start) and edges.all(edge => edge.cross(way).abs() > 0.2)
+      is_near(corners[0], start, drawing_slack) and edges.all(edge => edge.cross(way).abs() > 0.2)
     })
   }
 }
@@ -100,7 +93,7 @@ fn check_uncrowded(guide: Guide) {
   crosses = guide.parts("shared-cross", "path").map(arms => box_of(arms))
   for corner in corners {
     around = Bounds { low: corner, high: corner }.grown(3.0 * widest)
-    expect badges.any(box => is_near(box.center(), corner))
+    expect badges.any(box => is_near(box.center(), corner, drawing_slack))
       or corners.count(other => around.has(other)) > 1
       or around.meets_any(crosses + badges.filter(box => box.has(corner)))
       or (guide.is_small() and around.meets(guide.canvas()))
@@ -108,7 +101,7 @@ fn check_uncrowded(guide: Guide) {
   }
 }
 
-fn check_guides(scene: Shot, interval: Interval?) {
+fn check_guides(scene: Shot, interval: SmallInterval?) {
   for svg in guides_for(scene, interval) {
     guide = Guide.of(svg) else continue
     names = check_numbers(guide)
@@ -118,44 +111,13 @@ fn check_guides(scene: Shot, interval: Interval?) {
   }
 }
 
-type Interval = Int where 1 <= it <= 4
-
-fn nudge(edit rng: Rng, reach: F64) -> F64 {
-  if rng.chance(0.5) { 0.0 } else { (rng.float() * 2.0 - 1.0) * reach }
-}
-
-// The camera stays within a few numbers' widths of where it starts, which may put its corner on
-// the shared cross. It may hold, or come back to the same place.
-pub fn crowded_shot(seed: u64) -> Shot {
-  var rng = random.new(seed), keys = List<Key>(), frame = [1, 100_000][rng.below(2)]
-  var scene = samples.with_keys(`{"frame": 1}`)
-  reach = [0.1, 3.0, 30.0][rng.below(3)]
-  (x, y) = [(0.0, 0.0), (100.0, 50.0)][rng.below(2)]
-  for _ in 0..rng.between(2, 12) {
-    keys.push(Key {
-      ..scene.keys[0],
-      frame,
-      x: x + nudge(edit rng, reach),
-      y: y + nudge(edit rng, reach),
-      z: nudge(edit rng, reach),
-      roll: nudge(edit rng, reach),
-    })
-
-    frame += rng.between(1, 8)
-  }
-
-  scene.keys = keys
-  scene.layers.push(Layer { name: "sky", depth: 101.0 })
-  scene
-}
-
-test "I can tell which frame each number names" (seed: u64, interval: Interval?) {
+test "I can tell which frame each number names" (seed: u64, interval: SmallInterval?) {
   check_guides(random_shot(seed), interval)
 }
 
 test "I can tell which frame each number names, however crowded they are" (
   seed: u64,
-  interval: Interval?,
+  interval: SmallInterval?,
 ) {
   check_guides(crowded_shot(seed), interval)
 }
@@ -175,10 +137,10 @@ test "a corner between two others isn't shut in by their numbers" {
 
 test "I can tell which frame each number names, however small the canvas" (
   seed: u64,
-  interval: Interval?,
+  interval: SmallInterval?,
 ) {
   for svg in guides_for(speck_shot(seed), interval) {
-    guide = Guide.of(svg) else panic("the layer is seen")
+    guide = Guide.of_seen(svg)
     _ = check_numbers(guide)
     check_leaders(guide)
   }

@@ -3,35 +3,27 @@
 import random
 import vectors { vec2 }
 import ./camera
-import ./cover { speck_shot }
-import ./numbers { check_numbers, crowded_shot }
-import ./painter { Guide, box_of, distance, room_for }
+import ./numbers { check_numbers }
+import ./painter { Guide, box_of, box_of_words, distance, is_near, total_slack }
 import ./plan
 import ./plane { Bounds, Point }
-import ./random_shots { random_shot }
+import ./random_shots { SmallInterval, crowded_shot, random_shot, speck_shot }
 import ./samples { guides_for }
 import ./shot { Key, Layer, Shot }
 import ./sight
 import ./tracer { Eye, eyes_on }
 import ./viewer { Element, to_number }
 
-// A guide rounds its positions and its place on the stage, by less than this many pixels in all.
-const slack = 0.03
-
 const ink = "#22303c"
 const green = "#12803c"
 const purple = "#5b4bb0"
 const red = "#cc2936"
 
-type Interval = Int where 1 <= it <= 4
-
-fn is_near(a: Point, b: Point) -> Bool { (a - b).length() <= slack }
-
 // Returns the point where the two arms of a cross meet.
 fn center_of(arms: [List<Point>]) -> Point {
   [[left, right], [top, bottom]] = arms else panic("a cross has two arms")
   expect left.x < right.x and top.y < bottom.y
-  expect is_near((left + right) / 2.0, (top + bottom) / 2.0)
+  expect is_near((left + right) / 2.0, (top + bottom) / 2.0, total_slack)
   (left + right) / 2.0
 }
 
@@ -64,7 +56,7 @@ fn is_left_off(scene: Shot, layer: Layer, eye: Eye) -> Bool {
 data Numbered { eye: Eye, name: Text, color: Text }
 
 // Returns the frames that the README says are drawn. These shots have too few keys to be thinned.
-fn frames_to_draw(scene: Shot, layer: Layer, interval: Interval?) -> List<Numbered> {
+fn frames_to_draw(scene: Shot, layer: Layer, interval: SmallInterval?) -> List<Numbered> {
   eyes = tracer.eyes(scene)
   shown = eyes_on(scene, layer).map(eye => eye.frame)
   added = [shown[0], shown[shown.size - 1], closest_frame(scene, layer)]
@@ -87,7 +79,7 @@ fn frames_to_draw(scene: Shot, layer: Layer, interval: Interval?) -> List<Number
   drawn
 }
 
-fn check_frames(scene: Shot, interval: Interval?) {
+fn check_frames(scene: Shot, interval: SmallInterval?) {
   for layer_index, svg in guides_for(scene, interval) {
     guide = Guide.of(svg) else continue
     layer = scene.layers[layer_index]
@@ -110,8 +102,12 @@ fn check_frames(scene: Shot, interval: Interval?) {
       lines = outlines[index].lines()
       corners = frame.eye.corners(depth).map(corner => guide.to_pixels(corner))
       expect lines[0].size == 5 and lines[0][4] == lines[0][0]
-      for at, corner in corners { expect is_near(lines[0][at], corner) }
-      expect is_near(center_of(lines[1..]), guide.to_pixels(frame.eye.cast(Point.zero(), depth)))
+      for at, corner in corners { expect is_near(lines[0][at], corner, total_slack) }
+      expect is_near(
+        center_of(lines[1..]),
+        guide.to_pixels(frame.eye.cast(Point.zero(), depth)),
+        total_slack,
+      )
       expect is_stroked(outlines[index]) and outlines[index].get("stroke") == frame.color
 
       // The number is in white, on a snug badge of the frame's color.
@@ -120,7 +116,7 @@ fn check_frames(scene: Shot, interval: Interval?) {
       baseline = numbers[nth].point("x", "y")
       expect badges[nth].get("fill") == frame.color and numbers[nth].get("fill") == "#fff"
       expect numbers[nth].get("text-anchor") == "middle"
-      expect (baseline.x - badge.center().x).abs() <= slack
+      expect (baseline.x - badge.center().x).abs() <= total_slack
       expect badge.center().y < baseline.y < badge.high.y
       expect 1.0 < badge.size().y / numbers[nth].number("font-size") < 2.0
     }
@@ -129,7 +125,7 @@ fn check_frames(scene: Shot, interval: Interval?) {
 
 test "each frame is drawn and numbered where it lands on each layer" (
   seed: u64,
-  interval: Interval?,
+  interval: SmallInterval?,
 ) {
   check_frames(random_shot(seed), interval)
 }
@@ -173,12 +169,12 @@ fn check_path(scene: Shot) {
     expect path.lines().size == pieces.size
     for at, line in path.lines() {
       centers = pieces[at].map(eye => guide.to_pixels(eye.cast(Point.zero(), layer.depth)))
-      expect is_stroked(path) and is_near(line[0], centers[0])
-      expect line.all(point => centers.any(center => is_near(point, center)))
+      expect is_stroked(path) and is_near(line[0], centers[0], total_slack)
+      expect line.all(point => centers.any(center => is_near(point, center, total_slack)))
 
       // A step that's too short to show may be left out.
       expect centers.all(
-        center => distance(center, line) <= 1.1 * path.number("stroke-width") + slack
+        center => distance(center, line) <= 1.1 * path.number("stroke-width") + total_slack
       )
     }
   }
@@ -200,7 +196,7 @@ test "the path breaks each time the camera reaches a layer, but not where it's h
 
 test "a cut-out's guide leaves off the frames that reach far, and their part of the path" (
   seed: u64,
-  interval: Interval?,
+  interval: SmallInterval?,
 ) {
   var rng = random.new(seed), scene = random_shot(seed)
   for edit key in scene.keys {
@@ -225,13 +221,14 @@ fn position_in(label: Element) -> Point {
 fn check_label(guide: Guide, label: Element, at: Point) {
   size = label.number("font-size")
   offset = label.point("x", "y") - at
-  if offset.x.abs() <= slack and 0.0 < offset.y < 3.0 * size { return }
+  if offset.x.abs() <= total_slack and 0.0 < offset.y < 3.0 * size { return }
 
-  around = room_for(label).grown(0.1 * room_for(label).size().x + size / 2.0 + slack)
+  around = box_of_words(label).grown(0.1 * box_of_words(label).size().x + size / 2.0 + total_slack)
   leaders = guide.parts("leaders", "path").filter(is_stroked).map(leader => leader.lines()[0])
-  expect guide.is_small() and leaders.any(ends => is_near(ends[0], at) and around.has(ends[1]))
+  expect guide.is_small()
+    and leaders.any(ends => is_near(ends[0], at, total_slack) and around.has(ends[1]))
   others = guide.elements.filter(words => words.tag == "text" and words != label)
-  expect not room_for_digits(label).meets_any(others.map(words => room_for_digits(words)))
+  expect not box_of_digits(label).meets_any(others.map(words => box_of_digits(words)))
 }
 
 test "each cross is on the canvas, at the stage position in its label" (seed: u64) {
@@ -244,9 +241,10 @@ test "each cross is on the canvas, at the stage position in its label" (seed: u6
     expect rings.size == crosses.size and labels.size == crosses.size
     for index, label in labels {
       at = guide.to_pixels(position_in(label))
-      expect is_near(at, at.max(Point.zero()).min(guide.canvas().high))
-      expect is_near(center_of(crosses[index].lines()), at) and is_stroked(crosses[index])
-      expect is_near(rings[index].point("cx", "cy"), at) and is_stroked(rings[index])
+      expect is_near(at, at.max(Point.zero()).min(guide.canvas().high), total_slack)
+      expect is_near(center_of(crosses[index].lines()), at, total_slack)
+        and is_stroked(crosses[index])
+      expect is_near(rings[index].point("cx", "cy"), at, total_slack) and is_stroked(rings[index])
       check_label(guide, label, at)
     }
   }
@@ -276,7 +274,7 @@ test "each heading is about its own layer" (seed: u64) {
 fn check_layout(guide: Guide) {
   shapes = guide.elements.filter(shape => shape.tag == "path" and shape.get("d") != "")
   texts = guide.elements.filter(element => element.tag == "text")
-  for box in shapes.map(shape => box_of(shape)) + texts.map(words => room_for(words)) {
+  for box in shapes.map(shape => box_of(shape)) + texts.map(words => box_of_words(words)) {
     expect box.low.max(guide.paper.low) == box.low and box.high.min(guide.paper.high) == box.high
   }
 
@@ -290,18 +288,18 @@ fn check_layout(guide: Guide) {
   // The heading and the legend cover none of the drawing.
   for shape in shapes.filter(shape => shape.get("id") is not "paper" | "legend") {
     box = box_of(shape)
-    expect guide.parts("heading", "text").all(words => room_for(words).high.y < box.low.y)
+    expect guide.parts("heading", "text").all(words => box_of_words(words).high.y < box.low.y)
     expect guide.parts("legend", "path").all(swatch => box_of(swatch).low.y > box.high.y)
   }
 }
 
-fn varied_guides(seed: u64, interval: Interval?) -> List<Text> {
+fn varied_guides(seed: u64, interval: SmallInterval?) -> List<Text> {
   [random_shot(seed), crowded_shot(seed), speck_shot(seed)].flat_map(
     scene => guides_for(scene, interval)
   )
 }
 
-test "nothing runs off the paper, or is hidden" (seed: u64, interval: Interval?) {
+test "nothing runs off the paper, or is hidden" (seed: u64, interval: SmallInterval?) {
   for svg in varied_guides(seed, interval) {
     if Guide.of(svg) is some(guide) { check_layout(guide) }
   }
@@ -310,7 +308,7 @@ test "nothing runs off the paper, or is hidden" (seed: u64, interval: Interval?)
 test "a long frame number or cross label at the canvas's edge stays on the paper" {
   keys = each(`{"frame": 100001}, {"frame": 100024}`, `{"frame": 1, "x": -1234500, "y": -7654300}`)
   scene = Shot { ..samples.with_keys(keys), border: 0 }
-  check_layout(Guide.of(samples.guide_for(scene)) else panic("the wall is seen"))
+  check_layout(Guide.of_seen(samples.guide_for(scene)))
 }
 
 // Checks a guide's shared cross and its entry in the legend, and returns the cross's label.
@@ -325,9 +323,9 @@ fn shared_label(guide: Guide) -> Element? {
   [arms] = guide.parts("shared-cross", "path") else panic("there's one shared cross")
   rings = guide.parts("shared-cross", "circle")
   at = guide.to_pixels(position_in(label))
-  expect is_near(at, at.max(Point.zero()).min(guide.canvas().high))
-  expect is_near(center_of(arms.lines()), at) and is_stroked(arms)
-  expect rings.size == 2 and rings.all(ring => is_near(ring.point("cx", "cy"), at))
+  expect is_near(at, at.max(Point.zero()).min(guide.canvas().high), total_slack)
+  expect is_near(center_of(arms.lines()), at, total_slack) and is_stroked(arms)
+  expect rings.size == 2 and rings.all(ring => is_near(ring.point("cx", "cy"), at, total_slack))
   expect rings.all(is_stroked) and arms.get("stroke") != ink
   check_label(guide, label, at)
 
@@ -358,7 +356,10 @@ fn check_shared(guides: [Guide], ending: Str) -> Bool {
   labels = guides.filter_map(guide => shared_label(guide))
   if labels.first() is some(first) and labels.size == guides.size {
     expect guides.size >= 2 and labels.all(label => label.text == first.text)
-    if guides.all(guide => is_on_canvas(guide, Point.zero(), slack)) { expect first.text == "0, 0" }
+    if guides.all(guide => is_on_canvas(guide, Point.zero(), total_slack)) {
+      expect first.text == "0, 0"
+    }
+
     for guide in guides {
       expect guide.parts("legend", "text").any(words => words.text.ends_with(ending))
     }
@@ -368,10 +369,10 @@ fn check_shared(guides: [Guide], ending: Str) -> Bool {
 
   if guides.size >= 2 {
     // A common area would start at the left of one canvas, and at the top of one.
-    corners = guides.map(guide => guide.to_stage(vec2(2.0 * slack, 2.0 * slack)))
+    corners = guides.map(guide => guide.to_stage(vec2(2.0 * total_slack, 2.0 * total_slack)))
     for left in corners {
       for top in corners {
-        expect not guides.all(guide => is_on_canvas(guide, vec2(left.x, top.y), slack))
+        expect not guides.all(guide => is_on_canvas(guide, vec2(left.x, top.y), total_slack))
       }
     }
   }
@@ -398,25 +399,31 @@ test "if the canvases have an area in common, one cross marks the same position 
 }
 
 // Digits are three quarters as tall as their font.
-fn room_for_digits(label: Element) -> Bounds {
-  room = room_for(label)
-  Bounds { ..room, low: room.low + vec2(0.0, label.number("font-size") / 4.0) }
+fn box_of_digits(label: Element) -> Bounds {
+  box = box_of_words(label)
+  Bounds { ..box, low: box.low + vec2(0.0, label.number("font-size") / 4.0) }
 }
 
-// Returns the room that each cross in a group takes, and the room for its label.
-fn rooms_of(guide: Guide, id: Str, label_id: Str) -> List<List<Bounds>> {
+// Returns the box of each cross in a group, and the box of its label.
+fn cross_boxes(guide: Guide, id: Str, label_id: Str) -> List<List<Bounds>> {
   arms = guide.parts(id, "path")
   labels = guide.parts(label_id, "text")
-  List.filled_by(arms.size, index => [box_of(arms[index]), room_for_digits(labels[index])])
+  List.filled_by(arms.size, index => [box_of(arms[index]), box_of_digits(labels[index])])
 }
 
 // Returns the same as they'd be on a canvas that isn't small. `arm` and `drop` are in units.
-fn usual_rooms(guide: Guide, id: Str, label_id: Str, arm: F64, drop: F64) -> List<List<Bounds>> {
-  rooms = rooms_of(guide, id, label_id)
-  if not guide.is_small() { return rooms }
+fn usual_cross_boxes(
+  guide: Guide,
+  id: Str,
+  label_id: Str,
+  arm: F64,
+  drop: F64,
+) -> List<List<Bounds>> {
+  crosses = cross_boxes(guide, id, label_id)
+  if not guide.is_small() { return crosses }
 
-  rooms.map(room => {
-    (at, size) = (room[0].center(), room[1].size())
+  crosses.map(boxes => {
+    (at, size) = (boxes[0].center(), boxes[1].size())
     middle = at + vec2(0.0, drop * guide.unit() - size.y / 2.0)
     [Bounds.square(at, arm * guide.unit()), Bounds.centered(middle, size)]
   })
@@ -430,9 +437,9 @@ test "a layer's own crosses stay, unless they'd overlap the shared one or its la
   scene = random_shot(seed)
   for index, svg in guides_for(scene) {
     guide = Guide.of(svg) else continue
-    [shared] = usual_rooms(guide, "shared-cross", "shared-cross-label", 1.4, 2.6) else continue
-    alone = Guide.of(samples.guide_for(Shot { ..scene, layers: [scene.layers[index]] }))
-      else panic("the layer is seen")
+    [shared] =
+      usual_cross_boxes(guide, "shared-cross", "shared-cross-label", 1.4, 2.6) else continue
+    alone = Guide.of_seen(samples.guide_for(Shot { ..scene, layers: [scene.layers[index]] }))
     kept = guide.parts("cross-labels", "text")
     labels = alone.parts("cross-labels", "text")
     for label in kept {
@@ -442,12 +449,12 @@ test "a layer's own crosses stay, unless they'd overlap the shared one or its la
     }
 
     // The program and this test each estimate the room for lettering, within half its size.
-    for at, room in usual_rooms(alone, "crosses", "cross-labels", 1.1, 2.2) {
+    for at, boxes in usual_cross_boxes(alone, "crosses", "cross-labels", 1.1, 2.2) {
       doubt = labels[at].number("font-size") / 2.0
       if kept.any(label => label.text == labels[at].text) {
-        expect not overlaps(room, shared, -slack)
+        expect not overlaps(boxes, shared, -total_slack)
       } else {
-        expect overlaps(room, shared, doubt)
+        expect overlaps(boxes, shared, doubt)
       }
     }
   }
@@ -455,7 +462,7 @@ test "a layer's own crosses stay, unless they'd overlap the shared one or its la
 
 fn shared_labels(source: Str) -> List<Text?> {
   guides_for(shot.parse(source)).map(svg => {
-    guide = Guide.of(svg) else panic("the layer is seen")
+    guide = Guide.of_seen(svg)
     check_layout(guide)
     shared_label(guide)?.text
   })
@@ -472,12 +479,15 @@ test "canvases with no area in common share no cross" {
 
 fn check_uncovered(guide: Guide) {
   badges = guide.parts("numbers", "path").map(badge => box_of(badge))
-  for room in rooms_of(guide, "shared-cross", "shared-cross-label") {
-    expect not overlaps(badges, room, -slack)
+  for boxes in cross_boxes(guide, "shared-cross", "shared-cross-label") {
+    expect not overlaps(badges, boxes, -total_slack)
   }
 }
 
-test "no frame's number covers the shared cross or its label" (seed: u64, interval: Interval?) {
+test "no frame's number covers the shared cross or its label" (
+  seed: u64,
+  interval: SmallInterval?,
+) {
   for svg in varied_guides(seed, interval) {
     if Guide.of(svg) is some(guide) { check_uncovered(guide) }
   }
@@ -492,7 +502,7 @@ test "a number keeps off a shared cross at its frame's corner, or one that's lar
   layers = [Layer { name: "near", depth: 100.0 }, Layer { name: "far", depth: 101.0 }]
   scene = Shot { ..samples.with_keys(keys), layers }
   for svg in guides_for(scene) {
-    guide = Guide.of(svg) else panic("the layer is seen")
+    guide = Guide.of_seen(svg)
     expect shared_label(guide)?.text == "0, 0"
     expect guide.parts("numbers", "text").size == scene.keys.size
     check_uncovered(guide)

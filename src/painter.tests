@@ -4,6 +4,13 @@ import vectors { vec2 }
 import ./plane { Bounds, Point }
 import ./viewer { Element, Picture, elements_of, to_number }
 
+// A guide rounds its numbers, so what's read from it may be off by this many pixels.
+pub const heading_slack = 0.01  // This is for the canvas's place on the stage.
+pub const drawing_slack = 0.02  // This is for the positions of the marks.
+pub const total_slack = heading_slack + drawing_slack  // This is for a mark's place on the stage.
+
+pub fn is_near(a: Point, b: Point, slack: F64) -> Bool { (a - b).length() <= slack }
+
 pub table Mark | meaning: Str                  | letter: Str {
   paint        | "Paint"                       | "p"
   opaque       | "Paint opaque: solid shape"   | "O"
@@ -49,6 +56,9 @@ pub fn Guide.of(svg: Str) -> Guide? {
     picture: Picture.of(paths),
   }
 }
+
+// Reads the guide of a layer that has to be seen.
+pub fn Guide.of_seen(svg: Str) -> Guide { Guide.of(svg) else panic("the layer is seen") }
 
 fn parts_of(elements: [Element], id: Str, tag: Str) -> List<Element> {
   elements.filter(element => element.get("id") == id and element.tag == tag)
@@ -99,8 +109,8 @@ pub fn distance(point: Point, line: [Point]) -> F64 {
   least
 }
 
-// Returns the room that some words take, in a typical font.
-pub fn room_for(words: Element) -> Bounds {
+// Returns the box that some words take up, in a typical font.
+pub fn box_of_words(words: Element) -> Bounds {
   size = words.number("font-size")
   width = 0.6 * size * F64(words.text.char_count())
   left = words.number("x") - if words.get("text-anchor") == "middle" { width / 2.0 } else { 0.0 }

@@ -1,8 +1,12 @@
-// Random shots that use everything a shot can have, for the tests of several modules.
+// Random shots, for the tests of several modules.
 import math { tau }
 import random { Rng }
+import ./samples
 import ./shot { Camera, Key, Layer, Polygon, Shot, Solid }
 import ./tracer
+
+// A value for `--every` that adds frames to shots as short as these.
+pub type SmallInterval = Int where 1 <= it <= 4
 
 // These are narrow enough that no turn below reaches the horizon.
 const cameras: List<Camera> = [
@@ -11,6 +15,7 @@ const cameras: List<Camera> = [
   Camera { width: 9, height: 20, field_of_view: 24.0 },
 ]
 
+// This uses everything that a shot can have.
 pub fn random_shot(seed: u64) -> Shot {
   var rng = random.new(seed)
   var keys: List<Key> = [random_key(edit rng, rng.below(3), [0.5, 1.0])]
@@ -113,4 +118,71 @@ fn random_ring(edit rng: Rng, x: F64, y: F64, radius: F64) -> Polygon {
 
   if rng.chance(0.3) { rng.shuffle(edit points) }
   points
+}
+
+// The camera stays within a few numbers' widths of where it starts, which may put its corner on
+// the shared cross. It may hold, or come back to the same place.
+pub fn crowded_shot(seed: u64) -> Shot {
+  var rng = random.new(seed), keys = List<Key>(), frame = [1, 100_000][rng.below(2)]
+  var scene = samples.with_keys(`{"frame": 1}`)
+  reach = [0.1, 3.0, 30.0][rng.below(3)]
+  (x, y) = [(0.0, 0.0), (100.0, 50.0)][rng.below(2)]
+  for _ in 0..rng.between(2, 12) {
+    keys.push(Key {
+      ..scene.keys[0],
+      frame,
+      x: x + nudge(edit rng, reach),
+      y: y + nudge(edit rng, reach),
+      z: nudge(edit rng, reach),
+      roll: nudge(edit rng, reach),
+    })
+
+    frame += rng.between(1, 8)
+  }
+
+  scene.keys = keys
+  scene.layers.push(Layer { name: "sky", depth: 101.0 })
+  scene
+}
+
+fn nudge(edit rng: Rng, reach: F64) -> F64 {
+  if rng.chance(0.5) { 0.0 } else { within(edit rng, reach) }
+}
+
+// A speck of a cut-out, in front of a garden that's seen through a hole of the same shape. Each is
+// from a pixel to a screen across. The camera may pull back and wander, far from the origin.
+pub fn speck_shot(seed: u64) -> Shot {
+  var rng = random.new(seed), scene = samples.with_keys(`{"frame": 1}`)
+  origin = [0.0, -1_234_500.0][rng.below(2)]
+  (width, height) = (200.0.pow(rng.float()), 100.0.pow(rng.float()))
+  (left, top) = (origin - 100.0 + rng.float() * (200.0 - width), -50.0 * rng.float())
+  (right, bottom) = (left + width, top + height)
+  shape: Polygon = if rng.chance(0.5) {
+    [(left, top), (right, top), (right, bottom), (left, bottom)]
+  } else {
+    [(left, top), (right, top), (left, bottom)]
+  }
+
+  wall: Polygon = [(-1e7, -1e7), (1e7, -1e7), (0.0, 1e7)]
+  scene.solids = [
+    Solid { depth: 100.0, outline: wall, holes: [shape] },
+    Solid { depth: 99.0, outline: shape, sheer: true },
+  ]
+  scene.layers = [
+    Layer { name: "garden", depth: 100.1 },
+    Layer { name: "speck", depth: 99.0, cutout: true },
+  ]
+  scene.border = [0, 2, 32, 500][rng.below(4)]
+  scene.keys = [Key { ..scene.keys[0], x: origin }]
+  for index in 1..=rng.below(4) {
+    scene.keys.push(Key {
+      ..scene.keys[0],
+      frame: 12 * index,
+      x: origin + 300.0 * (rng.float() - 0.5),
+      y: 150.0 * (rng.float() - 0.5),
+      z: if rng.chance(0.5) { 0.0 } else { -(3000.0.pow(rng.float())) },
+    })
+  }
+
+  scene
 }

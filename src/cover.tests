@@ -4,6 +4,7 @@ import ./painter { Guide, box_of, box_of_words, distance }
 import ./plane { Point }
 import ./random_shots { SmallInterval, speck_shot }
 import ./samples { guides_for }
+import ./shot
 import ./viewer { Element, whole }
 
 // Returns those of the points that the element leaves showing. A dashed line counts as a solid one,
@@ -63,8 +64,13 @@ test "however small the canvas, most of the blue shows and the lettering stays a
   }
 }
 
+// A random run found a fault with this shot. Rounding its numbers could make it easy.
+const canvas_full_of_lines: [u8] = embed "hard_shots/canvas_full_of_lines.json"
+
 test "a number keeps off a canvas on which the lines already take their share" {
-  for svg in guides_for(speck_shot(6)) { expect share_showing(Guide.of_seen(svg)) >= 0.75 }
+  for svg in guides_for(shot.parse(canvas_full_of_lines)) {
+    expect share_showing(Guide.of_seen(svg)) >= 0.75
+  }
 }
 
 test "most of a canvas shows, however long and thin it is" {

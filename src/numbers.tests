@@ -122,19 +122,6 @@ test "I can tell which frame each number names, however crowded they are" (
   check_guides(crowded_shot(seed), interval)
 }
 
-test "frames whose corners are a hair apart don't shut one another's numbers in" {
-  check_guides(crowded_shot(11), none)
-}
-
-test "a last number that's hemmed in has no line under the first, or across its line" {
-  check_guides(crowded_shot(7634618157198640738), 1)
-  check_guides(crowded_shot(7087534964610435450), none)
-}
-
-test "a corner between two others isn't shut in by their numbers" {
-  check_guides(random_shot(6847257570003604410), 2)
-}
-
 test "I can tell which frame each number names, however small the canvas" (
   seed: u64,
   interval: SmallInterval?,
@@ -146,6 +133,26 @@ test "I can tell which frame each number names, however small the canvas" (
   }
 }
 
+// Random runs found faults with these shots. Rounding their numbers could make them easy.
+const corners_a_hair_apart: [u8] = embed "hard_shots/corners_a_hair_apart.json"
+const last_number_in_a_crowd: [u8] = embed "hard_shots/last_number_in_a_crowd.json"
+const last_number_beside_first: [u8] = embed "hard_shots/last_number_beside_first.json"
+const corner_below_shared_cross: [u8] = embed "hard_shots/corner_below_shared_cross.json"
+const corner_between_two: [u8] = embed "hard_shots/corner_between_two.json"
+
+test "frames whose corners are a hair apart don't shut one another's numbers in" {
+  check_guides(shot.parse(corners_a_hair_apart), none)
+}
+
+test "a last number that's hemmed in has no line under the first, or across its line" {
+  check_guides(shot.parse(last_number_in_a_crowd), 1)
+  check_guides(shot.parse(last_number_beside_first), none)
+}
+
+test "a corner between two others isn't shut in by their numbers" {
+  check_guides(shot.parse(corner_between_two), 2)
+}
+
 test "a corner between the shared cross and its label has its number" {
-  check_guides(crowded_shot(4098), 4)
+  check_guides(shot.parse(corner_below_shared_cross), 4)
 }

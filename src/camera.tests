@@ -1,6 +1,6 @@
-import ./samples
+import ./samples { Sample }
 
-fn view_of(key: Str) -> View { views(samples.with_keys("\{\"frame\": 1, {key}}"))[0] }
+fn view_of(key: Str) -> View { views(Sample { keys: "\{\"frame\": 1, {key}}" }.shot())[0] }
 
 fn rounded(point: Point) -> (F64, F64) { (point.x.round_to(6), point.y.round_to(6)) }
 
@@ -21,9 +21,10 @@ test "a pan looks right, a tilt looks up, and a roll turns the frame clockwise" 
 }
 
 test "frames between keys move steadily or with ease, and keep what a key leaves out" {
-  frames = views(samples.with_keys("""
+  keys = """
     \{"frame": 11, "y": 7}, \{"frame": 15, "x": 32}, \{"frame": 19, "x": 64, "ease": "smooth"}
-    """))
+    """
+  frames = views(Sample { keys }.shot())
   expect frames.map(view => view.aim.position.x)
     == [0.0, 8.0, 16.0, 24.0, 32.0, 37.0, 48.0, 59.0, 64.0]
   expect frames.all(view => view.aim.position.y == 7.0)
@@ -31,7 +32,7 @@ test "frames between keys move steadily or with ease, and keep what a key leaves
 }
 
 test "the first frame that sees to the horizon is refused" {
-  expect views(samples.with_keys(`{"frame": 0}, {"frame": 60, "pan": 60}`)) fails SeesHorizon {
+  expect views(Sample { keys: `{"frame": 0}, {"frame": 60, "pan": 60}` }.shot()) fails SeesHorizon {
     frame: 45,
   }
 
@@ -44,9 +45,10 @@ test "a layer that the camera has reached is out of sight" {
 }
 
 test "a hold is one view, however many keys it has" {
-  found = views(samples.with_keys("""
+  keys = """
     \{"frame": 1}, \{"frame": 5}, \{"frame": 6, "x": 0}, \{"frame": 8, "x": 2}, \{"frame": 99}
-    """))
+    """
+  found = views(Sample { keys }.shot())
   expect found.map(view => (view.frames.first, view.frames.last, view.key_count))
     == [(1, 6, 3), (7, 7, 0), (8, 99, 2)]
 }

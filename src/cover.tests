@@ -3,7 +3,7 @@ import vectors { vec2 }
 import ./painter { Guide, box_of, box_of_words, distance }
 import ./plane { Point }
 import ./random_shots { SmallInterval, speck_shot }
-import ./samples { guides_for }
+import ./samples { Sample, guide_for, guides_for }
 import ./shot
 import ./viewer { Element, whole }
 
@@ -75,6 +75,6 @@ test "a number keeps off a canvas on which the lines already take their share" {
 
 test "most of a canvas shows, however long and thin it is" {
   keys = "\{\"frame\": 0}, \{\"frame\": 5000, \"{each("x", "y")}\": {each(5000, 40_000)}}"
-  long = Guide.of_seen(samples.guide_for(samples.with_keys(keys)))
+  long = Guide.of_seen(guide_for(Sample { keys }.shot()))
   expect share_showing(long) >= 0.75
 }

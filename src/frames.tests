@@ -1,8 +1,8 @@
 import ./camera
-import ./samples
+import ./samples { Sample }
 
 fn chosen(keys: Str, interval: Interval? = none) -> List<Text> {
-  choose(camera.views(samples.with_keys(keys)), interval).map(field => field.name())
+  choose(camera.views(Sample { keys }.shot()), interval).map(field => field.name())
 }
 
 test "the keys are drawn, with any frames that are asked for" {

@@ -294,7 +294,8 @@ test "the solids that are warned of are those that aren't on exactly one layer" 
 }
 
 test "the saved guides of a long pan share a cross, and nothing is warned of" with scenarios {
-  (source, label) = each((samples.long_pan, "0, 0"), (samples.long_pan_further_on, "14000, 750"))
+  (source, label) =
+    each((samples.long_pan.json(), "0, 0"), (samples.long_pan_further_on.json(), "14000, 750"))
   with_tool(() => {
     expect run_shot(source) == CommandResult {
       stdout: """
@@ -312,7 +313,7 @@ test "the saved guides of a long pan share a cross, and nothing is warned of" wi
 
 test "canvases with no area in common get no shared cross, and no warning" with scenarios {
   with_tool(() => {
-    expect run_shot(samples.looking_aside) == CommandResult {
+    expect run_shot(samples.looking_aside.json()) == CommandResult {
       stdout: """
         layer  depth    canvas  closest frame  pixels to paint  pixels to skip
         sky     8000  115 x 63              1            6,117               0

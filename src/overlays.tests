@@ -8,7 +8,9 @@ import ./painter { Guide, box_of, box_of_words, distance, is_near, total_slack }
 import ./plan
 import ./plane { Bounds, Point }
 import ./random_shots { SmallInterval, crowded_shot, random_shot, speck_shot }
-import ./samples { guides_for }
+import ./samples {
+  Sample, guide_for, guides_for, long_pan, long_pan_further_on, looking_aside, pillar,
+}
 import ./shot { Key, Layer, Shot }
 import ./sight
 import ./tracer { Eye, eyes_on }
@@ -185,7 +187,8 @@ test "the camera's path follows the center of the screen across each layer" (see
 }
 
 test "the path breaks each time the camera reaches a layer, but not where it's hidden" (seed: u64) {
-  var rng = random.new(seed), scene = samples.with_keys(`{"frame": 0}`, samples.pillar(50, 0, 999))
+  var rng = random.new(seed)
+  var scene = Sample { keys: `{"frame": 0}`, solids: [pillar(50, 0, 999)] }.shot()
   for frame in 1..12 {
     z = [0.0, 20.0, 100.0, 150.0][rng.below(4)]
     scene.keys.push(Key { ..scene.keys[0], frame, x: F64(rng.between(-300, 300)), z })
@@ -307,8 +310,8 @@ test "nothing runs off the paper, or is hidden" (seed: u64, interval: SmallInter
 
 test "a long frame number or cross label at the canvas's edge stays on the paper" {
   keys = each(`{"frame": 100001}, {"frame": 100024}`, `{"frame": 1, "x": -1234500, "y": -7654300}`)
-  scene = Shot { ..samples.with_keys(keys), border: 0 }
-  check_layout(Guide.of_seen(samples.guide_for(scene)))
+  scene = Sample { keys, border: 0 }.shot()
+  check_layout(Guide.of_seen(guide_for(scene)))
 }
 
 // Checks a guide's shared cross and its entry in the legend, and returns the cross's label.
@@ -439,7 +442,7 @@ test "a layer's own crosses stay, unless they'd overlap the shared one or its la
     guide = Guide.of(svg) else continue
     [shared] =
       usual_cross_boxes(guide, "shared-cross", "shared-cross-label", 1.4, 2.6) else continue
-    alone = Guide.of_seen(samples.guide_for(Shot { ..scene, layers: [scene.layers[index]] }))
+    alone = Guide.of_seen(guide_for(Shot { ..scene, layers: [scene.layers[index]] }))
     kept = guide.parts("cross-labels", "text")
     labels = alone.parts("cross-labels", "text")
     for label in kept {
@@ -460,8 +463,8 @@ test "a layer's own crosses stay, unless they'd overlap the shared one or its la
   }
 }
 
-fn shared_labels(source: Str) -> List<Text?> {
-  guides_for(shot.parse(source)).map(svg => {
+fn shared_labels(sample: Sample) -> List<Text?> {
+  guides_for(sample.shot()).map(svg => {
     guide = Guide.of_seen(svg)
     check_layout(guide)
     shared_label(guide)?.text
@@ -469,12 +472,12 @@ fn shared_labels(source: Str) -> List<Text?> {
 }
 
 test "the guides of a long pan share a cross" {
-  expect shared_labels(samples.long_pan) == ["0, 0", "0, 0", "0, 0"]
-  expect shared_labels(samples.long_pan_further_on) == ["14000, 750", "14000, 750", "14000, 750"]
+  expect shared_labels(long_pan) == ["0, 0", "0, 0", "0, 0"]
+  expect shared_labels(long_pan_further_on) == ["14000, 750", "14000, 750", "14000, 750"]
 }
 
 test "canvases with no area in common share no cross" {
-  expect shared_labels(samples.looking_aside) == [none, none]
+  expect shared_labels(looking_aside) == [none, none]
 }
 
 fn check_uncovered(guide: Guide) {
@@ -500,7 +503,7 @@ test "a number keeps off a shared cross at its frame's corner, or one that's lar
     `{"frame": 1, "y": 49.9}, {"frame": 2, "y": 0.4, "zoom": 100}`,
   )
   layers = [Layer { name: "near", depth: 100.0 }, Layer { name: "far", depth: 101.0 }]
-  scene = Shot { ..samples.with_keys(keys), layers }
+  scene = Shot { ..Sample { keys }.shot(), layers }
   for svg in guides_for(scene) {
     guide = Guide.of_seen(svg)
     expect shared_label(guide)?.text == "0, 0"

@@ -1,7 +1,7 @@
 // Random shots, for the tests of several modules.
 import math { tau }
 import random { Rng }
-import ./samples
+import ./samples { Sample }
 import ./shot { Camera, Key, Layer, Polygon, Shot, Solid }
 import ./tracer
 
@@ -124,7 +124,7 @@ fn random_ring(edit rng: Rng, x: F64, y: F64, radius: F64) -> Polygon {
 // the shared cross. It may hold, or come back to the same place.
 pub fn crowded_shot(seed: u64) -> Shot {
   var rng = random.new(seed), keys = List<Key>(), frame = [1, 100_000][rng.below(2)]
-  var scene = samples.with_keys(`{"frame": 1}`)
+  var scene = Sample {}.shot()
   reach = [0.1, 3.0, 30.0][rng.below(3)]
   (x, y) = [(0.0, 0.0), (100.0, 50.0)][rng.below(2)]
   for _ in 0..rng.between(2, 12) {
@@ -152,7 +152,7 @@ fn nudge(edit rng: Rng, reach: F64) -> F64 {
 // A speck of a cut-out, in front of a garden that's seen through a hole of the same shape. Each is
 // from a pixel to a screen across. The camera may pull back and wander, far from the origin.
 pub fn speck_shot(seed: u64) -> Shot {
-  var rng = random.new(seed), scene = samples.with_keys(`{"frame": 1}`)
+  var rng = random.new(seed), scene = Sample {}.shot()
   origin = [0.0, -1_234_500.0][rng.below(2)]
   (width, height) = (200.0.pow(rng.float()), 100.0.pow(rng.float()))
   (left, top) = (origin - 100.0 + rng.float() * (200.0 - width), -50.0 * rng.float())

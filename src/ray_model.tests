@@ -6,7 +6,7 @@ import ./painter { Guide }
 import ./plane { Bounds, Point }
 import ./random_shots { random_shot }
 import ./region { Region }
-import ./samples { guides_for }
+import ./samples { Sample, guides_for }
 import ./shot { Camera, Key, Layer, Shot }
 import ./sight { Sight }
 import ./tracer { Eye, eyes_facing }
@@ -125,7 +125,7 @@ test "any lens at any angle gets the scale that its most magnified spot needs" (
     field_of_view: 0.1 + 178.9 * rng.float().powi(2),
   }
 
-  still = samples.with_keys(`{"frame": 1}`)
+  still = Sample {}.shot()
   for _ in 0..10 {
     reach = 180.0 * rng.float()
     (pan, tilt) = (reach * (rng.float() - 0.5), reach * (rng.float() - 0.5))
@@ -143,7 +143,7 @@ test "any lens at any angle gets the scale that its most magnified spot needs" (
 
 test "the most magnified spot may lie between two corners" {
   scene = Shot {
-    ..samples.with_keys(`{"frame": 1, "pan": 61.64, "roll": 19.33}`),
+    ..Sample { keys: `{"frame": 1, "pan": 61.64, "roll": 19.33}` }.shot(),
     camera: Camera { width: 1362, height: 100, field_of_view: 58.19 },
   }
 

@@ -6,49 +6,74 @@ import ./plan
 import ./shared_cross
 import ./shot { Shot }
 
-// Returns a shot with these keys. Its camera starts at the origin, where the layer at a depth of
-// 100 has one stage unit to each pixel of a 200 by 100 screen.
-pub fn with_keys(keys: Str, solids: Str = "") -> Shot {
-  shot.parse("""
-    \{"name": "Test", "camera": \{"width": 200, "height": 100, "field_of_view": 90},
-     "keys": [{keys}], "layers": [\{"name": "wall", "depth": 100}], "solids": [{solids}]}
-    """)
+pub const still = `{"frame": 1}`
+pub const cutout_wall = `{"name": "wall", "depth": 100, "cutout": true}`
+pub const full_size = `{"width": 1920, "height": 1080, "field_of_view": 50}`
+
+// A shot as a test writes it, with its larger parts in JSON. By default, the camera is
+// at the origin, where one stage unit of the wall fills each pixel of the screen.
+pub data Sample {
+  name: Text = "Test",
+  camera: Text = `{"width": 200, "height": 100, "field_of_view": 90}`,
+  keys: Text = still,
+  layers: Text = `{"name": "wall", "depth": 100}`,
+  solids: List<Text> = [],
+  border: Int? = none,
+  brush: Int? = none,
 }
 
-// Returns the same shot, with its layer as a cut-out.
-pub fn cutout_with_keys(keys: Str, solids: Str) -> Shot {
-  var scene = with_keys(keys, solids)
-  scene.layers = [shot.Layer { ..scene.layers[0], cutout: true }]
-  scene
-}
-
-// Returns the JSON for a tall solid that reaches from `left` to `right`.
-pub fn pillar(depth: Int, left: Int, right: Int) -> Text {
+pub fn Sample.json(self) -> Text {
+  border = @border.map(width => ", \"border\": {width}") else ""
+  brush = @brush.map(width => ", \"brush\": {width}") else ""
   """
-    \{"depth": {depth}, "outline": [[{left}, -999], [{right}, -999], [{right}, 999], [{left}, 999]]}
+    \{"name": "{@name}", "camera": {@camera},
+     "keys": [{@keys}], "layers": [{@layers}], "solids": [{@solids.join(", ")}]{border}{brush}}
     """
 }
 
-// Returns the JSON for the same solid, made sheer.
+pub fn Sample.shot(self) -> Shot { shot.parse(@json()) }
+
+// Returns the JSON for a rectangular solid.
+pub fn board(depth: Int, left: Int, top: Int, right: Int, bottom: Int) -> Text {
+  """
+    \{"depth": {depth},
+     "outline": [[{left}, {top}], [{right}, {top}], [{right}, {bottom}], [{left}, {bottom}]]}
+    """
+}
+
+// Returns the JSON for a tall solid that reaches from `left` to `right`.
+pub fn pillar(depth: Int, left: Int, right: Int) -> Text { board(depth, left, -999, right, 999) }
+
+// These return the JSON for the same solid, with one more field.
 pub fn sheer(solid: Str) -> Text { solid.replace(`"depth"`, `"sheer": true, "depth"`) }
 
-pub const long_pan = """
-  \{"name": "Long pan", "camera": \{"width": 1920, "height": 1080, "field_of_view": 50},
-   "keys": [\{"frame": 1}, \{"frame": 240, "x": 6000}],
-   "layers": [\{"name": "sky", "depth": 8000}, \{"name": "bg", "depth": 1000},
-              \{"name": "fg", "depth": 300}]}
-  """
+pub fn named(name: Str, solid: Str) -> Text {
+  solid.replace(`"depth"`, "\"name\": \"{name}\", \"depth\"")
+}
+
+pub const long_pan = Sample {
+  name: "Long pan",
+  camera: full_size,
+  keys: `{"frame": 1}, {"frame": 240, "x": 6000}`,
+  layers: """
+    \{"name": "sky", "depth": 8000}, \{"name": "bg", "depth": 1000}, \{"name": "fg", "depth": 300}
+    """,
+}
 
 // These canvases have x from 9856 to 16144 in common, and y from 647 to 813.
-pub const long_pan_further_on =
-  long_pan.replace(`"frame": 1}`, `"frame": 1, "x": 10000, "y": 730}`).replace("6000", "16000")
+pub const long_pan_further_on = Sample {
+  ..long_pan,
+  keys: `{"frame": 1, "x": 10000, "y": 730}, {"frame": 240, "x": 16000}`,
+}
 
 // These canvases have no area in common.
-pub const looking_aside = """
-  \{"name": "Looking aside", "camera": \{"width": 64, "height": 36, "field_of_view": 30},
-   "keys": [\{"frame": 1, "pan": 40}], "border": 2,
-   "layers": [\{"name": "sky", "depth": 8000}, \{"name": "fg", "depth": 300}]}
-  """
+pub const looking_aside = Sample {
+  name: "Looking aside",
+  camera: `{"width": 64, "height": 36, "field_of_view": 30}`,
+  keys: `{"frame": 1, "pan": 40}`,
+  layers: `{"name": "sky", "depth": 8000}, {"name": "fg", "depth": 300}`,
+  border: 2,
+}
 
 // Returns each layer's guide.
 pub fn guides_for(scene: Shot, interval: frames.Interval? = none) -> List<Text> {

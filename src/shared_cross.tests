@@ -1,11 +1,11 @@
 import ./camera
-import ./samples
+import ./samples { Sample, pillar }
 import ./shot { Layer, Shot }
 
 // A layer at a depth of 100 has one stage unit to each pixel, and its canvas has no border.
 fn position_for(keys: Str, depths: [F64]) -> Point? {
   layers = depths.map(depth => Layer { name: "{depth}", depth })
-  scene = Shot { ..samples.with_keys(keys), layers, border: 0 }
+  scene = Shot { ..Sample { keys }.shot(), layers, border: 0 }
   choose(plan.for_layers(scene, camera.views(scene)))?.position
 }
 
@@ -36,7 +36,12 @@ test "a canvas that's far smaller than a pixel of another still has the cross" {
 fn position_beside(edge: F64) -> Point? {
   wall = "\{\"depth\": 200, \"outline\": [[{edge}, -999], [999, -999], [999, 999], [{edge}, 999]]}"
   layers = [Layer { name: "near", depth: 100.0 }, Layer { name: "far", depth: 200.0000001 }]
-  scene = Shot { ..samples.with_keys(`{"frame": 1, "x": 100, "y": 700}`, wall), layers, border: 0 }
+  scene = Shot {
+    ..Sample { keys: `{"frame": 1, "x": 100, "y": 700}`, solids: [wall] }.shot(),
+    layers,
+    border: 0,
+  }
+
   choose(plan.for_layers(scene, camera.views(scene)))?.position
 }
 
@@ -68,7 +73,7 @@ fn cross_with_post(left: Int, depths: [F64]) -> SharedCross? {
   keys = `{"frame": 1}, {"frame": 2, "x": 1000, "z": 400}`
   post = Layer { name: "post", depth: 500.0, cutout: true }
   scene = Shot {
-    ..samples.with_keys(keys, samples.pillar(500, left, left + 20)),
+    ..Sample { keys, solids: [pillar(500, left, left + 20)] }.shot(),
     layers: depths.map(depth => Layer { name: "{depth}", depth }) + [post],
     border: 0,
   }

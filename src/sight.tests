@@ -1,8 +1,8 @@
 import ./region { Rect }
-import ./samples { pillar, sheer }
+import ./samples { Sample, cutout_wall, pillar, sheer, still }
 
 fn look_at_wall(keys: Str, solids: Str = "") -> Sight? {
-  scene = samples.with_keys(keys, solids)
+  scene = Sample { keys, solids: [solids] }.shot()
   look(camera.views(scene), scene.solids, scene.layers[0], scene.border)
 }
 
@@ -13,8 +13,6 @@ fn wall(keys: Str, solids: Str = "") -> Sight {
 fn Sight.top_runs(self) -> List<(Int, Int)> {
   @seen.row(0).spans.map(span => (span.start, span.end))
 }
-
-const still = `{"frame": 1}`
 
 test "a still camera sees exactly one screen, and a move adds to it" {
   expect wall(still).seen.bounds() == Rect { left: 0, top: 0, right: 200, bottom: 100 }
@@ -137,7 +135,7 @@ test "a sheer solid neither adds to what's opaque nor takes from it" {
 }
 
 fn look_at_cutout(keys: Str, solids: Str) -> Sight? {
-  scene = samples.cutout_with_keys(keys, solids)
+  scene = Sample { keys, layers: cutout_wall, solids: [solids] }.shot()
   look(camera.views(scene), scene.solids, scene.layers[0], scene.border)
 }
 

@@ -2,7 +2,7 @@
 // geometry with the program.
 import vectors { Vec3, vec2, vec3 }
 import ./plane { Bounds, Point }
-import ./samples
+import ./samples { Sample, cutout_wall, pillar }
 import ./shot { Key, Layer, Polygon, Shot, Solid }
 
 // The camera in one frame. Points on its screen are in pixels from the center.
@@ -229,20 +229,18 @@ fn beside(piece: [Point], from: Point, to: Point) -> List<Point> {
 }
 
 test "the tracer measures what's seen past a solid and through its hole" {
-  scene = samples.with_keys(
-    `{"frame": 1}`,
+  solid = """
+    \{"depth": 50, "outline": [[0, 0], [10, 0], [0, 10]], "holes": [[[1, 1], [3, 1], [3, 3], [1, 3]]]}
     """
-      \{"depth": 50, "outline": [[0, 0], [10, 0], [0, 10]], "holes": [[[1, 1], [3, 1], [3, 3], [1, 3]]]}
-      """,
-  )
+  scene = Sample { solids: [solid] }.shot()
   (eye, wall) = (eyes(scene)[0], scene.layers[0])
   expect eye.share_seen(vec2(0.0, 0.0), vec2(20.0, 20.0), wall, scene.solids).is_near(0.54, 1e-9)
   expect eye.share_seen(vec2(95.0, 0.0), vec2(115.0, 20.0), wall, []).is_near(0.25, 1e-9)
 }
 
 test "the tracer measures only a cut-out's artwork" {
-  solids = "{samples.pillar(100, 0, 10)}, {samples.pillar(50, 3, 7)}"
-  scene = samples.cutout_with_keys(`{"frame": 1}`, solids)
+  solids = "{pillar(100, 0, 10)}, {pillar(50, 3, 7)}"
+  scene = Sample { layers: cutout_wall, solids: [solids] }.shot()
   (eye, low, high) = (eyes(scene)[0], Point.zero(), vec2(20.0, 20.0))
   expect eye.share_seen(low, high, scene.layers[0], scene.solids).is_near(0.3, 1e-9)
   expect eye.share_in_frame(low, high, scene.layers[0], scene.solids).is_near(0.5, 1e-9)

@@ -1,7 +1,7 @@
-import ./samples { pillar }
+import ./samples { Sample, pillar }
 
 fn messages(layer_depths: [F64], solid_depths: [F64]) -> List<Text> {
-  scene = samples.with_keys(`{"frame": 1}`, pillar(0, 0, 9))
+  scene = Sample { solids: [pillar(0, 0, 9)] }.shot()
   layers = List.filled_by(layer_depths.size, at => Layer { name: "{at}", depth: layer_depths[at] })
   solids = solid_depths.map(depth => shot.Solid { ..scene.solids[0], depth })
   of(Shot { ..scene, layers, solids }).map(warning => warning.message())

@@ -6,18 +6,17 @@ import ./numbers { check_numbers }
 import ./painter { Mark }
 import ./plane { Point }
 import ./random_shots { random_shot }
-import ./samples { guides_for }
+import ./samples {
+  Sample, board, full_size, guides_for, long_pan, long_pan_further_on, looking_aside, named, sheer,
+}
 import ./viewer { whole }
 
-// At a distance of 100, this camera shows one stage unit in each pixel.
-const pan = """
-  \{"name": "Pan", "camera": \{"width": 200, "height": 100, "field_of_view": 90},
-   "keys": [\{"frame": 1}, \{"frame": 11, "x": 100}],
-   "layers": [\{"name": "sky", "depth": 200}, \{"name": "hills", "depth": 100}],
-   "solids": [\{"name": "Ridge", "depth": 100,
-                "outline": [[-500, 0], [500, 0], [500, 99], [-500, 99]]}],
-   "border": 5}
-  """
+const pan = Sample {
+  keys: `{"frame": 1}, {"frame": 11, "x": 100}`,
+  layers: `{"name": "sky", "depth": 200}, {"name": "hills", "depth": 100}`,
+  solids: [named("Ridge", board(100, -500, 0, 500, 99))],
+  border: 5,
+}.json()
 
 fn with_tool(scene: fn()) {
   scenarios.run(main, autostart: false, files: [("pan.json", pan)], scene)
@@ -200,15 +199,13 @@ test "two runs can save in one new folder at the same time" with scenarios {
   })
 }
 
-const porch = """
-  \{"name": "Porch", "camera": \{"width": 200, "height": 100, "field_of_view": 90},
-   "keys": [\{"frame": 1}], "border": 2,
-   "layers": [\{"name": "garden", "depth": 1000}, \{"name": "porch", "depth": 500}],
-   "solids": [\{"name": "Pillar", "depth": 500,
-                "outline": [[-100, -400], [100, -400], [100, 400], [-100, 400]]}]}
-  """
+const porch = Sample {
+  layers: `{"name": "garden", "depth": 1000}, {"name": "porch", "depth": 500}`,
+  solids: [named("Pillar", board(500, -100, -400, 100, 400))],
+  border: 2,
+}
 
-const mistyped = porch.replace(`"Pillar", "depth": 500`, `"Pillar", "depth": 499`)
+const mistyped = Sample { ..porch, solids: [named("Pillar", board(499, -100, -400, 100, 400))] }
 
 const porch_summary = """
   layer   depth     canvas  closest frame  pixels to paint  pixels to skip
@@ -217,8 +214,8 @@ const porch_summary = """
 
   """
 
-fn run_shot(source: Str, options: Str = "--out guides") -> CommandResult {
-  write_file("shot.json", source)
+fn run_shot(sample: Sample, options: Str = "--out guides") -> CommandResult {
+  write_file("shot.json", sample.json())
   run_command("shot.json {options}".trim())
 }
 
@@ -239,11 +236,15 @@ test "a solid on no layer gets a warning, with or without --out" with scenarios 
 }
 
 test "a solid on two layers gets a warning, without a name that's empty or missing" with scenarios {
-  source = porch
-    .replace(`"name": "Pillar", `, each("", `"name": "", `))
-    .replace(`500}]`, `500}, {"name": "vines", "depth": 500}]`)
+  solid = board(500, -100, -400, 100, 400)
+  sample = Sample {
+    ..porch,
+    layers: porch.layers + `, {"name": "vines", "depth": 500}`,
+    solids: [each(solid, named("", solid))],
+  }
+
   with_tool(() => {
-    expect run_shot(source, "") == CommandResult {
+    expect run_shot(sample, "") == CommandResult {
       stdout: porch_summary
         + "vines     500  204 x 104              1           21,216               0\n",
       stderr: "field-guides: warning: solids[0] at depth 500 is on more than one layer: "
@@ -254,9 +255,9 @@ test "a solid on two layers gets a warning, without a name that's empty or missi
 
 test "a warning gives a long name in full, even of a solid that's never seen" with scenarios {
   name = "é".repeat(2000)
-  source = mistyped.replace("Pillar", name).replace("499", "-5")
+  sample = Sample { ..porch, solids: [named(name, board(-5, -100, -400, 100, 400))] }
   with_tool(() => {
-    expect run_shot(source).stderr
+    expect run_shot(sample).stderr
       == "field-guides: warning: solids[0] \"{name}\" at depth -5 is on no layer, "
         + "so nobody is told to paint it\n"
   })
@@ -264,7 +265,7 @@ test "a warning gives a long name in full, even of a solid that's never seen" wi
 
 test "a run that fails gives only its reason" with scenarios {
   with_tool(() => {
-    expect run_shot(mistyped.replace(`"frame": 1`, `"frame": 1, "pan": 60`)) == CommandResult {
+    expect run_shot(Sample { ..mistyped, keys: `{"frame": 1, "pan": 60}` }) == CommandResult {
       exit_code: 1,
       stderr: "field-guides: in frame 1 the camera turns so far that it sees to the horizon, "
         + "which no canvas can cover\n",
@@ -287,17 +288,17 @@ test "the solids that are warned of are those that aren't on exactly one layer" 
   }
 
   with_tool(() => {
-    ran = run_shot(json.encode(scene), "")
+    write_file("random.json", json.encode(scene))
+    ran = run_command("random.json")
     expect ran.exit_code == 0
     expect ran.stderr.lines().map(line => copy line.words().list()[2]) == expected
   })
 }
 
 test "the saved guides of a long pan share a cross, and nothing is warned of" with scenarios {
-  (source, label) =
-    each((samples.long_pan.json(), "0, 0"), (samples.long_pan_further_on.json(), "14000, 750"))
+  (sample, label) = each((long_pan, "0, 0"), (long_pan_further_on, "14000, 750"))
   with_tool(() => {
-    expect run_shot(source) == CommandResult {
+    expect run_shot(sample) == CommandResult {
       stdout: """
         layer  depth        canvas  closest frame  pixels to paint  pixels to skip
         sky     8000   3529 x 1144              1        4,037,176               0
@@ -313,7 +314,7 @@ test "the saved guides of a long pan share a cross, and nothing is warned of" wi
 
 test "canvases with no area in common get no shared cross, and no warning" with scenarios {
   with_tool(() => {
-    expect run_shot(samples.looking_aside.json()) == CommandResult {
+    expect run_shot(looking_aside) == CommandResult {
       stdout: """
         layer  depth    canvas  closest frame  pixels to paint  pixels to skip
         sky     8000  115 x 63              1            6,117               0
@@ -340,20 +341,18 @@ fn saved_shared_labels(layer: Str) -> List<Text> {
 }
 
 test "glass is painted light blue and hides nothing, and stray smoke is warned of" with scenarios {
-  source = """
-    \{"name": "No cut-out", "camera": \{"width": 200, "height": 100, "field_of_view": 90},
-     "keys": [\{"frame": 1}], "border": 2,
-     "layers": [\{"name": "garden", "depth": 1000},
-                \{"name": "porch", "depth": 500, "cutout": false}],
-     "solids": [\{"name": "Pillar", "depth": 500, "sheer": false,
-                  "outline": [[-100, -400], [100, -400], [100, 400], [-100, 400]]},
-                \{"name": "Glass", "depth": 500, "sheer": true,
-                  "outline": [[100, -400], [400, -400], [400, 400], [100, 400]]},
-                \{"name": "Smoke", "depth": 300, "sheer": true,
-                  "outline": [[-400, -400], [0, -400], [0, 400], [-400, 400]]}]}
-    """
+  sample = Sample {
+    layers: `{"name": "garden", "depth": 1000}, {"name": "porch", "depth": 500, "cutout": false}`,
+    solids: [
+      porch.solids[0].replace(`"depth"`, `"sheer": false, "depth"`),
+      named("Glass", sheer(board(500, 100, -400, 400, 400))),
+      named("Smoke", sheer(board(300, -400, -400, 0, 400))),
+    ],
+    border: 2,
+  }
+
   with_tool(() => {
-    expect run_shot(source) == CommandResult {
+    expect run_shot(sample) == CommandResult {
       stdout: porch_summary,
       stderr: `field-guides: warning: solids[2] "Smoke" at depth 300 is on no layer, `
         + "so nobody is told to paint it\n",
@@ -364,9 +363,14 @@ test "glass is painted light blue and hides nothing, and stray smoke is warned o
   })
 }
 
+const cutout_porch = Sample {
+  ..porch,
+  layers: `{"name": "garden", "depth": 1000}, {"name": "porch", "depth": 500, "cutout": true}`,
+}
+
 test "a cut-out with no solid at its depth is refused, and nothing is saved" with scenarios {
   with_tool(() => {
-    expect run_shot(mistyped.replace("500}", `500, "cutout": true}`)) == CommandResult {
+    expect run_shot(Sample { ..mistyped, layers: cutout_porch.layers }) == CommandResult {
       exit_code: 1,
       stderr: "field-guides: layer \"porch\" is a cut-out, but no solid is at its depth\n",
     }
@@ -375,27 +379,9 @@ test "a cut-out with no solid at its depth is refused, and nothing is saved" wit
   })
 }
 
-// Returns a shot with the porch's camera and border.
-fn staged(keys: Str, layers: Str, solids: [Text]) -> Text {
-  """
-    \{"name": "Staged", "camera": \{"width": 200, "height": 100, "field_of_view": 90}, "border": 2,
-     "keys": [{keys}], "layers": [{layers}], "solids": [{solids.join(", ")}]}
-    """
-}
-
-// Returns the JSON for a rectangular solid.
-fn board(depth: Int, left: Int, top: Int, right: Int, bottom: Int) -> Text {
-  """
-    \{"depth": {depth},
-     "outline": [[{left}, {top}], [{right}, {top}], [{right}, {bottom}], [{left}, {bottom}]]}
-    """
-}
-
-const still = `{"frame": 1}`
-
 test "a cut-out has a border only where its artwork runs out of frame" with scenarios {
   with_tool(() => {
-    expect run_shot(porch.replace("500}", `500, "cutout": true}`)) == CommandResult {
+    expect run_shot(cutout_porch) == CommandResult {
       stdout: """
         layer   depth     canvas  closest frame  pixels to paint  pixels to skip
         garden   1000  204 x 104              1           17,472           3,600
@@ -408,16 +394,17 @@ test "a cut-out has a border only where its artwork runs out of frame" with scen
   })
 }
 
-const arch = staged(
-  `{"frame": 1}, {"frame": 5, "z": 400}, {"frame": 6, "z": 499.99}, {"frame": 7, "z": 600}`,
-  `{"name": "garden", "depth": 1100}, {"name": "arch", "depth": 500, "cutout": true}`,
-  [
+const arch = Sample {
+  keys: `{"frame": 1}, {"frame": 5, "z": 400}, {"frame": 6, "z": 499.99}, {"frame": 7, "z": 600}`,
+  layers: `{"name": "garden", "depth": 1100}, {"name": "arch", "depth": 500, "cutout": true}`,
+  solids: [
     """
       \{"depth": 500, "outline": [[-600, -400], [600, -400], [600, 400], [-600, 400]],
        "holes": [[[-150, -80], [150, -80], [150, 80], [-150, 80]]]}
       """,
   ],
-)
+  border: 2,
+}
 
 test "an arch is scaled for the last frame that sees it, and its opening is white" with scenarios {
   with_tool(() => {
@@ -438,13 +425,14 @@ test "an arch is scaled for the last frame that sees it, and its opening is whit
 }
 
 test "a trunk is dark blue even among its leaves, which are light blue" with scenarios {
-  source = staged(
-    still,
-    `{"name": "garden", "depth": 1000}, {"name": "tree", "depth": 500, "cutout": true}`,
-    [board(500, -50, -100, 50, 400), samples.sheer(board(500, -202, -200, 202, 0))],
-  )
+  sample = Sample {
+    layers: `{"name": "garden", "depth": 1000}, {"name": "tree", "depth": 500, "cutout": true}`,
+    solids: [board(500, -50, -100, 50, 400), sheer(board(500, -202, -200, 202, 0))],
+    border: 2,
+  }
+
   with_tool(() => {
-    expect run_shot(source) == CommandResult {
+    expect run_shot(sample) == CommandResult {
       stdout: """
         layer   depth     canvas  closest frame  pixels to paint  pixels to skip
         garden   1000  204 x 104              1           20,096           1,088
@@ -459,12 +447,12 @@ test "a trunk is dark blue even among its leaves, which are light blue" with sce
 }
 
 // Returns a shot whose fence is made of these solids, behind the porch's pillar.
-fn fence(solids: [Text]) -> Text {
-  staged(
-    still,
-    `{"name": "fence", "depth": 1000, "cutout": true}, {"name": "porch", "depth": 500, "cutout": true}`,
-    [board(500, -100, -400, 100, 400)] + solids,
-  )
+fn fence(solids: [Text]) -> Sample {
+  Sample {
+    layers: `{"name": "fence", "depth": 1000, "cutout": true}, {"name": "porch", "depth": 500, "cutout": true}`,
+    solids: [board(500, -100, -400, 100, 400)] + solids,
+    border: 2,
+  }
 }
 
 test "a fence has a border where it runs behind a pillar, and is skipped beyond" with scenarios {
@@ -483,20 +471,21 @@ test "a fence has a border where it runs behind a pillar, and is skipped beyond"
 }
 
 test "a cut-out is never seen if only its air is" with scenarios {
-  source = staged(
-    still,
-    """
+  sample = Sample {
+    layers: """
       \{"name": "statue", "depth": 1000, "cutout": true},
       \{"name": "gate", "depth": 800, "cutout": true}, \{"name": "porch", "depth": 500}
       """,
-    [
+    solids: [
       board(500, -102, -400, 102, 400),
       board(1000, -203, -100, 203, 100),
       board(800, 800, -100, 900, 100),
     ],
-  )
+    border: 2,
+  }
+
   with_tool(() => {
-    expect run_shot(source) == CommandResult {
+    expect run_shot(sample) == CommandResult {
       stdout: """
         layer   depth      canvas  closest frame  pixels to paint  pixels to skip
         statue   1000  never seen
@@ -508,14 +497,15 @@ test "a cut-out is never seen if only its air is" with scenarios {
   })
 }
 
-const two_posts = staged(
-  `{"frame": 1}, {"frame": 31, "x": 3000}, {"frame": 36}`,
-  """
+const two_posts = Sample {
+  keys: `{"frame": 1}, {"frame": 31, "x": 3000}, {"frame": 36}`,
+  layers: """
     \{"name": "sky", "depth": 2000}, \{"name": "garden", "depth": 1000},
     \{"name": "lamp", "depth": 500, "cutout": true}, \{"name": "sign", "depth": 250, "cutout": true}
     """,
-  [board(500, 1450, -200, 1550, 400), board(250, 2900, -50, 3000, 50)],
-)
+  solids: [board(500, 1450, -200, 1550, 400), board(250, 2900, -50, 3000, 50)],
+  border: 2,
+}
 
 test "a post in a long pan has only the frames that see it" with scenarios {
   with_tool(() => {
@@ -552,12 +542,6 @@ test "the ordinary layers keep their cross when the cut-outs are too far apart" 
   })
 }
 
-fn with_brush(source: Str, brush: Int) -> Text {
-  source.replace(`"border": 2`, "\"border\": 2, \"brush\": {brush}")
-}
-
-const porch_layers = `{"name": "garden", "depth": 1000}, {"name": "porch", "depth": 500}`
-
 // The table for a still of the porch, when all of the garden is to be painted.
 const filled_summary = """
   layer   depth     canvas  closest frame  pixels to paint  pixels to skip
@@ -568,8 +552,9 @@ const filled_summary = """
 
 test "a gap of 36 pixels is left by a brush of 36, and filled by one of 37" with scenarios {
   with_tool(() => {
-    expect run_shot(with_brush(porch, 36)) == CommandResult { stdout: porch_summary }
-    expect run_shot(with_brush(porch, each(37, 1000))) == CommandResult { stdout: filled_summary }
+    expect run_shot(Sample { ..porch, brush: 36 }) == CommandResult { stdout: porch_summary }
+    expect run_shot(Sample { ..porch, brush: each(37, 1000) })
+      == CommandResult { stdout: filled_summary }
     expect saved_guide("garden").letters((80, -1), (124, 105))
       == [".".repeat(44)]
         + List.filled(2, "b".repeat(44))
@@ -580,12 +565,14 @@ test "a gap of 36 pixels is left by a brush of 36, and filled by one of 37" with
 }
 
 test "the gap behind a post is filled, and the one behind a pillar isn't" with scenarios {
-  source = staged(`{"frame": 1}, {"frame": 3, "x": 40}`, porch_layers, [
-    board(500, -300, -400, -220, 400),
-    board(500, 100, -400, 300, 400),
-  ])
+  sample = Sample {
+    ..porch,
+    keys: `{"frame": 1}, {"frame": 3, "x": 40}`,
+    solids: [board(500, -300, -400, -220, 400), board(500, 100, -400, 300, 400)],
+  }
+
   with_tool(() => {
-    expect run_shot(with_brush(source, 20)) == CommandResult {
+    expect run_shot(Sample { ..sample, brush: 20 }) == CommandResult {
       stdout: """
         layer   depth     canvas  closest frame  pixels to paint  pixels to skip
         garden   1000  208 x 104              1           18,304           3,200
@@ -598,11 +585,11 @@ test "the gap behind a post is filled, and the one behind a pillar isn't" with s
 
 test "a tapering gap is filled only where it's too narrow" with scenarios {
   spire = `{"depth": 500, "outline": [[2, -203], [163, 400], [-157, 400]]}`
-  source = staged(still, porch_layers, [spire])
+  sample = Sample { ..porch, solids: [spire] }
   with_tool(() => {
-    expect run_shot(source).exit_code == 0
+    expect run_shot(sample).exit_code == 0
     before = saved_guide("garden").letters((0, 0), (204, 102))
-    expect run_shot(with_brush(source, 12)) == CommandResult {
+    expect run_shot(Sample { ..sample, brush: 12 }) == CommandResult {
       stdout: """
         layer   depth     canvas  closest frame  pixels to paint  pixels to skip
         garden   1000  204 x 104              1           19,626           1,505
@@ -617,16 +604,16 @@ test "a tapering gap is filled only where it's too narrow" with scenarios {
 }
 
 test "a gap that's long but low is filled" with scenarios {
-  source = staged(still, porch_layers, [board(500, -300, -100, 300, -50)])
+  sample = Sample { ..porch, solids: [board(500, -300, -100, 300, -50)] }
   with_tool(() => {
-    expect run_shot(with_brush(source, 10)) == CommandResult { stdout: filled_summary }
+    expect run_shot(Sample { ..sample, brush: 10 }) == CommandResult { stdout: filled_summary }
   })
 }
 
 test "a thin strip at the frame's edge stays hatched" with scenarios {
-  source = staged(still, porch_layers, [board(500, 450, -400, 600, 400)])
+  sample = Sample { ..porch, solids: [board(500, 450, -400, 600, 400)] }
   with_tool(() => {
-    expect run_shot(with_brush(source, 30)) == CommandResult {
+    expect run_shot(Sample { ..sample, brush: 30 }) == CommandResult {
       stdout: """
         layer   depth     canvas  closest frame  pixels to paint  pixels to skip
         garden   1000  194 x 104              1           20,176             800
@@ -640,8 +627,9 @@ test "a thin strip at the frame's edge stays hatched" with scenarios {
 }
 
 test "a fence is painted through behind a pillar" with scenarios {
+  sample = fence([board(1000, -600, 100, 2000, 300)])
   with_tool(() => {
-    expect run_shot(with_brush(fence([board(1000, -600, 100, 2000, 300)]), 40)) == CommandResult {
+    expect run_shot(Sample { ..sample, brush: 40 }) == CommandResult {
       stdout: """
         layer  depth    canvas  closest frame  pixels to paint  pixels to skip
         fence   1000  164 x 24              1            3,240               0
@@ -655,7 +643,7 @@ test "a fence is painted through behind a pillar" with scenarios {
 test "the air between a fence's rails stays clear, however narrow it is" with scenarios {
   rails = [board(1000, -600, 100, 2000, 110), board(1000, -600, 160, 2000, 170)]
   with_tool(() => {
-    expect run_shot(with_brush(fence(rails), 40)).exit_code == 0
+    expect run_shot(Sample { ..fence(rails), brush: 40 }).exit_code == 0
     rail: List<Text> = ["OO{"b".repeat(40)}OO"]
     expect saved_guide("fence").letters((40, 2), (84, 9))
       == rail + List.filled(5, ".".repeat(44)) + rail
@@ -664,7 +652,7 @@ test "the air between a fence's rails stays clear, however narrow it is" with sc
 
 test "a brush of 0 is refused, and nothing is saved" with scenarios {
   with_tool(() => {
-    expect run_shot(with_brush(porch, 0))
+    expect run_shot(Sample { ..porch, brush: 0 })
       == CommandResult { exit_code: 1, stderr: "field-guides: \"brush\": must be 1 to 1000\n" }
 
     expect scenarios.main_host().edit_disk(disk => not disk.is_folder("guides"))
@@ -676,13 +664,14 @@ fn saved_path(layer: Str) -> List<List<Point>> {
 }
 
 test "no line joins the places where the camera goes through a wall and backs out" with scenarios {
-  source = staged(
-    `{"frame": 1}, {"frame": 3, "z": 1200}, {"frame": 5, "x": 3000}, {"frame": 7, "z": 0}`,
-    `{"name": "sky", "depth": 5000}, {"name": "wall", "depth": 1000}`,
-    [],
-  )
+  sample = Sample {
+    keys: `{"frame": 1}, {"frame": 3, "z": 1200}, {"frame": 5, "x": 3000}, {"frame": 7, "z": 0}`,
+    layers: `{"name": "sky", "depth": 5000}, {"name": "wall", "depth": 1000}`,
+    border: 2,
+  }
+
   with_tool(() => {
-    expect run_shot(source) == CommandResult {
+    expect run_shot(sample) == CommandResult {
       stdout: """
         layer  depth      canvas  closest frame  pixels to paint  pixels to skip
         sky     5000   347 x 136              3           47,192               0
@@ -703,13 +692,15 @@ test "two long holds on grass take no longer than their frames do" with scenario
     "\{\"depth\": 500, \"outline\": [[{x}, 260], [{x + 23}, 260], {tip}]}"
   })
 
-  source = staged(
-    `{"frame": 1}, {"frame": 20000}, {"frame": 20002, "x": 7, "z": 50}, {"frame": 40000}`,
-    `{"name": "field", "depth": 1000}, {"name": "grass", "depth": 500, "cutout": true}`,
-    blades,
-  )
+  sample = Sample {
+    keys: `{"frame": 1}, {"frame": 20000}, {"frame": 20002, "x": 7, "z": 50}, {"frame": 40000}`,
+    layers: `{"name": "field", "depth": 1000}, {"name": "grass", "depth": 500, "cutout": true}`,
+    solids: blades,
+    border: 2,
+  }
+
   with_tool(() => {
-    expect run_shot(source) == CommandResult {
+    expect run_shot(sample) == CommandResult {
       stdout: """
         layer  depth     canvas  closest frame  pixels to paint  pixels to skip
         field   1000  215 x 110          20002           23,646               0
@@ -724,13 +715,7 @@ test "two long holds on grass take no longer than their frames do" with scenario
   })
 }
 
-// Returns a shot of a sky, with a full-size camera.
-fn sky_shot(keys: Str) -> Text {
-  """
-    \{"name": "Sky", "camera": \{"width": 1920, "height": 1080, "field_of_view": 50},
-     "keys": [{keys}], "layers": [\{"name": "sky", "depth": 1000}]}
-    """
-}
+const open_sky = Sample { camera: full_size, layers: `{"name": "sky", "depth": 1000}` }
 
 fn sky_summary(canvas: Str, pixels: Str) -> CommandResult {
   CommandResult {
@@ -743,39 +728,40 @@ fn sky_summary(canvas: Str, pixels: Str) -> CommandResult {
 }
 
 test "in a sideways move, no number sits on another frame's corner" with scenarios {
-  source = sky_shot("""
+  keys = """
     \{"frame": 1}, \{"frame": 12, "x": 10}, \{"frame": 24, "x": 88}, \{"frame": 36, "x": 166},
     \{"frame": 48, "x": 400}
-    """)
+    """
+  sample = Sample { ..open_sky, keys }
   with_tool(() => {
-    expect run_shot(source) == sky_summary("2808 x 1144", "3,212,352")
+    expect run_shot(sample) == sky_summary("2808 x 1144", "3,212,352")
     expect check_numbers(saved_guide("sky")) == ["1", "12", "24", "36", "48"]
   })
 }
 
 test "each frame of an eased move has its number" with scenarios {
-  source = sky_shot(`{"frame": 1}, {"frame": 48, "x": 300, "ease": "smooth"}`)
+  sample = Sample { ..open_sky, keys: `{"frame": 1}, {"frame": 48, "x": 300, "ease": "smooth"}` }
   with_tool(() => {
-    expect run_shot(source, "--out guides --every 4") == sky_summary("2602 x 1144", "2,976,688")
+    expect run_shot(sample, "--out guides --every 4") == sky_summary("2602 x 1144", "2,976,688")
     expect check_numbers(saved_guide("sky")).join(" ") == "1 4 8 12 16 20 24 28 32 36 40 44 48"
   })
 }
 
 test "in a creep, numbers are left out, but not the first or the last" with scenarios {
-  source = sky_shot(`{"frame": 1}, {"frame": 120, "x": 10}`)
+  sample = Sample { ..open_sky, keys: `{"frame": 1}, {"frame": 120, "x": 10}` }
   with_tool(() => {
-    expect run_shot(source, "--out guides --every 1") == sky_summary("2005 x 1144", "2,293,720")
+    expect run_shot(sample, "--out guides --every 1") == sky_summary("2005 x 1144", "2,293,720")
     names = check_numbers(saved_guide("sky"))
     expect names.has("1") and names.has("120") and names.size < 120
   })
 }
 
-const bird = """
-  \{"name": "Bird", "camera": \{"width": 1920, "height": 1080, "field_of_view": 50},
-   "keys": [\{"frame": 1}, \{"frame": 48, "z": -9000}],
-   "layers": [\{"name": "sky", "depth": 5000}, \{"name": "bird", "depth": 500, "cutout": true}],
-   "solids": [\{"depth": 500, "outline": [[-100, -60], [-90, -55], [-80, -60], [-90, -50]]}]}
-  """
+const bird = Sample {
+  camera: full_size,
+  keys: `{"frame": 1}, {"frame": 48, "z": -9000}`,
+  layers: `{"name": "sky", "depth": 5000}, {"name": "bird", "depth": 500, "cutout": true}`,
+  solids: [`{"depth": 500, "outline": [[-100, -60], [-90, -55], [-80, -60], [-90, -50]]}`],
+}
 
 test "a bird's guide leaves off the frame that would dwarf it" with scenarios {
   with_tool(() => {
@@ -809,13 +795,15 @@ test "most of a garden that's seen through a keyhole shows between the marks" wi
     \{"depth": 900, "outline": [[-20000, -20000], [20000, -20000], [20000, 20000], [-20000, 20000]],
      "holes": [[[-88, -88], [88, -88], [88, 88], [-88, 88]]]}
     """
-  source = staged(
-    `{"frame": 1}, {"frame": 6, "z": -9000}`,
-    `{"name": "garden", "depth": 1000}, {"name": "door", "depth": 900}`,
-    [door],
-  )
+  sample = Sample {
+    keys: `{"frame": 1}, {"frame": 6, "z": -9000}`,
+    layers: `{"name": "garden", "depth": 1000}, {"name": "door", "depth": 900}`,
+    solids: [door],
+    border: 2,
+  }
+
   with_tool(() => {
-    expect run_shot(source) == CommandResult {
+    expect run_shot(sample) == CommandResult {
       stdout: """
         layer   depth       canvas  closest frame  pixels to paint  pixels to skip
         garden   1000      24 x 24              1              576       1,999,424

@@ -11,6 +11,8 @@ pub const total_slack = heading_slack + drawing_slack  // This is for a mark's p
 
 pub fn is_near(a: Point, b: Point, slack: F64) -> Bool { (a - b).length() <= slack }
 
+pub const ink = "#22303c"
+
 pub table Mark | meaning: Str                  | letter: Str {
   paint        | "Paint"                       | "p"
   opaque       | "Paint opaque: solid shape"   | "O"
@@ -94,6 +96,18 @@ fn legend_in(elements: [Element]) -> Map<Text, Mark> {
 }
 
 pub fn box_of(path: Element) -> Bounds { Bounds.around(path.lines().flat_map(line => line)) }
+
+pub fn is_stroked(shape: Element) -> Bool {
+  shape.get("stroke") is not "none" | "#fff" and shape.number("stroke-width") > 0.0
+}
+
+// Returns the point where the two arms of a cross meet.
+pub fn center_of(arms: [List<Point>]) -> Point {
+  [[left, right], [top, bottom]] = arms else panic("a cross has two arms")
+  expect left.x < right.x and top.y < bottom.y
+  expect is_near((left + right) / 2.0, (top + bottom) / 2.0, total_slack)
+  (left + right) / 2.0
+}
 
 // Returns how far a point is from a line of one or more points.
 pub fn distance(point: Point, line: [Point]) -> F64 {

@@ -1,7 +1,7 @@
 // Random shots, for the tests of several modules.
 import math { tau }
 import random { Rng }
-import ./samples { Sample }
+import ./samples { Sample, guides_for }
 import ./shot { Camera, Key, Layer, Polygon, Shot, Solid }
 import ./tracer
 
@@ -185,4 +185,11 @@ pub fn speck_shot(seed: u64) -> Shot {
   }
 
   scene
+}
+
+// Returns the guides of one shot of each kind.
+pub fn varied_guides(seed: u64, interval: SmallInterval?) -> List<Text> {
+  [random_shot(seed), crowded_shot(seed), speck_shot(seed)].flat_map(
+    scene => guides_for(scene, interval)
+  )
 }

@@ -4,7 +4,8 @@ import ./frames
 import ./guide
 import ./plan
 import ./shared_cross
-import ./shot { Shot }
+import ./shot { Layer, Shot }
+import ./sight
 
 pub const still = `{"frame": 1}`
 pub const cutout_wall = `{"name": "wall", "depth": 100, "cutout": true}`
@@ -92,4 +93,9 @@ pub fn path_in(svg: Str, id: Str) -> Text {
   (_, some(element)) = svg.cut_text("id='{id}'") else panic("the guide has the element")
   (_, some(steps)) = element.cut_text(" d='") else panic("the element is a path")
   steps.cut('\'').0
+}
+
+pub fn closest_frame(scene: Shot, layer: Layer) -> Int {
+  found = sight.look(camera.views(scene), scene.solids, layer, scene.border)
+  found?.closest_frame else panic("the layer is seen")
 }

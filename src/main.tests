@@ -1,34 +1,82 @@
 // These tests run the real main on a simulated machine.
 import json
-import server/scenarios { CommandResult, check_concurrent, read_file, run_command, write_file }
+import server/scenarios { CommandResult, read_file, run_command, write_file }
+import ./command {
+  has_folder, pan, pan_summary, run_shot, saved_guide, saved_numbers, saved_path, with_tool,
+}
 import ./cover { share_showing }
 import ./numbers { check_numbers }
 import ./painter { Mark }
-import ./plane { Point }
 import ./random_shots { random_shot }
 import ./samples {
-  Sample, board, full_size, guides_for, long_pan, long_pan_further_on, looking_aside, named, sheer,
+  Sample, bird, board, fence, full_size, guides_for, long_pan, long_pan_further_on, looking_aside,
+  mistyped, named, porch, porch_summary, sheer,
 }
 import ./viewer { whole }
 
-const pan = Sample {
-  keys: `{"frame": 1}, {"frame": 11, "x": 100}`,
-  layers: `{"name": "sky", "depth": 200}, {"name": "hills", "depth": 100}`,
-  solids: [named("Ridge", board(100, -500, 0, 500, 99))],
-  border: 5,
-}.json()
+// Returns how many pixels of the guide have one of these marks, as the table prints it.
+fn count_marked(drawn: painter.Guide, marks: [Mark]) -> Text {
+  var count = 0
+  for y in whole(drawn.paper.low.y)..whole(drawn.paper.high.y) {
+    edges = drawn.picture.edges_in(y).keys().sorted()
+    for index in 1..edges.size {
+      if marks.has(drawn.mark_at(edges[index - 1], y)) { count += edges[index] - edges[index - 1] }
+    }
+  }
 
-fn with_tool(scene: fn()) {
-  scenarios.run(main, autostart: false, files: [("pan.json", pan)], scene)
+  count.with_commas()
 }
 
-// The ridge hides the lower half of the sky, which moves half as far as the hills do.
-const pan_summary = """
-  layer  depth     canvas  closest frame  pixels to paint  pixels to skip
-  sky      200   260 x 60              1           15,600          11,250
-  hills    100  310 x 110              1           34,100               0
+fn saved_shared_labels(layer: Str) -> List<Text> {
+  saved_guide(layer).parts("shared-cross-label", "text").map(label => label.text)
+}
+
+const cutout_porch = Sample {
+  ..porch,
+  layers: `{"name": "garden", "depth": 1000}, {"name": "porch", "depth": 500, "cutout": true}`,
+}
+
+const arch = Sample {
+  keys: `{"frame": 1}, {"frame": 5, "z": 400}, {"frame": 6, "z": 499.99}, {"frame": 7, "z": 600}`,
+  layers: `{"name": "garden", "depth": 1100}, {"name": "arch", "depth": 500, "cutout": true}`,
+  solids: [
+    """
+      \{"depth": 500, "outline": [[-600, -400], [600, -400], [600, 400], [-600, 400]],
+       "holes": [[[-150, -80], [150, -80], [150, 80], [-150, 80]]]}
+      """,
+  ],
+  border: 2,
+}
+
+const two_posts = Sample {
+  keys: `{"frame": 1}, {"frame": 31, "x": 3000}, {"frame": 36}`,
+  layers: """
+    \{"name": "sky", "depth": 2000}, \{"name": "garden", "depth": 1000},
+    \{"name": "lamp", "depth": 500, "cutout": true}, \{"name": "sign", "depth": 250, "cutout": true}
+    """,
+  solids: [board(500, 1450, -200, 1550, 400), board(250, 2900, -50, 3000, 50)],
+  border: 2,
+}
+
+// The table for a still of the porch, when all of the garden is to be painted.
+const filled_summary = """
+  layer   depth     canvas  closest frame  pixels to paint  pixels to skip
+  garden   1000  204 x 104              1           21,216               0
+  porch     500  204 x 104              1           21,216               0
 
   """
+
+const open_sky = Sample { camera: full_size, layers: `{"name": "sky", "depth": 1000}` }
+
+fn sky_summary(canvas: Str, pixels: Str) -> CommandResult {
+  CommandResult {
+    stdout: """
+      layer  depth       canvas  closest frame  pixels to paint  pixels to skip
+      sky     1000  {canvas}              1        {pixels}               0
+
+      """,
+  }
+}
 
 test "each layer's canvas is printed" with scenarios {
   with_tool(() => {
@@ -74,55 +122,12 @@ test "a mistake in the shot exits with 1, and a missing file with 2" with scenar
   })
 }
 
-test "a guide is saved for each layer" with scenarios {
-  with_tool(() => {
-    expect run_command("pan.json --out new/guides") == CommandResult { stdout: pan_summary }
-    expect (read_file("new/guides/sky.svg") else "").contains("Canvas 260 × 60 px")
-    expect (read_file("new/guides/hills.svg") else "").contains("Canvas 310 × 110 px")
-  })
-}
-
-test "a refusal for a later layer leaves every old guide alone" with scenarios {
-  with_tool(() => {
-    expect run_command("pan.json -o guides").exit_code == 0
-    before = read_file("guides/sky.svg")
-    write_file("dive.json", pan.replace(`"x": 100`, `"z": 99.999`))
-    expect run_command("dive.json -o guides").exit_code == 1
-    expect read_file("guides/sky.svg") == before
-  })
-}
-
-test "a guide never replaces the shot" with scenarios {
-  with_tool(() => {
-    write_file("hills.svg", pan)
-    expect run_command("hills.svg -o .").exit_code == 3
-    expect read_file("hills.svg") == pan and read_file("sky.svg") is none
-  })
-}
-
-test "a folder that can't be made exits with 3" with scenarios {
-  with_tool(() => { expect run_command("pan.json -o pan.json").exit_code == 3 })
-}
-
 test "--every draws more frames" with scenarios {
   with_tool(() => {
     expect run_command("pan.json -o guides --every 5").exit_code == 0
     expect (read_file("guides/sky.svg") else "").count("id='frame-") == 4
     expect run_command("pan.json -o guides --every 0").exit_code == 2
   })
-}
-
-// Returns how many pixels of the guide have one of these marks, as the table prints it.
-fn count_marked(drawn: painter.Guide, marks: [Mark]) -> Text {
-  var count = 0
-  for y in whole(drawn.paper.low.y)..whole(drawn.paper.high.y) {
-    edges = drawn.picture.edges_in(y).keys().sorted()
-    for index in 1..edges.size {
-      if marks.has(drawn.mark_at(edges[index - 1], y)) { count += edges[index] - edges[index - 1] }
-    }
-  }
-
-  count.with_commas()
 }
 
 // The ray tracer checks what `guides_for` returns, so this carries its checks over to the files.
@@ -149,149 +154,6 @@ test "each layer's file holds its own guide, and its row of the table agrees" (s
           + "{closest.trim_suffix(".")} {count_marked(drawn, [:paint, :opaque, :border])} "
           + count_marked(drawn, [:skip])
     }
-  })
-}
-
-const old_files: List<Text> = ["guides/sky.svg", "guides/hills.svg", "guides/gone.svg"]
-
-test "no kind of refusal changes a guide, makes a folder or prints a table" with scenarios {
-  (before, after, reason) = each(
-    (`"x": 100`, `"zom": 2`, "zom"),
-    (`"x": 100`, `"tilt": -80`, "sees to the horizon"),
-    (`"x": 100`, `"z": 99.999`, "more than a million pixels"),
-    (`"x": 100`, `"x": 1e9, "z": 99.99999`, "a solid reaches too far"),
-    (`"frame": 1}, {"frame": 11, "x": 100`, `"frame": 1, "x": 1e9, "z": 199.9999`, "too far from"),
-    (`[500, 99], [-500, 99]]`, `[500, 99]], "holes": [[[0, 0], [1, 1]]]`, "three points"),
-    (`"depth": 200`, `"depth": 200, "cutout": true`, "is a cut-out"),
-    (`"border": 5`, `"brush": 1001`, "brush"),
-  )
-  with_tool(() => {
-    for file in old_files { write_file(file, "old") }
-    write_file("bad.json", pan.replace(before, after))
-    for folder in ["guides", "new"] {
-      ran = run_command("bad.json -o {folder}")
-      expect ran.exit_code == 1 and ran.stdout == "" and ran.stderr.contains(reason)
-    }
-
-    expect old_files.all(file => read_file(file) == "old")
-    expect scenarios.main_host()
-      .edit_disk(disk => disk.is_folder("guides") and not disk.is_folder("new"))
-  })
-}
-
-test "whatever fails, each guide is the old one or the whole new one" with scenarios {
-  [sky, hills] = guides_for(shot.parse(pan)) else panic("there are two layers")
-  with_tool(() => {
-    for file in old_files { write_file(file, "old") }
-    ran = simulate(() => run_command("pan.json -o guides"))
-    for (file, svg) in [("guides/sky.svg", sky), ("guides/hills.svg", hills)] {
-      expect read_file(file) == svg or (ran.exit_code != 0 and read_file(file) == "old")
-    }
-
-    expect read_file("guides/gone.svg") == "old" and read_file("pan.json") == pan
-  })
-}
-
-test "two runs can save in one new folder at the same time" with scenarios {
-  with_tool(() => {
-    write_file("other.json", pan.replace(`"hills"`, `"dunes"`).replace(`"sky"`, `"sea"`))
-    check_concurrent("pan.json -o guides", each("pan.json -o guides", "other.json -o guides"))
-  })
-}
-
-const porch = Sample {
-  layers: `{"name": "garden", "depth": 1000}, {"name": "porch", "depth": 500}`,
-  solids: [named("Pillar", board(500, -100, -400, 100, 400))],
-  border: 2,
-}
-
-const mistyped = Sample { ..porch, solids: [named("Pillar", board(499, -100, -400, 100, 400))] }
-
-const porch_summary = """
-  layer   depth     canvas  closest frame  pixels to paint  pixels to skip
-  garden   1000  204 x 104              1           17,472           3,600
-  porch     500  204 x 104              1           21,216               0
-
-  """
-
-fn run_shot(sample: Sample, options: Str = "--out guides") -> CommandResult {
-  write_file("shot.json", sample.json())
-  run_command("shot.json {options}".trim())
-}
-
-test "a solid on no layer gets a warning, with or without --out" with scenarios {
-  with_tool(() => {
-    expect run_shot(porch) == CommandResult { stdout: porch_summary }
-    expect run_shot(mistyped, each("", "--out guides")) == CommandResult {
-      stdout: """
-        layer   depth     canvas  closest frame  pixels to paint  pixels to skip
-        garden   1000  204 x 104              1           17,472           3,600
-        porch     500  204 x 104              1           17,472           3,600
-
-        """,
-      stderr: `field-guides: warning: solids[0] "Pillar" at depth 499 is on no layer, `
-        + "so nobody is told to paint it\n",
-    }
-  })
-}
-
-test "a solid on two layers gets a warning, without a name that's empty or missing" with scenarios {
-  solid = board(500, -100, -400, 100, 400)
-  sample = Sample {
-    ..porch,
-    layers: porch.layers + `, {"name": "vines", "depth": 500}`,
-    solids: [each(solid, named("", solid))],
-  }
-
-  with_tool(() => {
-    expect run_shot(sample, "") == CommandResult {
-      stdout: porch_summary
-        + "vines     500  204 x 104              1           21,216               0\n",
-      stderr: "field-guides: warning: solids[0] at depth 500 is on more than one layer: "
-        + "\"porch\", \"vines\"\n",
-    }
-  })
-}
-
-test "a warning gives a long name in full, even of a solid that's never seen" with scenarios {
-  name = "é".repeat(2000)
-  sample = Sample { ..porch, solids: [named(name, board(-5, -100, -400, 100, 400))] }
-  with_tool(() => {
-    expect run_shot(sample).stderr
-      == "field-guides: warning: solids[0] \"{name}\" at depth -5 is on no layer, "
-        + "so nobody is told to paint it\n"
-  })
-}
-
-test "a run that fails gives only its reason" with scenarios {
-  with_tool(() => {
-    expect run_shot(Sample { ..mistyped, keys: `{"frame": 1, "pan": 60}` }) == CommandResult {
-      exit_code: 1,
-      stderr: "field-guides: in frame 1 the camera turns so far that it sees to the horizon, "
-        + "which no canvas can cover\n",
-    }
-
-    unsaved = run_shot(mistyped, "--out pan.json")
-    expect unsaved.exit_code == 3 and unsaved.stderr.lines().size == 1
-    expect not unsaved.stderr.contains("warning")
-  })
-}
-
-test "the solids that are warned of are those that aren't on exactly one layer" (seed: u64)
-    with scenarios {
-  var scene = random_shot(seed)
-  if seed % 2 == 0 { scene.layers.push(shot.Layer { name: "twin", depth: 100.0 }) }
-  var expected = List<Text>()
-  for index, solid in scene.solids {
-    painters = scene.layers.count(layer => layer.depth == solid.depth)
-    if painters != 1 { expected.push("solids[{index}]") }
-  }
-
-  with_tool(() => {
-    write_file("random.json", json.encode(scene))
-    ran = run_command("random.json")
-    expect ran.exit_code == 0
-    expect ran.stderr.lines().map(line => copy line.words().list()[2]) == expected
   })
 }
 
@@ -327,19 +189,6 @@ test "canvases with no area in common get no shared cross, and no warning" with 
   })
 }
 
-fn saved_guide(layer: Str) -> painter.Guide {
-  svg = read_file("guides/{layer}.svg") else panic("the guide was saved")
-  painter.Guide.of_seen(svg)
-}
-
-fn saved_numbers(layer: Str) -> List<Text> {
-  saved_guide(layer).parts("numbers", "text").map(number => number.text)
-}
-
-fn saved_shared_labels(layer: Str) -> List<Text> {
-  saved_guide(layer).parts("shared-cross-label", "text").map(label => label.text)
-}
-
 test "glass is painted light blue and hides nothing, and stray smoke is warned of" with scenarios {
   sample = Sample {
     layers: `{"name": "garden", "depth": 1000}, {"name": "porch", "depth": 500, "cutout": false}`,
@@ -363,11 +212,6 @@ test "glass is painted light blue and hides nothing, and stray smoke is warned o
   })
 }
 
-const cutout_porch = Sample {
-  ..porch,
-  layers: `{"name": "garden", "depth": 1000}, {"name": "porch", "depth": 500, "cutout": true}`,
-}
-
 test "a cut-out with no solid at its depth is refused, and nothing is saved" with scenarios {
   with_tool(() => {
     expect run_shot(Sample { ..mistyped, layers: cutout_porch.layers }) == CommandResult {
@@ -375,7 +219,7 @@ test "a cut-out with no solid at its depth is refused, and nothing is saved" wit
       stderr: "field-guides: layer \"porch\" is a cut-out, but no solid is at its depth\n",
     }
 
-    expect scenarios.main_host().edit_disk(disk => not disk.is_folder("guides"))
+    expect not has_folder("guides")
   })
 }
 
@@ -392,18 +236,6 @@ test "a cut-out has a border only where its artwork runs out of frame" with scen
 
     expect saved_guide("porch").letters((0, 0), (4, 3)) == ["..bb", "..bb", "..OO"]
   })
-}
-
-const arch = Sample {
-  keys: `{"frame": 1}, {"frame": 5, "z": 400}, {"frame": 6, "z": 499.99}, {"frame": 7, "z": 600}`,
-  layers: `{"name": "garden", "depth": 1100}, {"name": "arch", "depth": 500, "cutout": true}`,
-  solids: [
-    """
-      \{"depth": 500, "outline": [[-600, -400], [600, -400], [600, 400], [-600, 400]],
-       "holes": [[[-150, -80], [150, -80], [150, 80], [-150, 80]]]}
-      """,
-  ],
-  border: 2,
 }
 
 test "an arch is scaled for the last frame that sees it, and its opening is white" with scenarios {
@@ -444,15 +276,6 @@ test "a trunk is dark blue even among its leaves, which are light blue" with sce
     expect saved_guide("tree").letters((31, 21), (35, 23)) == ["pppp", "ppOO"]
     expect saved_guide("tree").letters((31, 41), (35, 43)) == ["ppOO", "..OO"]
   })
-}
-
-// Returns a shot whose fence is made of these solids, behind the porch's pillar.
-fn fence(solids: [Text]) -> Sample {
-  Sample {
-    layers: `{"name": "fence", "depth": 1000, "cutout": true}, {"name": "porch", "depth": 500, "cutout": true}`,
-    solids: [board(500, -100, -400, 100, 400)] + solids,
-    border: 2,
-  }
 }
 
 test "a fence has a border where it runs behind a pillar, and is skipped beyond" with scenarios {
@@ -497,16 +320,6 @@ test "a cut-out is never seen if only its air is" with scenarios {
   })
 }
 
-const two_posts = Sample {
-  keys: `{"frame": 1}, {"frame": 31, "x": 3000}, {"frame": 36}`,
-  layers: """
-    \{"name": "sky", "depth": 2000}, \{"name": "garden", "depth": 1000},
-    \{"name": "lamp", "depth": 500, "cutout": true}, \{"name": "sign", "depth": 250, "cutout": true}
-    """,
-  solids: [board(500, 1450, -200, 1550, 400), board(250, 2900, -50, 3000, 50)],
-  border: 2,
-}
-
 test "a post in a long pan has only the frames that see it" with scenarios {
   with_tool(() => {
     expect run_shot(two_posts, "--out guides --every 8") == CommandResult {
@@ -541,14 +354,6 @@ test "the ordinary layers keep their cross when the cut-outs are too far apart" 
     }
   })
 }
-
-// The table for a still of the porch, when all of the garden is to be painted.
-const filled_summary = """
-  layer   depth     canvas  closest frame  pixels to paint  pixels to skip
-  garden   1000  204 x 104              1           21,216               0
-  porch     500  204 x 104              1           21,216               0
-
-  """
 
 test "a gap of 36 pixels is left by a brush of 36, and filled by one of 37" with scenarios {
   with_tool(() => {
@@ -655,12 +460,8 @@ test "a brush of 0 is refused, and nothing is saved" with scenarios {
     expect run_shot(Sample { ..porch, brush: 0 })
       == CommandResult { exit_code: 1, stderr: "field-guides: \"brush\": must be 1 to 1000\n" }
 
-    expect scenarios.main_host().edit_disk(disk => not disk.is_folder("guides"))
+    expect not has_folder("guides")
   })
-}
-
-fn saved_path(layer: Str) -> List<List<Point>> {
-  saved_guide(layer).parts("camera-path", "path")[0].lines()
 }
 
 test "no line joins the places where the camera goes through a wall and backs out" with scenarios {
@@ -715,18 +516,6 @@ test "two long holds on grass take no longer than their frames do" with scenario
   })
 }
 
-const open_sky = Sample { camera: full_size, layers: `{"name": "sky", "depth": 1000}` }
-
-fn sky_summary(canvas: Str, pixels: Str) -> CommandResult {
-  CommandResult {
-    stdout: """
-      layer  depth       canvas  closest frame  pixels to paint  pixels to skip
-      sky     1000  {canvas}              1        {pixels}               0
-
-      """,
-  }
-}
-
 test "in a sideways move, no number sits on another frame's corner" with scenarios {
   keys = """
     \{"frame": 1}, \{"frame": 12, "x": 10}, \{"frame": 24, "x": 88}, \{"frame": 36, "x": 166},
@@ -754,13 +543,6 @@ test "in a creep, numbers are left out, but not the first or the last" with scen
     names = check_numbers(saved_guide("sky"))
     expect names.has("1") and names.has("120") and names.size < 120
   })
-}
-
-const bird = Sample {
-  camera: full_size,
-  keys: `{"frame": 1}, {"frame": 48, "z": -9000}`,
-  layers: `{"name": "sky", "depth": 5000}, {"name": "bird", "depth": 500, "cutout": true}`,
-  solids: [`{"depth": 500, "outline": [[-100, -60], [-90, -55], [-80, -60], [-90, -50]]}`],
 }
 
 test "a bird's guide leaves off the frame that would dwarf it" with scenarios {

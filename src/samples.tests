@@ -76,6 +76,39 @@ pub const looking_aside = Sample {
   border: 2,
 }
 
+pub const porch = Sample {
+  layers: `{"name": "garden", "depth": 1000}, {"name": "porch", "depth": 500}`,
+  solids: [named("Pillar", board(500, -100, -400, 100, 400))],
+  border: 2,
+}
+
+pub const porch_summary = """
+  layer   depth     canvas  closest frame  pixels to paint  pixels to skip
+  garden   1000  204 x 104              1           17,472           3,600
+  porch     500  204 x 104              1           21,216               0
+
+  """
+
+// The pillar's depth misses the porch's by 1.
+pub const mistyped = Sample { ..porch, solids: [named("Pillar", board(499, -100, -400, 100, 400))] }
+
+// Returns a shot whose fence is made of these solids, behind the porch's pillar.
+pub fn fence(solids: [Text]) -> Sample {
+  Sample {
+    layers: `{"name": "fence", "depth": 1000, "cutout": true}, {"name": "porch", "depth": 500, "cutout": true}`,
+    solids: [board(500, -100, -400, 100, 400)] + solids,
+    border: 2,
+  }
+}
+
+// The camera pulls far back from a small cut-out.
+pub const bird = Sample {
+  camera: full_size,
+  keys: `{"frame": 1}, {"frame": 48, "z": -9000}`,
+  layers: `{"name": "sky", "depth": 5000}, {"name": "bird", "depth": 500, "cutout": true}`,
+  solids: [`{"depth": 500, "outline": [[-100, -60], [-90, -55], [-80, -60], [-90, -50]]}`],
+}
+
 // Returns each layer's guide.
 pub fn guides_for(scene: Shot, interval: frames.Interval? = none) -> List<Text> {
   views = camera.views(scene)

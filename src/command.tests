@@ -39,6 +39,10 @@ pub fn saved_numbers(layer: Str) -> List<Text> {
   saved_guide(layer).parts("numbers", "text").map(number => number.text)
 }
 
+pub fn saved_shared_labels(layer: Str) -> List<Text> {
+  saved_guide(layer).parts("shared-cross-label", "text").map(label => label.text)
+}
+
 pub fn saved_path(layer: Str) -> List<List<Point>> {
   saved_guide(layer).parts("camera-path", "path")[0].lines()
 }

@@ -1,5 +1,7 @@
 // Checks the alignment crosses and the shared cross on finished guides.
 import vectors { vec2 }
+import server/scenarios { CommandResult }
+import ./command { run_shot, saved_shared_labels, with_tool }
 import ./painter { Guide, box_of, box_of_words, center_of, ink, is_near, is_stroked, total_slack }
 import ./paper { check_layout }
 import ./plane { Bounds, Point }
@@ -244,4 +246,36 @@ test "a number keeps off a shared cross at its frame's corner, or one that's lar
     check_uncovered(guide)
     check_layout(guide)
   }
+}
+
+test "the saved guides of a long pan share a cross, and nothing is warned of" with scenarios {
+  (sample, label) = each((long_pan, "0, 0"), (long_pan_further_on, "14000, 750"))
+  with_tool(() => {
+    expect run_shot(sample) == CommandResult {
+      stdout: """
+        layer  depth        canvas  closest frame  pixels to paint  pixels to skip
+        sky     8000   3529 x 1144              1        4,037,176               0
+        bg      1000  14337 x 1144              1       16,401,528               0
+        fg       300  43159 x 1144              1       49,373,896               0
+
+        """,
+    }
+
+    expect ["sky", "bg", "fg"].all(layer => saved_shared_labels(layer) == [label])
+  })
+}
+
+test "canvases with no area in common get no shared cross, and no warning" with scenarios {
+  with_tool(() => {
+    expect run_shot(looking_aside) == CommandResult {
+      stdout: """
+        layer  depth    canvas  closest frame  pixels to paint  pixels to skip
+        sky     8000  115 x 63              1            6,117               0
+        fg       300  115 x 63              1            6,117               0
+
+        """,
+    }
+
+    expect saved_shared_labels("sky").is_empty() and saved_shared_labels("fg").is_empty()
+  })
 }

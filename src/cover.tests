@@ -1,9 +1,11 @@
 // Measures how much of a finished guide's area to paint shows between the marks on top of it.
 import vectors { vec2 }
+import server/scenarios { CommandResult }
+import ./command { run_shot, saved_guide, with_tool }
 import ./painter { Guide, box_of, box_of_words, distance }
 import ./plane { Point }
 import ./random_shots { SmallInterval, speck_shot }
-import ./samples { Sample, guide_for, guides_for }
+import ./samples { Sample, bird, guide_for, guides_for }
 import ./shot
 import ./viewer { Element, whole }
 
@@ -50,6 +52,9 @@ pub fn share_showing(guide: Guide) -> F64 {
   F64(showing.size) / F64(blue.size)
 }
 
+// A random run found a fault with this shot. Rounding its numbers could make it easy.
+const canvas_full_of_lines: [u8] = embed "hard_shots/canvas_full_of_lines.json"
+
 test "however small the canvas, most of the blue shows and the lettering stays as large" (
   seed: u64,
   interval: SmallInterval?,
@@ -64,9 +69,6 @@ test "however small the canvas, most of the blue shows and the lettering stays a
   }
 }
 
-// A random run found a fault with this shot. Rounding its numbers could make it easy.
-const canvas_full_of_lines: [u8] = embed "hard_shots/canvas_full_of_lines.json"
-
 test "a number keeps off a canvas on which the lines already take their share" {
   for svg in guides_for(shot.parse(canvas_full_of_lines)) {
     expect share_showing(Guide.of_seen(svg)) >= 0.75
@@ -77,4 +79,37 @@ test "most of a canvas shows, however long and thin it is" {
   keys = "\{\"frame\": 0}, \{\"frame\": 5000, \"{each("x", "y")}\": {each(5000, 40_000)}}"
   long = Guide.of_seen(guide_for(Sample { keys }.shot()))
   expect share_showing(long) >= 0.75
+}
+
+test "most of a small bird shows between the marks" with scenarios {
+  with_tool(() => {
+    expect run_shot(bird).exit_code == 0
+    expect share_showing(saved_guide("bird")) >= 0.75
+  })
+}
+
+test "most of a garden that's seen through a keyhole shows between the marks" with scenarios {
+  door = """
+    \{"depth": 900, "outline": [[-20000, -20000], [20000, -20000], [20000, 20000], [-20000, 20000]],
+     "holes": [[[-88, -88], [88, -88], [88, 88], [-88, 88]]]}
+    """
+  sample = Sample {
+    keys: `{"frame": 1}, {"frame": 6, "z": -9000}`,
+    layers: `{"name": "garden", "depth": 1000}, {"name": "door", "depth": 900}`,
+    solids: [door],
+    border: 2,
+  }
+
+  with_tool(() => {
+    expect run_shot(sample) == CommandResult {
+      stdout: """
+        layer   depth       canvas  closest frame  pixels to paint  pixels to skip
+        garden   1000      24 x 24              1              576       1,999,424
+        door      900  2204 x 1104              1        2,433,216               0
+
+        """,
+    }
+
+    expect share_showing(saved_guide("garden")) >= 0.75
+  })
 }

@@ -1,8 +1,10 @@
 // Reads the frames' numbers on finished guides, as a painter does.
+import server/scenarios { CommandResult }
+import ./command { run_shot, saved_guide, with_tool }
 import ./painter { Guide, box_of, drawing_slack, is_near }
 import ./plane { Bounds, Point }
 import ./random_shots { SmallInterval, crowded_shot, random_shot, speck_shot }
-import ./samples { guides_for }
+import ./samples { Sample, full_size, guides_for }
 import ./shot { Shot }
 
 // Returns each drawn frame's id and its top left corner.
@@ -111,6 +113,25 @@ fn check_guides(scene: Shot, interval: SmallInterval?) {
   }
 }
 
+// Random runs found faults with these shots. Rounding their numbers could make them easy.
+const corners_a_hair_apart: [u8] = embed "hard_shots/corners_a_hair_apart.json"
+const last_number_in_a_crowd: [u8] = embed "hard_shots/last_number_in_a_crowd.json"
+const last_number_beside_first: [u8] = embed "hard_shots/last_number_beside_first.json"
+const corner_below_shared_cross: [u8] = embed "hard_shots/corner_below_shared_cross.json"
+const corner_between_two: [u8] = embed "hard_shots/corner_between_two.json"
+
+const open_sky = Sample { camera: full_size, layers: `{"name": "sky", "depth": 1000}` }
+
+fn sky_summary(canvas: Str, pixels: Str) -> CommandResult {
+  CommandResult {
+    stdout: """
+      layer  depth       canvas  closest frame  pixels to paint  pixels to skip
+      sky     1000  {canvas}              1        {pixels}               0
+
+      """,
+  }
+}
+
 test "I can tell which frame each number names" (seed: u64, interval: SmallInterval?) {
   check_guides(random_shot(seed), interval)
 }
@@ -133,13 +154,6 @@ test "I can tell which frame each number names, however small the canvas" (
   }
 }
 
-// Random runs found faults with these shots. Rounding their numbers could make them easy.
-const corners_a_hair_apart: [u8] = embed "hard_shots/corners_a_hair_apart.json"
-const last_number_in_a_crowd: [u8] = embed "hard_shots/last_number_in_a_crowd.json"
-const last_number_beside_first: [u8] = embed "hard_shots/last_number_beside_first.json"
-const corner_below_shared_cross: [u8] = embed "hard_shots/corner_below_shared_cross.json"
-const corner_between_two: [u8] = embed "hard_shots/corner_between_two.json"
-
 test "frames whose corners are a hair apart don't shut one another's numbers in" {
   check_guides(shot.parse(corners_a_hair_apart), none)
 }
@@ -155,4 +169,33 @@ test "a corner between two others isn't shut in by their numbers" {
 
 test "a corner between the shared cross and its label has its number" {
   check_guides(shot.parse(corner_below_shared_cross), 4)
+}
+
+test "in a sideways move, no number sits on another frame's corner" with scenarios {
+  keys = """
+    \{"frame": 1}, \{"frame": 12, "x": 10}, \{"frame": 24, "x": 88}, \{"frame": 36, "x": 166},
+    \{"frame": 48, "x": 400}
+    """
+  sample = Sample { ..open_sky, keys }
+  with_tool(() => {
+    expect run_shot(sample) == sky_summary("2808 x 1144", "3,212,352")
+    expect check_numbers(saved_guide("sky")) == ["1", "12", "24", "36", "48"]
+  })
+}
+
+test "each frame of an eased move has its number" with scenarios {
+  sample = Sample { ..open_sky, keys: `{"frame": 1}, {"frame": 48, "x": 300, "ease": "smooth"}` }
+  with_tool(() => {
+    expect run_shot(sample, "--out guides --every 4") == sky_summary("2602 x 1144", "2,976,688")
+    expect check_numbers(saved_guide("sky")).join(" ") == "1 4 8 12 16 20 24 28 32 36 40 44 48"
+  })
+}
+
+test "in a creep, numbers are left out, but not the first or the last" with scenarios {
+  sample = Sample { ..open_sky, keys: `{"frame": 1}, {"frame": 120, "x": 10}` }
+  with_tool(() => {
+    expect run_shot(sample, "--out guides --every 1") == sky_summary("2005 x 1144", "2,293,720")
+    names = check_numbers(saved_guide("sky"))
+    expect names.has("1") and names.has("120") and names.size < 120
+  })
 }

@@ -1,6 +1,8 @@
 // Checks the camera's frames and path on finished guides, mostly against the ray tracer.
 import random
+import server/scenarios { CommandResult }
 import ./camera
+import ./command { run_shot, saved_guide, saved_numbers, saved_path, with_tool }
 import ./numbers { check_numbers }
 import ./painter { Guide, box_of, center_of, distance, is_near, is_stroked, total_slack }
 import ./plan
@@ -188,4 +190,56 @@ test "a cut-out's guide leaves off the frames that reach far, and their part of 
   scene.solids = [shot.Solid { depth: 0.0, outline: [(-30.0, 0.0), (30.0, 5.0), (0.0, 20.0)] }]
   check_frames(scene, interval)
   check_path(scene)
+}
+
+test "no line joins the places where the camera goes through a wall and backs out" with scenarios {
+  sample = Sample {
+    keys: `{"frame": 1}, {"frame": 3, "z": 1200}, {"frame": 5, "x": 3000}, {"frame": 7, "z": 0}`,
+    layers: `{"name": "sky", "depth": 5000}, {"name": "wall", "depth": 1000}`,
+    border: 2,
+  }
+
+  with_tool(() => {
+    expect run_shot(sample) == CommandResult {
+      stdout: """
+        layer  depth      canvas  closest frame  pixels to paint  pixels to skip
+        sky     5000   347 x 136              3           47,192               0
+        wall    1000  1254 x 254              2          256,032               0
+
+        """,
+    }
+
+    expect saved_path("wall").map(piece => piece.map(point => point.x)) == [[252.0], [1002.0]]
+    expect saved_path("sky").size == 1
+  })
+}
+
+test "two long holds on grass take no longer than their frames do" with scenarios {
+  blades = List.filled_by(24, blade => {
+    x = 41 * blade - 490
+    tip = "[{x + blade * 37 % 161 - 80}, {-(blade * 53 % 200)}]"
+    "\{\"depth\": 500, \"outline\": [[{x}, 260], [{x + 23}, 260], {tip}]}"
+  })
+
+  sample = Sample {
+    keys: `{"frame": 1}, {"frame": 20000}, {"frame": 20002, "x": 7, "z": 50}, {"frame": 40000}`,
+    layers: `{"name": "field", "depth": 1000}, {"name": "grass", "depth": 500, "cutout": true}`,
+    solids: blades,
+    border: 2,
+  }
+
+  with_tool(() => {
+    expect run_shot(sample) == CommandResult {
+      stdout: """
+        layer  depth     canvas  closest frame  pixels to paint  pixels to skip
+        field   1000  215 x 110          20002           23,646               0
+        grass    500  221 x 104          20002            6,559               0
+
+        """,
+    }
+
+    expect ["field", "grass"].all(layer => saved_numbers(layer) == ["1–20000", "20002–40000"])
+    expect saved_guide("grass").heading[4]
+      == "Cut-out, first seen in frame 1 and last in frame 40000."
+  })
 }

@@ -1,10 +1,11 @@
 // Reads the frames' numbers on finished guides, as a painter does.
+import vectors { vec2 }
 import server/scenarios { CommandResult }
-import ./command { run_shot, saved_guide, with_tool }
+import ./command { run_shot, saved_guide, saved_path, with_tool }
 import ./painter { Guide, box_of, drawing_slack, is_near }
 import ./plane { Bounds, Point }
 import ./random_shots { SmallInterval, crowded_shot, random_shot, speck_shot }
-import ./samples { Sample, full_size, guides_for }
+import ./samples { Sample, board, full_size, guides_for }
 import ./shot { Shot }
 
 // Returns each drawn frame's id and its top left corner.
@@ -197,5 +198,58 @@ test "in a creep, numbers are left out, but not the first or the last" with scen
     expect run_shot(sample, "--out guides --every 1") == sky_summary("2005 x 1144", "2,293,720")
     names = check_numbers(saved_guide("sky"))
     expect names.has("1") and names.has("120") and names.size < 120
+  })
+}
+
+test "a frame that stands on its side has its number at its top right on the sheet" with scenarios {
+  sample = Sample {
+    keys: `{"frame": 1}, {"frame": 4, "zoom": 2, "roll": 90}`,
+    layers: `{"name": "sky", "depth": 1000}, {"name": "porch", "depth": 500}`,
+    solids: [board(500, -103, -400, 103, 400)],
+    border: 2,
+  }
+
+  with_tool(() => {
+    expect run_shot(sample) == CommandResult {
+      stdout: """
+        layer  depth     canvas  closest frame  pixels to paint  pixels to skip
+        sky     1000  404 x 284              4           70,743          17,940
+        porch    500  404 x 284              4           89,210               0
+
+        """,
+    }
+
+    guide = saved_guide("sky")
+    expect check_numbers(guide) == ["1", "4"]
+    frame = box_of(guide.parts("frame-4", "path")[0])
+    badge = box_of(guide.parts("numbers", "path")[1])
+    expect frame.size() == vec2(100.0, 200.0)
+    expect is_near(badge.center(), vec2(frame.high.x, frame.low.y), drawing_slack)
+  })
+}
+
+test "a camera that leaves a post and comes back has two numbers on one corner" with scenarios {
+  sample = Sample {
+    keys: `{"frame": 1}, {"frame": 7, "x": 1200}, {"frame": 13, "x": 0}, {"frame": 20}`,
+    layers: `{"name": "sky", "depth": 1000}, {"name": "post", "depth": 500, "cutout": true}`,
+    solids: [board(500, -50, -100, 50, 100)],
+    border: 2,
+  }
+
+  with_tool(() => {
+    expect run_shot(sample) == CommandResult {
+      stdout: """
+        layer  depth     canvas  closest frame  pixels to paint  pixels to skip
+        sky     1000  324 x 104              1           33,696               0
+        post     500    24 x 44              1              800               0
+
+        """,
+    }
+
+    post = saved_guide("post")
+    expect check_numbers(post) == ["1", "13–20"]
+    expect corners_on(post) is [(_, out), (_, back)] and out == back
+    expect saved_path("post").size == 2
+    expect post.heading[4] == "Cut-out, first seen in frame 1 and last in frame 20."
   })
 }

@@ -1,7 +1,7 @@
 // Checks which files a run saves, and which it leaves alone.
 import server/scenarios { CommandResult, check_concurrent, read_file, run_command, write_file }
 import ./command { has_folder, pan, pan_summary, with_tool }
-import ./samples { guides_for }
+import ./samples { Sample, guides_for }
 import ./shot
 
 const old_files: List<Text> = ["guides/sky.svg", "guides/hills.svg", "guides/gone.svg"]
@@ -58,6 +58,22 @@ test "a guide never replaces the shot" with scenarios {
 
 test "a folder that can't be made exits with 3" with scenarios {
   with_tool(() => { expect run_command("pan.json -o pan.json").exit_code == 3 })
+}
+
+test "each kind of failure gives its exit code and its reason, and saves nothing" with scenarios {
+  (file, keys, options, exit_code, reason) = each(
+    ("shot.json", `{"frame": 1}, {"frame": 2, "z": 999.9}`, "--out guides", 1, "million"),
+    ("shot.json", `{"frame": 1}, {"frame": 2, "zom": 2}`, "--out guides", 1, "zom"),
+    ("shot.json", `{"frame": 1}`, "--out guides --every 0", 2, "--every"),
+    ("sky.svg", `{"frame": 1}`, "--out .", 3, "sky.svg"),
+  )
+  source = Sample { keys, layers: `{"name": "sky", "depth": 1000}`, border: 2 }.json()
+  with_tool(() => {
+    write_file(file, source)
+    ran = run_command("{file} {options}")
+    expect ran.exit_code == exit_code and ran.stdout == "" and ran.stderr.contains(reason)
+    expect read_file(file) == source and not has_folder("guides")
+  })
 }
 
 test "whatever fails, each guide is the old one or the whole new one" with scenarios {

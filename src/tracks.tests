@@ -243,3 +243,42 @@ test "two long holds on grass take no longer than their frames do" with scenario
       == "Cut-out, first seen in frame 1 and last in frame 40000."
   })
 }
+
+test "in a tilt, the path runs straight up" with scenarios {
+  keys = `{"frame": 1}, {"frame": 4, "tilt": 15}`
+  sample = Sample { keys, layers: `{"name": "sky", "depth": 1000}`, border: 2 }
+  with_tool(() => {
+    expect run_shot(sample) == CommandResult {
+      stdout: """
+        layer  depth     canvas  closest frame  pixels to paint  pixels to skip
+        sky     1000  317 x 186              4           52,373               0
+
+        """,
+    }
+
+    [path] = saved_path("sky") else panic("the path is in one piece")
+    expect path.size == 4
+    for at in 1..path.size {
+      expect path[at].x == path[0].x and path[at].y < path[at - 1].y
+    }
+  })
+}
+
+test "of a key in every frame, twelve are drawn, and so is the furthest back" with scenarios {
+  keys = List.filled_by(23, at => {
+    "\{\"frame\": {at + 1}, \"x\": {100 * at}, \"z\": {if at == 3 { -250 } else { 0 }}}"
+  })
+
+  sample = Sample { keys: keys.join(", "), layers: `{"name": "sky", "depth": 1000}`, border: 2 }
+  with_tool(() => {
+    expect run_shot(sample) == CommandResult {
+      stdout: """
+        layer  depth     canvas  closest frame  pixels to paint  pixels to skip
+        sky     1000  424 x 129              1           50,616               0
+
+        """,
+    }
+
+    expect saved_numbers("sky").join(" ") == "1 3 4 5 7 9 11 13 15 17 19 21 23"
+  })
+}

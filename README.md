@@ -1,9 +1,15 @@
 # Background Painting Field Guides
 
-Works out how much of each layered background a moving camera will ever see, and draws one SVG
-guide per layer with the exact area that its painter must cover.
+The background of an animated shot is painted on flat layers, which stand one behind another. When the
+camera moves, it's hard to tell how much of each layer it will see, so painters lose days on scenery that
+never reaches the screen.
 
-Build it with `stet build`, which writes tmp/main, and try the example:
+This command works that out. A layout artist describes the camera's move, the depth of each layer and any
+solid shapes in a JSON file. The command draws one SVG guide for each layer, which shows its painter what
+to paint, what to skip and how large a canvas to use.
+
+## Running it
+Run `stet build`, which writes the program to tmp/main. Then try the example:
 
     $ tmp/main examples/valley.json --out tmp/guides --every 24
     layer      depth       canvas  closest frame  pixels to paint  pixels to skip
@@ -12,9 +18,26 @@ Build it with `stet build`, which writes tmp/main, and try the example:
     village     1300  4421 x 1887             96        6,844,167         875,314
     ruin         700  3204 x 1405             65        1,708,541               0
 
-That saves tmp/guides/sky.svg and so on. Without `--out`, it only prints the table. The exit code is
-1 for a shot that's refused, 2 for a wrong option or an unreadable file, and 3 if saving fails.
-Guides are saved one by one, so after exit code 3 old and new ones may be mixed. Run it again.
+That saves four guides, such as tmp/guides/sky.svg, which you can open in a browser or a paint program.
+`--every 24` draws every 24th frame on them, as well as the camera's key frames. Without `--out`, the
+command only prints the table. For a shot of your own, see "Writing a shot" below.
+
+The table gives the size of each canvas in pixels. Its scale suits the closest frame, which is the one that
+magnifies the layer most. The pixels to paint include a safety border, and the pixels to skip are in frame
+but always hidden.
+
+A run that fails gives only its reason. The exit code is 1 for a shot that's refused, 2 for a wrong option
+or an unreadable file, and 3 if saving fails. Guides are saved one by one, and each replaces its old file
+whole. So after exit code 3, old and new guides may be mixed, and you should run the command again.
+
+## What's proved, and what's only tested
+It's proved that the pixels which the program finds to be seen are exactly its area to paint, that none of
+them is to be skipped, and that the canvas holds them with their safety border. It's also proved that a
+refused shot changes no file.
+
+Finding those pixels, choosing the scale, drawing the guides and adding up the table are only tested,
+mostly against a separate ray tracer on random shots. So it isn't proved that a guide marks all that the
+camera sees, or that a painting is never enlarged. The last section has the details.
 
 ## Reading a guide
 One unit of the SVG is one canvas pixel, and the file gives its size in pixels, so it opens in a paint
@@ -133,7 +156,9 @@ A brush over 1 is named in the heading:
 - An importer may refuse a very large guide, such as one that's tens of thousands of pixels wide or over
   10 MB.
 
-## What's proved, and what's tested
+## The proofs and tests in detail
+`stet prove --thorough` checks the proofs, and `stet test --thorough --scripts` runs the tests.
+
 **Proved about a layer's areas.** The program first finds which pixels are seen, which are in frame and
 which are air. Then it sorts them into paint, border and skip, and only that sorting is proved:
 - The area to paint is exactly the seen pixels, and none of them is marked skippable.
@@ -147,9 +172,6 @@ which are air. Then it sorts them into paint, border and skip, and only that sor
 - The skippable area is exactly what's in frame and in neither the paint nor the border.
 - Only pixels in the area to paint are marked opaque. Which of them are opaque is only tested.
 - On a cut-out, no pixel of air is in the paint, the border or the skippable area.
-
-Finding the pixels, choosing the scale, drawing the guide and adding up the table are only tested. So
-it isn't proved that a guide marks all that the camera sees, or that a painting is never enlarged.
 
 **Proved about the rest of a run:**
 - Unless the shot is refused, each frame from the first key to the last belongs to exactly one of the
@@ -170,41 +192,18 @@ it isn't proved that a guide marks all that the camera sees, or that a painting 
   cross is only tested, including that there is one when there should be, and where each canvas lies
   on the stage.
 
-**Only tested.** A separate ray tracer checks random shots with up to three ordinary layers, two
-cut-outs, four keys and 13 frames. They have holds, eases, every kind of move, and up to ten solids that
-may be sheer, be dented, cross themselves or have holes. Half have a brush, of up to 9 pixels. The tests
-read each finished SVG by a pixel's fill color and what the legend says of it. They check that:
-- Whatever artwork a ray reaches is marked for painting, and sampled pixels have the right mark: paint,
-  opaque, border, skip or none.
-- A sheer solid changes nothing that's painted or skipped on a deeper layer.
-- No brush, up to 1000, changes the light or dark blue, or the canvas's size, scale or place.
-- Stacked as marked, the paintings leave no gap, and are only marked opaque in pixels that a solid
-  touches.
-- No painting is enlarged on screen, and its scale is at most 0.1% more than its closest frame needs.
-- On every layer, the frames, their numbers, the camera's path and the crosses are in the right
-  places, the heading is right, and nothing runs off the paper.
-- If the canvases have an area in common, every guide has the shared cross, with the same label and an
-  entry in its legend. If only the ordinary layers' canvases do, just their guides have it. No number
-  covers it, and only the crosses that would overlap it are left out.
-- Each layer's file holds its own guide, and the printed table agrees with it.
-- A hold of nearly a million frames, at any key, changes no area and is worked out in moments.
+**Only tested.** The tests read finished guides as a painter would, by their colors and their legends.
+- The ray tracer checks random shots with up to five layers, four keys, 13 frames and ten solids. It
+  checks the marks on sampled pixels, the scale, the frames and the path. The same shots test the crosses,
+  the heading and the table.
+- Other random shots are crowded, have tiny canvases, or use extreme numbers. Each frame's number has to
+  lead to its own corner, and cover no other corner or number. At least three quarters of a small canvas's
+  blue has to show between the marks. How much of the yellow shows isn't measured.
+- Longer shots, more solids, wide borders, exact ties and reading the shot are tested by examples, and
+  saving is tested on a simulated disk that fails or loses power.
+- The tests have their own SVG reader and estimate the width of lettering, so they don't show how a paint
+  program draws a guide. That librsvg finds a guide's size, and that Chromium shrinks it to fit, were only
+  tried by hand.
 
-Other random shots are made to be crowded, to have tiny canvases, to pull far back or to fly through a
-layer. They check that:
-- Each number is on its own frame's corner or joined to it by a line, and covers no other corner or
-  number. The first and the last are there, and the heading counts any that are left out.
-- At least three quarters of a small canvas's blue shows between the marks, at 300 sample points, and
-  the lettering keeps its size. They don't measure how much of the yellow shows.
-- The path breaks where it should, and a cut-out's guide leaves off just the frames that reach too far.
-
-Longer shots, more solids, wide borders, exact ties and reading the shot are tested by examples.
-Crowded scenery, the scale for any lens and angle, a numbered frame on each guide of many keys, and
-extreme numbers are tested at random.
-
-On a simulated disk that fails or loses power, each guide is the old one or the whole new one. The
-tests use a small SVG reader of their own and estimate the width of lettering, so they don't show how
-a paint program draws a guide. That librsvg finds a guide's size, and that Chromium shrinks it to fit,
-were only tried by hand.
-
-**Checked at run time:** the range of every number in the shot, that each layer can be covered by a
-canvas, and that no guide would replace the shot's file. NOTES.md lists the limits.
+**Checked at run time.** Each run checks the range of every number in the shot, that each layer can be
+covered by a canvas, and that no guide would replace the shot's file. NOTES.md lists the limits.

@@ -195,10 +195,10 @@ which are air. Then it sorts them into paint, border and skip, and only that sor
 **Only tested.** The tests read finished guides as a painter would, by their colors and their legends.
 - The ray tracer checks random shots with up to five layers, four keys, 13 frames and ten solids. It
   checks the marks on sampled pixels, the scale, the frames and the path. The same shots test the crosses,
-  the heading and the table.
-- Other random shots are crowded, have tiny canvases, or use extreme numbers. Each frame's number has to
-  lead to its own corner, and cover no other corner or number. At least three quarters of a small canvas's
-  blue has to show between the marks. How much of the yellow shows isn't measured.
+  the heading and the table, that a sheer solid hides nothing, and that the brush changes no blue or canvas.
+- Other random shots are crowded or have tiny canvases. Each frame's number has to lead to its own corner,
+  and cover no other corner or number. At least three quarters of a small canvas's blue has to show between
+  the marks. How much of the yellow shows isn't measured.
 - Longer shots, more solids, wide borders, exact ties and reading the shot are tested by examples, and
   saving is tested on a simulated disk that fails or loses power.
 - The tests have their own SVG reader and estimate the width of lettering, so they don't show how a paint

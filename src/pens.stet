@@ -24,7 +24,11 @@ pub fn Pen.at(page: Sheet, point: Point) -> Pen {
 
 fn Pen.for_strokes(page: Sheet, strokes: [Stroke], heaviest: F64) -> Pen {
   small = page.small_canvas else return Pen.usual(page)
-  lines = strokes.flat_map(stroke => stroke.figures.flat_map(figure => figure.lines(page)))
+  var lines = List<List<Point>>()
+  for stroke in strokes {
+    for figure in stroke.figures { lines.append(figure.lines(page)) }
+  }
+
   Pen.of_size(page, small.pen_size_for(lines, heaviest))
 }
 
@@ -90,7 +94,9 @@ pub fn draw_cased(page: Sheet, id: Str, strokes: [Stroke], casing_weight: F64) -
 }
 
 fn Pen.path(self, page: Sheet, stroke: Stroke) -> Html {
-  steps = stroke.figures.map(figure => figure.steps(page)).join("")
+  var steps = ""
+  for figure in stroke.figures { steps.add(figure.steps(page)) }
+
   (color, width) = (stroke.color, @width(stroke.weight))
   match stroke.id {
     some(id) => "<path id='{id}' stroke='{color}' stroke-width='{width}' d='{steps}'/>\n"

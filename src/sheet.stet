@@ -86,7 +86,13 @@ pub fn rectangle(box: Bounds) -> Text {
 }
 
 pub fn line_through(points: [Point]) -> Text {
-  "M" + points.map(point => "{number(point.x)} {number(point.y)}").join("L")
+  var steps = "M"
+  for index, point in points {
+    if index > 0 { steps.add("L") }
+    steps.add("{number(point.x)} {number(point.y)}")
+  }
+
+  steps
 }
 
 pub fn lines_through(lines: [List<Point>]) -> Text {
